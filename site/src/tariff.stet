@@ -1,0 +1,47 @@
+// What units cost. Prices are whole pence and units are whole, so money is never rounded.
+import ./calendar { Day, Month }
+import ./meter { Units }
+import ./shares { share }
+
+pub type Pence = Int
+pub type Price = Int where 1 <= it <= 99, "Enter a whole number of pence, from 1 to 99."
+
+// The new price applies from the start of `change_day`.
+pub data Tariff { old_price: Price, new_price: Price, change_day: Day }
+
+// Some units, by the price that they're charged at. They're negative when they're given back.
+pub data Split { at_old: Int, at_new: Int }
+
+// If the price changes during the month, its units are divided by the days on each side.
+pub fn Tariff.split(self, month: Month, units: Units) -> Split {
+  claim result.at_old + result.at_new == units
+  claim result.at_old >= 0 and result.at_new >= 0
+
+  // Nobody pays the new price before it starts, or the old one after it ends.
+  claim if @change_day >= calendar.day_after(month) { result.at_new == 0 }
+  claim if @change_day <= calendar.first_day(month) { result.at_old == 0 }
+
+  days = calendar.days_in(month)
+  days_before = (@change_day - calendar.first_day(month)).clamp(0, days)
+  at_old = share(units, days_before, days)
+  Split { at_old, at_new: units - at_old }
+}
+
+pub fn Tariff.price(self, split: Split) -> Pence {
+  split.at_old * @old_price + split.at_new * @new_price
+}
+
+pub fn Tariff.cost(self, month: Month, units: Units) -> Pence {
+  claim units * min(@old_price, @new_price) <= result <= units * max(@old_price, @new_price)
+
+  @price(@split(month, units))
+}
+
+test "a month is charged at the price of its own days" {
+  // Day 194 is 11 January, so ten of that month's 31 days have the old price.
+  tariff = Tariff { old_price: 20, new_price: 30, change_day: 194 }
+  expect tariff.cost(5, 310) == 6200
+  expect tariff.split(6, 310) == Split { at_old: 100, at_new: 210 }
+  expect tariff.cost(6, 310) == 8300
+  expect tariff.cost(7, 310) == 9300
+}
