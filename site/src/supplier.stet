@@ -1,0 +1,108 @@
+// How the supplier works out a year's bills. It never sees what the household really used, but only
+// the readings that were taken.
+import ./bills { Bill, Correction, Settlement }
+import ./calendar { Month, month_count }
+import ./estimates
+import ./meter { MonthlyUnits, Reading }
+import ./spreading { Method }
+
+// What the supplier knows as the year begins.
+pub data Account { opening: Reading, last_year: [MonthlyUnits; 12], method: Method }
+
+// Each month has the reading from its last day, or none if that visit was missed.
+pub fn Account.bill_year(self, readings: [Reading?; 12]) -> List<Bill> {
+  claim result.size == month_count
+  claim every month in 0..month_count {
+    identical(result[month], @next_bill(result[..month], readings[month]))
+  }
+
+  var sent = List<Bill>()
+  for month in 0..month_count {
+    invariant sent.size == month
+    invariant every m in 0..month { identical(sent[m], @next_bill(sent[..m], readings[m])) }
+
+    sent.push(@next_bill(sent, readings[month]))
+  }
+
+  sent
+}
+
+// This is given the bills so far and today's reading, so it has no way to see a later one.
+pub fn Account.next_bill(self, sent: [Bill], reading: Reading?) -> Bill {
+  require sent.size < month_count
+  claim result.month == sent.size and result.settlement?.reading == reading
+  claim if reading is some(today) {
+    billed_units(sent[gap_start(sent)..]) + result.units()
+      == meter.difference(@last_reading(sent), today)
+  }
+
+  month = sent.size
+  start = gap_start(sent)
+  trend = estimates.trend(sent[..start].sum(bill => bill.units()), @last_year[..start].sum())
+  estimate = estimates.estimate(@last_year[month], trend)
+  today = reading else return Bill { month, trend, estimate, settlement: none }
+
+  proof sum_same(sent[start..], bill => bill.units(), bill => bill.estimate)
+  settlement = @settle(start, sent[start..], estimate, @last_reading(sent), today)
+  Bill { month, trend, estimate, settlement }
+}
+
+pub spec fn billed_units(sent: [Bill]) -> Int { sent.sum(bill => bill.units()) }
+
+// The first month that no real reading covers yet.
+pub fn gap_start(sent: [Bill]) -> Size {
+  claim result <= sent.size
+  claim result == 0 or sent[result - 1].is_read()
+  claim every month in result..sent.size { not sent[month].is_read() }
+
+  last_read = sent.find_last_where(bill => bill.is_read()) else return 0
+  last_read + 1
+}
+
+pub fn Account.last_reading(self, sent: [Bill]) -> Reading {
+  sent[..gap_start(sent)].last()?.settlement?.reading else @opening
+}
+
+// Shares the meter's difference among the estimated months of `gap`, and the month that ends it.
+fn Account.settle(
+  self,
+  start: Month,
+  gap: [Bill],
+  own_estimate: MonthlyUnits,
+  earlier: Reading,
+  reading: Reading,
+) -> Settlement {
+  require start + gap.size < month_count
+  claim result.earlier == earlier and result.reading == reading
+  claim gap.sum(bill => bill.estimate)
+      + result.corrections.sum(it => it.missed_units())
+      + result.own_units
+    == meter.difference(earlier, reading)
+
+  var estimated = gap.map(bill => bill.estimate)
+  estimated.push(own_estimate)
+  weights = @weights(start, start + gap.size)
+  corrected = spreading.spread(meter.difference(earlier, reading), estimated, weights)
+
+  var corrections = List<Correction>()
+  for i, bill in gap {
+    invariant gap[..i].sum(it => it.estimate) + corrections.sum(it => it.missed_units())
+      == corrected[..i].sum()
+
+    corrections.push(Correction {
+      month: bill.month,
+      estimated: bill.estimate,
+      corrected: corrected[i],
+    })
+  }
+
+  Settlement { earlier, reading, own_units: corrected[gap.size], corrections }
+}
+
+// The seasons are the household's own, from last year. If it used nothing in these months then,
+// there's no pattern to follow, and the days decide.
+fn Account.weights(self, first: Month, last: Month) -> List<MonthlyUnits> {
+  season = @last_year[first..last + 1]
+  if @method == :season and season.sum() > 0 { return season }
+  List.filled_by(season.size, i => calendar.days_in(first + i))
+}

@@ -1,0 +1,51 @@
+import ./tariff { Tariff }
+
+const last_year: [MonthlyUnits; 12] = [100, 200, 300, 400, 100, 100, 100, 100, 100, 100, 100, 100]
+
+// The visits after those that are given were all missed.
+fn year(first_readings: [Reading?], opening: Reading = 0, method: Method = :season) -> List<Bill> {
+  var readings: [Reading?; 12] = [none; 12]
+  for month, reading in first_readings { readings[month] = reading }
+  Account { opening, last_year, method }.bill_year(readings)
+}
+
+fn units(sent: [Bill]) -> List<Int> { sent.map(bill => bill.units()) }
+
+test "with no readings, the bills repeat last year" {
+  expect units(year([])) == [100, 200, 300, 400, 100, 100, 100, 100, 100, 100, 100, 100]
+}
+
+test "estimates follow the readings that came before them" {
+  expect units(year([110])[..4]) == [110, 220, 330, 440]
+}
+
+test "the next real reading brings all that the estimates missed" {
+  sent = year([100, none, none, 1900])
+  expect units(sent[..4]) == [100, 200, 300, 1300]
+  expect sent[3].own_units() == 800 and sent[3].catch_up_units() == 500
+  expect sent[4].trend == 190
+}
+
+test "it makes no difference if the dials roll over in the gap" {
+  sent = year([99_900, none, none, 1700], opening: 99_800)
+  expect units(sent[..4]) == [100, 200, 300, 1300]
+}
+
+test "estimates that were too high are given back" {
+  expect units(year([100, none, none, 190])[..4]) == [100, 200, 300, -410]
+}
+
+test "a price change in the gap costs more if the missed units are put after it" {
+  // The price doubles on 1 October. Of the 900 missed units, October gets 400/900 by season and
+  // 31/92 by days, which is 303.
+  prices = Tariff { old_price: 10, new_price: 20, change_day: 92 }
+  expect year([100, none, none, 1900])[3].total(prices) == 800 * 20 + 500 * 10
+  expect year([100, none, none, 1900], method: :days)[3].total(prices) == 703 * 20 + 597 * 10
+}
+
+test "a home that stood empty last year is spread by days" {
+  var readings: [Reading?; 12] = [none; 12]
+  readings[2] = 920
+  sent = Account { opening: 0, last_year: [0; 12], method: :season }.bill_year(readings)
+  expect sent[2].own_units() == 300 and sent[2].catch_up_units() == 620
+}
