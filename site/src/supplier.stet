@@ -16,10 +16,15 @@ pub fn Account.bill_year(self, readings: [Reading?; 12]) -> List<Bill> {
     identical(result[month], @next_bill(result[..month], readings[month]))
   }
 
+  claim every month, bill in result { bill.settlement?.reading == readings[month] }
+  claim every month, bill in result { @balances(result[..month], bill) }
+
   var sent = List<Bill>()
   for month in 0..month_count {
     invariant sent.size == month
     invariant every m in 0..month { identical(sent[m], @next_bill(sent[..m], readings[m])) }
+    invariant every m, bill in sent { bill.settlement?.reading == readings[m] }
+    invariant every m, bill in sent { @balances(sent[..m], bill) }
 
     sent.push(@next_bill(sent, readings[month]))
   }
@@ -31,10 +36,7 @@ pub fn Account.bill_year(self, readings: [Reading?; 12]) -> List<Bill> {
 pub fn Account.next_bill(self, sent: [Bill], reading: Reading?) -> Bill {
   require sent.size < month_count
   claim result.month == sent.size and result.settlement?.reading == reading
-  claim if reading is some(today) {
-    billed_units(sent[gap_start(sent)..]) + result.units()
-      == meter.difference(@last_reading(sent), today)
-  }
+  claim @balances(sent, result)
 
   month = sent.size
   start = gap_start(sent)
@@ -45,6 +47,13 @@ pub fn Account.next_bill(self, sent: [Bill], reading: Reading?) -> Bill {
   proof sum_same(sent[start..], bill => bill.units(), bill => bill.estimate)
   settlement = @settle(start, sent[start..], estimate, @last_reading(sent), today)
   Bill { month, trend, estimate, settlement }
+}
+
+// A bill with a real reading brings the units since the last one up to the meter's difference.
+pub spec fn Account.balances(self, sent: [Bill], bill: Bill) -> Bool {
+  today = bill.settlement?.reading else return true
+  billed_units(sent[gap_start(sent)..]) + bill.units()
+    == meter.difference(@last_reading(sent), today)
 }
 
 pub spec fn billed_units(sent: [Bill]) -> Int { sent.sum(bill => bill.units()) }

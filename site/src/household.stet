@@ -1,0 +1,37 @@
+// Everything that the reader can change: what a household really used, and what its supplier saw.
+import ./bills { Bill }
+import ./calendar { month_count }
+import ./meter { MonthlyUnits, Reading }
+import ./supplier { Account }
+import ./tariff { Tariff }
+
+pub data Household {
+  used: [MonthlyUnits; 12],
+  // Whether the meter was read on each month's last day.
+  visited: [Bool; 12],
+  account: Account,
+  prices: Tariff,
+}
+
+// A moment between two bills, as the number of months that have gone by.
+pub type Elapsed = Int where 0 <= it <= month_count
+
+// What the dials show at that moment, whether or not anyone looks.
+pub fn Household.dials(self, elapsed: Elapsed) -> Reading {
+  meter.turned(@account.opening, @used[..elapsed].sum())
+}
+
+pub fn Household.readings(self) -> [Reading?; 12] {
+  claim every month in 0..month_count {
+    if @visited[month] { result[month] == @dials(month + 1) } else { result[month] is none }
+  }
+
+  var readings: [Reading?; 12] = [none; 12]
+  for month in 0..month_count {
+    if @visited[month] { readings[month] = @dials(month + 1) }
+  }
+
+  readings
+}
+
+pub fn Household.bills(self) -> List<Bill> { @account.bill_year(@readings()) }

@@ -1,0 +1,55 @@
+// What each month is charged for in the end, once any correction has come.
+fn final_units(sent: [Bill]) -> List<Int> {
+  var units: List<Int> = sent.map(bill => bill.own_units())
+  for bill in sent {
+    settlement = bill.settlement else continue
+    for correction in settlement.corrections { units[correction.month] = correction.corrected }
+  }
+
+  units
+}
+
+test "by each real reading, every month has been paid for once, at its own prices" (
+  home: Household,
+) {
+  sent = home.bills()
+  var paid = 0, owed = 0
+  for month, units in final_units(sent) {
+    paid += sent[month].total(home.prices)
+    owed += home.prices.cost(month, units)
+    if home.visited[month] { expect paid == owed }
+  }
+}
+
+test "at one price, missed visits change when the household pays and not how much" (
+  home: Household,
+) {
+  var settled = Household {
+    ..home,
+    prices: Tariff { ..home.prices, new_price: home.prices.old_price },
+  }
+
+  settled.visited[11] = true
+  paid = settled.bills().sum(bill => bill.total(settled.prices))
+  expect paid == home.used.sum() * home.prices.old_price
+}
+
+test "with every visit made, each bill is for what its month used" (home: Household) {
+  for month, bill in Household { ..home, visited: [true; 12] }.bills() {
+    expect bill.units() == home.used[month] and bill.catch_up_cost(home.prices) == 0
+  }
+}
+
+test "a year of the heaviest use, read only at its end, is billed in full across a rollover" {
+  var visited = [false; 12]
+  visited[11] = true
+  home = Household {
+    used: [1000; 12],
+    visited,
+    account: Account { opening: 99_999, last_year: [1; 12], method: :season },
+    prices: Tariff { old_price: 99, new_price: 99, change_day: 0 },
+  }
+
+  expect home.readings()[11] == 11_999
+  expect home.bills()[11].units() == 12_000 - 11
+}

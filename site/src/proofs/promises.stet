@@ -1,0 +1,65 @@
+part of promises
+
+import ../bills { Bill }
+
+spec fn are_bills_of(home: Household, sent: [Bill]) -> Bool {
+  sent.size == 12 and every month in 0..12 {
+    sent[month].settlement?.reading
+        == (if home.visited[month] { some(home.dials(month + 1)) } else { none })
+      and home.account.balances(sent[..month], sent[month])
+  }
+}
+
+proof fn dials_between(home: Household, from: Elapsed, to: Elapsed) {
+  require from <= to
+  claim meter.difference(home.dials(from), home.dials(to)) == home.used[from..to].sum()
+
+  prove home.used[..to].sum() == home.used[..from].sum() + home.used[from..to].sum()
+  prove 0 <= home.used[from..to].sum() <= 12_000
+}
+
+// This goes back one gap at a time, to the opening reading.
+proof fn billed_up_to(home: Household, sent: [Bill], elapsed: Elapsed) {
+  require are_bills_of(home, sent), is_real_reading(home, elapsed)
+  claim billed_units(sent[..elapsed]) == home.used[..elapsed].sum()
+  decreases elapsed
+
+  if elapsed > 0 {
+    month = elapsed - 1
+    start = supplier.gap_start(sent[..month])
+    prove is_real_reading(home, start)
+    prove home.account.last_reading(sent[..month]) == home.dials(start)
+    billed_up_to(home, sent, start)
+    dials_between(home, start, elapsed)
+    prove home.account.balances(sent[..month], sent[month])
+    prove sent[month].settlement?.reading == home.dials(elapsed)
+    prove identical(sent[..month][start..], sent[start..month])
+    prove billed_units(sent[start..month]) + sent[month].units() == home.used[start..elapsed].sum()
+    prove billed_units(sent[..elapsed])
+      == billed_units(sent[..start]) + billed_units(sent[start..month]) + sent[month].units()
+  }
+}
+
+proof fn billed_between(home: Household, sent: [Bill], from: Elapsed, to: Elapsed) {
+  require are_bills_of(home, sent),
+    from <= to,
+    is_real_reading(home, from),
+    is_real_reading(home, to)
+  claim billed_units(sent[from..to]) == home.used[from..to].sum()
+
+  billed_up_to(home, sent, from)
+  billed_up_to(home, sent, to)
+}
+
+proof fn same_so_far(
+  account: Account,
+  readings: [Reading?; 12],
+  others: [Reading?; 12],
+  elapsed: Elapsed,
+) {
+  require every m in 0..elapsed { readings[m] == others[m] }
+  claim identical(account.bill_year(readings)[..elapsed], account.bill_year(others)[..elapsed])
+  decreases elapsed
+
+  if elapsed > 0 { same_so_far(account, readings, others, elapsed - 1) }
+}
