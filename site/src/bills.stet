@@ -32,6 +32,10 @@ pub fn Settlement.has_rolled_over(self) -> Bool { @reading < @earlier }
 
 pub fn Bill.is_read(self) -> Bool { @settlement is not none }
 
+pub fn Bill.is_catch_up(self) -> Bool {
+  @settlement is some(settlement) and not settlement.corrections.is_empty()
+}
+
 // The units that are put down to the bill's own month.
 pub fn Bill.own_units(self) -> Units { @settlement?.own_units else @estimate }
 

@@ -27,12 +27,19 @@ pub fn Tariff.split(self, month: Month, units: Units) -> Split {
   Split { at_old, at_new: units - at_old }
 }
 
+// The price for the whole of a month, or none if it changes partway through.
+pub spec fn Tariff.only_price(self, month: Month) -> Price? {
+  if @old_price == @new_price or @change_day >= calendar.day_after(month) { return @old_price }
+  if @change_day <= calendar.first_day(month) { @new_price } else { none }
+}
+
 pub fn Tariff.price(self, split: Split) -> Pence {
   split.at_old * @old_price + split.at_new * @new_price
 }
 
 pub fn Tariff.cost(self, month: Month, units: Units) -> Pence {
   claim units * min(@old_price, @new_price) <= result <= units * max(@old_price, @new_price)
+  claim if @only_price(month) is some(price) { result == units * price }
 
   @price(@split(month, units))
 }
