@@ -1,0 +1,69 @@
+// Picks out what matters most in a year of bills, and says it.
+import ./amounts { kwh, pounds }
+import ./bills { Bill }
+import ./calendar { Month }
+import ./explanation
+import ./household { Household }
+import ./shares { share }
+
+pub data Headline { main: Text, detail: Text }
+
+// The month with the largest catch-up, or with the highest bill if there's no catch-up.
+pub fn startling_month(home: Household) -> Month {
+  found =
+    home.bills().max_by(bill => (bill.catch_up_cost(home.prices).abs(), bill.total(home.prices)))
+  found?.month else panic("a year has twelve bills")
+}
+
+pub fn of(home: Household) -> Headline {
+  sent = home.bills()
+  bill = sent[startling_month(home)]
+  catch_up = bill.catch_up_cost(home.prices)
+  waiting = still_to_come(home.used.sum() - sent.sum(it => it.units()))
+
+  if catch_up != 0 {
+    cause = if catch_up > 0 {
+      "{pounds(catch_up)} of it is for earlier months, which were estimated too low."
+    } else {
+      "It gives back {pounds(-catch_up)} for earlier months, which were estimated too high."
+    }
+
+    detail = if waiting is some(more) { "{cause} {more}" } else { cause }
+    return Headline { main: size_of(home, bill), detail }
+  }
+
+  if waiting is some(detail) {
+    return Headline { main: "The correction hasn't arrived yet.", detail }
+  }
+
+  detail = if home.visited.has(false) {
+    "The estimates needed no correction. Sketch more use in a month whose visit was missed."
+  } else {
+    "The meter was read every month. Remove a few visits to see what changes."
+  }
+
+  Headline { main: "There's no catch-up this year.", detail }
+}
+
+fn size_of(home: Household, bill: Bill) -> Text {
+  why = explanation.explain(home, bill.month)
+  month = calendar.name(bill.month)
+  if why.total < 0 { return "{month}'s bill is a refund of {pounds(-why.total)}." }
+
+  // A multiple is only worth giving if the bill is at least half as much again.
+  if why.previous_total <= 0 or 2 * why.total < 3 * why.previous_total {
+    return "{month}'s bill is {pounds(why.total)}."
+  }
+
+  tenths = share(why.total, 10, why.previous_total)
+  "{month}'s bill is {pounds(why.total)}, {tenths / 10}.{tenths % 10} times {calendar.name(why.previous.month)}'s."
+}
+
+fn still_to_come(unbilled: Int) -> Text? {
+  if unbilled == 0 { return none }
+  if unbilled > 0 {
+    "The year ends with {kwh(unbilled)} used but not billed, waiting for the next real reading."
+  } else {
+    "The year ends with {kwh(-unbilled)} billed but not used, waiting for the next real reading."
+  }
+}

@@ -1,0 +1,31 @@
+// The parts that the charts share. They're drawn in HTML, so that their text keeps its size on a
+// phone. Their colors are in style.css.
+
+// The values at the bottom and the top of a chart.
+pub data Scale { low: Int = 0, high: Int } where low < high
+
+pub fn Scale.length(self, amount: Int) -> F64 { F64(amount) * 100.0 / F64(@high - @low) }
+
+pub fn Scale.position(self, value: Int) -> F64 { @length(value - @low) }
+
+pub type Ink = read | estimated | catch_up | given_back | refund
+
+// A piece of a column, which is left out unless `to` is above `from`.
+pub view Block(scale: Scale, from: Int, to: Int, ink: Ink) {
+  if to > from {
+    <span
+      class="block ink-{ink.name}"
+      style.bottom="{scale.position(from)}%"
+      style.height="{scale.length(to - from)}%"
+    ></span>
+  }
+}
+
+// A label that stands on top of a column.
+pub view Figure(scale: Scale, above: Int, children: view()) {
+  <span class="figure" style.bottom="{scale.position(above)}%">children()</span>
+}
+
+pub view Key(ink: Ink, children: view()) {
+  <li><span class="swatch ink-{ink.name}"></span>children()</li>
+}
