@@ -94,6 +94,7 @@ h1, h2, h3, p { margin: 0; }
 .ink-estimated { background: color-mix(in srgb, var(--use) 38%, var(--paper)); }
 .ink-catch_up { background: var(--catch-up); }
 .ink-refund { background: var(--refund); }
+.ink-last_year { height: 0; border-top: 2px dotted var(--foreground); }
 
 .ink-given_back {
   outline: 1.5px dashed var(--refund);

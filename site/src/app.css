@@ -14,6 +14,7 @@ main {
 
 h1 { font-size: clamp(2rem, 4vw, 2.6rem); letter-spacing: -0.02em; }
 .masthead p { flex: 1 1 20rem; color: var(--muted-foreground); line-height: 1.35; }
+.toolbar { display: flex; gap: 0.25rem; }
 
 .stories { display: flex; flex-wrap: wrap; gap: 0.4rem; }
 .stories button { border-radius: 2rem; padding-inline: 0.85rem; }

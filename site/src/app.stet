@@ -1,30 +1,81 @@
+import icons { Icon }
+import widgets/shortcuts
+import widgets/tooltips
 import ./headline
 import ./state
 import ./stories { Story }
 import ./views/bill_chart { BillChart }
+import ./views/sketch { Sketch }
+
+type Command = undo | redo | cancel
 
 view Page() {
-  <main>
+  live commands = [
+    shortcuts.Command { id: Command.undo, label: "Undo", keys: "mod+z" },
+    shortcuts.Command { id: Command.redo, label: "Redo", keys: "mod+shift+z" },
+    shortcuts.Command { id: Command.cancel, label: "Cancel a stroke", keys: "escape" },
+  ]
+  var listener = shortcuts.Listener()
+
+  <main on.keydown={if @listener.press(event, @commands) is some(command) { run(command) }}>
     <header class="masthead">
       <h1>"The Catch-Up Bill"</h1>
       <p>
         "When nobody reads the meter, the supplier guesses. See how a few quiet months of guesses turn into one startling bill."
       </p>
+      <Toolbar/>
     </header>
     <Stories/>
     <div class="desk">
       <div class="sheet timeline">
         <Headline/>
+        <Sketch/>
         <BillChart/>
       </div>
     </div>
+    <tooltips.Tooltips/>
   </main>
+}
+
+fn run(command: Command) {
+  match command {
+    :undo => state.undo_change()
+    :redo => state.redo_change()
+    :cancel => state.cancel_gesture()
+  }
+}
+
+view Toolbar() {
+  <div class="toolbar">
+    <button
+      class="ghost icon"
+      aria-label="Undo"
+      data-tip="Undo"
+      disabled={not state.can_undo}
+      on.click={run(:undo)}
+    >
+      <Icon name={icons.undo_2}/>
+    </button>
+    <button
+      class="ghost icon"
+      aria-label="Redo"
+      data-tip="Redo"
+      disabled={not state.can_redo}
+      on.click={run(:redo)}
+    >
+      <Icon name={icons.redo_2}/>
+    </button>
+  </div>
 }
 
 view Stories() {
   <div class="stories" role="group" aria-label="Households to start from">
     for story in Story.all {
-      <button class="small" aria-pressed={state.story == story} on.click={state.start_from(story)}>
+      <button
+        class="small"
+        aria-pressed={state.story == story}
+        on.click={state.start_from(story.household())}
+      >
         {story.title}
       </button>
     }

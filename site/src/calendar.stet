@@ -36,12 +36,18 @@ pub fn span_name(first: Month, last: Month) -> Text {
   if first == last { name(first) } else { "{name(first)} to {name(last)}" }
 }
 
-pub fn date(day: Day) -> Text {
+// It's none for the first day of the next year.
+pub fn month_of(day: Day) -> Month? {
   for month in 0..month_count {
-    if day < day_after(month) { return "{day - first_day(month) + 1} {name(month)}" }
+    if day < day_after(month) { return month }
   }
 
-  "1 July next year"
+  none
+}
+
+pub fn date(day: Day) -> Text {
+  month = month_of(day) else return "1 July next year"
+  "{day - first_day(month) + 1} {name(month)}"
 }
 
 expect date(0) == "1 July"

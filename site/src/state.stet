@@ -1,9 +1,16 @@
-// The household that's on the page, and the bill that's open.
+// The household that's on the page, its history, and the bill that's open.
+import extra/undo
 import ./calendar { Month }
 import ./headline
+import ./household { Household }
 import ./stories { Story }
 
 pub var home = Story.tripled.household()
+
+var history = undo.History<Household>.new()
+
+// During a stroke or a drag, this is the household from before it began.
+var before_gesture: Household? = none
 
 // Until the reader opens a bill, the page shows the most startling one.
 var opened: Month? = none
@@ -11,10 +18,44 @@ var opened: Month? = none
 pub live bills = @home.bills()
 pub live open_month = @opened else headline.startling_month(@home)
 pub live story = Story.all.first_where(it => it.household() == @home)
+pub live is_in_gesture = @before_gesture is not none
+pub live can_undo = @history.can_undo()
+pub live can_redo = @history.can_redo()
 
 pub fn open_bill(month: Month) { @opened = month }
 
-pub fn start_from(story: Story) {
-  @home = story.household()
+pub fn start_from(other: Household) {
+  change(it => it = other)
   @opened = none
+}
+
+// Makes a change that Undo takes back by itself.
+pub fn change(make_change: fn(edit Household)) {
+  end_gesture()
+  @history.change(edit @home, make_change)
+}
+
+// Makes a change as part of a gesture, all of which is one step for Undo.
+pub fn continue_gesture(make_change: fn(edit Household)) {
+  if @before_gesture is none { @before_gesture = @home }
+  make_change(edit @home)
+}
+
+pub fn end_gesture() {
+  before = @before_gesture.take() else return
+  if before != @home { @history.record(before) }
+}
+
+pub fn cancel_gesture() {
+  if @before_gesture.take() is some(before) { @home = before }
+}
+
+pub fn undo_change() {
+  end_gesture()
+  @history.undo(edit @home)
+}
+
+pub fn redo_change() {
+  end_gesture()
+  @history.redo(edit @home)
 }

@@ -1,0 +1,30 @@
+.segmented { margin-right: auto; }
+
+/* The padding leaves room for the figure on a bar that reaches the top. */
+.frame {
+  padding-top: 1.2rem;
+  border-bottom: 1px solid var(--muted-foreground);
+  border-radius: 6px 6px 0 0;
+  background: radial-gradient(var(--rule) 1px, transparent 1.3px) 0 100% / 14px 14px;
+}
+
+#sketch { cursor: crosshair; touch-action: none; user-select: none; }
+.plot { height: 10rem; border-radius: 4px; }
+
+.hint {
+  position: absolute;
+  top: -1.15rem;
+  left: 0.3rem;
+  color: var(--muted-foreground);
+  font-size: 0.75rem;
+  pointer-events: none;
+}
+
+.last-year {
+  position: absolute;
+  inset: auto 4% 0;
+  border-top: 2px dotted var(--foreground);
+}
+
+.on-last-year .this-year { opacity: 0.25; }
+.on-last-year .last-year { background: color-mix(in srgb, var(--foreground) 22%, transparent); }

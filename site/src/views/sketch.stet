@@ -1,0 +1,128 @@
+// The chart of real use, which is drawn on with the pointer or set with the keys.
+import ../amounts { kwh }
+import ../bills { Bill }
+import ../calendar
+import ../household { Household }
+import ../meter { max_monthly_units }
+import ../state
+import ../strokes { Point }
+import ./chart { Block, Figure, Key, Scale }
+
+table Year  | label: Str {
+  this_year | "This year"
+  last_year | "Last year"
+}
+
+// Only the pointer that began a stroke can go on with it.
+data Stroke { pointer: Int, last: Point }
+
+const scale = Scale { high: max_monthly_units }
+
+pub view Sketch() {
+  var year = Year.this_year
+
+  <section class="step">
+    <header>
+      <h2>"Sketch the real use"</h2>
+      <div class="segmented" role="group" aria-label="Year to sketch">
+        for choice in Year.all {
+          <button class="small" aria-pressed={choice == @year} on.click={@year = choice}>
+            {choice.label}
+          </button>
+        }
+      </div>
+      <ul class="legend">
+        <Key ink={:last_year}>"Last year's use"</Key>
+        <Key ink={:estimated}>"Estimate"</Key>
+        <Key ink={:catch_up}>"Missed by it"</Key>
+        <Key ink={:given_back}>"Never used"</Key>
+      </ul>
+    </header>
+    <div class="frame"><Pad year={@year}/></div>
+  </section>
+}
+
+view Pad(year: Year) {
+  var stroke: Stroke? = none
+
+  fn own_stroke(event: PointerEvent) -> Stroke? {
+    current = try @stroke
+    if state.is_in_gesture and current.pointer == event.id { current } else { none }
+  }
+
+  fn draw_to(event: PointerEvent, from: Point?) {
+    to = strokes.point_at(event.x / event.width, 1.0 - event.y / event.height)
+    state.continue_gesture(home => draw(edit home, year, from else to, to))
+    @stroke = Stroke { pointer: event.id, last: to }
+  }
+
+  fn finish(event: PointerEvent, is_kept: Bool) {
+    if @stroke?.pointer != event.id { return }
+    @stroke = none
+    if is_kept { state.end_gesture() } else { state.cancel_gesture() }
+  }
+
+  <div
+    id="sketch"
+    class="months"
+    class.on-last-year={year == :last_year}
+    on.pointerdown={
+      if event.button == 0 and not (state.is_in_gesture and @stroke is not none) {
+        draw_to(event, none)
+      }
+    }
+    on.pointermove={if own_stroke(event) is some(current) { draw_to(event, current.last) }}
+    on.pointerup={finish(event, true)}
+    on.pointercancel={finish(event, false)}
+  >
+    <span class="hint">"kWh a month. Drag across the bars to redraw them."</span>
+    for bill in state.bills key bill.month { <UseColumn bill={bill} year={year}/> }
+  </div>
+}
+
+view UseColumn(bill: Bill, year: Year) {
+  live used = state.home.used[bill.month]
+  live last_year = state.home.account.last_year[bill.month]
+  live units = if year == :this_year { @used } else { @last_year }
+  live billed = if bill.is_read() { @used } else { bill.estimate }
+
+  fn press(event: KeyEvent) {
+    if event.ctrl or event.alt or event.meta { return }
+    point = Point { month: bill.month, units: strokes.after_key(@units, event.key) else return }
+    event.prevent_default()
+    state.change(home => draw(edit home, year, point, point))
+  }
+
+  <div
+    class="plot"
+    role="slider"
+    tabindex="0"
+    aria-label="Use in {calendar.name(bill.month)} {year.label.lower_ascii()}"
+    aria-orientation="vertical"
+    aria-valuemin={0}
+    aria-valuemax={max_monthly_units}
+    aria-valuenow={@units}
+    aria-valuetext={kwh(@units)}
+    on.keydown={press(event)}
+  >
+    <span class="this-year">
+      <Block
+        scale={scale}
+        from={0}
+        to={min(@used, @billed)}
+        ink={if bill.is_read() { :read } else { :estimated }}
+      />
+      <Block scale={scale} from={@billed} to={@used} ink={:catch_up}/>
+      <Block scale={scale} from={@used} to={@billed} ink={:given_back}/>
+    </span>
+    <span class="last-year" style.height="{scale.length(@last_year)}%"></span>
+    <Figure scale={scale} above={@units}>"{@units}"</Figure>
+  </div>
+}
+
+fn draw(edit home: Household, year: Year, from: Point, to: Point) {
+  match year {
+    :this_year => strokes.draw(edit home.used, from, to)
+    :last_year => strokes.draw(edit home.account.last_year, from, to)
+  }
+}
