@@ -53,6 +53,10 @@ h1, h2, h3, p { margin: 0; }
   text-align: center;
 }
 
+.inline { display: flex; align-items: center; gap: 0.4rem; font-size: 0.85rem; font-weight: 400; }
+.inline input { height: 1.75rem; min-height: 0; padding: 0 0.4rem; text-align: center; }
+input:invalid { outline: 2px solid var(--catch-up); }
+
 /* Charts */
 
 /* A month is as wide as it has days, so a date is at the same place in every row. */

@@ -6,6 +6,7 @@ import ./state
 import ./stories { Story }
 import ./views/bill_chart { BillChart }
 import ./views/sketch { Sketch }
+import ./views/visits { Visits }
 
 type Command = undo | redo | cancel
 
@@ -30,6 +31,7 @@ view Page() {
       <div class="sheet timeline">
         <Headline/>
         <Sketch/>
+        <Visits/>
         <BillChart/>
       </div>
     </div>
