@@ -17,7 +17,7 @@
   --refund: light-dark(#237a4f, #62cb96);
 }
 
-body { background: var(--desk); font-variant-numeric: tabular-nums; }
+html, body { background: var(--desk); font-variant-numeric: tabular-nums; }
 h1, h2, h3, p { margin: 0; }
 
 .sheet {

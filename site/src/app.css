@@ -17,7 +17,7 @@ h1 { font-size: clamp(2rem, 4vw, 2.6rem); letter-spacing: -0.02em; }
 .toolbar { display: flex; gap: 0.25rem; }
 
 .stories { display: flex; flex-wrap: wrap; gap: 0.4rem; }
-.stories button { border-radius: 2rem; padding-inline: 0.85rem; }
+.stories button { border-radius: 2rem; padding-inline: 0.85rem; border: 1px solid var(--rule); background: var(--paper); }
 .stories button[aria-pressed="true"] { background: var(--foreground); color: var(--paper); }
 .setting { margin: 0.6rem 0 0.9rem; font: italic 1.05rem/1.3 var(--font-heading); }
 

@@ -5,6 +5,7 @@ import ./headline
 import ./state
 import ./stories { Story }
 import ./views/bill_chart { BillChart }
+import ./views/prices { Prices }
 import ./views/sketch { Sketch }
 import ./views/visits { Visits }
 
@@ -32,6 +33,7 @@ view Page() {
         <Headline/>
         <Sketch/>
         <Visits/>
+        <Prices/>
         <BillChart/>
       </div>
     </div>

@@ -1,0 +1,49 @@
+import test_tabs { css, open_tab }
+
+with test_tabs
+
+const slider = "Day of the price change"
+
+// The gap has 181 days, and 91 come before 1 December. So by days, 468 of the 930 missed units have
+// the old price, where by season 381 do. That's 87 units at 6p less.
+test "with the price change in the gap, the way of spreading changes the bill" {
+  tab = open_tab("/")
+  tab.click("By days")
+  expect tab.is_visible("February's bill, £349.92")
+}
+
+// February's bill is for 1,260 units.
+test "with the price change outside the gap, both ways give the same bill" {
+  tab = open_tab("/")
+  tab.click(each("By days", "By season"))
+  tab.type(slider, "243")
+  expect tab.is_visible("30p from 1 March") and tab.is_visible("February's bill, £302.40")
+  tab.type(slider, "62")
+  expect tab.is_visible("30p from 1 September") and tab.is_visible("February's bill, £378.00")
+}
+
+test "a drag lands on the day under the pointer, and is one step to undo" {
+  tab = open_tab("/")
+  day_width = (tab.bounding_box(slider).width - 28.0) / 365.0
+  tab.point_at(slider, 14.0 + 153.0 * day_width, 14.0)
+  tab.pointer_down()
+  tab.point_at(slider, 14.0 + 170.0 * day_width, 14.0)
+  tab.point_at(slider, 14.0 + 194.0 * day_width, 14.0)
+  tab.pointer_up()
+  expect tab.is_visible("30p from 11 January")
+  tab.click("Undo")
+  expect tab.is_visible("30p from 1 December") and tab.is_disabled("Undo")
+}
+
+test "the prices can be changed, but only to whole pence from 1 to 99" {
+  tab = open_tab("/")
+  tab.type("New price", "24")
+  tab.press("enter")
+  expect tab.is_visible("February's bill, £302.40")
+  tab.type("Old price", each("0", "100", "24.5", ""))
+  tab.press("enter")
+  expect tab.is_visible("February's bill, £302.40")
+  tab.type("Old price", "10")
+  tab.press("enter")
+  expect tab.is_visible("July's bill, £17.00")
+}
