@@ -28,6 +28,7 @@ h1 { font-size: clamp(2rem, 4vw, 2.6rem); letter-spacing: -0.02em; }
   gap: 1.5rem;
 }
 
+.post { filter: drop-shadow(0 4px 10px #0002); }
 .timeline { display: grid; grid-template-columns: minmax(0, 1fr); gap: 1rem; counter-reset: step; }
 
 /* The words above the sketch keep their height, or it would move under the pointer as they change. */

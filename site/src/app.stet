@@ -5,6 +5,7 @@ import ./headline
 import ./state
 import ./stories { Story }
 import ./views/bill_chart { BillChart }
+import ./views/paper_bill { PaperBill }
 import ./views/prices { Prices }
 import ./views/sketch { Sketch }
 import ./views/visits { Visits }
@@ -36,6 +37,7 @@ view Page() {
         <Prices/>
         <BillChart/>
       </div>
+      <div class="post"><PaperBill/></div>
     </div>
     <tooltips.Tooltips/>
   </main>

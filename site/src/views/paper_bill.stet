@@ -1,0 +1,93 @@
+// The open bill, as it would come through the door.
+import ../amounts { kwh, pounds }
+import ../bills { Bill, Settlement }
+import ../calendar
+import ../charges
+import ../estimates { max_trend, min_trend }
+import ../meter { Reading }
+import ../state
+
+pub view PaperBill() {
+  live bill = state.bills[state.open_month]
+  live month = calendar.name(state.open_month)
+  live total = @bill.total(state.home.prices)
+
+  <article id="paper" aria-label="The open bill">
+    <header>
+      <h2>"Electricity for {@month}"</h2>
+      <span class="stamp" class.is-catch-up={@bill.is_catch_up()}>
+        if @bill.is_catch_up() { "Catch-up" } else if @bill.is_read() { "Read" } else { "Estimate" }
+      </span>
+    </header>
+    if @bill.settlement is some(settlement) {
+      <Readings settlement={settlement} units={@bill.units()}/>
+    } else {
+      <p class="basis">{estimate_basis(@bill, state.home.account.last_year[@bill.month])}</p>
+    }
+    <dl>
+      for i, charge in charges.on_bill(@bill, state.home.prices) key i {
+        <div class="charge">
+          <dt>
+            if charge.is_catch_up { "Catch-up " } else { "{@month} " }
+            <span class="muted">"{kwh(charge.units)} at {charge.price}p"</span>
+          </dt>
+          <dd>{pounds(charge.cost())}</dd>
+        </div>
+      }
+      <div class="total">
+        <dt>
+          if @total < 0 { "Owed to you" } else { "To pay" }
+        </dt>
+        <dd>{pounds(@total.abs())}</dd>
+      </div>
+    </dl>
+  </article>
+}
+
+view Readings(settlement: Settlement, units: Int) {
+  <div class="readings">
+    <Dials label="Last real reading" reading={settlement.earlier}/>
+    <span aria-hidden="true">"→"</span>
+    <Dials label="This reading" reading={settlement.reading}/>
+  </div>
+  <p class="basis">{reading_basis(settlement, units)}</p>
+}
+
+view Dials(label: Str, reading: Reading) {
+  <div class="meter">
+    <span class="muted">{label}</span>
+    <span class="dials" role="img" aria-label={meter.digits(reading)}>
+      for i, digit in meter.digits(reading).bytes key i { <span>"{Char(digit)}"</span> }
+    </span>
+  </div>
+}
+
+fn reading_basis(settlement: Settlement, units: Int) -> Text {
+  rollover = if settlement.has_rolled_over() {
+    ", rolling over from 99999 to 00000 on the way"
+  } else {
+    ""
+  }
+
+  moved = "The meter moved {kwh(settlement.metered())}{rollover}."
+  if settlement.corrections.is_empty() { return moved }
+
+  count = settlement.corrections.size.with_noun("estimate", "estimates")
+  estimated = settlement.corrections.sum(correction => correction.estimated)
+  rest = if units < 0 { "gives back {kwh(-units)}" } else { "is for the other {kwh(units)}" }
+  "{moved} You paid for {kwh(estimated)} in {count}, so this bill {rest}."
+}
+
+fn estimate_basis(bill: Bill, last_year: Int) -> Text {
+  scaling = if bill.trend == 100 {
+    "No reading so far suggests a change, so that's the estimate."
+  } else if bill.trend == min_trend or bill.trend == max_trend {
+    "The readings so far are well away from last year's, so it's scaled to the limit of {bill.trend}%."
+  } else {
+    "The readings so far come to {bill.trend}% of last year's, so it's scaled to match."
+  }
+
+  is_capped = last_year * bill.trend > 100 * meter.max_monthly_units
+  cap = if is_capped { " No estimate goes above {kwh(meter.max_monthly_units)}." } else { "" }
+  "Nobody read the meter. Last {calendar.name(bill.month)} you used {kwh(last_year)}. {scaling}{cap}"
+}

@@ -1,0 +1,42 @@
+import test_tabs { css, open_tab }
+
+with test_tabs
+
+test "a catch-up bill shows its readings, and lines that add up to its total" {
+  tab = open_tab("/")
+  expect tab.texts(css(".dials span")).join("") == "41540" + "44250"
+  expect tab.texts(css(".basis")) == [
+    "The meter moved 2,710 kWh. You paid for 1,450 kWh in 5 estimates, so this bill is for the other 1,260 kWh.",
+  ]
+  expect tab.texts(css(".charge dt"))
+    == ["February 502 kWh at 30p", "Catch-up 381 kWh at 24p", "Catch-up 377 kWh at 30p"]
+  expect tab.texts(css(".charge dd, .total dd")) == ["£150.60", "£91.44", "£113.10", "£355.14"]
+}
+
+test "dials that roll over give the same bill, and say so" {
+  tab = open_tab("/")
+  tab.click("The dials roll over")
+  expect tab.texts(css(".dials span")).join("") == "98840" + "01550"
+  expect tab.has_text(css(".basis"), "moved 2,710 kWh, rolling over from 99999 to 00000")
+  expect tab.texts(css(".total dd")) == ["£355.14"]
+}
+
+test "a refund is owed to the household" {
+  tab = open_tab("/")
+  tab.click("A winter away")
+  expect tab.has_text(css(".basis"), "1,350 kWh in 4 estimates, so this bill gives back 810 kWh.")
+  expect tab.texts(css(".total > *")) == ["Owed to you", "£230.94"]
+}
+
+test "an estimate follows an earlier reading, and not a later one" {
+  tab = open_tab("/")
+  tab.click("November's bill, £72.00")
+  tab.press_in("Use in March this year", "end")
+  expect tab.has_text(css(".basis"), "Last November you used 300 kWh. No reading so far")
+  expect tab.texts(css(".charge dt")) == ["November 300 kWh at 24p"]
+
+  // July and August now come to 350 units, against 340.
+  tab.press_in("Use in July this year", "up")
+  expect tab.has_text(css(".basis"), "come to 103% of last year's")
+  expect tab.texts(css(".charge dt")) == ["November 309 kWh at 24p"]
+}
