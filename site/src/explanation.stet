@@ -1,7 +1,9 @@
 // Why a bill differs from the one before it.
-import ./bills { Bill }
+import ./bills { Bill, Settlement }
 import ./calendar { Month, month_count }
 import ./household { Household }
+import ./meter
+import ./supplier { Account }
 import ./tariff { Pence, Tariff }
 
 pub type Explanation {
@@ -28,16 +30,17 @@ pub fn explain(home: Household, month: Month) -> Explanation {
     return compare(sent[month - 1], home.prices, sent[month], home.prices)
   }
 
-  // The bill before July's was for last June's use, at the old price.
-  june = month_count - 1
-  last_june = Bill {
-    month: june,
-    trend: 100,
-    estimate: home.account.last_year[june],
-    settlement: none,
-  }
+  last_years_prices = Tariff { ..home.prices, change_day: calendar.year_days }
+  compare(last_june(home.account), last_years_prices, sent[0], home.prices)
+}
 
-  compare(last_june, Tariff { ..home.prices, change_day: calendar.year_days }, sent[0], home.prices)
+// The bill before July's, which ended with the opening reading.
+fn last_june(account: Account) -> Bill {
+  month = month_count - 1
+  own_units = account.last_year[month]
+  earlier = (account.opening - own_units).floor_mod(meter.full_turn)
+  settlement = Settlement { earlier, reading: account.opening, own_units, corrections: [] }
+  Bill { month, trend: 100, estimate: own_units, settlement }
 }
 
 // No part is worked out as whatever the others leave, and none is blamed unless its cause is there.

@@ -10,10 +10,7 @@ const least_top = 15_000
 pub view BillChart() {
   live totals = state.bills.map(bill => bill.total(state.home.prices))
   live own_costs = state.bills.map(bill => bill.own_cost(state.home.prices))
-  live scale = Scale {
-    low: min(@totals.min() else 0, 0),
-    high: max((@totals + @own_costs).max() else 0, least_top),
-  }
+  live scale = chart.scale_for(@totals + @own_costs + [least_top])
 
   <section class="step">
     <header>

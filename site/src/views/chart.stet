@@ -4,6 +4,11 @@
 // The values at the bottom and the top of a chart.
 pub data Scale { low: Int = 0, high: Int } where low < high
 
+// The smallest scale that has zero and all of these values on it.
+pub fn scale_for(values: [Int]) -> Scale {
+  Scale { low: min(values.min() else 0, 0), high: max(values.max() else 0, 1) }
+}
+
 pub fn Scale.length(self, amount: Int) -> F64 { F64(amount) * 100.0 / F64(@high - @low) }
 
 pub fn Scale.position(self, value: Int) -> F64 { @length(value - @low) }

@@ -6,6 +6,7 @@ import ../charges
 import ../estimates { max_trend, min_trend }
 import ../meter { Reading }
 import ../state
+import ./why { Why }
 
 pub view PaperBill() {
   live bill = state.bills[state.open_month]
@@ -41,6 +42,7 @@ pub view PaperBill() {
         <dd>{pounds(@total.abs())}</dd>
       </div>
     </dl>
+    <Why/>
   </article>
 }
 

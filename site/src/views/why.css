@@ -1,0 +1,22 @@
+#why { padding-top: 0.85rem; border-top: 1px dashed var(--muted-foreground); }
+h3 { margin-bottom: 0.6rem; font-size: 1.1rem; }
+ol { display: grid; gap: 0.55rem; margin: 0; padding: 0; list-style: none; }
+
+li {
+  display: grid;
+  grid-template-columns: 7rem 1fr 4.6rem;
+  align-items: center;
+  gap: 0 0.3rem;
+  margin: 0;
+  font-size: 0.85rem;
+}
+
+b { white-space: nowrap; }
+small { grid-column: 1 / -1; color: var(--muted-foreground); font-size: 0.78rem; line-height: 1.35; }
+.amount { text-align: right; }
+.track { position: relative; height: 0.8rem; background: var(--wash); }
+.bar { position: absolute; inset-block: 0; min-width: 1px; background: currentColor; }
+
+.cause-extra_use { color: var(--use); }
+.cause-price_change { color: var(--price); }
+.cause-catch_up { color: var(--catch-up); }

@@ -1,0 +1,142 @@
+// A staircase from the previous bill to the open one, with a step for each cause.
+import ../amounts { kwh, pounds, signed_pounds }
+import ../bills { Bill }
+import ../calendar
+import ../explanation { Explanation }
+import ../gaps
+import ../state
+import ../tariff { Pence, Tariff }
+import ./chart { Scale }
+
+type Cause = extra_use | price_change | catch_up
+
+pub view Why() {
+  live bill = state.bills[state.open_month]
+  live why = explanation.explain(state.home, state.open_month)
+  live previous = if state.open_month == 0 {
+    "last June"
+  } else {
+    calendar.name(@why.previous.month)
+  }
+
+  live after_use = @why.previous_total + @why.extra_use
+  live after_price = @after_use + @why.price_change
+  live scale = chart.scale_for([@why.previous_total, @after_use, @after_price, @why.total])
+
+  <section id="why">
+    <h3>{title(@why.total - @why.previous_total, @previous)}</h3>
+    <ol>
+      <Total
+        month={calendar.name(@why.previous.month)}
+        amount={@why.previous_total}
+        scale={@scale}
+      />
+      <Step
+        label="Extra use"
+        cause={:extra_use}
+        from={@why.previous_total}
+        amount={@why.extra_use}
+        scale={@scale}
+      >
+        "{own_units(@bill)} this month, against {own_units(@why.previous)} the month before."
+      </Step>
+      <Step
+        label="Price change"
+        cause={:price_change}
+        from={@after_use}
+        amount={@why.price_change}
+        scale={@scale}
+      >
+        {price_note(@why, state.home.prices)}
+      </Step>
+      <Step
+        label="Catch-up"
+        cause={:catch_up}
+        from={@after_price}
+        amount={@why.catch_up}
+        scale={@scale}
+      >
+        {catch_up_note(@bill, @why.previous, state.home.prices)}
+      </Step>
+      <Total month={calendar.name(@bill.month)} amount={@why.total} scale={@scale}/>
+    </ol>
+  </section>
+}
+
+view Total(month: Str, amount: Pence, scale: Scale) {
+  <li>
+    <b>"{month}'s bill"</b>
+    <Bar from={0} to={amount} scale={scale}/>
+    <b class="amount">{pounds(amount)}</b>
+  </li>
+}
+
+view Step(label: Str, cause: Cause, from: Pence, amount: Pence, scale: Scale, children: view()) {
+  <li class="cause-{cause.name}">
+    <b>{label}</b>
+    <Bar from={from} to={from + amount} scale={scale}/>
+    <b class="amount">{signed_pounds(amount)}</b>
+    <small>children()</small>
+  </li>
+}
+
+view Bar(from: Pence, to: Pence, scale: Scale) {
+  <span class="track">
+    <span
+      class="bar"
+      style.left="{scale.position(min(from, to))}%"
+      style.width="{scale.length((to - from).abs())}%"
+    ></span>
+  </span>
+}
+
+fn title(change: Pence, previous: Str) -> Text {
+  if change == 0 { return "Why it's the same as {previous}'s" }
+  direction = if change > 0 { "more" } else { "less" }
+  "Why it's {pounds(change.abs())} {direction} than {previous}'s"
+}
+
+// A month's use is only known for certain if the meter was read at both ends of it.
+fn own_units(bill: Bill) -> Text {
+  source = if bill.is_catch_up() {
+    "allotted"
+  } else if bill.is_read() {
+    "used"
+  } else {
+    "estimated"
+  }
+
+  "{kwh(bill.own_units())} {source}"
+}
+
+fn price_note(why: Explanation, prices: Tariff) -> Text {
+  if why.price_change == 0 {
+    return "This month's units would have cost the same a month ago."
+  }
+
+  "The price went from {prices.old_price}p to {prices.new_price}p on {calendar.date(prices.change_day)}."
+}
+
+// Two bills in a row can't both be catch-ups, since a catch-up follows an estimate.
+fn catch_up_note(bill: Bill, previous: Bill, prices: Tariff) -> Text {
+  if previous.is_catch_up() {
+    return "The last bill had a correction, which isn't repeated."
+  }
+
+  gap = gaps.ended_by(bill) else return "Neither bill corrects an earlier one."
+
+  months = calendar.span_name(gap.first, gap.last - 1)
+  units = bill.catch_up_units()
+  note = if units < 0 {
+    "{kwh(-units)} given back for {months}."
+  } else {
+    "{kwh(units)} added for {months}."
+  }
+
+  from_price = bill.catch_up_cost(prices) - units * prices.old_price
+  if from_price == 0 {
+    note
+  } else {
+    "{note} The new price accounts for {signed_pounds(from_price)} of this."
+  }
+}

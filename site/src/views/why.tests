@@ -1,0 +1,39 @@
+import test_tabs { css, open_tab }
+
+with test_tabs
+
+// January is 370 units at 24p. February has 132 more, its 502 cost 6p more each, and 758 are late.
+test "a price rise on 1 February gives the bill three causes, drawn end to end" {
+  tab = open_tab("/")
+  tab.type("Day of the price change", "215")
+  expect tab.is_visible("Why it's £243.72 more than January's")
+  expect tab.texts(css("#why .amount")) == ["£88.80", "+£31.68", "+£30.12", "+£181.92", "£332.52"]
+
+  track = tab.bounding_box(css(".cause-catch_up .track"))
+  bar = tab.bounding_box(css(".cause-catch_up .bar"))
+  expect (bar.width / track.width - 181.92 / 332.52).abs() < 0.01
+  expect ((bar.x - track.x) / track.width - 150.6 / 332.52).abs() < 0.01
+}
+
+test "a price rise earlier in the gap is shown as part of the catch-up" {
+  tab = open_tab("/")
+  expect tab.texts(css("#why small")) == [
+    "502 kWh allotted this month, against 370 kWh estimated the month before.",
+    "This month's units would have cost the same a month ago.",
+    "758 kWh added for September to January. The new price accounts for +£22.62 of this.",
+  ]
+}
+
+test "the bill after a catch-up falls back" {
+  tab = open_tab("/")
+  tab.click("March's bill, £126.00")
+  expect tab.is_visible("Why it's £229.14 less than February's")
+  expect tab.texts(css("#why .amount")) == ["£355.14", "−£24.60", "£0.00", "−£204.54", "£126.00"]
+}
+
+test "July is compared with what was really used last June" {
+  tab = open_tab("/")
+  tab.click("July's bill, £40.80")
+  expect tab.is_visible("Why it's £2.40 less than last June's")
+  expect tab.is_visible("170 kWh used this month, against 180 kWh used the month before.")
+}
