@@ -19,6 +19,7 @@
 
 html, body { background: var(--desk); font-variant-numeric: tabular-nums; }
 h1, h2, h3, p { margin: 0; }
+h1, h2, h3 { font-family: var(--font-heading); font-weight: 700; }
 
 .sheet {
   padding: 1.1rem clamp(0.9rem, 2vw, 1.5rem);
@@ -26,6 +27,10 @@ h1, h2, h3, p { margin: 0; }
   border-radius: 10px;
   background: var(--paper);
 }
+
+section.sheet { margin-top: 1.5rem; }
+section.sheet > h2 { font-size: 1.65rem; }
+.intro { max-width: 48rem; margin: 0.3rem 0 1rem; font-size: 0.95rem; }
 
 /* The numbered steps of the timeline */
 

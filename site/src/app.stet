@@ -5,6 +5,7 @@ import ./headline
 import ./state
 import ./stories { Story }
 import ./views/bill_chart { BillChart }
+import ./views/comparison { Comparison }
 import ./views/paper_bill { PaperBill }
 import ./views/prices { Prices }
 import ./views/sketch { Sketch }
@@ -39,6 +40,7 @@ view Page() {
       </div>
       <div class="post"><PaperBill/></div>
     </div>
+    <Comparison/>
     <tooltips.Tooltips/>
   </main>
 }

@@ -19,3 +19,6 @@ pub fn Gap.first_day(self) -> Day { calendar.first_day(@first) }
 pub fn Gap.day_after(self) -> Day { calendar.day_after(@last) }
 
 pub fn Gap.days(self) -> Int { @day_after() - @first_day() }
+
+// Whether the gap has days both before this one and from it on.
+pub fn Gap.is_divided_by(self, day: Day) -> Bool { @first_day() < day < @day_after() }

@@ -1,0 +1,126 @@
+// One gap close up, with its missed units placed in each of three ways.
+import ../amounts { kwh, pounds, signed_number }
+import ../calendar
+import ../gaps { Gap }
+import ../placements { Placement }
+import ../state
+import ../tariff { Pence, Tariff }
+import ./chart { Block, Figure, Scale }
+import ./prices { ChangeSlider }
+
+pub view Comparison() {
+  live all_gaps = gaps.find(state.bills)
+  live open_gap = @all_gaps.first_where(gap => gap.first <= state.open_month <= gap.last)
+  live shown = if @open_gap is none { @all_gaps.first() } else { @open_gap }
+
+  <section id="comparison" class="sheet">
+    <h2>"When were the missed units used?"</h2>
+    if @shown is some(gap) {
+      <CloseUp gap={gap}/>
+    } else {
+      <p class="intro">
+        "There's no gap to look into. Miss a visit, and leave a later one in place to end the gap."
+      </p>
+    }
+  </section>
+}
+
+view CloseUp(gap: Gap) {
+  live by_days = placements.by_method(state.home, gap, :days)
+  live by_season = placements.by_method(state.home, gap, :season)
+  live truth = placements.as_used(state.home, gap)
+  live scale = chart.scale_for(@by_days.missed + @by_season.missed + @truth.missed)
+  live metered = state.home.used[gap.first..gap.last + 1].sum()
+  live method = state.home.account.method
+
+  <p class="intro">{introduction(gap, @metered, @truth.missed.sum())}</p>
+  <div class="ways">
+    <Way title="By days" is_billed={@method == :days} gap={gap} placement={@by_days} scale={@scale}>
+      "Every day takes an equal share."
+      if @truth.missed.sum() < 0 { " No month gives back more than its estimate." }
+    </Way>
+    <Way
+      title="By season"
+      is_billed={@method == :season}
+      gap={gap}
+      placement={@by_season}
+      scale={@scale}
+    >
+      "The months that were heaviest last year take the most."
+    </Way>
+    <Way title="As you sketched it" is_billed={false} gap={gap} placement={@truth} scale={@scale}>
+      "What really happened, which the supplier never finds out."
+    </Way>
+    <div class="under">
+      <ChangeSlider
+        label="Day of the price change, within the gap"
+        from={gap.first_day()}
+        to={gap.day_after()}
+      />
+      <div class="span">
+        for month in gap.first..=gap.last {
+          <span class="month-name" style.flex-grow="{calendar.days_in(month)}">
+            {calendar.short_name(month)}
+          </span>
+        }
+      </div>
+      <p class="verdict">{verdict(gap, state.home.prices, @by_season.total - @by_days.total)}</p>
+    </div>
+  </div>
+}
+
+view Way(
+  title: Str,
+  is_billed: Bool,
+  gap: Gap,
+  placement: Placement,
+  scale: Scale,
+  children: view(),
+) {
+  live days = Scale { low: gap.first_day(), high: gap.day_after() }
+  live change_at = @days.position(state.home.prices.change_day.clamp(@days.low, @days.high))
+
+  <div class="way">
+    <div><h3>{title}</h3><small class="muted">children()</small></div>
+    <div class="span picture">
+      <span class="new-price" style.left="{@change_at}%"></span>
+      for i, units in placement.missed key i {
+        <span class="plot" style.flex-grow="{calendar.days_in(gap.first + i)}">
+          <span class="baseline" style.bottom="{scale.position(0)}%"></span>
+          <Block scale={scale} from={0} to={units} ink={:catch_up}/>
+          <Block scale={scale} from={units} to={0} ink={:refund}/>
+          <Figure scale={scale} above={max(units, 0)}>{signed_number(units)}</Figure>
+        </span>
+      }
+    </div>
+    <div class="outcome">
+      <small class="muted">
+        "{calendar.name(gap.last)}'s bill " if is_billed { "is" } else { "would be" }
+      </small>
+      <b class.is-billed={is_billed}>{pounds(placement.total)}</b>
+    </div>
+  </div>
+}
+
+fn introduction(gap: Gap, metered: Int, missed: Int) -> Text {
+  moved = "From {calendar.span_name(gap.first, gap.last)} the meter moved {kwh(metered)}"
+  if missed == 0 {
+    return "{moved}, just as last year's pattern predicted. There's nothing to spread."
+  }
+
+  direction = if missed > 0 { "more" } else { "less" }
+  "{moved}, which is {kwh(missed.abs())} {direction} than last year's pattern predicted. The dials say how much, but not when, so the supplier has to spread the difference over those months."
+}
+
+fn verdict(gap: Gap, prices: Tariff, season_extra: Pence) -> Text {
+  if season_extra != 0 {
+    direction = if season_extra > 0 { "more" } else { "less" }
+    "For the same units, the household owes {pounds(season_extra.abs())} {direction} by season than by days."
+  } else if prices.old_price == prices.new_price {
+    "The price doesn't change, so both ways cost the same."
+  } else if gap.is_divided_by(prices.change_day) {
+    "Both ways put as many units before the price change, so they cost the same."
+  } else {
+    "The whole gap has one price, so both ways cost the same. Drag the price change into it."
+  }
+}

@@ -1,0 +1,47 @@
+import test_tabs { css, open_tab }
+
+with test_tabs
+
+const slider = "Day of the price change, within the gap"
+
+// As sketched, 270 of the missed units came before the price rise, and not 381 or 468.
+test "the missed units are shown in three ways, each with its bill" {
+  tab = open_tab("/")
+  expect tab.has_text(css("#comparison .intro"), "moved 2,710 kWh, which is 930 kWh more")
+  figures = tab.texts(css(".way .figure"))
+  expect figures[..6] == ["+154", "+159", "+155", "+159", "+159", "+144"]
+  expect figures[6..12] == ["+99", "+126", "+156", "+183", "+194", "+172"]
+  expect figures[12..] == ["+20", "+90", "+160", "+220", "+240", "+200"]
+  expect tab.texts(css(".outcome b")) == ["£349.92", "£355.14", "£361.80"]
+  expect tab.texts(css(".outcome .is-billed")) == ["£355.14"]
+  expect tab.has_text(css(".verdict"), "owes £5.22 more by season than by days")
+}
+
+test "a price cut turns the verdict round" {
+  tab = open_tab("/")
+  tab.type("New price", "14")
+  tab.press("enter")
+  expect tab.has_text(css(".verdict"), "owes £8.70 less by season than by days")
+}
+
+test "the two sliders move together, and at the gap's edge all three ways agree" {
+  tab = open_tab("/")
+  tab.type(slider, "62")
+  expect tab.value("Day of the price change") == "62"
+  expect tab.texts(css(".outcome b")) == ["£378.00", "£378.00", "£378.00"]
+  expect tab.has_text(css(".verdict"), "The whole gap has one price")
+}
+
+test "of two gaps, the one with the open bill is shown" {
+  tab = open_tab("/")
+  tab.click("Meter visit at the end of November")
+  expect tab.has_text(css("#comparison .intro"), "From December to February")
+  tab.click("October's bill, £57.60")
+  expect tab.has_text(css("#comparison .intro"), "From September to November")
+}
+
+test "visits that are missed to the end of the year leave no gap to look into" {
+  tab = open_tab("/")
+  tab.click("Still to come")
+  expect tab.has_text(css("#comparison .intro"), "There's no gap") and tab.count(css(".way")) == 0
+}
