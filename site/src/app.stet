@@ -6,9 +6,11 @@ import ./state
 import ./stories { Story }
 import ./views/bill_chart { BillChart }
 import ./views/comparison { Comparison }
+import ./views/ledger { Ledger }
 import ./views/paper_bill { PaperBill }
 import ./views/prices { Prices }
 import ./views/sketch { Sketch }
+import ./views/small_print { SmallPrint }
 import ./views/visits { Visits }
 
 type Command = undo | redo | cancel
@@ -41,6 +43,10 @@ view Page() {
       <div class="post"><PaperBill/></div>
     </div>
     <Comparison/>
+    <div class="desk">
+      <Ledger/>
+      <SmallPrint/>
+    </div>
     <tooltips.Tooltips/>
   </main>
 }

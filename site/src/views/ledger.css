@@ -1,0 +1,2 @@
+.behind { color: var(--catch-up); font-weight: 700; }
+.ahead { color: var(--refund); font-weight: 700; }

@@ -1,0 +1,27 @@
+import ../estimates { max_trend, min_trend }
+
+pub view SmallPrint() {
+  <section class="sheet">
+    <h2>"How this supplier works"</h2>
+    <h3>"An estimate only looks back"</h3>
+    <p>
+      "It's the same month of last year, scaled by how this year's real readings have compared so far, "
+      "within {min_trend}% to {max_trend}%. Redraw a later month, and no earlier bill moves."
+    </p>
+    <h3>"The meter has the last word"</h3>
+    <p>
+      "Between two real readings you're billed for exactly what the dials moved, even if they roll over. "
+      "That's why “Unbilled so far” goes back to 0 at every reading."
+    </p>
+    <h3>"Late units keep their own month's price"</h3>
+    <p>
+      "The missed units are spread over the whole gap. The last month's share counts as its own use, "
+      "and the rest is catch-up. If the price changes during a month, that month is divided by its days."
+    </p>
+    <h3>"Your own bill will differ"</h3>
+    <p>
+      "There's no standing charge or tax here, and no limit on how far back a supplier can bill. "
+      "But the cure is the same: when a bill says “estimated”, send in a reading."
+    </p>
+  </section>
+}
