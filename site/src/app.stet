@@ -1,6 +1,9 @@
 import icons { Icon }
+import site
 import widgets/shortcuts
+import widgets/toasts
 import widgets/tooltips
+import ./address
 import ./headline
 import ./state
 import ./stories { Story }
@@ -12,6 +15,8 @@ import ./views/prices { Prices }
 import ./views/sketch { Sketch }
 import ./views/small_print { SmallPrint }
 import ./views/visits { Visits }
+
+const config = site.Config { base: "./" }
 
 type Command = undo | redo | cancel
 
@@ -47,6 +52,7 @@ view Page() {
       <Ledger/>
       <SmallPrint/>
     </div>
+    <toasts.ToastList/>
     <tooltips.Tooltips/>
   </main>
 }
@@ -78,6 +84,9 @@ view Toolbar() {
       on.click={run(:redo)}
     >
       <Icon name={icons.redo_2}/>
+    </button>
+    <button class="ghost" on.click={address.copy_link()}>
+      <Icon name={icons.link}/>"Copy link"
     </button>
   </div>
 }

@@ -11,7 +11,8 @@ pub data Headline { main: Text, detail: Text }
 // The month with the largest catch-up, or with the most units if there's no catch-up. Prices play
 // no part, so that the page doesn't jump to another gap while a price change is being dragged.
 pub fn startling_month(home: Household) -> Month {
-  found = home.bills().max_by(bill => (bill.catch_up_units().abs(), bill.units()))
+  sent = home.bills()
+  found: read Bill? = sent.max_by(bill => (bill.catch_up_units().abs(), bill.units()))
   found?.month else panic("a year has twelve bills")
 }
 

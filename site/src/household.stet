@@ -1,11 +1,12 @@
 // Everything that the reader can change: what a household really used, and what its supplier saw.
+import json { Json }
 import ./bills { Bill }
 import ./calendar { month_count }
 import ./meter { MonthlyUnits, Reading }
 import ./supplier { Account }
 import ./tariff { Tariff }
 
-pub data Household {
+pub data Household is Json {
   used: [MonthlyUnits; 12],
   // Whether the meter was read on each month's last day.
   visited: [Bool; 12],

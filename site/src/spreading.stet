@@ -1,5 +1,6 @@
 // A real reading says how many units the estimates missed, but not when they were used. This file
 // decides which months they go in.
+import json { Json }
 import ./meter { MonthlyUnits, Units }
 import ./shares { share }
 
@@ -7,6 +8,8 @@ pub table Method | label: Str {
   days           | "By days"
   season         | "By season"
 }
+
+Method is Json
 
 // Corrects the estimates so that they add up to `metered`. Each month takes a share of the missed
 // units in proportion to its weight. If the estimates were too high, a month gives units back until

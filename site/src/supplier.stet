@@ -1,5 +1,6 @@
 // How the supplier works out a year's bills. It never sees what the household really used, but only
 // the readings that were taken.
+import json { Json }
 import ./bills { Bill, Correction, Settlement }
 import ./calendar { Month, month_count }
 import ./estimates
@@ -7,7 +8,7 @@ import ./meter { MonthlyUnits, Reading }
 import ./spreading { Method }
 
 // What the supplier knows as the year begins.
-pub data Account { opening: Reading, last_year: [MonthlyUnits; 12], method: Method }
+pub data Account is Json { opening: Reading, last_year: [MonthlyUnits; 12], method: Method }
 
 // Each month has the reading from its last day, or none if that visit was missed.
 pub fn Account.bill_year(self, readings: [Reading?; 12]) -> List<Bill> {

@@ -1,4 +1,5 @@
 // What units cost. Prices are whole pence and units are whole, so money is never rounded.
+import json { Json }
 import ./calendar { Day, Month }
 import ./meter { Units }
 import ./shares { share }
@@ -7,7 +8,7 @@ pub type Pence = Int
 pub type Price = Int where 1 <= it <= 99, "Enter a whole number of pence, from 1 to 99."
 
 // The new price applies from the start of `change_day`.
-pub data Tariff { old_price: Price, new_price: Price, change_day: Day }
+pub data Tariff is Json { old_price: Price, new_price: Price, change_day: Day }
 
 // Some units, by the price that they're charged at. They're negative when they're given back.
 pub data Split { at_old: Int, at_new: Int }

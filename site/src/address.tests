@@ -1,0 +1,41 @@
+import test_tabs { open_tab, wait }
+import ./stories { Story }
+
+with test_tabs
+
+test "a change outlasts a reload, and so does changing it back" {
+  tab = open_tab("/")
+  tab.click("By days")
+  wait(1s)
+  tab.reload()
+  expect tab.is_visible("February's bill, £349.92")
+  tab.click("By season")
+  wait(1s)
+  tab.reload()
+  expect tab.is_visible("February's bill, £355.14")
+}
+
+test "a link that's copied straight after a change has that change" {
+  tab = open_tab("/")
+  tab.click("A winter away")
+  tab.click("Copy link")
+  copied = tab.copied() else panic("nothing was copied")
+  fragment = copied.cut('#').1 else ""
+  friend = open_tab("/#{fragment}", browser: "friend")
+  expect friend.is_visible("March's bill is a refund of £230.94.")
+}
+
+test "keeping the address up to date adds no steps to undo, and loses none to redo" {
+  tab = open_tab("/")
+  tab.click("By days")
+  wait(1s)
+  tab.click("Undo")
+  wait(1s)
+  expect tab.is_disabled("Undo") and tab.is_enabled("Redo")
+}
+
+test "a link that was cut short says so, and the page still works" {
+  tab = open_tab("/#{links.write(Story.away.household()).first_bytes(100)}")
+  expect tab.is_visible("That link is damaged, so its household couldn't be opened.")
+  expect tab.is_visible("February's bill, £355.14")
+}
