@@ -1,10 +1,11 @@
 // Why a bill differs from the one before it.
 import ./bills { Bill, Settlement }
 import ./calendar { Month, month_count }
+import ./gaps
 import ./household { Household }
 import ./meter
 import ./supplier { Account }
-import ./tariff { Pence, Tariff }
+import ./tariff { Pence, Price, Tariff }
 
 pub type Explanation {
   pub readonly previous: Bill,
@@ -13,11 +14,19 @@ pub type Explanation {
   // The change in the month's own units, at the previous month's prices.
   pub readonly extra_use: Pence,
   // What this month's own units cost, beyond what they would have at the previous month's prices.
-  pub readonly price_change: Pence,
-  // This bill's corrections to earlier months, less any that were on the previous bill.
+  pub readonly price_on_own: Pence,
+  // What earlier months' units cost, beyond what they would have at the last real reading.
+  pub readonly price_on_late: Pence,
+  // Those late units at that reading's price, less any correction on the previous bill.
   pub readonly catch_up: Pence,
 }
-  claim @extra_use + @price_change + @catch_up == @total - @previous_total
+  claim @extra_use + @price_on_own + @price_on_late + @catch_up == @total - @previous_total
+
+pub fn Explanation.price_change(self) -> Pence {
+  claim @extra_use + result + @catch_up == @total - @previous_total
+
+  @price_on_own + @price_on_late
+}
 
 pub fn explain(home: Household, month: Month) -> Explanation {
   claim result.total == home.bills()[month].total(home.prices)
@@ -43,25 +52,33 @@ fn last_june(account: Account) -> Bill {
   Bill { month, trend: 100, estimate: own_units, settlement }
 }
 
-// No part is worked out as whatever the others leave, and none is blamed unless its cause is there.
+pub fn price_at_last_reading(bill: Bill, prices: Tariff) -> Price {
+  first_month = gaps.ended_by(bill)?.first else bill.month
+  prices.price_on(calendar.first_day(first_month))
+}
+
+// Nothing is blamed for the change unless that cause is really there.
 fn compare(previous: Bill, previous_prices: Tariff, bill: Bill, prices: Tariff) -> Explanation {
   claim result.total == bill.total(prices)
     and result.previous_total == previous.total(previous_prices)
   claim if bill.own_units() == previous.own_units() { result.extra_use == 0 }
   claim if prices.only_price(bill.month) is some(price)
       and previous_prices.only_price(previous.month) == price {
-    result.price_change == 0
+    result.price_on_own == 0
   }
 
+  claim if not bill.is_catch_up() { result.price_on_late == 0 }
   claim if not bill.is_catch_up() and not previous.is_catch_up() { result.catch_up == 0 }
 
   at_previous_prices = previous_prices.cost(previous.month, bill.own_units())
+  late_cost = bill.catch_up_units() * price_at_last_reading(bill, prices)
   Explanation {
     previous,
     previous_total: previous.total(previous_prices),
     total: bill.total(prices),
     extra_use: at_previous_prices - previous.own_cost(previous_prices),
-    price_change: bill.own_cost(prices) - at_previous_prices,
-    catch_up: bill.catch_up_cost(prices) - previous.catch_up_cost(previous_prices),
+    price_on_own: bill.own_cost(prices) - at_previous_prices,
+    price_on_late: bill.catch_up_cost(prices) - late_cost,
+    catch_up: late_cost - previous.catch_up_cost(previous_prices),
   }
 }

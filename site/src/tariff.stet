@@ -28,6 +28,10 @@ pub fn Tariff.split(self, month: Month, units: Units) -> Split {
   Split { at_old, at_new: units - at_old }
 }
 
+pub fn Tariff.price_on(self, day: Day) -> Price {
+  if day < @change_day { @old_price } else { @new_price }
+}
+
 // The price for the whole of a month, or none if it changes partway through.
 pub spec fn Tariff.only_price(self, month: Month) -> Price? {
   if @old_price == @new_price or @change_day >= calendar.day_after(month) { return @old_price }

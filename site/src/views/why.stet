@@ -20,7 +20,7 @@ pub view Why() {
   }
 
   live after_use = @why.previous_total + @why.extra_use
-  live after_price = @after_use + @why.price_change
+  live after_price = @after_use + @why.price_change()
   live scale = chart.scale_for([@why.previous_total, @after_use, @after_price, @why.total])
 
   <section id="why">
@@ -32,7 +32,7 @@ pub view Why() {
         scale={@scale}
       />
       <Step
-        label="Extra use"
+        label={if @why.extra_use < 0 { "Less use" } else { "Extra use" }}
         cause={:extra_use}
         from={@why.previous_total}
         amount={@why.extra_use}
@@ -44,7 +44,7 @@ pub view Why() {
         label="Price change"
         cause={:price_change}
         from={@after_use}
-        amount={@why.price_change}
+        amount={@why.price_change()}
         scale={@scale}
       >
         {price_note(@why, state.home.prices)}
@@ -110,11 +110,19 @@ fn own_units(bill: Bill) -> Text {
 }
 
 fn price_note(why: Explanation, prices: Tariff) -> Text {
-  if why.price_change == 0 {
-    return "This month's units would have cost the same a month ago."
+  var effects = List<Text>()
+  if why.price_on_own != 0 {
+    effects.push("{signed_pounds(why.price_on_own)} on this month's units")
   }
 
-  "The price went from {prices.old_price}p to {prices.new_price}p on {calendar.date(prices.change_day)}."
+  if why.price_on_late != 0 {
+    effects.push("{signed_pounds(why.price_on_late)} on the catch-up units")
+  }
+
+  if effects.is_empty() { return "No change of price comes into it." }
+
+  listed = effects.join(" and ")
+  "Going from {prices.old_price}p to {prices.new_price}p on {calendar.date(prices.change_day)} means {listed}."
 }
 
 // Two bills in a row can't both be catch-ups, since a catch-up follows an estimate.
@@ -125,18 +133,9 @@ fn catch_up_note(bill: Bill, previous: Bill, prices: Tariff) -> Text {
 
   gap = gaps.ended_by(bill) else return "Neither bill corrects an earlier one."
 
-  months = calendar.span_name(gap.first, gap.last - 1)
   units = bill.catch_up_units()
-  note = if units < 0 {
-    "{kwh(-units)} given back for {months}."
-  } else {
-    "{kwh(units)} added for {months}."
-  }
-
-  from_price = bill.catch_up_cost(prices) - units * prices.old_price
-  if from_price == 0 {
-    note
-  } else {
-    "{note} The new price accounts for {signed_pounds(from_price)} of this."
-  }
+  verb = if units < 0 { "given back" } else { "added" }
+  months = calendar.span_name(gap.first, gap.last - 1)
+  price = explanation.price_at_last_reading(bill, prices)
+  "{kwh(units.abs())} {verb} for {months}, at the {price}p that the gap began with."
 }

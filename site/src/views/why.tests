@@ -15,12 +15,13 @@ test "a price rise on 1 February gives the bill three causes, drawn end to end" 
   expect ((bar.x - track.x) / track.width - 150.6 / 332.52).abs() < 0.01
 }
 
-test "a price rise earlier in the gap is shown as part of the catch-up" {
+test "a price rise earlier in the gap is kept apart from the catch-up" {
   tab = open_tab("/")
+  expect tab.texts(css("#why .amount"))[1..4] == ["+£39.60", "+£22.62", "+£181.92"]
   expect tab.texts(css("#why small")) == [
     "502 kWh allotted this month, against 370 kWh estimated the month before.",
-    "This month's units would have cost the same a month ago.",
-    "758 kWh added for September to January. The new price accounts for +£22.62 of this.",
+    "Going from 24p to 30p on 1 December means +£22.62 on the catch-up units.",
+    "758 kWh added for September to January, at the 24p that the gap began with.",
   ]
 }
 
