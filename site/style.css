@@ -7,6 +7,7 @@
   --font-dials: ui-monospace, Menlo, Consolas, "Liberation Mono", monospace;
   --desk: light-dark(#f2ede2, #161513);
   --paper: light-dark(#fffefb, #23211e);
+  --background: var(--paper);
   --wash: light-dark(#f5f1e8, #302d28);
   --rule: light-dark(#e2dccd, #45413a);
 
@@ -83,6 +84,8 @@ input:invalid { outline: 2px solid var(--catch-up); }
   translate: -50%;
   font-size: 0.78rem;
   white-space: nowrap;
+  -webkit-text-stroke: 3px var(--paper);
+  paint-order: stroke;
 }
 
 .legend {

@@ -36,11 +36,12 @@ h1 { font-size: clamp(2rem, 4vw, 2.6rem); letter-spacing: -0.02em; }
 #headline .main { font: 700 1.65rem/1.2 var(--font-heading); }
 
 @media (max-width: 68rem) {
-  .desk { grid-template-columns: minmax(0, 1fr); }
+  .desk { grid-template-columns: minmax(0, 1fr); gap: 0; }
+  .post { width: min(100%, 32rem); margin: 1.5rem auto 0; }
 }
 
 @media (max-width: 46rem) {
   .setting { height: 3lh; margin-bottom: 0; }
-  #headline { height: 8rem; }
+  #headline { height: 7.5rem; font-size: 0.8rem; }
   #headline .main { font-size: 1.35rem; }
 }

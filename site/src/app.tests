@@ -1,4 +1,6 @@
 import test_tabs { css, open_tab }
+import ./household { Household }
+import ./links
 
 with test_tabs
 
@@ -8,7 +10,7 @@ test "the page opens on a bill that tripled" {
   tab = open_tab("/")
   expect tab.texts(css("#headline p")) == [
     "February's bill is £355.14, 3.2 times January's.",
-    "£204.54 of it is for earlier months, which were estimated too low.",
+    "£204.54 of it is for earlier months, which had only been estimated.",
   ]
   expect tab.texts(css("#bills .figure")).join(" ")
     == "£41 £41 £46 £58 £72 £105 £111 £355 £126 £87 £63 £54"
@@ -37,4 +39,34 @@ test "a gap that never ends leaves units unbilled" {
     "The correction hasn't arrived yet.",
     "The year ends with 1,120 kWh used but not billed, waiting for the next real reading.",
   ]
+}
+
+test "every story fits a phone" {
+  tab = open_tab("/")
+  tab.resize(360, 740)
+  for story in Story.all {
+    tab.click(story.title)
+    expect not tab.overflows_horizontally(css("html"))
+  }
+}
+
+fn pence(shown: Str) -> Int {
+  digits = shown.replace("−", "-").replace("£", "").replace(",", "").replace(".", "")
+  digits.to_int() else panic("that isn't an amount of money")
+}
+
+test "for any household, the amounts on the page add up" (home: Household) {
+  set_time_limit(120s)
+  tab = open_tab("/#{links.write(home)}")
+  steps = tab.texts(css("#why .amount")).map(shown => pence(shown))
+  expect steps.size == 5 and steps[..4].sum() == steps[4]
+  expect tab.texts(css(".charge dd")).sum(shown => pence(shown)) == steps[4]
+  for month, unbilled in tab.texts(css("#ledger td:nth-child(5)")) {
+    if home.visited[month] { expect unbilled == "0" }
+  }
+}
+
+test "clicking and typing at random breaks nothing" {
+  set_time_limit(120s)
+  open_tab("/").run_random_steps(80)
 }

@@ -24,9 +24,9 @@ pub fn of(home: Household) -> Headline {
 
   if catch_up != 0 {
     cause = if catch_up > 0 {
-      "{pounds(catch_up)} of it is for earlier months, which were estimated too low."
+      "{pounds(catch_up)} of it is for earlier months, which had only been estimated."
     } else {
-      "It gives back {pounds(-catch_up)} for earlier months, which were estimated too high."
+      "It gives back {pounds(-catch_up)} for earlier months, which had only been estimated."
     }
 
     detail = if waiting is some(more) { "{cause} {more}" } else { cause }

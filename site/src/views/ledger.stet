@@ -42,10 +42,10 @@ pub view Ledger() {
       "Over the year the household used {kwh(@rows.sum(row => row.used))}, "
       "and was billed {pounds(@rows.sum(row => row.total))} for {kwh(@rows.sum(row => row.billed))}."
     </p>
-    <data_table.Table table={@table} label="The year's bills" cards={false} class="pin-first">
+    <data_table.Table table={@table} label="The year's bills" cards={false}>
       view cell(row, field) {
         match field {
-          "month" => "{calendar.name(row.month)}"
+          "month" => "{calendar.short_name(row.month)}"
           "billed" => "{number(row.billed)}"
           "unbilled" => <span class.behind={row.unbilled > 0} class.ahead={row.unbilled < 0}>
             {signed_number(row.unbilled)}

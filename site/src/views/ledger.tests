@@ -6,8 +6,7 @@ test "unbilled units build up through the gap, and the reading clears them" {
   tab = open_tab("/")
   expect tab.texts(css("#ledger td:nth-child(5)")).join(" ")
     == "0 0 +20 +110 +270 +490 +730 0 0 0 0 0"
-  expect tab.texts(css("#ledger td"))[42..48]
-    == ["February", "44250", "530", "1,260", "0", "£355.14"]
+  expect tab.texts(css("#ledger td"))[42..48] == ["Feb", "44250", "530", "1,260", "0", "£355.14"]
   expect tab.has_text(
     css("#ledger .intro"),
     "used 4,150 kWh, and was billed £1,157.94 for 4,150 kWh.",

@@ -1,7 +1,8 @@
 /* The mask gives the bill a torn edge. */
 #paper {
   display: grid;
-  gap: 0.85rem;
+  grid-template-columns: minmax(0, 1fr);
+  gap: 1.1rem;
   padding: 1.1rem 1.35rem 1.9rem;
   border-top: 6px solid var(--use);
   border-radius: 4px 4px 0 0;

@@ -28,3 +28,7 @@
 
 .on-last-year .this-year { opacity: 0.25; }
 .on-last-year .last-year { background: color-mix(in srgb, var(--foreground) 22%, transparent); }
+
+@media (max-width: 46rem) {
+  .hint { max-width: 6rem; line-height: 1.25; }
+}

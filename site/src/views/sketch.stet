@@ -32,7 +32,7 @@ pub view Sketch() {
         }
       </div>
       <ul class="legend">
-        <Key ink={:last_year}>"Last year's use"</Key>
+        <Key ink={:last_year}>"A year ago"</Key>
         <Key ink={:estimated}>"Estimate"</Key>
         <Key ink={:catch_up}>"Missed by it"</Key>
         <Key ink={:given_back}>"Never used"</Key>
@@ -75,7 +75,7 @@ view Pad(year: Year) {
     on.pointerup={finish(event, true)}
     on.pointercancel={finish(event, false)}
   >
-    <span class="hint">"kWh a month. Drag across the bars to redraw them."</span>
+    if state.story is not none { <span class="hint">"kWh a month. Drag to redraw."</span> }
     for bill in state.bills key bill.month { <UseColumn bill={bill} year={year}/> }
   </div>
 }

@@ -1,6 +1,6 @@
 #why { padding-top: 0.85rem; border-top: 1px dashed var(--muted-foreground); }
 h3 { margin-bottom: 0.6rem; font-size: 1.1rem; }
-ol { display: grid; gap: 0.55rem; margin: 0; padding: 0; list-style: none; }
+ol { display: grid; gap: 0.75rem; margin: 0; padding: 0; list-style: none; }
 
 li {
   display: grid;
