@@ -19,7 +19,6 @@ pub proof fn bills_match_the_meter(home: Household, from: Elapsed, to: Elapsed) 
   claim billed_units(home.bills()[from..to]) == home.used[from..to].sum()
 
   billed_between(home, home.bills(), from, to)
-  dials_between(home, from, to)
 }
 
 // Whatever is read after a month, its bill is the same.

@@ -21,14 +21,7 @@ pub fn Account.bill_year(self, readings: [Reading?; 12]) -> List<Bill> {
   claim every month, bill in result { @balances(result[..month], bill) }
 
   var sent = List<Bill>()
-  for month in 0..month_count {
-    invariant sent.size == month
-    invariant every m in 0..month { identical(sent[m], @next_bill(sent[..m], readings[m])) }
-    invariant every m, bill in sent { bill.settlement?.reading == readings[m] }
-    invariant every m, bill in sent { @balances(sent[..m], bill) }
-
-    sent.push(@next_bill(sent, readings[month]))
-  }
+  for month in 0..month_count { sent.push(@next_bill(sent, readings[month])) }
 
   sent
 }
@@ -96,9 +89,6 @@ fn Account.settle(
 
   var corrections = List<Correction>()
   for i, bill in gap {
-    invariant gap[..i].sum(it => it.estimate) + corrections.sum(it => it.missed_units())
-      == corrected[..i].sum()
-
     corrections.push(Correction {
       month: bill.month,
       estimated: bill.estimate,

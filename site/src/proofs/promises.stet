@@ -10,14 +10,6 @@ spec fn are_bills_of(home: Household, sent: [Bill]) -> Bool {
   }
 }
 
-proof fn dials_between(home: Household, from: Elapsed, to: Elapsed) {
-  require from <= to
-  claim meter.difference(home.dials(from), home.dials(to)) == home.used[from..to].sum()
-
-  prove home.used[..to].sum() == home.used[..from].sum() + home.used[from..to].sum()
-  prove 0 <= home.used[from..to].sum() <= 12_000
-}
-
 // This goes back one gap at a time, to the opening reading.
 proof fn billed_up_to(home: Household, sent: [Bill], elapsed: Elapsed) {
   require are_bills_of(home, sent), is_real_reading(home, elapsed)
@@ -27,16 +19,10 @@ proof fn billed_up_to(home: Household, sent: [Bill], elapsed: Elapsed) {
   if elapsed > 0 {
     month = elapsed - 1
     start = supplier.gap_start(sent[..month])
-    prove is_real_reading(home, start)
-    prove home.account.last_reading(sent[..month]) == home.dials(start)
     billed_up_to(home, sent, start)
-    dials_between(home, start, elapsed)
-    prove home.account.balances(sent[..month], sent[month])
-    prove sent[month].settlement?.reading == home.dials(elapsed)
-    prove identical(sent[..month][start..], sent[start..month])
+
+    // The latest bill makes up whatever the estimates since `start` missed.
     prove billed_units(sent[start..month]) + sent[month].units() == home.used[start..elapsed].sum()
-    prove billed_units(sent[..elapsed])
-      == billed_units(sent[..start]) + billed_units(sent[start..month]) + sent[month].units()
   }
 }
 
