@@ -45,3 +45,15 @@ test "visits that are missed to the end of the year leave no gap to look into" {
   tab.click("Still to come")
   expect tab.has_text(css("#comparison .intro"), "There's no gap") and tab.count(css(".way")) == 0
 }
+
+test "the new price is shaded from its day on, over bars that are to scale" {
+  tab = open_tab("/")
+  tab.type(slider, "92")
+  picture = tab.bounding_box(css(".way:nth-child(3) .picture"))
+  shade = tab.bounding_box(css(".way:nth-child(3) .new-price"))
+  expect (shade.x - picture.x - picture.width * 30.0 / 181.0).abs() < 1.0
+
+  october = tab.bounding_box(css(".way:nth-child(3) .plot:nth-child(3) .block"))
+  january = tab.bounding_box(css(".way:nth-child(3) .plot:nth-child(6) .block"))
+  expect (october.height / january.height - 90.0 / 240.0).abs() < 0.01
+}

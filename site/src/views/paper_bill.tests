@@ -40,3 +40,12 @@ test "an estimate follows an earlier reading, and not a later one" {
   expect tab.has_text(css(".basis"), "come to 103% of last year's")
   expect tab.texts(css(".charge dt")) == ["November 309 kWh at 24p"]
 }
+
+test "an estimate says when it has been held to a limit" {
+  tab = open_tab("/")
+  tab.click("A price rise in the gap")
+  tab.click("December's bill, £248.00")
+  tab.press_in("Use in July this year", "end")
+  expect tab.has_text(css(".basis"), "the limit of 200%. No estimate goes above 1,000 kWh.")
+  expect tab.texts(css(".charge dt")) == ["December 1,000 kWh at 40p"]
+}

@@ -47,3 +47,14 @@ test "the prices can be changed, but only to whole pence from 1 to 99" {
   tab.press("enter")
   expect tab.is_visible("July's bill, £17.00")
 }
+
+test "the handle and the gap's bracket line up with the months of the bills" {
+  tab = open_tab("/")
+  september = tab.bounding_box("September's bill, £45.60")
+  december = tab.bounding_box("December's bill, £105.00")
+  march = tab.bounding_box("March's bill, £126.00")
+  handle = tab.bounding_box(css(".step .handle"))
+  bracket = tab.bounding_box(css(".gaps > span"))
+  expect (handle.x + handle.width / 2.0 - december.x).abs() < 1.0
+  expect (bracket.x - september.x).abs() < 1.0 and (bracket.x + bracket.width - march.x).abs() < 1.0
+}

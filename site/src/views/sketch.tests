@@ -78,4 +78,7 @@ test "January's bar has the 240 missed units on top of its estimate of 370" {
   missed = tab.bounding_box(css("#sketch > :nth-of-type(7) .ink-catch_up"))
   expect (estimate.height - 370.0 * unit).abs() < 0.5
   expect (missed.height - 240.0 * unit).abs() < 0.5
+
+  last_year = tab.bounding_box(css("#sketch > :nth-of-type(7) .last-year"))
+  expect (last_year.y - estimate.y).abs() < 0.5
 }
