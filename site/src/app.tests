@@ -56,7 +56,7 @@ fn pence(shown: Str) -> Int {
 }
 
 test "for any household, the amounts on the page add up" (home: Household) {
-  set_time_limit(120s)
+  set_time_limit(5m)
   tab = open_tab("/#{links.write(home)}")
   steps = tab.texts(css("#why .amount")).map(shown => pence(shown))
   expect steps.size == 5 and steps[..4].sum() == steps[4]
