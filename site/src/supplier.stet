@@ -12,7 +12,7 @@ pub data Account is Json { opening: Reading, last_year: [MonthlyUnits; 12], meth
 
 // Each month has the reading from its last day, or none if that visit was missed.
 pub fn Account.bill_year(self, readings: [Reading?; 12]) -> List<Bill> {
-  claim result.size == month_count
+  claim result.size == month_count and @could_have_sent(result)
   claim every month in 0..month_count {
     identical(result[month], @next_bill(result[..month], readings[month]))
   }
@@ -29,6 +29,8 @@ pub fn Account.bill_year(self, readings: [Reading?; 12]) -> List<Bill> {
 // This is given the bills so far and today's reading, so it has no way to see a later one.
 pub fn Account.next_bill(self, sent: [Bill], reading: Reading?) -> Bill {
   require sent.size < month_count
+  proved require @could_have_sent(sent)
+  claim result.estimate <= 2 * @last_year[sent.size]
   claim result.month == sent.size and result.settlement?.reading == reading
   claim @balances(sent, result)
 
@@ -41,6 +43,13 @@ pub fn Account.next_bill(self, sent: [Bill], reading: Reading?) -> Bill {
   proof sum_same(sent[start..], bill => bill.units(), bill => bill.estimate)
   settlement = @settle(start, sent[start..], estimate, @last_reading(sent), today)
   Bill { month, trend, estimate, settlement }
+}
+
+// The bills run from July without a break, and none is estimated at over twice last year's month.
+pub spec fn Account.could_have_sent(self, sent: [Bill]) -> Bool {
+  sent.size <= month_count and every month, bill in sent {
+    bill.month == month and bill.estimate <= 2 * @last_year[month]
+  }
 }
 
 // A bill with a real reading brings the units since the last one up to the meter's difference.
@@ -76,6 +85,8 @@ fn Account.settle(
   reading: Reading,
 ) -> Settlement {
   require start + gap.size < month_count
+  proved require every i, bill in gap { bill.estimate <= 2 * @last_year[start + i] }
+  proved require own_estimate <= 2 * @last_year[start + gap.size]
   claim result.earlier == earlier and result.reading == reading
   claim gap.sum(bill => bill.estimate)
       + result.corrections.sum(it => it.missed_units())

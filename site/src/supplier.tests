@@ -49,3 +49,18 @@ test "a home that stood empty last year is spread by days" {
   sent = Account { opening: 0, last_year: [0; 12], method: :season }.bill_year(readings)
   expect sent[2].own_units() == 300 and sent[2].catch_up_units() == 620
 }
+
+test "by season, a month that was empty last year takes no units and gives none back" {
+  account = Account {
+    opening: 0,
+    last_year: [300, 0, 100, 0, 0, 0, 0, 0, 0, 0, 0, 0],
+    method: :season,
+  }
+
+  var readings: [Reading?; 12] = [none; 12]
+  quarter = each(0, 10, 200)
+  readings[2] = 4 * quarter
+  settlement = account.bill_year(readings)[2].settlement else panic("the meter was read")
+  expect settlement.corrections.map(it => it.corrected) == [3 * quarter, 0]
+  expect settlement.own_units == quarter
+}

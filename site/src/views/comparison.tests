@@ -1,4 +1,6 @@
 import test_tabs { css, open_tab }
+import ../links
+import ../stories { Story }
 
 with test_tabs
 
@@ -15,6 +17,20 @@ test "the missed units are shown in three ways, each with its bill" {
   expect tab.texts(css(".outcome b")) == ["£349.92", "£355.14", "£361.80"]
   expect tab.texts(css(".outcome .is-billed")) == ["£355.14"]
   expect tab.has_text(css(".verdict"), "owes £5.22 more by season than by days")
+}
+
+// September and October give back all that they have. The other 1,460 units are shared by 92 days.
+test "by days, months of one length give back the same, even once others have run out" {
+  var home = Story.price_rise.household()
+  home.used = [120, 120, 60, 60, 60, 60, 60, 580, 460, 300, 180, 130]
+  home.visited = [true, true, false, false, false, false, true, true, true, true, true, true]
+  home.account.method = :days
+  home.prices.change_day = calendar.first_day(6)
+
+  tab = open_tab("/#{links.write(home)}")
+  expect tab.texts(css(".way .figure"))[..5] == ["−170", "−300", "−476", "−492", "−492"]
+  expect tab.has_text(css(".way:nth-child(1)"), "No month gives back more than its estimate.")
+  expect tab.is_visible("January's bill is a refund of £249.16.")
 }
 
 test "a price cut turns the verdict round" {
