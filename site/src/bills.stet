@@ -4,6 +4,11 @@ import ./estimates { Trend }
 import ./meter { MonthlyUnits, Reading, Units }
 import ./tariff { Pence, Tariff }
 
+// No real bill comes near this. It's here to show that sums of bills can't overflow.
+const max_units = (calendar.month_count + 1) * meter.full_turn
+
+pub type BilledUnits = Int where -max_units <= it <= max_units
+
 // A month that had been estimated, and the units that a later reading gave it.
 pub data Correction { month: Month, estimated: MonthlyUnits, corrected: Units }
 
@@ -18,6 +23,19 @@ pub data Settlement {
 
 // Every month has an estimate, but it's only charged if there's no settlement.
 pub data Bill { month: Month, trend: Trend, estimate: MonthlyUnits, settlement: Settlement? }
+  where settlement?.leads_up_to(month) else true
+
+// The corrections are for the months just before this one, in order.
+pub fn Settlement.leads_up_to(self, month: Month) -> Bool {
+  claim result
+    == every i, correction in @corrections { correction.month == month - @corrections.size + i }
+
+  for i, correction in @corrections {
+    if correction.month != month - @corrections.size + i { return false }
+  }
+
+  true
+}
 
 pub fn Correction.missed_units(self) -> Int { @corrected - @estimated }
 
@@ -47,14 +65,22 @@ pub fn Bill.catch_up_units(self) -> Int {
   settlement.corrections.sum(correction => correction.missed_units())
 }
 
-pub fn Bill.units(self) -> Int { @own_units() + @catch_up_units() }
+pub fn Bill.units(self) -> BilledUnits { @own_units() + @catch_up_units() }
 
 pub fn Bill.own_cost(self, prices: Tariff) -> Pence { prices.cost(@month, @own_units()) }
 
 pub fn Bill.catch_up_cost(self, prices: Tariff) -> Pence {
+  claim never panics
+  claim result.abs() <= calendar.month_count * meter.full_turn * tariff.max_price
+
   settlement = @settlement else return 0
   settlement.corrections.sum(correction => correction.cost(prices))
 }
 
 // It's negative if the household is owed money.
-pub fn Bill.total(self, prices: Tariff) -> Pence { @own_cost(prices) + @catch_up_cost(prices) }
+pub fn Bill.total(self, prices: Tariff) -> Pence {
+  claim never panics
+  claim result.abs() <= max_units * tariff.max_price
+
+  @own_cost(prices) + @catch_up_cost(prices)
+}

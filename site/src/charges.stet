@@ -7,6 +7,9 @@ pub data Charge { is_catch_up: Bool, units: Int, price: Price }
 pub fn Charge.cost(self) -> Pence { @units * @price }
 
 pub fn on_bill(bill: Bill, prices: Tariff) -> List<Charge> {
+  claim never panics
+  claim terminates
+
   own = lines(prices.split(bill.month, bill.own_units()), prices, false)
   (own + lines(catch_up_split(bill, prices), prices, true)).filter(charge => charge.units != 0)
 }

@@ -29,6 +29,8 @@ pub fn Explanation.price_change(self) -> Pence {
 }
 
 pub fn explain(home: Household, month: Month) -> Explanation {
+  claim never panics
+  claim terminates
   claim result.total == home.bills()[month].total(home.prices)
   claim if month > 0 {
     result.previous_total == home.bills()[month - 1].total(home.prices)

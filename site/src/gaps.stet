@@ -6,7 +6,12 @@ import ./calendar { Day, Month }
 pub data Gap { first: Month, last: Month } where first < last
 
 // Visits that are still being missed when the year ends make no gap, since nothing corrects them.
-pub fn find(sent: [Bill]) -> List<Gap> { sent.filter_map(ended_by) }
+pub fn find(sent: [Bill]) -> List<Gap> {
+  claim never panics
+  claim terminates
+
+  sent.filter_map(ended_by)
+}
 
 pub fn ended_by(bill: Bill) -> Gap? {
   settlement = try bill.settlement

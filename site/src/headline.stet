@@ -17,6 +17,9 @@ pub fn startling_month(home: Household) -> Month {
 }
 
 pub fn of(home: Household) -> Headline {
+  claim never panics
+  claim terminates
+
   sent = home.bills()
   bill = sent[startling_month(home)]
   catch_up = bill.catch_up_cost(home.prices)

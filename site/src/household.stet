@@ -35,4 +35,9 @@ pub fn Household.readings(self) -> [Reading?; 12] {
   readings
 }
 
-pub fn Household.bills(self) -> List<Bill> { @account.bill_year(@readings()) }
+pub fn Household.bills(self) -> List<Bill> {
+  claim never panics
+  claim terminates
+
+  @account.bill_year(@readings())
+}

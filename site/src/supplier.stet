@@ -12,6 +12,8 @@ pub data Account is Json { opening: Reading, last_year: [MonthlyUnits; 12], meth
 
 // Each month has the reading from its last day, or none if that visit was missed.
 pub fn Account.bill_year(self, readings: [Reading?; 12]) -> List<Bill> {
+  claim never panics
+  claim terminates
   claim result.size == month_count and @could_have_sent(result)
   claim every month in 0..month_count {
     identical(result[month], @next_bill(result[..month], readings[month]))
@@ -30,6 +32,8 @@ pub fn Account.bill_year(self, readings: [Reading?; 12]) -> List<Bill> {
 pub fn Account.next_bill(self, sent: [Bill], reading: Reading?) -> Bill {
   require sent.size < month_count
   proved require @could_have_sent(sent)
+  claim never panics
+  claim terminates
   claim result.estimate <= 2 * @last_year[sent.size]
   claim result.month == sent.size and result.settlement?.reading == reading
   claim @balances(sent, result)
@@ -85,9 +89,16 @@ fn Account.settle(
   reading: Reading,
 ) -> Settlement {
   require start + gap.size < month_count
-  proved require every i, bill in gap { bill.estimate <= 2 * @last_year[start + i] }
+  proved require every i, bill in gap {
+    bill.month == start + i and bill.estimate <= 2 * @last_year[start + i]
+  }
+
   proved require own_estimate <= 2 * @last_year[start + gap.size]
+  claim never panics
+  claim terminates
   claim result.earlier == earlier and result.reading == reading
+  claim result.corrections.size == gap.size
+  claim every i, correction in result.corrections { correction.month == start + i }
   claim gap.sum(bill => bill.estimate)
       + result.corrections.sum(it => it.missed_units())
       + result.own_units

@@ -4,8 +4,10 @@ import ./calendar { Day, Month }
 import ./meter { Units }
 import ./shares { share }
 
+pub const max_price = 99
+
 pub type Pence = Int
-pub type Price = Int where 1 <= it <= 99, "Enter a whole number of pence, from 1 to 99."
+pub type Price = Int where 1 <= it <= max_price, "Enter a whole number of pence, from 1 to 99."
 
 // The new price applies from the start of `change_day`.
 pub data Tariff is Json { old_price: Price, new_price: Price, change_day: Day }
@@ -43,6 +45,8 @@ pub fn Tariff.price(self, split: Split) -> Pence {
 }
 
 pub fn Tariff.cost(self, month: Month, units: Units) -> Pence {
+  claim never panics
+  claim 0 <= result < meter.full_turn * max_price
   claim units * min(@old_price, @new_price) <= result <= units * max(@old_price, @new_price)
   claim if @only_price(month) is some(price) { result == units * price }
 
