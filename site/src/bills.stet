@@ -1,13 +1,14 @@
 // What's printed on one month's bill.
-import ./calendar { Month }
+import ./calendar { Month, month_count }
 import ./estimates { Trend }
 import ./meter { MonthlyUnits, Reading, Units }
 import ./tariff { Pence, Tariff }
 
 // No real bill comes near this. It's here to show that sums of bills can't overflow.
-const max_units = (calendar.month_count + 1) * meter.full_turn
+const max_units = (month_count + 1) * meter.full_turn
 
 pub type BilledUnits = Int where -max_units <= it <= max_units
+pub type YearUnits = Int where -month_count * max_units <= it <= month_count * max_units
 
 // A month that had been estimated, and the units that a later reading gave it.
 pub data Correction { month: Month, estimated: MonthlyUnits, corrected: Units }
@@ -19,7 +20,7 @@ pub data Settlement {
   reading: Reading,
   own_units: Units,
   corrections: List<Correction>,
-} where corrections.size < calendar.month_count
+} where corrections.size < month_count
 
 // Every month has an estimate, but it's only charged if there's no settlement.
 pub data Bill { month: Month, trend: Trend, estimate: MonthlyUnits, settlement: Settlement? }
@@ -59,7 +60,7 @@ pub fn Bill.own_units(self) -> Units { @settlement?.own_units else @estimate }
 
 pub fn Bill.catch_up_units(self) -> Int {
   claim never panics
-  claim result.abs() <= calendar.month_count * meter.full_turn
+  claim result.abs() <= month_count * meter.full_turn
 
   settlement = @settlement else return 0
   settlement.corrections.sum(correction => correction.missed_units())
@@ -71,7 +72,7 @@ pub fn Bill.own_cost(self, prices: Tariff) -> Pence { prices.cost(@month, @own_u
 
 pub fn Bill.catch_up_cost(self, prices: Tariff) -> Pence {
   claim never panics
-  claim result.abs() <= calendar.month_count * meter.full_turn * tariff.max_price
+  claim result.abs() <= month_count * meter.full_turn * tariff.max_price
 
   settlement = @settlement else return 0
   settlement.corrections.sum(correction => correction.cost(prices))

@@ -1,4 +1,5 @@
 // An estimate is the same month of last year, scaled by how this year has compared so far.
+import ./bills { YearUnits }
 import ./meter { MonthlyUnits, max_monthly_units }
 import ./shares { share }
 
@@ -10,12 +11,22 @@ pub const max_trend = 200
 pub type Trend = Int where min_trend <= it <= max_trend
 
 // Compares the units that have been read off the meter with those of the same months last year.
-pub fn trend(this_year: Int, last_year: Int) -> Trend {
+pub fn trend(this_year: YearUnits, last_year: YearUnits) -> Trend {
+  claim never panics
+  claim if last_year <= 0 or this_year == last_year { result == 100 }
+  claim if last_year > 0 and 2 * this_year <= last_year { result == 50 }
+  claim if last_year > 0 and this_year >= 2 * last_year { result == 200 }
+
+  // It's the nearest whole percentage, unless a limit holds it back.
+  claim if last_year > 0 and result > 50 { (2 * result - 1) * last_year <= 2 * 100 * this_year }
+  claim if last_year > 0 and result < 200 { 2 * 100 * this_year < (2 * result + 1) * last_year }
+
   if last_year <= 0 { return 100 }
   share(this_year, 100, last_year).clamp(min_trend, max_trend)
 }
 
 pub fn estimate(last_year: MonthlyUnits, percent: Trend) -> MonthlyUnits {
+  claim result == min((last_year * percent + 50) / 100, 1000)
   claim if percent == 100 { result == last_year }
   claim result <= 2 * last_year
 

@@ -1,5 +1,6 @@
 // The brief's rules about a whole year, proved for every household that the page can hold.
 import ./calendar { Month }
+import ./estimates
 import ./household { Elapsed, Household }
 import ./meter { Reading }
 import ./supplier { Account, billed_units }
@@ -9,6 +10,11 @@ part proofs/promises
 // The year opens with a real reading.
 spec fn is_real_reading(home: Household, elapsed: Elapsed) -> Bool {
   elapsed == 0 or home.visited[elapsed - 1]
+}
+
+// Whether the latest real reading before this month's visit was at `from`.
+spec fn was_last_read(home: Household, from: Elapsed, month: Month) -> Bool {
+  from <= month and is_real_reading(home, from) and every m in from..month { not home.visited[m] }
 }
 
 pub proof fn bills_match_the_meter(home: Household, from: Elapsed, to: Elapsed) {
@@ -32,4 +38,30 @@ pub proof fn bills_ignore_later_readings(
   claim account.bill_year(readings)[month] == account.bill_year(others)[month]
 
   same_so_far(account, readings, others, month + 1)
+}
+
+// An estimate is last year's same month, scaled by the real use up to the last real reading.
+pub proof fn estimates_follow_last_year(home: Household, from: Elapsed, month: Month) {
+  require was_last_read(home, from, month)
+
+  spec bill = home.bills()[month]
+  claim bill.trend == estimates.trend(home.used[..from].sum(), home.account.last_year[..from].sum())
+  claim bill.estimate == estimates.estimate(home.account.last_year[month], bill.trend)
+
+  // A missed visit is billed for that, and for nothing else.
+  claim if not home.visited[month] {
+    bill.units() == bill.estimate
+      and bill.total(home.prices) == home.prices.cost(month, bill.estimate)
+  }
+
+  gap_starts_at(home, home.bills(), from, month)
+  billed_up_to(home, home.bills(), from)
+}
+
+// A household that lives just as it did last year is never startled, whichever visits are missed.
+pub proof fn an_unchanged_year_is_billed_as_used(home: Household, month: Month) {
+  require home.used == home.account.last_year
+  claim home.bills()[month].units() == home.used[month]
+
+  unchanged_so_far(home, home.bills(), month + 1)
 }

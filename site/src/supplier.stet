@@ -20,6 +20,7 @@ pub fn Account.bill_year(self, readings: [Reading?; 12]) -> List<Bill> {
   }
 
   claim every month, bill in result { bill.settlement?.reading == readings[month] }
+  claim every month, bill in result { @follows_last_year(result[..month], bill) }
   claim every month, bill in result { @balances(result[..month], bill) }
 
   var sent = List<Bill>()
@@ -36,6 +37,7 @@ pub fn Account.next_bill(self, sent: [Bill], reading: Reading?) -> Bill {
   claim terminates
   claim result.estimate <= 2 * @last_year[sent.size]
   claim result.month == sent.size and result.settlement?.reading == reading
+  claim @follows_last_year(sent, result)
   claim @balances(sent, result)
 
   month = sent.size
@@ -54,6 +56,14 @@ pub spec fn Account.could_have_sent(self, sent: [Bill]) -> Bool {
   sent.size <= month_count and every month, bill in sent {
     bill.month == month and bill.estimate <= 2 * @last_year[month]
   }
+}
+
+// Only the months that a real reading covers set the trend.
+pub spec fn Account.follows_last_year(self, sent: [Bill], bill: Bill) -> Bool {
+  start = gap_start(sent)
+  start < month_count
+    and bill.trend == estimates.trend(billed_units(sent[..start]), @last_year[..start].sum())
+    and bill.estimate == estimates.estimate(@last_year[bill.month], bill.trend)
 }
 
 // A bill with a real reading brings the units since the last one up to the meter's difference.

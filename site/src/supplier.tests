@@ -19,6 +19,11 @@ test "estimates follow the readings that came before them" {
   expect units(year([110])[..4]) == [110, 220, 330, 440]
 }
 
+test "an estimate follows the whole year's readings, and not just the latest" {
+  // July to September come to 900 units against 600, though September alone was as last year.
+  expect units(year([none, 600, 900])[..6]) == [100, 500, 300, 600, 150, 150]
+}
+
 test "the next real reading brings all that the estimates missed" {
   sent = year([100, none, none, 1900])
   expect units(sent[..4]) == [100, 200, 300, 1300]
