@@ -58,6 +58,13 @@ pub fn Bill.is_catch_up(self) -> Bool {
 // The units that are put down to the bill's own month.
 pub fn Bill.own_units(self) -> Units { @settlement?.own_units else @estimate }
 
+// Each month since the last real reading, ending with the bill's own. An estimate settles none.
+pub spec fn Bill.settled_months(self) -> [Correction] {
+  settlement = @settlement else return []
+  settlement.corrections
+    + [Correction { month: @month, estimated: @estimate, corrected: settlement.own_units }]
+}
+
 pub fn Bill.catch_up_units(self) -> Int {
   claim never panics
   claim result.abs() <= month_count * meter.full_turn

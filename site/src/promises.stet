@@ -65,3 +65,45 @@ pub proof fn an_unchanged_year_is_billed_as_used(home: Household, month: Month) 
 
   unchanged_so_far(home, home.bills(), month + 1)
 }
+
+// A real reading settles each month since the one before, once, from the estimate that it was
+// given.
+pub proof fn corrections_are_for_the_right_months(home: Household, from: Elapsed, last: Month) {
+  require was_last_read(home, from, last), home.visited[last]
+
+  spec bill = home.bills()[last]
+  claim bill.settlement?.earlier == home.dials(from)
+    and bill.settlement?.reading == home.dials(last + 1)
+  claim bill.settled_months().size == last + 1 - from
+  claim every i, settled in bill.settled_months() {
+    settled.month == from + i and settled.estimated == home.bills()[settled.month].estimate
+  }
+
+  gap_is_corrected(home, home.bills(), from, last)
+}
+
+// By then, each of those months has been paid for once, at its own prices.
+pub proof fn each_month_is_paid_for_once(home: Household, from: Elapsed, last: Month) {
+  require was_last_read(home, from, last), home.visited[last]
+
+  spec months = home.bills()[last].settled_months()
+  claim home.bills()[from..last + 1].sum(bill => bill.total(home.prices))
+    == months.sum(it => home.prices.cost(it.month, it.corrected))
+  claim months.sum(it => it.corrected) == home.used[from..last + 1].sum()
+
+  gap_is_paid_for(home, home.bills(), from, last)
+}
+
+// However many visits are missed, no unit costs more than the higher price or less than the lower.
+// So at one price, they change when the household pays and not how much.
+pub proof fn missed_visits_never_overcharge(home: Household, from: Elapsed, last: Month) {
+  require was_last_read(home, from, last), home.visited[last]
+
+  spec paid = home.bills()[from..last + 1].sum(bill => bill.total(home.prices))
+  spec used = home.used[from..last + 1].sum()
+  claim paid <= used * max(home.prices.old_price, home.prices.new_price)
+  claim paid >= used * min(home.prices.old_price, home.prices.new_price)
+
+  each_month_is_paid_for_once(home, from, last)
+  cost_is_between_the_prices(home.bills()[last].settled_months(), home.prices, used)
+}

@@ -22,6 +22,7 @@ pub fn Account.bill_year(self, readings: [Reading?; 12]) -> List<Bill> {
   claim every month, bill in result { bill.settlement?.reading == readings[month] }
   claim every month, bill in result { @follows_last_year(result[..month], bill) }
   claim every month, bill in result { @balances(result[..month], bill) }
+  claim every month, bill in result { @corrects_the_gap(result[..month], bill) }
 
   var sent = List<Bill>()
   for month in 0..month_count { sent.push(@next_bill(sent, readings[month])) }
@@ -39,6 +40,7 @@ pub fn Account.next_bill(self, sent: [Bill], reading: Reading?) -> Bill {
   claim result.month == sent.size and result.settlement?.reading == reading
   claim @follows_last_year(sent, result)
   claim @balances(sent, result)
+  claim @corrects_the_gap(sent, result)
 
   month = sent.size
   start = gap_start(sent)
@@ -71,6 +73,18 @@ pub spec fn Account.balances(self, sent: [Bill], bill: Bill) -> Bool {
   today = bill.settlement?.reading else return true
   billed_units(sent[gap_start(sent)..]) + bill.units()
     == meter.difference(@last_reading(sent), today)
+}
+
+// A bill with a real reading starts from the last one, and corrects each estimate since.
+pub spec fn Account.corrects_the_gap(self, sent: [Bill], bill: Bill) -> Bool {
+  settlement = bill.settlement else return true
+  settlement.earlier == @last_reading(sent) and corrects(settlement, sent[gap_start(sent)..])
+}
+
+pub spec fn corrects(settlement: Settlement, gap: [Bill]) -> Bool {
+  settlement.corrections.size == gap.size and every i, correction in settlement.corrections {
+    correction.month == gap[i].month and correction.estimated == gap[i].estimate
+  }
 }
 
 pub spec fn billed_units(sent: [Bill]) -> Int { sent.sum(bill => bill.units()) }
@@ -107,8 +121,7 @@ fn Account.settle(
   claim never panics
   claim terminates
   claim result.earlier == earlier and result.reading == reading
-  claim result.corrections.size == gap.size
-  claim every i, correction in result.corrections { correction.month == start + i }
+  claim corrects(result, gap)
   claim gap.sum(bill => bill.estimate)
       + result.corrections.sum(it => it.missed_units())
       + result.own_units

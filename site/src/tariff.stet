@@ -24,6 +24,16 @@ pub fn Tariff.split(self, month: Month, units: Units) -> Split {
   claim if @change_day >= calendar.day_after(month) { result.at_new == 0 }
   claim if @change_day <= calendar.first_day(month) { result.at_old == 0 }
 
+  // In between, the old price gets its days' share, to the nearest unit.
+  claim if calendar.first_day(month) < @change_day < calendar.day_after(month) {
+    2
+        * (
+          result.at_old * calendar.days_in(month)
+            - units * (@change_day - calendar.first_day(month))
+        ).abs()
+      <= calendar.days_in(month)
+  }
+
   days = calendar.days_in(month)
   days_before = (@change_day - calendar.first_day(month)).clamp(0, days)
   at_old = share(units, days_before, days)

@@ -1,6 +1,8 @@
 part of promises
 
-import ../bills { Bill }
+import ../bills { Bill, Correction }
+import ../sums { sum_in_step }
+import ../tariff { Tariff }
 
 spec fn are_bills_of(home: Household, sent: [Bill]) -> Bool {
   sent.size == 12 and every month in 0..12 {
@@ -8,6 +10,7 @@ spec fn are_bills_of(home: Household, sent: [Bill]) -> Bool {
         == (if home.visited[month] { some(home.dials(month + 1)) } else { none })
       and sent[month].month == month
       and home.account.follows_last_year(sent[..month], sent[month])
+      and home.account.corrects_the_gap(sent[..month], sent[month])
       and home.account.balances(sent[..month], sent[month])
   }
 }
@@ -66,10 +69,87 @@ proof fn unchanged_so_far(home: Household, sent: [Bill], elapsed: Elapsed) {
   if elapsed > 0 {
     month = elapsed - 1
     unchanged_so_far(home, sent, month)
-    billed_up_to(
-      home,
-      sent,
-      if home.visited[month] { elapsed } else { supplier.gap_start(sent[..month]) },
+    if home.visited[month] {
+      billed_up_to(home, sent, elapsed)
+    } else {
+      unchanged_estimate_is_right(home, sent, month)
+    }
+  }
+}
+
+proof fn unchanged_estimate_is_right(home: Household, sent: [Bill], month: Month) {
+  require are_bills_of(home, sent), home.used == home.account.last_year, not home.visited[month]
+  claim sent[month].units() == home.used[month]
+
+  billed_up_to(home, sent, supplier.gap_start(sent[..month]))
+
+  // The readings so far match last year's, so nothing is scaled.
+  prove sent[month].trend == 100
+}
+
+proof fn gap_is_corrected(home: Household, sent: [Bill], from: Elapsed, last: Month) {
+  require are_bills_of(home, sent), was_last_read(home, from, last), home.visited[last]
+  claim sent[last].settlement is some(settlement)
+    and settlement.earlier == home.dials(from)
+    and supplier.corrects(settlement, sent[from..last])
+
+  gap_starts_at(home, sent, from, last)
+}
+
+proof fn gap_is_paid_for(home: Household, sent: [Bill], from: Elapsed, last: Month) {
+  require are_bills_of(home, sent), was_last_read(home, from, last), home.visited[last]
+
+  spec months = sent[last].settled_months()
+  claim sent[from..last + 1].sum(bill => bill.total(home.prices))
+    == months.sum(it => home.prices.cost(it.month, it.corrected))
+  claim months.sum(it => it.corrected) == home.used[from..last + 1].sum()
+
+  gap_is_corrected(home, sent, from, last)
+  estimates_cancel(sent[from..last], sent[last], home.prices)
+  billed_between(home, sent, from, last + 1)
+}
+
+// What was paid on each estimate is just what its correction takes off.
+proof fn estimates_cancel(gap: [Bill], closing: Bill, prices: Tariff) {
+  require every bill in gap { not bill.is_read() }
+  require closing.settlement is some(settlement) and supplier.corrects(settlement, gap)
+  claim gap.sum(bill => bill.total(prices)) + closing.total(prices)
+    == closing.settled_months().sum(it => prices.cost(it.month, it.corrected))
+  claim billed_units(gap) + closing.units() == closing.settled_months().sum(it => it.corrected)
+
+  if closing.settlement is some(settled) {
+    sum_in_step(
+      gap,
+      settled.corrections,
+      bill => bill.total(prices),
+      it => prices.cost(it.month, it.estimated),
     )
+    sum_in_step(gap, settled.corrections, bill => bill.units(), it => it.estimated)
+    corrections_add_up(settled.corrections, prices)
+  }
+}
+
+proof fn corrections_add_up(months: [Correction], prices: Tariff) {
+  claim months.sum(it => it.cost(prices))
+    == months.sum(it => prices.cost(it.month, it.corrected))
+      - months.sum(it => prices.cost(it.month, it.estimated))
+  claim months.sum(it => it.missed_units())
+    == months.sum(it => it.corrected) - months.sum(it => it.estimated)
+
+  if months.size > 0 { corrections_add_up(months[1..], prices) }
+}
+
+proof fn cost_is_between_the_prices(months: [Correction], prices: Tariff, units: Int) {
+  require units == months.sum(it => it.corrected)
+
+  spec cost = months.sum(it => prices.cost(it.month, it.corrected))
+  claim units * min(prices.old_price, prices.new_price)
+    <= cost
+    <= units * max(prices.old_price, prices.new_price)
+
+  decreases months.size
+
+  if months.size > 0 {
+    cost_is_between_the_prices(months[1..], prices, units - months[0].corrected)
   }
 }

@@ -1,0 +1,9 @@
+// A fact about sums that several proofs need.
+
+pub proof fn sum_in_step<A: Exact, B: Exact>(xs: [A], ys: [B], f: fn(A) -> Int, g: fn(B) -> Int) {
+  require xs.size == ys.size, every i in 0..xs.size { f(xs[i]) == g(ys[i]) }
+  claim xs.sum(f) == ys.sum(g)
+  decreases xs.size
+
+  if xs.size > 0 { sum_in_step(xs[1..], ys[1..], f, g) }
+}
