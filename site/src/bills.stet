@@ -61,8 +61,11 @@ pub fn Bill.own_units(self) -> Units { @settlement?.own_units else @estimate }
 // Each month since the last real reading, ending with the bill's own. An estimate settles none.
 pub spec fn Bill.settled_months(self) -> [Correction] {
   settlement = @settlement else return []
-  settlement.corrections
-    + [Correction { month: @month, estimated: @estimate, corrected: settlement.own_units }]
+  settlement.months(@month, @estimate)
+}
+
+pub spec fn Settlement.months(self, month: Month, estimated: MonthlyUnits) -> [Correction] {
+  @corrections + [Correction { month, estimated, corrected: @own_units }]
 }
 
 pub fn Bill.catch_up_units(self) -> Int {

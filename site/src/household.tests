@@ -1,3 +1,5 @@
+import ./gaps
+
 // What each month is charged for in the end, once any correction has come.
 fn final_units(sent: [Bill]) -> List<Int> {
   var units: List<Int> = sent.map(bill => bill.own_units())
@@ -52,4 +54,22 @@ test "a year of the heaviest use, read only at its end, is billed in full across
 
   expect home.readings()[11] == 11_999
   expect home.bills()[11].units() == 12_000 - 11
+}
+
+// Drawn households seldom use so little that a month runs out, so this one uses a fraction.
+test "by days, a nearly empty home's months give back equal shares" (drawn: Household) {
+  var home = Household { ..drawn, account: Account { ..drawn.account, method: :days } }
+  for edit units in home.used { units /= 4 }
+  sent = home.bills()
+  units = final_units(sent)
+  for gap in gaps.find(sent) {
+    var long_months = List<Int>()
+    for month in gap.first..=gap.last {
+      if calendar.days_in(month) == 31 and units[month] > 0 {
+        long_months.push(units[month] - sent[month].estimate)
+      }
+    }
+
+    expect (long_months.max() else 0) - (long_months.min() else 0) <= 1
+  }
 }

@@ -3,6 +3,7 @@ import ./calendar { Month }
 import ./estimates
 import ./household { Elapsed, Household }
 import ./meter { Reading }
+import ./spreading
 import ./supplier { Account, billed_units }
 
 part proofs/promises
@@ -106,4 +107,28 @@ pub proof fn missed_visits_never_overcharge(home: Household, from: Elapsed, last
 
   each_month_is_paid_for_once(home, from, last)
   cost_is_between_the_prices(home.bills()[last].settled_months(), home.prices, used)
+}
+
+// The missed units are shared by days or by last year's use, to within a unit of rounding.
+pub proof fn missed_units_are_spread_evenly(home: Household, from: Elapsed, last: Month) {
+  require was_last_read(home, from, last), home.visited[last]
+  claim home.account.spreads_evenly(home.bills()[last].settled_months(), from, last)
+
+  gap_starts_at(home, home.bills(), from, last)
+}
+
+// So by days, two months of one length are treated alike, unless one has run out.
+pub proof fn equal_months_take_equal_shares(home: Household, from: Elapsed, last: Month) {
+  require was_last_read(home, from, last), home.visited[last], home.account.method == :days
+
+  spec months = home.bills()[last].settled_months()
+  claim every one in months {
+    every other in months {
+      if calendar.days_in(one.month) == calendar.days_in(other.month) and one.corrected > 0 {
+        one.missed_units() <= other.missed_units() + 1
+      }
+    }
+  }
+
+  missed_units_are_spread_evenly(home, from, last)
 }

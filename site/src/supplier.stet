@@ -23,6 +23,9 @@ pub fn Account.bill_year(self, readings: [Reading?; 12]) -> List<Bill> {
   claim every month, bill in result { @follows_last_year(result[..month], bill) }
   claim every month, bill in result { @balances(result[..month], bill) }
   claim every month, bill in result { @corrects_the_gap(result[..month], bill) }
+  claim every month, bill in result {
+    @spreads_evenly(bill.settled_months(), gap_start(result[..month]), month)
+  }
 
   var sent = List<Bill>()
   for month in 0..month_count { sent.push(@next_bill(sent, readings[month])) }
@@ -41,6 +44,7 @@ pub fn Account.next_bill(self, sent: [Bill], reading: Reading?) -> Bill {
   claim @follows_last_year(sent, result)
   claim @balances(sent, result)
   claim @corrects_the_gap(sent, result)
+  claim @spreads_evenly(result.settled_months(), gap_start(sent), sent.size)
 
   month = sent.size
   start = gap_start(sent)
@@ -87,6 +91,30 @@ pub spec fn corrects(settlement: Settlement, gap: [Bill]) -> Bool {
   }
 }
 
+// Of two months in a gap, neither is corrected against the other, and one only gives back less than
+// its share if it has run out.
+pub spec fn Account.spreads_evenly(self, months: [Correction], first: Size, last: Month) -> Bool {
+  opaque
+  first <= last and every one in months {
+    every other in months {
+      not (one.missed_units() > 0 and other.missed_units() < 0)
+        and (one.corrected == 0
+          or spreading.takes_no_more(
+            one.missed_units(),
+            @weight(one.month, first, last),
+            other.missed_units(),
+            @weight(other.month, first, last),
+          ))
+    }
+  }
+}
+
+// How much a month counts for, in a gap from `first` to `last`.
+pub spec fn Account.weight(self, month: Month, first: Month, last: Month) -> Int {
+  has_pattern = any m in first..=last { @last_year[m] > 0 }
+  if @method == :season and has_pattern { @last_year[month] } else { calendar.days_in(month) }
+}
+
 pub spec fn billed_units(sent: [Bill]) -> Int { sent.sum(bill => bill.units()) }
 
 // The first month that no real reading covers yet.
@@ -122,6 +150,7 @@ fn Account.settle(
   claim terminates
   claim result.earlier == earlier and result.reading == reading
   claim corrects(result, gap)
+  claim @spreads_evenly(result.months(start + gap.size, own_estimate), start, start + gap.size)
   claim gap.sum(bill => bill.estimate)
       + result.corrections.sum(it => it.missed_units())
       + result.own_units
@@ -147,6 +176,11 @@ fn Account.settle(
 // The seasons are the household's own, from last year. If it used nothing in these months then,
 // there's no pattern to follow, and the days decide.
 fn Account.weights(self, first: Month, last: Month) -> List<MonthlyUnits> {
+  require first <= last
+  claim never panics
+  claim result.size == last + 1 - first and result.sum() > 0
+  claim every i, weight in result { weight == @weight(first + i, first, last) }
+
   season = @last_year[first..last + 1]
   if @method == :season and season.sum() > 0 { return season }
   List.filled_by(season.size, i => calendar.days_in(first + i))
