@@ -1,14 +1,8 @@
 // What's printed on one month's bill.
 import ./calendar { Month, month_count }
 import ./estimates { Trend }
-import ./meter { MonthlyUnits, Reading, Units }
+import ./meter { BilledUnits, MonthlyUnits, Reading, Units }
 import ./tariff { Pence, Tariff }
-
-// No real bill comes near this. It's here to show that sums of bills can't overflow.
-const max_units = (month_count + 1) * meter.full_turn
-
-pub type BilledUnits = Int where -max_units <= it <= max_units
-pub type YearUnits = Int where -month_count * max_units <= it <= month_count * max_units
 
 // A month that had been estimated, and the units that a later reading gave it.
 pub data Correction { month: Month, estimated: MonthlyUnits, corrected: Units }
@@ -91,7 +85,7 @@ pub fn Bill.catch_up_cost(self, prices: Tariff) -> Pence {
 // It's negative if the household is owed money.
 pub fn Bill.total(self, prices: Tariff) -> Pence {
   claim never panics
-  claim result.abs() <= max_units * tariff.max_price
+  claim result.abs() <= meter.max_billed_units * tariff.max_price
 
   @own_cost(prices) + @catch_up_cost(prices)
 }

@@ -1,4 +1,5 @@
 import ./household { Household }
+import ./stories { Story }
 
 test "a bill's lines add up to its units and its total" (home: Household) {
   for bill in home.bills() {
@@ -6,4 +7,14 @@ test "a bill's lines add up to its units and its total" (home: Household) {
     expect printed.sum(charge => charge.units) == bill.units()
     expect printed.sum(charge => charge.cost()) == bill.total(home.prices)
   }
+}
+
+// Day 222 is 8 February, so a quarter of that month's 502 units have the old price.
+test "a month that the price changes in has a line for each price" {
+  home = Story.tripled.household()
+  expect on_bill(home.bills()[7], Tariff { ..home.prices, change_day: 222 }) == [
+    Charge { is_catch_up: false, units: 126, price: 24 },
+    Charge { is_catch_up: false, units: 376, price: 30 },
+    Charge { is_catch_up: true, units: 758, price: 24 },
+  ]
 }

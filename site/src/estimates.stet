@@ -1,6 +1,5 @@
 // An estimate is the same month of last year, scaled by how this year has compared so far.
-import ./bills { YearUnits }
-import ./meter { MonthlyUnits, max_monthly_units }
+import ./meter { MonthlyUnits, YearUnits, max_monthly_units }
 import ./shares { share }
 
 // The limits stop one odd month, such as a holiday, from deciding the rest of the year.

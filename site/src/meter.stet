@@ -1,4 +1,5 @@
 // A meter with five dials, which goes from 99999 back to 00000. A unit is one kilowatt-hour.
+import ./calendar { month_count }
 
 pub const dial_count = 5
 pub const full_turn = 100_000
@@ -10,6 +11,14 @@ pub const max_monthly_units = 1000
 pub type Reading = Int where 0 <= it < full_turn, "Enter a reading from 0 to 99999."
 pub type MonthlyUnits = Int where 0 <= it <= max_monthly_units
 pub type Units = Int where 0 <= it < full_turn
+
+// No real bill comes near this. It's here to show that sums of bills can't overflow.
+pub const max_billed_units = (month_count + 1) * full_turn
+
+pub type BilledUnits = Int where -max_billed_units <= it <= max_billed_units
+
+pub type YearUnits = Int
+  where -month_count * max_billed_units <= it <= month_count * max_billed_units
 
 // What the dials show once `units` more have been used.
 pub fn turned(reading: Reading, units: Size) -> Reading { (reading + units) % full_turn }

@@ -1,7 +1,7 @@
 // What units cost. Prices are whole pence and units are whole, so money is never rounded.
 import json { Json }
 import ./calendar { Day, Month }
-import ./meter { Units }
+import ./meter { BilledUnits, Units }
 import ./shares { share }
 
 pub const max_price = 99
@@ -13,7 +13,7 @@ pub type Price = Int where 1 <= it <= max_price, "Enter a whole number of pence,
 pub data Tariff is Json { old_price: Price, new_price: Price, change_day: Day }
 
 // Some units, by the price that they're charged at. They're negative when they're given back.
-pub data Split { at_old: Int, at_new: Int }
+pub data Split { at_old: BilledUnits, at_new: BilledUnits }
 
 // If the price changes during the month, its units are divided by the days on each side.
 pub fn Tariff.split(self, month: Month, units: Units) -> Split {
