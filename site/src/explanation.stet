@@ -3,7 +3,7 @@ import ./bills { Bill, Settlement }
 import ./calendar { Month, month_count }
 import ./gaps
 import ./household { Household }
-import ./meter
+import ./meter { Units }
 import ./supplier { Account }
 import ./tariff { Pence, Price, Tariff }
 
@@ -33,8 +33,28 @@ pub fn explain(home: Household, month: Month) -> Explanation {
   claim terminates
   claim result.total == home.bills()[month].total(home.prices)
   claim if month > 0 {
-    result.previous_total == home.bills()[month - 1].total(home.prices)
+    identical(result.previous, home.bills()[month - 1])
+      and result.previous_total == home.bills()[month - 1].total(home.prices)
   }
+
+  // July is compared with what was really used last June, at the old price.
+  claim if month == 0 {
+    result.previous.month == month_count - 1
+      and result.previous.is_read()
+      and not result.previous.is_catch_up()
+      and result.previous.own_units() == home.account.last_year[month_count - 1]
+      and result.previous_total == home.account.last_year[month_count - 1] * home.prices.old_price
+  }
+
+  // With the sum, these fix each cause's amount, so no money can move from one to another.
+  spec bill = home.bills()[month]
+  spec own_at_earlier_prices = cost_a_month_earlier(home.prices, month, bill.own_units())
+  claim result.extra_use
+    == own_at_earlier_prices - cost_a_month_earlier(home.prices, month, result.previous.own_units())
+  claim result.price_on_own == home.prices.cost(month, bill.own_units()) - own_at_earlier_prices
+  claim result.catch_up
+    == bill.catch_up_units() * price_at_last_reading(bill, home.prices)
+      - result.previous.catch_up_cost(home.prices)
 
   sent = home.bills()
   if month > 0 {
@@ -43,6 +63,10 @@ pub fn explain(home: Household, month: Month) -> Explanation {
 
   last_years_prices = Tariff { ..home.prices, change_day: calendar.year_days }
   compare(last_june(home.account), last_years_prices, sent[0], home.prices)
+}
+
+pub spec fn cost_a_month_earlier(prices: Tariff, month: Month, units: Units) -> Pence {
+  if month == 0 { units * prices.old_price } else { prices.cost(month - 1, units) }
 }
 
 // The bill before July's, which ended with the opening reading.

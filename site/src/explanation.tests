@@ -54,3 +54,10 @@ test "a price change outside a gap isn't blamed for that gap's bill" (any_home: 
     expect explain(any_home, gap.last).price_change() == 0
   }
 }
+
+// The price goes up on 11 October, so 97 of that month's 300 units have the old one.
+test "a price change partway through a month is explained over two bills" {
+  midway = Household { ..home, prices: Tariff { ..home.prices, change_day: 102 } }
+  expect parts(explain(midway, 3)) == (200 * 10, 203 * 5, 400 * 10)
+  expect parts(explain(midway, 4)) == (0, 97 * 5, -400 * 10)
+}

@@ -1,6 +1,7 @@
 // The brief's rules about a whole year, proved for every household that the page can hold.
 import ./calendar { Month }
 import ./estimates
+import ./explanation { explain }
 import ./household { Elapsed, Household }
 import ./meter { Reading }
 import ./spreading
@@ -16,6 +17,10 @@ spec fn is_real_reading(home: Household, elapsed: Elapsed) -> Bool {
 // Whether the latest real reading before this month's visit was at `from`.
 spec fn was_last_read(home: Household, from: Elapsed, month: Month) -> Bool {
   from <= month and is_real_reading(home, from) and every m in from..month { not home.visited[m] }
+}
+
+spec fn ends_a_gap(home: Household, month: Month) -> Bool {
+  home.visited[month] and not is_real_reading(home, month)
 }
 
 pub proof fn bills_match_the_meter(home: Household, from: Elapsed, to: Elapsed) {
@@ -131,4 +136,55 @@ pub proof fn equal_months_take_equal_shares(home: Household, from: Elapsed, last
   }
 
   missed_units_are_spread_evenly(home, from, last)
+}
+
+// The explanation values late units at the price on the first day after the last real reading.
+pub proof fn catch_up_is_valued_as_its_gap_began(home: Household, from: Elapsed, month: Month) {
+  require was_last_read(home, from, month), home.visited[month]
+  claim explanation.price_at_last_reading(home.bills()[month], home.prices)
+    == if home.prices.change_day <= calendar.first_day(from) {
+      home.prices.new_price
+    } else {
+      home.prices.old_price
+    }
+
+  gap_is_corrected(home, home.bills(), from, month)
+}
+
+// Extra use is blamed just when the month has more units than the one before.
+pub proof fn extra_use_follows_the_units(home: Household, month: Month) {
+  spec why = explain(home, month)
+  spec (before, now) = (why.previous.own_units(), home.bills()[month].own_units())
+  claim (why.extra_use > 0) == (now > before) and (why.extra_use < 0) == (now < before)
+
+  if month > 0 {
+    tariff.more_units_cost_more(home.prices, month - 1, min(before, now), max(before, now))
+  }
+}
+
+// The price gets no blame unless it changed since the last real reading or the month before.
+pub proof fn a_steady_price_is_never_blamed(home: Household, from: Elapsed, month: Month) {
+  require was_last_read(home, from, month)
+
+  spec why = explain(home, month)
+  claim if home.prices.is_steady(from, month) { why.price_on_late == 0 }
+  claim if month > 0 and home.prices.is_steady(month - 1, month) { why.price_on_own == 0 }
+  claim if month == 0 and home.prices.only_price(0) == home.prices.old_price {
+    why.price_on_own == 0
+  }
+
+  if home.prices.is_steady(from, month) { late_units_at_one_price(home, home.bills(), from, month) }
+  if month > 0 and home.prices.is_steady(month - 1, month) {
+    tariff.steady_months_share_a_price(home.prices, month - 1, month - 1, month)
+    tariff.steady_months_share_a_price(home.prices, month - 1, month, month)
+  }
+}
+
+// Catch-up gets no blame unless this bill or the one before it ends a run of missed visits.
+pub proof fn catch_up_needs_a_missed_visit(home: Household, month: Month) {
+  require not ends_a_gap(home, month), month == 0 or not ends_a_gap(home, month - 1)
+  claim explain(home, month).catch_up == 0
+
+  catch_ups_end_gaps(home, home.bills(), month)
+  if month > 0 { catch_ups_end_gaps(home, home.bills(), month - 1) }
 }

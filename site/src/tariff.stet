@@ -50,6 +50,18 @@ pub spec fn Tariff.only_price(self, month: Month) -> Price? {
   if @change_day <= calendar.first_day(month) { @new_price } else { none }
 }
 
+// Whether one price holds from the first day of `first` to the last day of `last`.
+pub spec fn Tariff.is_steady(self, first: Month, last: Month) -> Bool {
+  @old_price == @new_price
+    or @change_day <= calendar.first_day(first)
+    or @change_day >= calendar.day_after(last)
+}
+
+pub proof fn steady_months_share_a_price(prices: Tariff, first: Month, month: Month, last: Month) {
+  require first <= month <= last, prices.is_steady(first, last)
+  claim prices.only_price(month) == prices.price_on(calendar.first_day(first))
+}
+
 pub fn Tariff.price(self, split: Split) -> Pence {
   split.at_old * @old_price + split.at_new * @new_price
 }
@@ -61,6 +73,27 @@ pub fn Tariff.cost(self, month: Month, units: Units) -> Pence {
   claim if @only_price(month) is some(price) { result == units * price }
 
   @price(@split(month, units))
+}
+
+// Rounding in the month of a price change never makes more units cheaper.
+pub proof fn more_units_cost_more(prices: Tariff, month: Month, fewer: Units, more: Units) {
+  claim if fewer < more { prices.cost(month, fewer) < prices.cost(month, more) }
+
+  if fewer < more {
+    (few, many) = (prices.split(month, fewer), prices.split(month, more))
+    (days, days_before) = (calendar.days_in(month), prices.change_day - calendar.first_day(month))
+    if 0 < days_before < days {
+      scaling_keeps_order(fewer, more, days_before)
+      scaling_keeps_order(fewer, more, days - days_before)
+      scaling_keeps_order(few.at_old, many.at_old, days)
+      scaling_keeps_order(fewer - few.at_old, more - many.at_old, days)
+    }
+
+    // Neither side of the change loses units.
+    prove few.at_old <= many.at_old and few.at_new <= many.at_new
+    scaling_keeps_order(few.at_old, many.at_old, prices.old_price)
+    scaling_keeps_order(few.at_new, many.at_new, prices.new_price)
+  }
 }
 
 test "a month is charged at the price of its own days" {

@@ -153,3 +153,28 @@ proof fn cost_is_between_the_prices(months: [Correction], prices: Tariff, units:
     cost_is_between_the_prices(months[1..], prices, units - months[0].corrected)
   }
 }
+
+proof fn late_units_at_one_price(home: Household, sent: [Bill], from: Elapsed, last: Month) {
+  require are_bills_of(home, sent),
+    was_last_read(home, from, last),
+    home.prices.is_steady(from, last)
+
+  spec price = home.prices.price_on(calendar.first_day(from))
+  claim sent[last].catch_up_cost(home.prices)
+    == sent[last].catch_up_units() * explanation.price_at_last_reading(sent[last], home.prices)
+
+  if sent[last].settlement is some(settled) {
+    gap_is_corrected(home, sent, from, last)
+    prove explanation.price_at_last_reading(sent[last], home.prices) == price
+    prove every it in settled.corrections { home.prices.only_price(it.month) == price } by {
+      tariff.steady_months_share_a_price(home.prices, from, it.month, last)
+    }
+
+    sum_scaled(settled.corrections, price, it => it.missed_units(), it => it.cost(home.prices))
+  }
+}
+
+proof fn catch_ups_end_gaps(home: Household, sent: [Bill], month: Month) {
+  require are_bills_of(home, sent)
+  claim sent[month].is_catch_up() == ends_a_gap(home, month)
+}
