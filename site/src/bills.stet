@@ -2,7 +2,7 @@
 import ./calendar { Month, month_count }
 import ./estimates { Trend }
 import ./meter { BilledUnits, MonthlyUnits, Reading, Units }
-import ./tariff { Pence, Tariff }
+import ./tariff { BilledPence, Pence, Tariff }
 
 // A month that had been estimated, and the units that a later reading gave it.
 pub data Correction { month: Month, estimated: MonthlyUnits, corrected: Units }
@@ -83,9 +83,8 @@ pub fn Bill.catch_up_cost(self, prices: Tariff) -> Pence {
 }
 
 // It's negative if the household is owed money.
-pub fn Bill.total(self, prices: Tariff) -> Pence {
+pub fn Bill.total(self, prices: Tariff) -> BilledPence {
   claim never panics
-  claim result.abs() <= meter.max_billed_units * tariff.max_price
 
   @own_cost(prices) + @catch_up_cost(prices)
 }

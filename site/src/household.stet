@@ -3,6 +3,7 @@ import json { Json }
 import ./bills { Bill }
 import ./calendar { month_count }
 import ./meter { MonthlyUnits, Reading }
+import ./spreading { Method }
 import ./supplier { Account }
 import ./tariff { Tariff }
 
@@ -40,4 +41,8 @@ pub fn Household.bills(self) -> List<Bill> {
   claim terminates
 
   @account.bill_year(@readings())
+}
+
+pub fn Household.with_method(self, method: Method) -> Household {
+  Household { ..self, account: Account { ..@account, method } }
 }

@@ -2,9 +2,11 @@
 import ./calendar { Month }
 import ./estimates
 import ./explanation { explain }
+import ./gaps { Gap }
 import ./household { Elapsed, Household }
 import ./meter { Reading }
-import ./spreading
+import ./placements { as_used, by_method }
+import ./spreading { Method }
 import ./supplier { Account, billed_units }
 
 part proofs/promises
@@ -17,6 +19,10 @@ spec fn is_real_reading(home: Household, elapsed: Elapsed) -> Bool {
 // Whether the latest real reading before this month's visit was at `from`.
 spec fn was_last_read(home: Household, from: Elapsed, month: Month) -> Bool {
   from <= month and is_real_reading(home, from) and every m in from..month { not home.visited[m] }
+}
+
+spec fn is_gap_of(home: Household, gap: Gap) -> Bool {
+  was_last_read(home, gap.first, gap.last) and home.visited[gap.last]
 }
 
 spec fn ends_a_gap(home: Household, month: Month) -> Bool {
@@ -187,4 +193,41 @@ pub proof fn catch_up_needs_a_missed_visit(home: Household, month: Month) {
 
   catch_ups_end_gaps(home, home.bills(), month)
   if month > 0 { catch_ups_end_gaps(home, home.bills(), month - 1) }
+}
+
+// The page finds each run of missed visits that a reading ends, and nothing else.
+pub proof fn gaps_are_the_missed_visits(home: Household, gap: Gap) {
+  claim gaps.find(home.bills()).has(gap) == is_gap_of(home, gap)
+
+  prove every bill in home.bills() {
+    (gaps.ended_by(bill) == gap) == (bill.month == gap.last and is_gap_of(home, gap))
+  } by {
+    gap_ended_by(home, home.bills(), bill.month, gap)
+  }
+
+  gap_ended_by(home, home.bills(), gap.last, gap)
+}
+
+pub proof fn the_chosen_way_is_the_real_bill(home: Household, gap: Gap) {
+  require is_gap_of(home, gap)
+
+  spec (chosen, bill) = (by_method(home, gap, home.account.method), home.bills()[gap.last])
+  claim chosen.total == bill.total(home.prices)
+  claim chosen.missed == bill.settled_months().map(it => it.missed_units())
+}
+
+// By days, by season and as they were used, the units are the same. So only a price change inside
+// the gap can make one way cost more than another.
+pub proof fn every_way_places_the_same_units(home: Household, gap: Gap, method: Method) {
+  require is_gap_of(home, gap)
+
+  spec (guess, truth) = (by_method(home, gap, method), as_used(home, gap))
+  claim guess.missed.size == truth.missed.size and guess.missed.sum() == truth.missed.sum()
+  claim if home.prices.is_steady(gap.first, gap.last) { guess.total == truth.total }
+
+  other = home.with_method(method)
+  same_missed_units(home, home.bills(), other, other.bills(), gap, guess.missed, truth.missed)
+  if home.prices.is_steady(gap.first, gap.last) {
+    same_cost_at_one_price(home, home.bills(), other, other.bills(), gap)
+  }
 }

@@ -5,8 +5,10 @@ import ./meter { BilledUnits, Units }
 import ./shares { share }
 
 pub const max_price = 99
+const max_billed_pence = meter.max_billed_units * max_price
 
 pub type Pence = Int
+pub type BilledPence = Pence where -max_billed_pence <= it <= max_billed_pence
 pub type Price = Int where 1 <= it <= max_price, "Enter a whole number of pence, from 1 to 99."
 
 // The new price applies from the start of `change_day`.
@@ -66,7 +68,7 @@ pub fn Tariff.price(self, split: Split) -> Pence {
   split.at_old * @old_price + split.at_new * @new_price
 }
 
-pub fn Tariff.cost(self, month: Month, units: Units) -> Pence {
+pub fn Tariff.cost(self, month: Month, units: Units) -> BilledPence {
   claim never panics
   claim 0 <= result < meter.full_turn * max_price
   claim units * min(@old_price, @new_price) <= result <= units * max(@old_price, @new_price)

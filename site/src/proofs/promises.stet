@@ -1,6 +1,7 @@
 part of promises
 
 import ../bills { Bill, Correction }
+import ../meter { MonthlyUnits }
 import ../sums { sum_in_step }
 import ../tariff { Tariff }
 
@@ -126,6 +127,11 @@ proof fn estimates_cancel(gap: [Bill], closing: Bill, prices: Tariff) {
     )
     sum_in_step(gap, settled.corrections, bill => bill.units(), it => it.estimated)
     corrections_add_up(settled.corrections, prices)
+
+    // The closing bill's own month comes last.
+    prove closing.settled_months().sum(it => prices.cost(it.month, it.corrected))
+      == settled.corrections.sum(it => prices.cost(it.month, it.corrected))
+        + closing.own_cost(prices)
   }
 }
 
@@ -177,4 +183,149 @@ proof fn late_units_at_one_price(home: Household, sent: [Bill], from: Elapsed, l
 proof fn catch_ups_end_gaps(home: Household, sent: [Bill], month: Month) {
   require are_bills_of(home, sent)
   claim sent[month].is_catch_up() == ends_a_gap(home, month)
+}
+
+proof fn gap_ended_by(home: Household, sent: [Bill], month: Month, gap: Gap) {
+  require are_bills_of(home, sent)
+  claim (gaps.ended_by(sent[month]) == gap) == (month == gap.last and is_gap_of(home, gap))
+
+  gap_starts_at(home, sent, gap.first, month)
+}
+
+// Two years of bills for one household, which may differ in how missed units are spread.
+spec fn are_two_ways(home: Household, sent: [Bill], other: Household, others: [Bill]) -> Bool {
+  identical(other, home.with_method(other.account.method))
+    and are_bills_of(home, sent)
+    and are_bills_of(other, others)
+}
+
+proof fn same_estimates(home: Household, sent: [Bill], other: Household, others: [Bill], gap: Gap) {
+  require are_two_ways(home, sent, other, others), is_gap_of(home, gap)
+  claim every month in gap.first..=gap.last { sent[month].estimate == others[month].estimate }
+
+  billed_up_to(home, sent, gap.first)
+  billed_up_to(other, others, gap.first)
+  prove every month in gap.first..=gap.last { sent[month].estimate == others[month].estimate } by {
+    gap_starts_at(home, sent, gap.first, month)
+    gap_starts_at(other, others, gap.first, month)
+  }
+}
+
+proof fn same_missed_units(
+  home: Household,
+  sent: [Bill],
+  other: Household,
+  others: [Bill],
+  gap: Gap,
+  guess: [Int],
+  truth: [Int],
+) {
+  require are_two_ways(home, sent, other, others), is_gap_of(home, gap)
+  require guess == others[gap.last].settled_months().map(it => it.missed_units())
+  require truth.size == gap.last + 1 - gap.first
+  require every i, units in truth {
+    units == home.used[gap.first + i] - sent[gap.first + i].estimate
+  }
+
+  claim guess.size == truth.size and guess.sum() == truth.sum()
+
+  same_estimates(home, sent, other, others, gap)
+  gap_is_corrected(other, others, gap.first, gap.last)
+  gap_is_paid_for(other, others, gap.first, gap.last)
+  missed_from_the_same_estimates(
+    others[gap.last].settled_months(),
+    home.used[gap.first..gap.last + 1],
+    guess,
+    truth,
+  )
+}
+
+proof fn missed_from_the_same_estimates(
+  months: [Correction],
+  used: [MonthlyUnits],
+  guess: [Int],
+  truth: [Int],
+) {
+  require months.size == used.size == guess.size == truth.size
+  require every i, it in months {
+    guess[i] == it.missed_units() and truth[i] == used[i] - it.estimated
+  }
+
+  claim guess.sum() - truth.sum() == months.sum(it => it.corrected) - used.sum()
+  decreases months.size
+
+  if months.size > 0 {
+    missed_from_the_same_estimates(months[1..], used[1..], guess[1..], truth[1..])
+  }
+}
+
+proof fn same_cost_at_one_price(
+  home: Household,
+  sent: [Bill],
+  other: Household,
+  others: [Bill],
+  gap: Gap,
+) {
+  require are_two_ways(home, sent, other, others),
+    is_gap_of(home, gap),
+    home.prices.is_steady(gap.first, gap.last)
+
+  spec (first, last, prices) = (gap.first, gap.last, home.prices)
+  claim sent[first..last].sum(bill => bill.total(prices)) + others[last].total(prices)
+    == sent[first..last + 1].sum(bill => prices.cost(bill.month, home.used[bill.month]))
+
+  same_estimates(home, sent, other, others, gap)
+  sum_in_step(
+    sent[first..last],
+    others[first..last],
+    bill => bill.total(prices),
+    bill => bill.total(prices),
+  )
+  paid_at_one_price(other, others, gap)
+  owed_at_one_price(home, sent, gap)
+}
+
+spec fn cost_at_first_price(home: Household, gap: Gap) -> Int {
+  home.prices.price_on(gap.first_day()) * home.used[gap.first..gap.last + 1].sum()
+}
+
+proof fn paid_at_one_price(home: Household, sent: [Bill], gap: Gap) {
+  require are_bills_of(home, sent), is_gap_of(home, gap), home.prices.is_steady(gap.first, gap.last)
+  claim sent[gap.first..gap.last + 1].sum(bill => bill.total(home.prices))
+    == cost_at_first_price(home, gap)
+
+  (months, price) = (sent[gap.last].settled_months(), home.prices.price_on(gap.first_day()))
+  gap_is_corrected(home, sent, gap.first, gap.last)
+  gap_is_paid_for(home, sent, gap.first, gap.last)
+  prove every it in months { home.prices.only_price(it.month) == price } by {
+    tariff.steady_months_share_a_price(home.prices, gap.first, it.month, gap.last)
+  }
+
+  sum_scaled(months, price, it => it.corrected, it => home.prices.cost(it.month, it.corrected))
+}
+
+proof fn owed_at_one_price(home: Household, sent: [Bill], gap: Gap) {
+  require are_bills_of(home, sent), home.prices.is_steady(gap.first, gap.last)
+
+  spec in_gap = sent[gap.first..gap.last + 1]
+  claim in_gap.sum(bill => home.prices.cost(bill.month, home.used[bill.month]))
+    == cost_at_first_price(home, gap)
+
+  price = home.prices.price_on(gap.first_day())
+  prove every bill in in_gap { home.prices.only_price(bill.month) == price } by {
+    tariff.steady_months_share_a_price(home.prices, gap.first, bill.month, gap.last)
+  }
+
+  sum_scaled(
+    in_gap,
+    price,
+    bill => home.used[bill.month],
+    bill => home.prices.cost(bill.month, home.used[bill.month]),
+  )
+  sum_in_step(
+    in_gap,
+    home.used[gap.first..gap.last + 1],
+    bill => home.used[bill.month],
+    units => units,
+  )
 }

@@ -19,6 +19,23 @@ test "the missed units are shown in three ways, each with its bill" {
   expect tab.has_text(css(".verdict"), "owes £5.22 more by season than by days")
 }
 
+test "the way that's marked as billed follows the choice, and is the bill that's printed" {
+  tab = open_tab("/")
+  tab.click("By days")
+  expect tab.texts(css(".outcome b")) == ["£349.92", "£355.14", "£361.80"]
+  expect tab.texts(css(".outcome small"))
+    == ["February's bill is", "February's bill would be", "February's bill would be"]
+  expect tab.texts(css(".total dd, .outcome .is-billed")) == ["£349.92", "£349.92"]
+}
+
+test "if the two prices are the same, so are the three bills" {
+  tab = open_tab("/")
+  tab.type("New price", "24")
+  tab.press("enter")
+  expect tab.texts(css(".outcome b")) == ["£302.40", "£302.40", "£302.40"]
+  expect tab.has_text(css(".verdict"), "The price doesn't change")
+}
+
 // September and October give back all that they have. The other 1,460 units are shared by 92 days.
 test "by days, months of one length give back the same, even once others have run out" {
   var home = Story.price_rise.household()
@@ -28,6 +45,7 @@ test "by days, months of one length give back the same, even once others have ru
   home.prices.change_day = calendar.first_day(6)
 
   tab = open_tab("/#{links.write(home)}")
+  expect tab.has_text(css("#comparison .intro"), "moved 300 kWh, which is 1,930 kWh less")
   expect tab.texts(css(".way .figure"))[..5] == ["−170", "−300", "−476", "−492", "−492"]
   expect tab.has_text(css(".way:nth-child(1)"), "No month gives back more than its estimate.")
   expect tab.is_visible("January's bill is a refund of £249.16.")
