@@ -73,3 +73,13 @@ test "by days, a nearly empty home's months give back equal shares" (drawn: Hous
     expect (long_months.max() else 0) - (long_months.min() else 0) <= 1
   }
 }
+
+test "redrawing a month of last year moves no earlier bill" (
+  home: Household,
+  month: calendar.Month,
+  units: MonthlyUnits,
+) {
+  var redrawn = copy home
+  redrawn.account.last_year[month] = units
+  expect redrawn.bills()[..month] == home.bills()[..month]
+}

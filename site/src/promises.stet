@@ -52,6 +52,22 @@ pub proof fn bills_ignore_later_readings(
   same_so_far(account, readings, others, month + 1)
 }
 
+// So redrawing a later month of this year, or missing its visit, moves no earlier bill.
+pub proof fn bills_ignore_later_use(home: Household, redrawn: Household, month: Month) {
+  require identical(home.account, redrawn.account)
+  require every m in 0..=month {
+    home.used[m] == redrawn.used[m] and home.visited[m] == redrawn.visited[m]
+  }
+
+  claim home.bills()[month] == redrawn.bills()[month]
+
+  prove every m in 0..=month { home.dials(m + 1) == redrawn.dials(m + 1) } by {
+    prove home.used[..m + 1] == redrawn.used[..m + 1]
+  }
+
+  bills_ignore_later_readings(home.account, home.readings(), redrawn.readings(), month)
+}
+
 // An estimate is last year's same month, scaled by the real use up to the last real reading.
 pub proof fn estimates_follow_last_year(home: Household, from: Elapsed, month: Month) {
   require was_last_read(home, from, month)
