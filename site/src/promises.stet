@@ -61,10 +61,6 @@ pub proof fn bills_ignore_later_use(home: Household, redrawn: Household, month: 
 
   claim home.bills()[month] == redrawn.bills()[month]
 
-  prove every m in 0..=month { home.dials(m + 1) == redrawn.dials(m + 1) } by {
-    prove home.used[..m + 1] == redrawn.used[..m + 1]
-  }
-
   bills_ignore_later_readings(home.account, home.readings(), redrawn.readings(), month)
 }
 
@@ -82,7 +78,6 @@ pub proof fn estimates_follow_last_year(home: Household, from: Elapsed, month: M
       and bill.total(home.prices) == home.prices.cost(month, bill.estimate)
   }
 
-  gap_starts_at(home, home.bills(), from, month)
   billed_up_to(home, home.bills(), from)
 }
 
@@ -196,10 +191,6 @@ pub proof fn a_steady_price_is_never_blamed(home: Household, from: Elapsed, mont
   }
 
   if home.prices.is_steady(from, month) { late_units_at_one_price(home, home.bills(), from, month) }
-  if month > 0 and home.prices.is_steady(month - 1, month) {
-    tariff.steady_months_share_a_price(home.prices, month - 1, month - 1, month)
-    tariff.steady_months_share_a_price(home.prices, month - 1, month, month)
-  }
 }
 
 // Catch-up gets no blame unless this bill or the one before it ends a run of missed visits.
@@ -214,12 +205,6 @@ pub proof fn catch_up_needs_a_missed_visit(home: Household, month: Month) {
 // The page finds each run of missed visits that a reading ends, and nothing else.
 pub proof fn gaps_are_the_missed_visits(home: Household, gap: Gap) {
   claim gaps.find(home.bills()).has(gap) == is_gap_of(home, gap)
-
-  prove every bill in home.bills() {
-    (gaps.ended_by(bill) == gap) == (bill.month == gap.last and is_gap_of(home, gap))
-  } by {
-    gap_ended_by(home, home.bills(), bill.month, gap)
-  }
 
   gap_ended_by(home, home.bills(), gap.last, gap)
 }

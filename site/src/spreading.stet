@@ -46,7 +46,10 @@ pub fn spread(metered: Units, estimates: [MonthlyUnits], weights: [MonthlyUnits]
   var estimates_left: List<MonthlyUnits> = copy estimates
   var weights_left: List<MonthlyUnits> = copy weights
   while first_to_run_out(metered, estimates_left, weights_left) is some(month) {
+    // Some month is always left to take a share.
     invariant can_spread(estimates_left, weights_left)
+
+    // A month that has been set aside never has to be brought back.
     invariant only_spent_months_are_gone(metered, estimates, weights, estimates_left, weights_left)
     decreases weights_left.sum()
 

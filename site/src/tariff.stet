@@ -59,11 +59,6 @@ pub spec fn Tariff.is_steady(self, first: Month, last: Month) -> Bool {
     or @change_day >= calendar.day_after(last)
 }
 
-pub proof fn steady_months_share_a_price(prices: Tariff, first: Month, month: Month, last: Month) {
-  require first <= month <= last, prices.is_steady(first, last)
-  claim prices.only_price(month) == prices.price_on(calendar.first_day(first))
-}
-
 pub fn Tariff.price(self, split: Split) -> Pence {
   split.at_old * @old_price + split.at_new * @new_price
 }
@@ -87,8 +82,6 @@ pub proof fn more_units_cost_more(prices: Tariff, month: Month, fewer: Units, mo
     if 0 < days_before < days {
       scaling_keeps_order(fewer, more, days_before)
       scaling_keeps_order(fewer, more, days - days_before)
-      scaling_keeps_order(few.at_old, many.at_old, days)
-      scaling_keeps_order(fewer - few.at_old, more - many.at_old, days)
     }
 
     // Neither side of the change loses units.

@@ -93,8 +93,6 @@ proof fn gap_is_corrected(home: Household, sent: [Bill], from: Elapsed, last: Mo
   claim sent[last].settlement is some(settlement)
     and settlement.earlier == home.dials(from)
     and supplier.corrects(settlement, sent[from..last])
-
-  gap_starts_at(home, sent, from, last)
 }
 
 proof fn gap_is_paid_for(home: Household, sent: [Bill], from: Elapsed, last: Month) {
@@ -105,7 +103,6 @@ proof fn gap_is_paid_for(home: Household, sent: [Bill], from: Elapsed, last: Mon
     == months.sum(it => home.prices.cost(it.month, it.corrected))
   claim months.sum(it => it.corrected) == home.used[from..last + 1].sum()
 
-  gap_is_corrected(home, sent, from, last)
   estimates_cancel(sent[from..last], sent[last], home.prices)
   billed_between(home, sent, from, last + 1)
 }
@@ -171,10 +168,6 @@ proof fn late_units_at_one_price(home: Household, sent: [Bill], from: Elapsed, l
 
   if sent[last].settlement is some(settled) {
     gap_is_corrected(home, sent, from, last)
-    prove explanation.price_at_last_reading(sent[last], home.prices) == price
-    prove every it in settled.corrections { home.prices.only_price(it.month) == price } by {
-      tariff.steady_months_share_a_price(home.prices, from, it.month, last)
-    }
 
     sum_scaled(settled.corrections, price, it => it.missed_units(), it => it.cost(home.prices))
   }
@@ -188,8 +181,6 @@ proof fn catch_ups_end_gaps(home: Household, sent: [Bill], month: Month) {
 proof fn gap_ended_by(home: Household, sent: [Bill], month: Month, gap: Gap) {
   require are_bills_of(home, sent)
   claim (gaps.ended_by(sent[month]) == gap) == (month == gap.last and is_gap_of(home, gap))
-
-  gap_starts_at(home, sent, gap.first, month)
 }
 
 // Two years of bills for one household, which may differ in how missed units are spread.
@@ -205,10 +196,6 @@ proof fn same_estimates(home: Household, sent: [Bill], other: Household, others:
 
   billed_up_to(home, sent, gap.first)
   billed_up_to(other, others, gap.first)
-  prove every month in gap.first..=gap.last { sent[month].estimate == others[month].estimate } by {
-    gap_starts_at(home, sent, gap.first, month)
-    gap_starts_at(other, others, gap.first, month)
-  }
 }
 
 proof fn same_missed_units(
@@ -297,9 +284,6 @@ proof fn paid_at_one_price(home: Household, sent: [Bill], gap: Gap) {
   (months, price) = (sent[gap.last].settled_months(), home.prices.price_on(gap.first_day()))
   gap_is_corrected(home, sent, gap.first, gap.last)
   gap_is_paid_for(home, sent, gap.first, gap.last)
-  prove every it in months { home.prices.only_price(it.month) == price } by {
-    tariff.steady_months_share_a_price(home.prices, gap.first, it.month, gap.last)
-  }
 
   sum_scaled(months, price, it => it.corrected, it => home.prices.cost(it.month, it.corrected))
 }
@@ -312,20 +296,11 @@ proof fn owed_at_one_price(home: Household, sent: [Bill], gap: Gap) {
     == cost_at_first_price(home, gap)
 
   price = home.prices.price_on(gap.first_day())
-  prove every bill in in_gap { home.prices.only_price(bill.month) == price } by {
-    tariff.steady_months_share_a_price(home.prices, gap.first, bill.month, gap.last)
-  }
 
   sum_scaled(
     in_gap,
     price,
     bill => home.used[bill.month],
     bill => home.prices.cost(bill.month, home.used[bill.month]),
-  )
-  sum_in_step(
-    in_gap,
-    home.used[gap.first..gap.last + 1],
-    bill => home.used[bill.month],
-    units => units,
   )
 }

@@ -46,16 +46,12 @@ proof fn dropping_a_month(
   )
 
   (missed, whole) = (metered - estimates_left.sum(), weights_left.sum())
-  (estimate, weight) = (estimates_left[month], weights_left[month])
 
   // The last month with any weight would take all that was metered, so it can't run out.
   no_weight_means_no_estimate(
     estimates_left.with_item_at(month, 0),
     weights_left.with_item_at(month, 0),
   )
-  prove weight <= whole
-  prove if weight == whole { missed + estimate == metered }
-  others_have_more_to_give(estimate, weight, missed, whole)
   prove every i in 0..estimates.size {
     if runs_out(estimates[i], weights[i], missed, whole) {
       runs_out(
@@ -85,11 +81,6 @@ proof fn no_weight_means_no_estimate(estimates: [MonthlyUnits], weights: [Monthl
   if weights.size > 0 { no_weight_means_no_estimate(estimates[1..], weights[1..]) }
 }
 
-proof fn others_have_more_to_give(estimate: Int, weight: Int, missed: Int, whole: Int) {
-  require estimate >= 0, 0 <= weight <= whole, runs_out(estimate, weight, missed, whole)
-  claim weight > 0 and missed + estimate < 0
-}
-
 // Dropping a month that runs out only raises the rate at which the rest give back.
 proof fn still_runs_out(
   estimate: Int,
@@ -102,10 +93,6 @@ proof fn still_runs_out(
   require weight >= 0, 0 < whole_left <= whole, runs_out(estimate, weight, missed, whole)
   require runs_out(missed_left - missed, whole - whole_left, missed, whole)
   claim runs_out(estimate, weight, missed_left, whole_left)
-
-  scaling_keeps_order(estimate * whole + missed * weight, 0, whole_left)
-  scaling_keeps_order(missed_left * whole, missed * whole_left, weight)
-  scaling_keeps_order(estimate * whole_left + missed_left * weight, 0, whole)
 }
 
 proof fn rounding_twice(
@@ -172,23 +159,7 @@ proof fn shares_are_even(
   }
 
   (missed, whole) = (metered - estimates_left.sum(), weights_left.sum())
-  prove every i in 0..corrected.size {
-    if missed >= 0 {
-      0 <= corrected[i] - estimates_left[i] <= missed
-    } else {
-      corrected[i] <= estimates_left[i]
-    }
-  } by {
-    share_is_in_range(
-      estimates_left[i],
-      corrected[i] - estimates_left[i],
-      weights_left[i],
-      missed,
-      whole,
-    )
-  }
 
-  prove every i in 0..corrected.size { corrected[i] == 0 or weights_left[i] > 0 }
   prove every i in 0..corrected.size {
     every j in 0..corrected.size {
       if corrected[i] > 0 {
@@ -223,8 +194,4 @@ proof fn either_side_of_one_rate(
   require weight > 0, other_weight >= 0, whole > 0
   require (units - 1) * whole < missed * weight, missed * other_weight < (other_units + 1) * whole
   claim takes_no_more(units, weight, other_units, other_weight)
-
-  scaling_keeps_order((units - 1) * whole, missed * weight, other_weight)
-  scaling_keeps_order(missed * other_weight, (other_units + 1) * whole, weight)
-  scaling_keeps_order((units - 1) * other_weight, (other_units + 1) * weight, whole)
 }
