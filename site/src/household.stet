@@ -44,5 +44,10 @@ pub fn Household.bills(self) -> List<Bill> {
 }
 
 pub fn Household.with_method(self, method: Method) -> Household {
+  claim result.account.method == method
+  claim result.account.opening == @account.opening
+    and result.account.last_year == @account.last_year
+  claim result.used == @used and result.visited == @visited and result.prices == @prices
+
   Household { ..self, account: Account { ..@account, method } }
 }
