@@ -1,4 +1,5 @@
 import test_tabs { css, open_tab }
+import ../household { Household }
 import ../links
 import ../stories { Story }
 
@@ -34,6 +35,14 @@ test "if the two prices are the same, so are the three bills" {
   tab.press("enter")
   expect tab.texts(css(".outcome b")) == ["£302.40", "£302.40", "£302.40"]
   expect tab.has_text(css(".verdict"), "The price doesn't change")
+}
+
+test "estimates that were right leave nothing to spread, even across a price change" {
+  home = Story.tripled.household()
+  tab = open_tab("/#{links.write(Household { ..home, used: home.account.last_year })}")
+  expect tab.has_text(css("#comparison .intro"), "1,780 kWh, just as last year's pattern predicted")
+  expect tab.texts(css(".outcome b")) == ["£99.00", "£99.00", "£99.00"]
+  expect tab.has_text(css(".verdict"), "Both ways put as many units before the price change")
 }
 
 // September and October give back all that they have. The other 1,460 units are shared by 92 days.

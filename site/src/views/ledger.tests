@@ -21,3 +21,10 @@ test "a year that ends on estimates is billed for fewer units than it used" {
     "used 4,150 kWh, and was billed £844.80 for 3,030 kWh.",
   )
 }
+
+test "units that were billed and not used count below zero, until the reading" {
+  tab = open_tab("/")
+  tab.click("A winter away")
+  expect tab.texts(css("#ledger td:nth-child(5)")).join(" ")
+    == "0 0 0 0 −230 −520 −830 −1,090 0 0 0 0"
+}

@@ -49,3 +49,21 @@ test "an estimate says when it has been held to a limit" {
   expect tab.has_text(css(".basis"), "the limit of 200%. No estimate goes above 1,000 kWh.")
   expect tab.texts(css(".charge dt")) == ["December 1,000 kWh at 40p"]
 }
+
+test "after an empty July, an estimate is held to half of last year's" {
+  tab = open_tab("/")
+  tab.click("A price rise in the gap")
+  tab.click("December's bill, £248.00")
+  tab.press_in("Use in July this year", "home")
+  expect tab.has_text(css(".basis"), "scaled to the limit of 50%.")
+  expect tab.texts(css(".charge dt")) == ["December 310 kWh at 40p"]
+}
+
+test "each kind of bill has its own stamp" {
+  tab = open_tab("/")
+  expect tab.texts(css(".stamp")) == ["Catch-up"]
+  tab.click("November's bill, £72.00")
+  expect tab.texts(css(".stamp")) == ["Estimate"]
+  tab.click("March's bill, £126.00")
+  expect tab.texts(css(".stamp")) == ["Read"]
+}

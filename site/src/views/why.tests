@@ -8,6 +8,8 @@ test "a price rise on 1 February gives the bill three causes, drawn end to end" 
   tab.type("Day of the price change", "215")
   expect tab.is_visible("Why it's £243.72 more than January's")
   expect tab.texts(css("#why .amount")) == ["£88.80", "+£31.68", "+£30.12", "+£181.92", "£332.52"]
+  expect tab.has_text(css(".cause-extra_use"), "Extra use")
+  expect tab.has_text(css(".cause-price_change small"), "means +£30.12 on this month's units.")
 
   track = tab.bounding_box(css(".cause-catch_up .track"))
   bar = tab.bounding_box(css(".cause-catch_up .bar"))
@@ -37,4 +39,13 @@ test "July is compared with what was really used last June" {
   tab.click("July's bill, £40.80")
   expect tab.is_visible("Why it's £2.40 less than last June's")
   expect tab.is_visible("170 kWh used this month, against 180 kWh used the month before.")
+}
+
+// March has 235 fewer units than February. Of the 905 that are given back, 704 were billed at 30p.
+test "a refund is explained as less use, and units given back" {
+  tab = open_tab("/")
+  tab.click("A winter away")
+  expect tab.texts(css("#why .amount")) == ["£99.00", "−£70.50", "−£42.24", "−£217.20", "−£230.94"]
+  expect tab.has_text(css(".cause-extra_use"), "Less use")
+  expect tab.has_text(css(".cause-catch_up small"), "905 kWh given back for November to February")
 }

@@ -1,0 +1,34 @@
+import ./stories { Story }
+
+// March keeps 95 of its units, which cost £28.50.
+test "a refund says how much is given back for earlier months" {
+  expect of(Story.away.household()) == Headline {
+    main: "March's bill is a refund of £230.94.",
+    detail: "It gives back £259.44 for earlier months, which had only been estimated.",
+  }
+}
+
+// By May the trend is 139%, so June is estimated at 250 units, and uses 180.
+test "a catch-up doesn't hide units that are still to be corrected" {
+  var home = Story.tripled.household()
+  home.visited[11] = false
+  expect of(home).detail.starts_with("£204.54 of it is for earlier months")
+  expect of(home).detail.contains("The year ends with 70 kWh billed but not used")
+}
+
+test "a year with no catch-up says why" {
+  home = Story.tripled.household()
+  expect of(Household { ..home, visited: [true; 12] }).detail.starts_with("The meter was read")
+  expect of(Household { ..home, used: home.account.last_year }).detail
+    .starts_with("The estimates needed no")
+}
+
+// July is estimated at 170 units, and August's bill has the rest.
+test "a multiple is only given from half as much again" {
+  var home = Household { ..Story.tripled.household(), visited: [true; 12] }
+  home.visited[0] = false
+  home.used[1] = 255
+  expect of(home).main == "August's bill is £61.20, 1.5 times July's."
+  home.used[1] = 254
+  expect of(home).main == "August's bill is £60.96."
+}
