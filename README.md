@@ -18,19 +18,34 @@ Further down, the two ways of spreading are set beside what really happened. Cha
 
 ## The rules that it keeps
 
-These are proved for every household that the page can hold, provided that the calculation returns and doesn't panic.
+These are proved for every household that the page can hold. The claims are in promises.stet, unless another file is named.
 
-- **Between any two real readings, the units billed equal the meter's difference exactly,** even when the dials roll over. They also equal the units that were really used (promises.stet).
-- **Estimates never use readings from the future.** Whatever is read after a month, its bill stays the same (promises.stet).
+- **Between any two real readings, the units billed equal the meter's difference exactly,** even when the dials roll over. They also equal the units that were really used.
+  - A reading corrects just the months that were estimated since the one before. Each has then been paid for once, at its own prices.
+  - A month has the old price before the change and the new one after it. The month of the change is divided by its days, to the nearest unit (tariff.stet).
+  - Missed units are shared by days or by last year's use, but for less than a unit of rounding in each month. Only a month that has given back its whole estimate gives less than its share.
+  - A bill's lines add up to its units and its total, and its catch-up lines to its corrections (charges.stet).
+- **Estimates never use readings from the future.** Whatever is used or read after a month, its bill stays the same.
+  - A missed visit is billed for last year's same month, scaled as described below (with estimates.stet).
+  - A household that repeats last year is billed each month for just what it used.
 - **Extra use, price change and catch-up add up to the change in the bill,** to the penny (explanation.stet).
-- A month that ends before the price changes has only the old price, and one that starts after it has only the new (tariff.stet).
+  - Each has the amount that's described below, and July is compared with last June's use at the old price (explanation.stet).
+  - Extra use is blamed just when the month has more units of its own than the one before. The price is only blamed if it changed, and catch-up only if one of the two bills ends a gap.
+- **In the comparison of days with season, the chosen way's figure is the real bill,** and the other's is the bill that it would give (with placements.stet). All three rows hold the same units, and cost the same if the gap has one price.
+- **The calculations always end, and never panic.** That's claimed on the functions for the bills, their lines, their explanation, the headline, the gaps and each gap's comparison.
 
-These are only tested.
+The proofs stop at the values that the views are given. These are only tested.
 
-- The size of an estimate, and which months the missed units go to.
-- How a bill's change is divided among its three causes, beyond a few proved cases in which a cause is absent and gets nothing.
-- That in money, each month is paid for once at its own prices, and that a bill's lines add up to its total.
-- All that the page says and draws, and its gestures, undo and links.
+- The calendar's month lengths, which the claims share with the code.
+- That the views ask for the right household, month and gap.
+- All that the page says and draws. That includes how amounts are written, which bill the headline picks, and the sums that a view does itself, such as "Unbilled so far".
+- That redrawing a month of *last* year moves no earlier bill.
+- Gestures, undo and links.
+
+These are checked as the page runs.
+
+- A number from a link or a field is refused if it's out of range.
+- The views and the sketch's strokes aren't proved free of panics, so some of their indexes and sums keep a guard.
 
 ## What the brief left open
 
@@ -38,12 +53,13 @@ These are only tested.
 - A month uses up to 1,000 kWh and the meter has five dials, so it can't go all the way round unseen. Prices are whole pence, from 1 to 99. There's no standing charge or tax.
 - An estimate is the same month of last year, scaled by how this year compared up to the last real reading. The scale stays within 50% to 200%, and the estimate within 1,000 kWh.
 - The *missed units* are the meter's difference less the estimates for the whole gap, including the month that ends it. Only they are spread. The last month's share is its own use, and the rest is catch-up.
-- *By season* follows the household's own last year, or the days if it used nothing in those months. No month gives back more than its estimate.
-- A bill is compared with the one before, and July's with last June's. The explanation values the catch-up at the price that its gap began with, and counts the rest of its cost as price change.
+- *By season* follows the household's own last year, or the days if it used nothing in those months.
+- No month gives back more than its estimate. What it can't give is shared among the others, by days or by season as before.
+- A bill is compared with the one before, and July's with last June's. *Extra use* is the change in the month's own units, at the previous month's prices. *Catch-up* is the late units at the price that their gap began with, less any correction on the previous bill. The rest is *price change*.
 - If the year ends on missed visits, nothing corrects them, and the page says how many units are waiting.
 
 ## The code
 
-It's all in site/src. supplier.stet works out the bills from the readings alone, and is the place to start. state.stet and address.stet hold the page's state, and app.stet and views/ draw it. The other files have no vars or views.
+It's all in site/src. supplier.stet works out the bills from the readings alone, and is the place to start. state.stet and address.stet hold the page's state, and app.stet and views/ draw it. The other files have no vars or views, and the longer proofs are in site/src/proofs.
 
 The page uses Stet's look, icons, data table, undo, shortcuts, toasts and tooltips. It leaves out tabs, since its two switches change a setting and not a panel, and the range slider, which has two thumbs where a date needs one. Stet has no part for charts here, so they're plain HTML.

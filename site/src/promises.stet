@@ -1,4 +1,5 @@
-// The brief's rules about a whole year, proved for every household that the page can hold.
+// What the brief and the page promise of a whole year, proved for every household that the page can
+// hold.
 import ./calendar { Month }
 import ./estimates
 import ./explanation { explain }

@@ -8,7 +8,10 @@ pub const max_price = 99
 const max_billed_pence = meter.max_billed_units * max_price
 
 pub type Pence = Int
+
+// As with BilledUnits, the range is only here to show that sums can't overflow.
 pub type BilledPence = Pence where -max_billed_pence <= it <= max_billed_pence
+
 pub type Price = Int where 1 <= it <= max_price, "Enter a whole number of pence, from 1 to 99."
 
 // The new price applies from the start of `change_day`.
@@ -27,13 +30,10 @@ pub fn Tariff.split(self, month: Month, units: Units) -> Split {
   claim if @change_day <= calendar.first_day(month) { result.at_old == 0 }
 
   // In between, the old price gets its days' share, to the nearest unit.
-  claim if calendar.first_day(month) < @change_day < calendar.day_after(month) {
-    2
-        * (
-          result.at_old * calendar.days_in(month)
-            - units * (@change_day - calendar.first_day(month))
-        ).abs()
-      <= calendar.days_in(month)
+  spec old_days = @change_day - calendar.first_day(month)
+  spec all_days = calendar.days_in(month)
+  claim if 0 < old_days < all_days {
+    2 * (result.at_old * all_days - units * old_days).abs() <= all_days
   }
 
   days = calendar.days_in(month)
