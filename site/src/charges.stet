@@ -19,7 +19,11 @@ pub fn on_bill(bill: Bill, prices: Tariff) -> List<Charge> {
   claim every charge in result { has_units_at_a_real_price(charge, prices) }
 
   own = lines(prices.split(bill.month, bill.own_units()), prices, false)
-  own + lines(catch_up_split(bill, prices), prices, true)
+  late = lines(catch_up_split(bill, prices), prices, true)
+
+  // Picking out the catch-up lines gives back just the late ones.
+  prove (own + late).filter(it => it.is_catch_up) == late
+  own + late
 }
 
 spec fn has_units_at_a_real_price(charge: Charge, prices: Tariff) -> Bool {
