@@ -39,3 +39,12 @@ test "a link that was cut short says so, and the page still works" {
   expect tab.is_visible("That link is damaged, so its household couldn't be opened.")
   expect tab.is_visible("February's bill, £355.14")
 }
+
+test "after a reload, Undo doesn't swap the reader's year for the first story" {
+  tab = open_tab("/")
+  tab.click("By days")
+  wait(1s)
+  tab.reload()
+  tab.press("ctrl+z")
+  expect tab.is_visible("February's bill, £349.92") and tab.is_disabled("Undo")
+}
