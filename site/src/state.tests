@@ -1,0 +1,75 @@
+import test_tabs { BrowserTab, css, open_tab, wait }
+import ./calendar
+import ./links
+import ./meter
+
+with test_tabs
+
+type Step = press_visit(Month) | pick(Story) | paste_link(Story) | undo | redo | reload
+
+// The years that the reader has seen since the page loaded, and which of them is showing.
+data Seen { years: List<Household>, at: Int = 0 }
+
+fn Seen.showing(self) -> Household { @years[@at] }
+
+fn Seen.add(edit self, year: Household) {
+  if year == @showing() { return }
+  @years.truncate(@at + 1)
+  @years.push(year)
+  @at += 1
+}
+
+fn take_step(tab: BrowserTab, step: Step, edit seen: Seen) {
+  match step {
+    :press_visit(month) => {
+      tab.click("Meter visit at the end of {calendar.name(month)}")
+      var year = seen.showing()
+      year.visited[month] = not year.visited[month]
+      seen.add(year)
+    }
+    :pick(chosen) => {
+      tab.click(chosen.title)
+      seen.add(chosen.household())
+    }
+    :paste_link(chosen) => {
+      tab.visit("/#{links.write(chosen.household())}")
+      seen.add(chosen.household())
+    }
+    :undo => {
+      tab.press("ctrl+z")
+      seen.at = max(seen.at - 1, 0)
+    }
+    :redo => {
+      tab.press("ctrl+shift+z")
+      seen.at = min(seen.at + 1, seen.years.size - 1)
+    }
+    :reload => {
+      tab.reload()
+      seen = Seen { years: [seen.showing()] }
+    }
+  }
+}
+
+fn expect_year(tab: BrowserTab, year: Household) {
+  expect tab.texts(css("#sketch .figure")) == year.used.map(units => "{units}")
+  expect tab.texts(css("#visits .reading"))
+    == year.readings().map(reading => reading.map(it => meter.digits(it)) else "missed")
+}
+
+type Session = List<Step> where it.size <= 12
+
+test "Undo and Redo go through just the years that the reader has seen" (
+  first: Story,
+  steps: Session,
+) {
+  set_time_limit(5m)
+  tab = open_tab("/#{links.write(first.household())}")
+  var seen = Seen { years: [first.household()] }
+  for step in steps {
+    take_step(tab, step, edit seen)
+    wait(1s)
+    expect_year(tab, seen.showing())
+    expect tab.is_enabled("Undo") == (seen.at > 0)
+    expect tab.is_enabled("Redo") == (seen.at < seen.years.size - 1)
+  }
+}
