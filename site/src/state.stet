@@ -1,11 +1,14 @@
 // The household that's on the page, its history, and the bill that's open.
+import router
 import extra/undo
 import ./calendar { Month }
 import ./headline
 import ./household { Household }
+import ./links
 import ./stories { Story }
 
-pub var home = Story.tripled.household()
+// The address's household is where the page begins, so opening it isn't a step for Undo.
+pub var home = links.parse(router.fragment()) else Story.tripled.household()
 
 var history = undo.History<Household>.new()
 
