@@ -48,3 +48,25 @@ test "after a reload, Undo doesn't swap the reader's year for the first story" {
   tab.press("ctrl+z")
   expect tab.is_visible("February's bill, £349.92") and tab.is_disabled("Undo")
 }
+
+test "a damaged link doesn't cost the reader the year that's on the page" {
+  tab = open_tab("/")
+  tab.click("By days")
+  wait(1s)
+  tab.visit("/#damaged")
+  expect tab.is_visible("That link is damaged, so its household couldn't be opened.")
+  wait(1s)
+  tab.reload()
+  expect tab.is_visible("February's bill, £349.92")
+}
+
+test "a quick run of changes outlasts a reload straight after it" {
+  tab = open_tab("/")
+  for _ in 0..20 {
+    wait(200ms)
+    tab.press_in("Use in July this year", "up")
+  }
+
+  tab.reload()
+  expect tab.is_visible("July's bill, £88.80")
+}
