@@ -1,11 +1,18 @@
-import test_tabs { BrowserTab, css, open_tab, wait }
+import test_tabs { BrowserTab, css, open_tab }
 import ./calendar
 import ./links
 import ./meter
 
 with test_tabs
 
-type Step = press_visit(Month) | pick(Story) | paste_link(Story) | undo | redo | reload
+type Step =
+  | press_visit(Month)
+  | pick(Story)
+  | paste_link(Story)
+  | paste_damaged_link
+  | undo
+  | redo
+  | reload
 
 // The years that the reader has seen since the page loaded, and which of them is showing.
 data Seen { years: List<Household>, at: Int = 0 }
@@ -35,6 +42,7 @@ fn take_step(tab: BrowserTab, step: Step, edit seen: Seen) {
       tab.visit("/#{links.write(chosen.household())}")
       seen.add(chosen.household())
     }
+    :paste_damaged_link => tab.visit("/#damaged")
     :undo => {
       tab.press("ctrl+z")
       seen.at = max(seen.at - 1, 0)
@@ -58,7 +66,7 @@ fn expect_year(tab: BrowserTab, year: Household) {
 
 type Session = List<Step> where it.size <= 12
 
-test "Undo and Redo go through just the years that the reader has seen" (
+test "Undo and Redo go through just the years that were seen, and the address keeps up" (
   first: Story,
   steps: Session,
 ) {
@@ -67,9 +75,9 @@ test "Undo and Redo go through just the years that the reader has seen" (
   var seen = Seen { years: [first.household()] }
   for step in steps {
     take_step(tab, step, edit seen)
-    wait(1s)
     expect_year(tab, seen.showing())
     expect tab.is_enabled("Undo") == (seen.at > 0)
     expect tab.is_enabled("Redo") == (seen.at < seen.years.size - 1)
+    expect links.parse(tab.address().cut('#').1 else "") == seen.showing()
   }
 }
