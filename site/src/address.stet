@@ -17,14 +17,15 @@ task follow_address {
     state.start_from(home)
   } else {
     toasts.show("That link is damaged, so its household couldn't be opened.", kind: :error)
+    write_address()
   }
 }
 
+// A stroke or a drag is written once, when it ends.
 task update_address {
+  run while not state.is_in_gesture
   restart on state.home
 
-  // Browsers limit how often the address may change, so wait for a pause in a drag.
-  await sleep(300ms)
   write_address()
 }
 
@@ -36,8 +37,9 @@ fn write_address() {
 pub action copy_link() {
   skip if running
 
-  write_address()
-  if await Clipboard.write("{window.location.href}") {
+  // The address bar lags a little behind a key that's held down, so its fragment may be stale.
+  address = "{window.location.href}"
+  if await Clipboard.write("{address.cut('#').0}#{links.write(state.home)}") {
     toasts.show("Copied a link to this year of bills.", kind: :success)
   } else {
     toasts.show("This browser wouldn't copy it. The link is in the address bar.", kind: :error)
