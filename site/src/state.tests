@@ -81,3 +81,26 @@ test "Undo and Redo go through just the years that were seen, and the address ke
     expect links.parse(tab.address().cut('#').1 else "") == seen.showing()
   }
 }
+
+test "a touch on anything that's dragged is one step if it ends, and none if it's interrupted" {
+  set_time_limit(120s)
+  target =
+    each(css("#sketch"), "Day of the price change", "Day of the price change, within the gap")
+  is_interrupted = each(false, true)
+  tab = open_tab("/")
+  before = tab.texts(css("#ledger td"))
+  tab.finger_down(target, 60.0, 14.0)
+  tab.finger_move(target, 200.0, 14.0)
+  expect tab.texts(css("#ledger td")) != before
+
+  if is_interrupted {
+    tab.cancel_touch()
+  } else {
+    tab.finger_up()
+    expect tab.address() != "/"
+    tab.click("Undo")
+  }
+
+  expect tab.texts(css("#ledger td")) == before
+  expect tab.is_disabled("Undo") and tab.address() == "/"
+}
