@@ -83,6 +83,7 @@ pub view ChangeSlider(label: Str, from: Day, to: Day) {
       on.input={state.continue_gesture(home => home.prices.change_day = value)}
       on.change={state.end_gesture()}
       on.pointerup={state.end_gesture()}
+      on.pointercancel={state.cancel_gesture()}
     />
     <span class="new-price" style.left="{@position}%"></span>
     <span class="handle" class.is-late={@position > 50.0} style.left="{@position}%">
