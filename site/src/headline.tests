@@ -32,3 +32,25 @@ test "a multiple is only given from half as much again" {
   home.used[1] = 254
   expect of(home).main == "August's bill is £60.96."
 }
+
+// By season, September to January take none of the 2,180 units that they used on estimates of 0.
+test "estimates that were wrong aren't called right, though nothing corrects them" {
+  var home = Story.tripled.household()
+  for month in 2..=6 { home.account.last_year[month] = 0 }
+  expect of(home) == Headline {
+    main: "February's bill is £813.00.",
+    detail: "The estimates before it were 2,180 kWh too low, but that's counted in February's own use and not as catch-up.",
+  }
+}
+
+// The meter moves just as predicted, so the supplier can't tell.
+test "an estimate that was too high is owned up to, though the next month makes up for it" {
+  var home = Story.tripled.household()
+  home.used = home.account.last_year
+  home.used[6] -= 100
+  home.used[7] += 100
+  expect of(home) == Headline {
+    main: "February's bill is £99.00.",
+    detail: "The estimates before it were 100 kWh too high, but that's counted in February's own use and not as catch-up.",
+  }
+}
