@@ -1,3 +1,4 @@
+import ./gaps
 import ./stories { Story }
 
 // March keeps 95 of its units, which cost £28.50.
@@ -52,5 +53,23 @@ test "an estimate that was too high is owned up to, though the next month makes 
   expect of(home) == Headline {
     main: "February's bill is £99.00.",
     detail: "The estimates before it were 100 kWh too high, but that's counted in February's own use and not as catch-up.",
+  }
+}
+
+// Drawn estimates are nearly always corrected, so this home was empty in last year's missed months.
+test "the estimates are only said to need no correction if they left nothing unbilled" (
+  drawn: Household,
+) {
+  var home = copy drawn
+  for month in 0..calendar.month_count {
+    if not home.visited[month] { home.account.last_year[month] = 0 }
+  }
+
+  home.visited[11] = true
+  sent = home.bills()
+  is_called_right = of(home).detail.contains("needed no correction")
+  for gap in gaps.find(sent) {
+    estimated = sent[gap.first..gap.last].sum(bill => bill.units())
+    expect not is_called_right or estimated == home.used[gap.first..gap.last].sum()
   }
 }
