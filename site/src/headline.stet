@@ -8,12 +8,19 @@ import ./shares { share }
 
 pub data Headline { main: Text, detail: Text }
 
-// The month with the largest catch-up, or with the most units if there's no catch-up. Prices play
-// no part, so that the page doesn't jump to another gap while a price change is being dragged.
+// The month with the largest catch-up, or else with the worst estimates behind it, or else with the
+// most units. Prices play no part, so that the page doesn't jump to another gap while a price
+// change is being dragged.
 pub fn startling_month(home: Household) -> Month {
   sent = home.bills()
-  found: read Bill? = sent.max_by(bill => (bill.catch_up_units().abs(), bill.units()))
+  found: read Bill? =
+    sent.max_by(bill => (bill.catch_up_units().abs(), shortfall(home, bill).abs(), bill.units()))
   found?.month else panic("a year has twelve bills")
+}
+
+// How far the estimates that this bill settles fell short of what their months really used.
+fn shortfall(home: Household, bill: Bill) -> Int {
+  if bill.is_read() { bill.units() - home.used[bill.month] } else { 0 }
 }
 
 pub fn of(home: Household) -> Headline {
@@ -22,16 +29,9 @@ pub fn of(home: Household) -> Headline {
 
   sent = home.bills()
   bill = sent[startling_month(home)]
-  catch_up = bill.catch_up_cost(home.prices)
   waiting = still_to_come(home.used.sum() - sent.sum(it => it.units()))
 
-  if catch_up != 0 {
-    cause = if catch_up > 0 {
-      "{pounds(catch_up)} of it is for earlier months, which had only been estimated."
-    } else {
-      "It gives back {pounds(-catch_up)} for earlier months, which had only been estimated."
-    }
-
+  if effect_of_estimates(home, bill) is some(cause) {
     detail = if waiting is some(more) { "{cause} {more}" } else { cause }
     return Headline { main: size_of(home, bill), detail }
   }
@@ -47,6 +47,23 @@ pub fn of(home: Household) -> Headline {
   }
 
   Headline { main: "There's no catch-up this year.", detail }
+}
+
+fn effect_of_estimates(home: Household, bill: Bill) -> Text? {
+  catch_up = bill.catch_up_cost(home.prices)
+  if catch_up > 0 {
+    return "{pounds(catch_up)} of it is for earlier months, which had only been estimated."
+  }
+
+  if catch_up < 0 {
+    return "It gives back {pounds(-catch_up)} for earlier months, which had only been estimated."
+  }
+
+  // The spreading may leave wrong estimates as they are, and put the difference in the last month.
+  units = shortfall(home, bill)
+  if units == 0 { return none }
+  direction = if units > 0 { "low" } else { "high" }
+  "The estimates were {kwh(units.abs())} too {direction}, but that's put down to {calendar.name(bill.month)}'s use."
 }
 
 fn size_of(home: Household, bill: Bill) -> Text {

@@ -40,7 +40,7 @@ test "estimates that were wrong aren't called right, though nothing corrects the
   for month in 2..=6 { home.account.last_year[month] = 0 }
   expect of(home) == Headline {
     main: "February's bill is £813.00.",
-    detail: "The estimates before it were 2,180 kWh too low, but that's counted in February's own use and not as catch-up.",
+    detail: "The estimates were 2,180 kWh too low, but that's put down to February's use.",
   }
 }
 
@@ -52,7 +52,7 @@ test "an estimate that was too high is owned up to, though the next month makes 
   home.used[7] += 100
   expect of(home) == Headline {
     main: "February's bill is £99.00.",
-    detail: "The estimates before it were 100 kWh too high, but that's counted in February's own use and not as catch-up.",
+    detail: "The estimates were 100 kWh too high, but that's put down to February's use.",
   }
 }
 
@@ -72,4 +72,15 @@ test "the estimates are only said to need no correction if they left nothing unb
     estimated = sent[gap.first..gap.last].sum(bill => bill.units())
     expect not is_called_right or estimated == home.used[gap.first..gap.last].sum()
   }
+}
+
+test "wrong estimates come before a larger bill, and don't hide units that are still to come" {
+  var home = Story.tripled.household()
+  home.used = home.account.last_year
+  home.used[6] += 10
+  home.used[7] -= 10
+  home.used[9] = 1000
+  home.visited[11] = false
+  expect of(home).detail.starts_with("The estimates were 10 kWh too low")
+  expect of(home).detail.contains("The year ends with")
 }
