@@ -100,3 +100,10 @@ test "the new price is shaded from its day on, over bars that are to scale" {
   january = tab.bounding_box(css(".way:nth-child(3) .plot:nth-child(6) .block"))
   expect (october.height / january.height - 90.0 / 240.0).abs() < 0.01
 }
+
+test "by season says when last year gives it no pattern to follow" {
+  var home = Story.tripled.household()
+  home.account.last_year = [0; 12]
+  tab = open_tab("/#{links.write(home)}")
+  expect tab.has_text(css(".way:nth-child(2)"), "used nothing last year, so the days decide.")
+}

@@ -67,3 +67,14 @@ test "each kind of bill has its own stamp" {
   tab.click("March's bill, £126.00")
   expect tab.texts(css(".stamp")) == ["Read"]
 }
+
+test "an estimate says when last year gives its readings nothing to compare with" {
+  tab = open_tab("/")
+  tab.click("Last year")
+  tab.press_in("Use in July last year", "home")
+  tab.press_in("Use in August last year", "home")
+  tab.click("November's bill, £72.00")
+  expect tab.texts(css(".basis")) == [
+    "Nobody read the meter. Last November you used 300 kWh. The months read so far used nothing last year, so there's no trend to scale it by.",
+  ]
+}

@@ -1,4 +1,7 @@
 import test_tabs { css, open_tab }
+import ../household { Household }
+import ../links
+import ../stories { Story }
 
 with test_tabs
 
@@ -48,4 +51,11 @@ test "a refund is explained as less use, and units given back" {
   expect tab.texts(css("#why .amount")) == ["£99.00", "−£70.50", "−£42.24", "−£217.20", "−£230.94"]
   expect tab.has_text(css(".cause-extra_use"), "Less use")
   expect tab.has_text(css(".cause-catch_up small"), "905 kWh given back for November to February")
+}
+
+test "a gap whose estimates were right leaves no correction for the next bill to mention" {
+  home = Story.tripled.household()
+  tab = open_tab("/#{links.write(Household { ..home, used: home.account.last_year })}")
+  tab.click("March's bill, £87.00")
+  expect tab.texts(css(".cause-catch_up small")) == ["Neither bill corrects an earlier one."]
 }
