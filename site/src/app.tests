@@ -66,6 +66,26 @@ test "for any household, the amounts on the page add up" (home: Household) {
   }
 }
 
+// These are the edges at which a sentence has no trend, pattern or correction to speak of.
+test "the reasons that the page gives are so, however much of last year was empty" {
+  set_time_limit(120s)
+  var home = Story.tripled.household()
+  for month in 0..each(0, 1, 2, 7, 8, 12) { home.account.last_year[month] = 0 }
+  if each(false, true) { home.used = home.account.last_year }
+  (used, last_year) = (home.used, home.account.last_year)
+  tab = open_tab("/#{links.write(home)}")
+
+  // The meter is read in July and August, and next in February.
+  expect tab.has_text(css(".ways"), "heaviest last year") == (last_year[2..8].sum() > 0)
+  tab.click(css("#bills > :nth-child(8)"))
+  has_correction = tab.texts(css(".charge dt")).any(line => line.starts_with("Catch-up"))
+  tab.click(css("#bills > :nth-child(9)"))
+  expect tab.has_text(css("#why"), "had a correction") == has_correction
+  tab.click(css("#bills > :nth-child(3)"))
+  expect tab.has_text(css(".basis"), "No reading so far suggests a change")
+    == (used[..2].sum() == last_year[..2].sum())
+}
+
 test "clicking and typing at random breaks nothing" {
   set_time_limit(120s)
   open_tab("/").run_random_steps(80)
