@@ -31,6 +31,7 @@ view CloseUp(gap: Gap) {
   live truth = placements.as_used(state.home, gap)
   live scale = chart.scale_for(@by_days.missed + @by_season.missed + @truth.missed)
   live metered = state.home.used[gap.first..gap.last + 1].sum()
+  live has_pattern = state.home.account.last_year[gap.first..gap.last + 1].sum() > 0
   live method = state.home.account.method
 
   <p class="intro">{introduction(gap, @metered, @truth.missed.sum())}</p>
@@ -46,7 +47,11 @@ view CloseUp(gap: Gap) {
       placement={@by_season}
       scale={@scale}
     >
-      "The months that were heaviest last year take the most."
+      if @has_pattern {
+        "The months that were heaviest last year take the most."
+      } else {
+        "These months used nothing last year, so the days decide."
+      }
     </Way>
     <Way title="As you sketched it" is_billed={false} gap={gap} placement={@truth} scale={@scale}>
       "What really happened, which the supplier never finds out."

@@ -4,8 +4,10 @@ import ../bills { Bill, Settlement }
 import ../calendar
 import ../charges
 import ../estimates { max_trend, min_trend }
+import ../household { Household }
 import ../meter { Reading }
 import ../state
+import ../supplier
 import ./why { Why }
 
 pub view PaperBill() {
@@ -23,7 +25,7 @@ pub view PaperBill() {
     if @bill.settlement is some(settlement) {
       <Readings settlement={settlement} units={@bill.units()}/>
     } else {
-      <p class="basis">{estimate_basis(@bill, state.home.account.last_year[@bill.month])}</p>
+      <p class="basis">{estimate_basis(@bill, state.home)}</p>
     }
     <dl>
       for i, charge in charges.on_bill(@bill, state.home.prices) key i {
@@ -80,8 +82,14 @@ fn reading_basis(settlement: Settlement, units: Int) -> Text {
   "{moved} You paid for {kwh(estimated)} in {count}, so this bill {rest}."
 }
 
-fn estimate_basis(bill: Bill, last_year: Int) -> Text {
-  scaling = if bill.trend == 100 {
+fn estimate_basis(bill: Bill, home: Household) -> Text {
+  last_year = home.account.last_year[bill.month]
+  months_read = supplier.gap_start(home.bills()[..bill.month])
+  (so_far, a_year_ago) =
+    (home.used[..months_read].sum(), home.account.last_year[..months_read].sum())
+  scaling = if so_far > 0 and a_year_ago == 0 {
+    "The months read so far used nothing last year, so there's no trend to scale it by."
+  } else if bill.trend == 100 {
     "No reading so far suggests a change, so that's the estimate."
   } else if bill.trend == min_trend or bill.trend == max_trend {
     "The readings so far are well away from last year's, so it's scaled to the limit of {bill.trend}%."

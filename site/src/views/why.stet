@@ -127,7 +127,7 @@ fn price_note(why: Explanation, prices: Tariff) -> Text {
 
 // Two bills in a row can't both be catch-ups, since a catch-up follows an estimate.
 fn catch_up_note(bill: Bill, previous: Bill, prices: Tariff) -> Text {
-  if previous.is_catch_up() {
+  if previous.catch_up_units() != 0 {
     return "The last bill had a correction, which isn't repeated."
   }
 
