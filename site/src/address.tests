@@ -43,7 +43,6 @@ test "a link that was cut short says so, and the page still works" {
 test "after a reload, Undo doesn't swap the reader's year for the first story" {
   tab = open_tab("/")
   tab.click("By days")
-  wait(1s)
   tab.reload()
   tab.press("ctrl+z")
   expect tab.is_visible("February's bill, £349.92") and tab.is_disabled("Undo")
@@ -52,10 +51,8 @@ test "after a reload, Undo doesn't swap the reader's year for the first story" {
 test "a damaged link doesn't cost the reader the year that's on the page" {
   tab = open_tab("/")
   tab.click("By days")
-  wait(1s)
   tab.visit("/#damaged")
   expect tab.is_visible("That link is damaged, so its household couldn't be opened.")
-  wait(1s)
   tab.reload()
   expect tab.is_visible("February's bill, £349.92")
 }

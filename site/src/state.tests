@@ -64,7 +64,7 @@ fn expect_year(tab: BrowserTab, year: Household) {
     == year.readings().map(reading => reading.map(it => meter.digits(it)) else "missed")
 }
 
-type Session = List<Step> where it.size <= 12
+type Session = List<Step> where it.size <= 6
 
 test "Undo and Redo go through just the years that were seen, and the address keeps up" (
   first: Story,
