@@ -16,6 +16,14 @@ Further down, the two ways of spreading are set beside what really happened. Cha
     stet test           # runs the tests, some of them in Chromium
     stet release        # writes the site to site/dist
 
+## Questions for the owner
+
+In each of these the amounts add up and the claims hold, but a customer could be misled. Please settle them before the page goes out.
+
+1. **Should *by season* give nothing to a month that was empty last year?** Today it does. In the first household, redraw last September to January as 0. February is then billed for all 2,710 kWh at the new price, which is £813.00 against £753.00 as really used, and its explanation calls all of that extra use. The headline does say that the estimates were too low. The alternative is to go by days whenever any month of the gap was empty, which gives £741.18.
+2. **Should *extra use* be blamed when the real use didn't rise?** Today it compares the units that the supplier put down to each month, which may be estimates. A home that uses 600 kWh every month, against 300 last year, and isn't read until December, is told of £72.00 of extra use. The alternative is to compare with the previous month as corrected, and count the rest as catch-up.
+3. **Should a price rise on late units count as *price change* or as *catch-up*?** Today it's price change. So the first household's February has £204.54 of catch-up in its headline and lines, but £181.92 in its explanation, and March's explanation takes off £204.54. The alternative is to call it all catch-up, and blame the price only for the month's own units.
+
 ## The rules that it keeps
 
 These are proved for every household that the page can hold. The claims are in promises.stet, unless another file is named.
@@ -30,7 +38,7 @@ These are proved for every household that the page can hold. The claims are in p
   - A household that repeats last year is billed each month for just what it used.
 - **Extra use, price change and catch-up add up to the change in the bill,** to the penny (explanation.stet).
   - Each has the amount that's described below, and July is compared with last June's use at the old price (explanation.stet).
-  - Extra use is blamed just when the month has more units of its own than the one before. The price is only blamed if it changed, and catch-up only if one of the two bills ends a gap.
+  - Extra use is blamed just when more units are put down to the month than to the one before. In a gap, those aren't the units that were really used. The price is only blamed if it changed, and catch-up only if one of the two bills ends a gap.
 - **In the comparison of days with season, the chosen way's figure is the real bill,** and the other's is the bill that it would give (with placements.stet). All three rows hold the same units, and cost the same if the gap has one price.
 - **The calculations always end, and never panic.** That's claimed on the functions for the bills, their lines, their explanation, the headline, the gaps and each gap's comparison.
 
@@ -56,6 +64,8 @@ These are checked as the page runs.
 - *By season* follows the household's own last year, or the days if it used nothing in those months.
 - No month gives back more than its estimate. What it can't give is shared among the others, by days or by season as before.
 - A bill is compared with the one before, and July's with last June's. *Extra use* is the change in the month's own units, at the previous month's prices. *Catch-up* is the late units at the price that their gap began with, less any correction on the previous bill. The rest is *price change*.
+- The headline is about the bill with the largest catch-up. If wrong estimates brought no catch-up, it says which month's use the difference was put down to.
+- Undo goes back as far as the year that the page was loaded with. A link that's pasted over a year can be undone, and a damaged one changes nothing. Nor does a touch that turns into a scroll.
 - If the year ends on missed visits, nothing corrects them, and the page says how many units are waiting.
 
 ## The code
