@@ -16,14 +16,6 @@ Further down, the two ways of spreading are set beside what really happened. Cha
     stet test           # runs the tests, some of them in Chromium
     stet release        # writes the site to site/dist
 
-## Questions for the owner
-
-In each of these the amounts add up and the claims hold, but a customer could be misled. Please settle them before the page goes out.
-
-1. **Should *by season* give nothing to a month that was empty last year?** Today it does. In the first household, redraw last September to January as 0. February is then billed for all 2,710 kWh at the new price, which is £813.00 against £753.00 as really used, and its explanation calls all of that extra use. The headline does say that the estimates were too low. The alternative is to go by days whenever any month of the gap was empty, which gives £741.18.
-2. **Should *extra use* be blamed when the real use didn't rise?** Today it compares the units that the supplier put down to each month, which may be estimates. A home that uses 600 kWh every month, against 300 last year, and isn't read until December, is told of £72.00 of extra use. The alternative is to compare with the previous month as corrected, and count the rest as catch-up.
-3. **Should a price rise on late units count as *price change* or as *catch-up*?** Today it's price change. So the first household's February has £204.54 of catch-up in its headline and lines, but £181.92 in its explanation, and March's explanation takes off £204.54. The alternative is to call it all catch-up, and blame the price only for the month's own units.
-
 ## The rules that it keeps
 
 These are proved for every household that the page can hold. The claims are in promises.stet, unless another file is named.
@@ -61,9 +53,14 @@ These are checked as the page runs.
 - A month uses up to 1,000 kWh and the meter has five dials, so it can't go all the way round unseen. Prices are whole pence, from 1 to 99. There's no standing charge or tax.
 - An estimate is the same month of last year, scaled by how this year compared up to the last real reading. The scale stays within 50% to 200%, and the estimate within 1,000 kWh.
 - The *missed units* are the meter's difference less the estimates for the whole gap, including the month that ends it. Only they are spread. The last month's share is its own use, and the rest is catch-up.
-- *By season* follows the household's own last year, or the days if it used nothing in those months.
+- *By season* follows the household's own last year. If any month of a gap used nothing then, counting the month that ends it, the whole gap goes by days. A month of 1 kWh still counts as a season, so a home that was very nearly empty can have almost all its missed units put in one month.
 - No month gives back more than its estimate. What it can't give is shared among the others, by days or by season as before.
-- A bill is compared with the one before, and July's with last June's. *Extra use* is the change in the month's own units, at the previous month's prices. *Catch-up* is the late units at the price that their gap began with, less any correction on the previous bill. The rest is *price change*.
+- A bill is compared with the one before, and July's with last June's, in these steps.
+  - On a bill that ends a gap, the first says that the previous month's *estimate was too low*, or too high. It's that month's corrected units less its estimate, each at that month's prices, and is left out if it's zero. It belongs to the catch-up cause, but only corrects the comparison, so nothing is charged or given back twice.
+  - *Extra use*, or *Less use*, is the change in the month's own units, at the previous month's prices. A bill that ends a gap is compared with the previous month as corrected, and says *Same use* if they're equal. On an estimated bill the step is headed *Estimated use*, whichever way it goes.
+  - *Price change* covers only the month's own units.
+  - *Catch-up* is this bill's catch-up lines, less the previous bill's. If the late units cost more or less than at the price that their gap began with, its note says how much of the amount that is.
+- Corrected units are still the supplier's guess, since the dials say how much was used and not when. So a home whose use never changes can still be told of extra use, or of less.
 - The headline is about the bill with the largest catch-up. If wrong estimates brought no catch-up, it says which month's use the difference was put down to.
 - Undo goes back as far as the year that the page was loaded with. A link that's pasted over a year can be undone, and a damaged one changes nothing. Nor does a touch that turns into a scroll.
 - If the year ends on missed visits, nothing corrects them, and the page says how many units are waiting.
