@@ -76,7 +76,7 @@ test "the reasons that the page gives are so, however much of last year was empt
   tab = open_tab("/#{links.write(home)}")
 
   // The meter is read in July and August, and next in February.
-  expect tab.has_text(css(".ways"), "heaviest last year") == (last_year[2..8].sum() > 0)
+  expect tab.has_text(css(".ways"), "heaviest last year") == not last_year[2..8].has(0)
   tab.click(css("#bills > :nth-child(8)"))
   has_correction = tab.texts(css(".charge dt")).any(line => line.starts_with("Catch-up"))
   tab.click(css("#bills > :nth-child(9)"))

@@ -34,13 +34,24 @@ test "a multiple is only given from half as much again" {
   expect of(home).main == "August's bill is £60.96."
 }
 
-// By season, September to January take none of the 2,180 units that they used on estimates of 0.
-test "estimates that were wrong aren't called right, though nothing corrects them" {
+test "someone who moved in last February is told of the catch-up on their five bills of £0" {
   var home = Story.tripled.household()
   for month in 2..=6 { home.account.last_year[month] = 0 }
   expect of(home) == Headline {
-    main: "February's bill is £813.00.",
-    detail: "The estimates were 2,180 kWh too low, but that's put down to February's use.",
+    main: "February's bill is £741.18.",
+    detail: "£531.78 of it is for earlier months, which had only been estimated.",
+  }
+}
+
+// February's 330 units were really used in January, which the meter can't show.
+test "estimates that were wrong aren't called right, though nothing corrects them" {
+  var home = Story.tripled.household()
+  home.used = home.account.last_year
+  home.used[6] += 330
+  home.used[7] = 0
+  expect of(home) == Headline {
+    main: "February's bill is £99.00.",
+    detail: "The estimates were 330 kWh too low, but that's put down to February's use.",
   }
 }
 
@@ -56,16 +67,17 @@ test "an estimate that was too high is owned up to, though the next month makes 
   }
 }
 
-// Drawn estimates are nearly always corrected, so this home was empty in last year's missed months.
+// Drawn estimates are nearly always corrected. So this home repeats last year, but for swapping
+// each missed month's use with the next one's, which the meter can't show.
 test "the estimates are only said to need no correction if they left nothing unbilled" (
   drawn: Household,
 ) {
-  var home = copy drawn
+  var home = Household { ..drawn, used: drawn.account.last_year }
+  home.visited[11] = true
   for month in 0..calendar.month_count {
-    if not home.visited[month] { home.account.last_year[month] = 0 }
+    if not home.visited[month] { home.used.swap(month, month + 1) }
   }
 
-  home.visited[11] = true
   sent = home.bills()
   is_called_right = of(home).detail.contains("needed no correction")
   for gap in gaps.find(sent) {

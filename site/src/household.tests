@@ -74,6 +74,18 @@ test "by days, a nearly empty home's months give back equal shares" (drawn: Hous
   }
 }
 
+test "a gap with a month that was empty last year has one bill, by days or by season" (
+  drawn: Household,
+  empty: calendar.Month,
+) {
+  var home = copy drawn
+  home.account.last_year[empty] = 0
+  (by_days, by_season) = (home.with_method(:days).bills(), home.with_method(:season).bills())
+  for gap in gaps.find(by_days) {
+    if gap.first <= empty <= gap.last { expect by_season[gap.last] == by_days[gap.last] }
+  }
+}
+
 test "redrawing a month of last year moves no earlier bill" (
   home: Household,
   month: calendar.Month,

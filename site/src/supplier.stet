@@ -111,7 +111,7 @@ pub spec fn Account.spreads_evenly(self, months: [Correction], first: Size, last
 
 // How much a month counts for, in a gap from `first` to `last`.
 pub spec fn Account.weight(self, month: Month, first: Month, last: Month) -> Int {
-  has_pattern = any m in first..=last { @last_year[m] > 0 }
+  has_pattern = every m in first..=last { @last_year[m] > 0 }
   if @method == :season and has_pattern { @last_year[month] } else { calendar.days_in(month) }
 }
 
@@ -173,8 +173,23 @@ fn Account.settle(
   Settlement { earlier, reading, own_units: corrected[gap.size], corrections }
 }
 
-// The seasons are the household's own, from last year. If it used nothing in these months then,
-// there's no pattern to follow, and the days decide.
+// The months from `first` to `last` that used nothing last year.
+pub fn Account.empty_months(self, first: Month, last: Month) -> List<Month> {
+  claim never panics
+  claim every month in 0..month_count {
+    result.has(month) == (first <= month <= last and @last_year[month] == 0)
+  }
+
+  var empty = List<Month>()
+  for month in first..=last {
+    if @last_year[month] == 0 { empty.push(month) }
+  }
+
+  empty
+}
+
+// The seasons are the household's own, from last year. An empty month isn't a season, since it
+// would leave all its units to the others. So if the gap has one, the days decide.
 fn Account.weights(self, first: Month, last: Month) -> List<MonthlyUnits> {
   require first <= last
   claim never panics
@@ -182,6 +197,6 @@ fn Account.weights(self, first: Month, last: Month) -> List<MonthlyUnits> {
   claim every i, weight in result { weight == @weight(first + i, first, last) }
 
   season = @last_year[first..last + 1]
-  if @method == :season and season.sum() > 0 { return season }
+  if @method == :season and @empty_months(first, last).is_empty() { return season }
   List.filled_by(season.size, i => calendar.days_in(first + i))
 }

@@ -55,17 +55,28 @@ test "a home that stood empty last year is spread by days" {
   expect sent[2].own_units() == 300 and sent[2].catch_up_units() == 620
 }
 
-test "by season, a month that was empty last year takes no units and gives none back" {
-  account = Account {
-    opening: 0,
-    last_year: [300, 0, 100, 0, 0, 0, 0, 0, 0, 0, 0, 0],
-    method: :season,
-  }
-
+// July, August and September have 31, 31 and 30 days, and are read at the end of September.
+fn first_quarter(a_year_ago: [MonthlyUnits; 3], reading: Reading) -> List<Int> {
+  var account = Account { opening: 0, last_year, method: :season }
+  for month, used in a_year_ago { account.last_year[month] = used }
   var readings: [Reading?; 12] = [none; 12]
-  quarter = each(0, 10, 200)
-  readings[2] = 4 * quarter
+  readings[2] = reading
   settlement = account.bill_year(readings)[2].settlement else panic("the meter was read")
-  expect settlement.corrections.map(it => it.corrected) == [3 * quarter, 0]
-  expect settlement.own_units == quarter
+  settlement.corrections.map(it => Int(it.corrected)) + [settlement.own_units]
+}
+
+test "one empty month, even the one that ends the gap, sends the whole gap by days" {
+  expect first_quarter([0, 300, 100], 400 + 920) == [310, 610, 400]
+  expect first_quarter([300, 0, 100], 400 + 920) == [610, 310, 400]
+  expect first_quarter([300, 100, 0], 400 + 920) == [610, 410, 300]
+}
+
+test "a month that was empty last year has nothing to give back, so the others share by days" {
+  expect first_quarter([300, 0, 100], 400 - 61) == [269, 0, 70]
+  expect first_quarter([300, 0, 100], 40) == [40, 0, 0]
+  expect first_quarter([300, 0, 100], 0) == [0, 0, 0]
+}
+
+test "a month of 1 kWh still counts as a season" {
+  expect first_quarter([300, 1, 100], 802) == [600, 2, 200]
 }

@@ -1,6 +1,6 @@
 // One gap close up, with its missed units placed in each of three ways.
 import ../amounts { kwh, pounds, signed_number }
-import ../calendar
+import ../calendar { Month }
 import ../gaps { Gap }
 import ../placements { Placement }
 import ../state
@@ -31,7 +31,6 @@ view CloseUp(gap: Gap) {
   live truth = placements.as_used(state.home, gap)
   live scale = chart.scale_for(@by_days.missed + @by_season.missed + @truth.missed)
   live metered = state.home.used[gap.first..gap.last + 1].sum()
-  live has_pattern = state.home.account.last_year[gap.first..gap.last + 1].sum() > 0
   live method = state.home.account.method
 
   <p class="intro">{introduction(gap, @metered, @truth.missed.sum())}</p>
@@ -47,11 +46,7 @@ view CloseUp(gap: Gap) {
       placement={@by_season}
       scale={@scale}
     >
-      if @has_pattern {
-        "The months that were heaviest last year take the most."
-      } else {
-        "These months used nothing last year, so the days decide."
-      }
+      {season_caption(gap, state.home.account.empty_months(gap.first, gap.last))}
     </Way>
     <Way title="As you sketched it" is_billed={false} gap={gap} placement={@truth} scale={@scale}>
       "What really happened, which the supplier never finds out."
@@ -115,6 +110,17 @@ fn introduction(gap: Gap, metered: Int, missed: Int) -> Text {
 
   direction = if missed > 0 { "more" } else { "less" }
   "{moved}, which is {kwh(missed.abs())} {direction} than last year's pattern predicted. The dials say how much, but not when, so the supplier has to spread the difference over those months."
+}
+
+fn season_caption(gap: Gap, empty: [Month]) -> Text {
+  months: Text = match empty {
+    [] => return "The months that were heaviest last year take the most."
+    [month] => calendar.name(month)
+    _ if empty.size == gap.last + 1 - gap.first => "These months"
+    else => "{empty.size} of these months"
+  }
+
+  "{months} used nothing last year, so the days decide."
 }
 
 fn verdict(gap: Gap, prices: Tariff, season_extra: Pence) -> Text {

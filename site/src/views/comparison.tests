@@ -101,9 +101,37 @@ test "the new price is shaded from its day on, over bars that are to scale" {
   expect (october.height / january.height - 90.0 / 240.0).abs() < 0.01
 }
 
-test "by season says when last year gives it no pattern to follow" {
+fn link_with_empty_months(first: Month, last: Month) -> Text {
   var home = Story.tripled.household()
-  home.account.last_year = [0; 12]
-  tab = open_tab("/#{links.write(home)}")
-  expect tab.has_text(css(".way:nth-child(2)"), "used nothing last year, so the days decide.")
+  for month in first..=last { home.account.last_year[month] = 0 }
+  "/#{links.write(home)}"
+}
+
+const caption = ".way:nth-child(2) h3 + small"
+
+test "by season says when last year gives it no pattern to follow" {
+  tab = open_tab(link_with_empty_months(0, 11))
+  expect tab.texts(css(caption)) == ["These months used nothing last year, so the days decide."]
+}
+
+test "for someone who moved in last February, by season goes by days and says why" {
+  tab = open_tab(link_with_empty_months(2, 6))
+  tab.click(each("By days", "By season"))
+  expect tab.texts(css(".outcome b")) == ["£741.18", "£741.18", "£753.00"]
+  expect tab.texts(css(".total dd")) == ["£741.18"]
+  expect tab.has_text(css("#headline"), "£531.78 of it is for earlier months")
+  expect tab.texts(css(caption))
+    == ["5 of these months used nothing last year, so the days decide."]
+}
+
+test "one empty month in the gap is enough for the days to decide" {
+  tab = open_tab(link_with_empty_months(2, 2))
+  expect tab.texts(css(".outcome b"))[..2] == ["£401.22", "£401.22"]
+  expect tab.texts(css(caption)) == ["September used nothing last year, so the days decide."]
+}
+
+test "an empty month outside the gap leaves it its seasons" {
+  tab = open_tab(link_with_empty_months(8, 8))
+  expect tab.texts(css(".outcome b"))[..2] == ["£349.92", "£355.14"]
+  expect tab.texts(css(caption)) == ["The months that were heaviest last year take the most."]
 }
