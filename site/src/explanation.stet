@@ -14,19 +14,14 @@ pub type Explanation {
   // The change in the month's own units, at the previous month's prices.
   pub readonly extra_use: Pence,
   // What this month's own units cost, beyond what they would have at the previous month's prices.
-  pub readonly price_on_own: Pence,
-  // What earlier months' units cost, beyond what they would have at the last real reading.
-  pub readonly price_on_late: Pence,
-  // Those late units at that reading's price, less any correction on the previous bill.
+  pub readonly price_change: Pence,
+  // This bill's catch-up lines, less the previous bill's.
   pub readonly catch_up: Pence,
+  // The part of the catch-up that its units wouldn't have cost at the price that their gap began
+  // with.
+  pub readonly price_on_late: Pence,
 }
-  claim @extra_use + @price_on_own + @price_on_late + @catch_up == @total - @previous_total
-
-pub fn Explanation.price_change(self) -> Pence {
-  claim @extra_use + result + @catch_up == @total - @previous_total
-
-  @price_on_own + @price_on_late
-}
+  claim @extra_use + @price_change + @catch_up == @total - @previous_total
 
 pub fn explain(home: Household, month: Month) -> Explanation {
   claim never panics
@@ -51,10 +46,12 @@ pub fn explain(home: Household, month: Month) -> Explanation {
   spec own_at_earlier_prices = cost_a_month_earlier(home.prices, month, bill.own_units())
   claim result.extra_use
     == own_at_earlier_prices - cost_a_month_earlier(home.prices, month, result.previous.own_units())
-  claim result.price_on_own == home.prices.cost(month, bill.own_units()) - own_at_earlier_prices
+  claim result.price_change == home.prices.cost(month, bill.own_units()) - own_at_earlier_prices
   claim result.catch_up
-    == bill.catch_up_units() * price_at_last_reading(bill, home.prices)
-      - result.previous.catch_up_cost(home.prices)
+    == bill.catch_up_cost(home.prices) - result.previous.catch_up_cost(home.prices)
+  claim result.price_on_late
+    == bill.catch_up_cost(home.prices)
+      - bill.catch_up_units() * price_at_last_reading(bill, home.prices)
 
   sent = home.bills()
   if month > 0 {
@@ -90,21 +87,21 @@ fn compare(previous: Bill, previous_prices: Tariff, bill: Bill, prices: Tariff) 
   claim if bill.own_units() == previous.own_units() { result.extra_use == 0 }
   claim if prices.only_price(bill.month) is some(price)
       and previous_prices.only_price(previous.month) == price {
-    result.price_on_own == 0
+    result.price_change == 0
   }
 
   claim if not bill.is_catch_up() { result.price_on_late == 0 }
   claim if not bill.is_catch_up() and not previous.is_catch_up() { result.catch_up == 0 }
 
   at_previous_prices = previous_prices.cost(previous.month, bill.own_units())
-  late_cost = bill.catch_up_units() * price_at_last_reading(bill, prices)
+  late_at_first_price = bill.catch_up_units() * price_at_last_reading(bill, prices)
   Explanation {
     previous,
     previous_total: previous.total(previous_prices),
     total: bill.total(prices),
     extra_use: at_previous_prices - previous.own_cost(previous_prices),
-    price_on_own: bill.own_cost(prices) - at_previous_prices,
-    price_on_late: bill.catch_up_cost(prices) - late_cost,
-    catch_up: late_cost - previous.catch_up_cost(previous_prices),
+    price_change: bill.own_cost(prices) - at_previous_prices,
+    catch_up: bill.catch_up_cost(prices) - previous.catch_up_cost(previous_prices),
+    price_on_late: bill.catch_up_cost(prices) - late_at_first_price,
   }
 }

@@ -13,7 +13,7 @@ const home = Household {
 }
 
 fn parts(why: Explanation) -> (Pence, Pence, Pence) {
-  (why.extra_use, why.price_change(), why.catch_up)
+  (why.extra_use, why.price_change, why.catch_up)
 }
 
 test "a catch-up bill has all three causes" {
@@ -37,21 +37,25 @@ test "more use and a higher price never explain a lower bill" (any_home: Househo
   extra_units = any_home.bills()[month].own_units() - why.previous.own_units()
   expect why.extra_use * extra_units >= 0
   rise = any_home.prices.new_price - any_home.prices.old_price
-  expect why.price_on_own * rise >= 0
+  expect why.price_change * rise >= 0
 
   // Units that are given back are the exception, since a higher price makes the refund larger.
   expect why.price_on_late * rise * any_home.bills()[month].catch_up_units() >= 0
 }
 
-test "a price rise in the gap counts as a price change, and leaves the catch-up as it was" {
+// September's 200 late units cost 5p more each. October's own have the same price as September's.
+test "a price rise on late units counts as catch-up, and the next bill takes all of it off" {
   from_september = Household { ..home, prices: Tariff { ..home.prices, change_day: 62 } }
-  expect parts(explain(from_september, 3)) == (200 * 15, 200 * 5, 400 * 10)
+  expect parts(explain(from_september, 3)) == (200 * 15, 0, 200 * 10 + 200 * 15)
+  expect explain(from_september, 3).price_on_late == 200 * 5
+  expect parts(explain(from_september, 4)) == (0, 0, -(200 * 10 + 200 * 15))
 }
 
 test "a price change outside a gap isn't blamed for that gap's bill" (any_home: Household) {
   for gap in gaps.find(any_home.bills()) {
     if gap.is_divided_by(any_home.prices.change_day) { continue }
-    expect explain(any_home, gap.last).price_change() == 0
+    why = explain(any_home, gap.last)
+    expect why.price_change == 0 and why.price_on_late == 0
   }
 }
 

@@ -1,6 +1,7 @@
 // What the brief and the page promise of a whole year, proved for every household that the page can
 // hold.
 import ./calendar { Month }
+import ./charges
 import ./estimates
 import ./explanation { explain }
 import ./gaps { Gap }
@@ -156,7 +157,7 @@ pub proof fn equal_months_take_equal_shares(home: Household, from: Elapsed, last
   missed_units_are_spread_evenly(home, from, last)
 }
 
-// The explanation values late units at the price on the first day after the last real reading.
+// The price's part of a catch-up is measured from the first day after the last real reading.
 pub proof fn catch_up_is_valued_as_its_gap_began(home: Household, from: Elapsed, month: Month) {
   require was_last_read(home, from, month), home.visited[month]
   claim explanation.price_at_last_reading(home.bills()[month], home.prices)
@@ -186,9 +187,9 @@ pub proof fn a_steady_price_is_never_blamed(home: Household, from: Elapsed, mont
 
   spec why = explain(home, month)
   claim if home.prices.is_steady(from, month) { why.price_on_late == 0 }
-  claim if month > 0 and home.prices.is_steady(month - 1, month) { why.price_on_own == 0 }
+  claim if month > 0 and home.prices.is_steady(month - 1, month) { why.price_change == 0 }
   claim if month == 0 and home.prices.only_price(0) == home.prices.old_price {
-    why.price_on_own == 0
+    why.price_change == 0
   }
 
   if home.prices.is_steady(from, month) { late_units_at_one_price(home, home.bills(), from, month) }
@@ -201,6 +202,16 @@ pub proof fn catch_up_needs_a_missed_visit(home: Household, month: Month) {
 
   catch_ups_end_gaps(home, home.bills(), month)
   if month > 0 { catch_ups_end_gaps(home, home.bills(), month - 1) }
+}
+
+// A bill's Catch-up step is just what its catch-up lines come to, and the next bill's takes that off.
+pub proof fn catch_up_has_one_figure(home: Household, month: Month) {
+  require ends_a_gap(home, month)
+
+  spec lines = charges.on_bill(home.bills()[month], home.prices)
+  spec printed = lines.filter(it => it.is_catch_up).sum(it => it.cost())
+  claim explain(home, month).catch_up == printed
+  claim if month + 1 < calendar.month_count { explain(home, month + 1).catch_up == -printed }
 }
 
 // The page finds each run of missed visits that a reading ends, and nothing else.

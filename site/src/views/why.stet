@@ -20,7 +20,7 @@ pub view Why() {
   }
 
   live after_use = @why.previous_total + @why.extra_use
-  live after_price = @after_use + @why.price_change()
+  live after_price = @after_use + @why.price_change
   live scale = chart.scale_for([@why.previous_total, @after_use, @after_price, @why.total])
 
   <section id="why">
@@ -44,7 +44,7 @@ pub view Why() {
         label="Price change"
         cause={:price_change}
         from={@after_use}
-        amount={@why.price_change()}
+        amount={@why.price_change}
         scale={@scale}
       >
         {price_note(@why, state.home.prices)}
@@ -56,7 +56,7 @@ pub view Why() {
         amount={@why.catch_up}
         scale={@scale}
       >
-        {catch_up_note(@bill, @why.previous, state.home.prices)}
+        {catch_up_note(@bill, @why, state.home.prices)}
       </Step>
       <Total month={calendar.name(@bill.month)} amount={@why.total} scale={@scale}/>
     </ol>
@@ -110,24 +110,26 @@ fn own_units(bill: Bill) -> Text {
 }
 
 fn price_note(why: Explanation, prices: Tariff) -> Text {
-  var effects = List<Text>()
-  if why.price_on_own != 0 {
-    effects.push("{signed_pounds(why.price_on_own)} on this month's units")
+  if why.price_change == 0 and why.price_on_late == 0 { return "No change of price comes into it." }
+
+  change =
+    "Going from {prices.old_price}p to {prices.new_price}p on {calendar.date(prices.change_day)}"
+  own = if why.price_change == 0 {
+    "{change} makes no difference to this step, which covers only this month's units."
+  } else {
+    "{change} means {signed_pounds(why.price_change)} on this month's units."
   }
 
-  if why.price_on_late != 0 {
-    effects.push("{signed_pounds(why.price_on_late)} on the catch-up units")
+  if why.price_on_late == 0 {
+    own
+  } else {
+    "{own} Its effect on the late units is in the catch-up."
   }
-
-  if effects.is_empty() { return "No change of price comes into it." }
-
-  listed = effects.join(" and ")
-  "Going from {prices.old_price}p to {prices.new_price}p on {calendar.date(prices.change_day)} means {listed}."
 }
 
 // Two bills in a row can't both be catch-ups, since a catch-up follows an estimate.
-fn catch_up_note(bill: Bill, previous: Bill, prices: Tariff) -> Text {
-  if previous.catch_up_units() != 0 {
+fn catch_up_note(bill: Bill, why: Explanation, prices: Tariff) -> Text {
+  if why.previous.catch_up_units() != 0 {
     return "The last bill had a correction, which isn't repeated."
   }
 
@@ -135,7 +137,8 @@ fn catch_up_note(bill: Bill, previous: Bill, prices: Tariff) -> Text {
 
   units = bill.catch_up_units()
   verb = if units < 0 { "given back" } else { "added" }
-  months = calendar.span_name(gap.first, gap.last - 1)
+  late = "{kwh(units.abs())} {verb} for {calendar.span_name(gap.first, gap.last - 1)}"
   price = explanation.price_at_last_reading(bill, prices)
-  "{kwh(units.abs())} {verb} for {months}, at the {price}p that the gap began with."
+  if why.price_on_late == 0 { return "{late}, at the {price}p that the gap began with." }
+  "{late}, in a gap that began at {price}p. That's {pounds(why.catch_up)}, of which {pounds(why.price_on_late)} comes from the price change."
 }
