@@ -59,8 +59,9 @@ test "for any household, the amounts on the page add up" (home: Household) {
   set_time_limit(5m)
   tab = open_tab("/#{links.write(home)}")
   steps = tab.texts(css("#why .amount")).map(shown => pence(shown))
-  expect steps.size == 5 and steps[..4].sum() == steps[4]
-  expect tab.texts(css(".charge dd")).sum(shown => pence(shown)) == steps[4]
+  last = if tab.has_text(css("#why"), "estimate was too") { 5 } else { 4 }
+  expect steps.size == last + 1 and steps[..last].sum() == steps[last]
+  expect tab.texts(css(".charge dd")).sum(shown => pence(shown)) == steps[last]
   for month, unbilled in tab.texts(css("#ledger td:nth-child(5)")) {
     if home.visited[month] { expect unbilled == "0" }
   }

@@ -52,6 +52,12 @@ pub fn Bill.is_catch_up(self) -> Bool {
 // The units that are put down to the bill's own month.
 pub fn Bill.own_units(self) -> Units { @settlement?.own_units else @estimate }
 
+// On a bill that ends a gap, the correction for the month before it.
+pub fn Bill.last_correction(self) -> Correction? {
+  settlement = try @settlement
+  settlement.corrections.last()
+}
+
 // Each month since the last real reading, ending with the bill's own. An estimate settles none.
 pub spec fn Bill.settled_months(self) -> [Correction] {
   settlement = @settlement else return []

@@ -11,7 +11,12 @@ pub type Explanation {
   pub readonly previous: Bill,
   pub readonly previous_total: Pence,
   pub readonly total: Pence,
-  // The change in the month's own units, at the previous month's prices.
+  // The previous month's own units, as corrected if this bill ends a gap.
+  pub readonly previous_units: Units,
+  // What those cost beyond the ones that it was billed for. This only corrects the comparison,
+  // since the money itself is in the catch-up.
+  pub readonly estimate_error: Pence,
+  // The change from those units to this month's own, at the previous month's prices.
   pub readonly extra_use: Pence,
   // What this month's own units cost, beyond what they would have at the previous month's prices.
   pub readonly price_change: Pence,
@@ -21,7 +26,7 @@ pub type Explanation {
   // with.
   pub readonly price_on_late: Pence,
 }
-  claim @extra_use + @price_change + @catch_up == @total - @previous_total
+  claim @estimate_error + @extra_use + @price_change + @catch_up == @total - @previous_total
 
 pub fn explain(home: Household, month: Month) -> Explanation {
   claim never panics
@@ -44,8 +49,12 @@ pub fn explain(home: Household, month: Month) -> Explanation {
   // With the sum, these fix each cause's amount, so no money can move from one to another.
   spec bill = home.bills()[month]
   spec own_at_earlier_prices = cost_a_month_earlier(home.prices, month, bill.own_units())
-  claim result.extra_use
-    == own_at_earlier_prices - cost_a_month_earlier(home.prices, month, result.previous.own_units())
+  spec previous_as_corrected = cost_a_month_earlier(home.prices, month, result.previous_units)
+  claim result.previous_units
+    == (bill.last_correction()?.corrected else result.previous.own_units())
+  claim result.estimate_error
+    == previous_as_corrected - cost_a_month_earlier(home.prices, month, result.previous.own_units())
+  claim result.extra_use == own_at_earlier_prices - previous_as_corrected
   claim result.price_change == home.prices.cost(month, bill.own_units()) - own_at_earlier_prices
   claim result.catch_up
     == bill.catch_up_cost(home.prices) - result.previous.catch_up_cost(home.prices)
@@ -84,22 +93,26 @@ pub fn price_at_last_reading(bill: Bill, prices: Tariff) -> Price {
 fn compare(previous: Bill, previous_prices: Tariff, bill: Bill, prices: Tariff) -> Explanation {
   claim result.total == bill.total(prices)
     and result.previous_total == previous.total(previous_prices)
-  claim if bill.own_units() == previous.own_units() { result.extra_use == 0 }
+  claim if bill.own_units() == result.previous_units { result.extra_use == 0 }
   claim if prices.only_price(bill.month) is some(price)
       and previous_prices.only_price(previous.month) == price {
     result.price_change == 0
   }
 
-  claim if not bill.is_catch_up() { result.price_on_late == 0 }
+  claim if not bill.is_catch_up() { result.estimate_error == 0 and result.price_on_late == 0 }
   claim if not bill.is_catch_up() and not previous.is_catch_up() { result.catch_up == 0 }
 
+  previous_units = bill.last_correction()?.corrected else previous.own_units()
+  previous_as_corrected = previous_prices.cost(previous.month, previous_units)
   at_previous_prices = previous_prices.cost(previous.month, bill.own_units())
   late_at_first_price = bill.catch_up_units() * price_at_last_reading(bill, prices)
   Explanation {
     previous,
     previous_total: previous.total(previous_prices),
     total: bill.total(prices),
-    extra_use: at_previous_prices - previous.own_cost(previous_prices),
+    previous_units,
+    estimate_error: previous_as_corrected - previous.own_cost(previous_prices),
+    extra_use: at_previous_prices - previous_as_corrected,
     price_change: bill.own_cost(prices) - at_previous_prices,
     catch_up: bill.catch_up_cost(prices) - previous.catch_up_cost(previous_prices),
     price_on_late: bill.catch_up_cost(prices) - late_at_first_price,

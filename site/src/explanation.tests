@@ -12,29 +12,36 @@ const home = Household {
   prices: Tariff { old_price: 10, new_price: 15, change_day: 92 },
 }
 
-fn parts(why: Explanation) -> (Pence, Pence, Pence) {
-  (why.extra_use, why.price_change, why.catch_up)
+fn parts(why: Explanation) -> (Pence, Pence, Pence, Pence) {
+  (why.estimate_error, why.extra_use, why.price_change, why.catch_up)
 }
 
+test "a catch-up bill puts the rise in units down to the low estimate, if the use didn't rise" {
+  expect parts(explain(home, 3)) == (200 * 10, 0, 300 * 5, 400 * 10)
+}
+
+// By days, the 600 missed units give September 196 and October 202.
 test "a catch-up bill has all three causes" {
-  expect parts(explain(home, 3)) == (200 * 10, 300 * 5, 400 * 10)
+  expect parts(explain(home.with_method(:days), 3)) == (196 * 10, 6 * 10, 302 * 5, 398 * 10)
 }
 
 test "the next bill falls because the catch-up isn't repeated" {
-  expect parts(explain(home, 4)) == (0, 0, -400 * 10)
+  expect parts(explain(home, 4)) == (0, 0, 0, -400 * 10)
 }
 
-test "an ordinary bill changes only with use" { expect parts(explain(home, 5)) == (-50 * 15, 0, 0) }
+test "an ordinary bill changes only with use" {
+  expect parts(explain(home, 5)) == (0, -50 * 15, 0, 0)
+}
 
 test "July is compared with last June, at the old price" {
   dearer = Household { ..home, prices: Tariff { ..home.prices, change_day: 0 } }
   expect explain(dearer, 0).previous_total == 800
-  expect parts(explain(dearer, 0)) == (20 * 10, 100 * 5, 0)
+  expect parts(explain(dearer, 0)) == (0, 20 * 10, 100 * 5, 0)
 }
 
 test "more use and a higher price never explain a lower bill" (any_home: Household, month: Month) {
   why = explain(any_home, month)
-  extra_units = any_home.bills()[month].own_units() - why.previous.own_units()
+  extra_units = any_home.bills()[month].own_units() - why.previous_units
   expect why.extra_use * extra_units >= 0
   rise = any_home.prices.new_price - any_home.prices.old_price
   expect why.price_change * rise >= 0
@@ -46,9 +53,9 @@ test "more use and a higher price never explain a lower bill" (any_home: Househo
 // September's 200 late units cost 5p more each. October's own have the same price as September's.
 test "a price rise on late units counts as catch-up, and the next bill takes all of it off" {
   from_september = Household { ..home, prices: Tariff { ..home.prices, change_day: 62 } }
-  expect parts(explain(from_september, 3)) == (200 * 15, 0, 200 * 10 + 200 * 15)
+  expect parts(explain(from_september, 3)) == (200 * 15, 0, 0, 200 * 10 + 200 * 15)
   expect explain(from_september, 3).price_on_late == 200 * 5
-  expect parts(explain(from_september, 4)) == (0, 0, -(200 * 10 + 200 * 15))
+  expect parts(explain(from_september, 4)) == (0, 0, 0, -(200 * 10 + 200 * 15))
 }
 
 test "a price change outside a gap isn't blamed for that gap's bill" (any_home: Household) {
@@ -62,6 +69,6 @@ test "a price change outside a gap isn't blamed for that gap's bill" (any_home: 
 // The price goes up on 11 October, so 97 of that month's 300 units have the old one.
 test "a price change partway through a month is explained over two bills" {
   midway = Household { ..home, prices: Tariff { ..home.prices, change_day: 102 } }
-  expect parts(explain(midway, 3)) == (200 * 10, 203 * 5, 400 * 10)
-  expect parts(explain(midway, 4)) == (0, 97 * 5, -400 * 10)
+  expect parts(explain(midway, 3)) == (200 * 10, 0, 203 * 5, 400 * 10)
+  expect parts(explain(midway, 4)) == (0, 0, 97 * 5, -400 * 10)
 }

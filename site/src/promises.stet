@@ -170,10 +170,26 @@ pub proof fn catch_up_is_valued_as_its_gap_began(home: Household, from: Elapsed,
   gap_is_corrected(home, home.bills(), from, month)
 }
 
-// Extra use is blamed just when the month has more units than the one before.
+// A bill that ends a gap is compared with the month before as this bill corrects it, and says how
+// far that month's estimate was out. Any other is compared with the month before as it was billed.
+pub proof fn the_month_before_is_taken_as_corrected(home: Household, month: Month) {
+  spec (why, sent) = (explain(home, month), home.bills())
+  claim if ends_a_gap(home, month) {
+    (any it in sent[month].settled_months() {
+      it.month == month - 1 and it.corrected == why.previous_units
+    })
+      and why.estimate_error
+        == home.prices.cost(month - 1, why.previous_units)
+          - home.prices.cost(month - 1, sent[month - 1].estimate)
+  } else {
+    why.previous_units == why.previous.own_units() and why.estimate_error == 0
+  }
+}
+
+// Extra use is blamed just when the month has more units than that.
 pub proof fn extra_use_follows_the_units(home: Household, month: Month) {
   spec why = explain(home, month)
-  spec (before, now) = (why.previous.own_units(), home.bills()[month].own_units())
+  spec (before, now) = (why.previous_units, home.bills()[month].own_units())
   claim (why.extra_use > 0) == (now > before) and (why.extra_use < 0) == (now < before)
 
   if month > 0 {
@@ -198,7 +214,7 @@ pub proof fn a_steady_price_is_never_blamed(home: Household, from: Elapsed, mont
 // Catch-up gets no blame unless this bill or the one before it ends a run of missed visits.
 pub proof fn catch_up_needs_a_missed_visit(home: Household, month: Month) {
   require not ends_a_gap(home, month), month == 0 or not ends_a_gap(home, month - 1)
-  claim explain(home, month).catch_up == 0
+  claim explain(home, month).catch_up == 0 and explain(home, month).estimate_error == 0
 
   catch_ups_end_gaps(home, home.bills(), month)
   if month > 0 { catch_ups_end_gaps(home, home.bills(), month - 1) }

@@ -14,8 +14,11 @@ li {
 b { white-space: nowrap; }
 small { grid-column: 1 / -1; color: var(--muted-foreground); font-size: 0.78rem; line-height: 1.35; }
 .amount { text-align: right; }
-.track { position: relative; height: 0.8rem; background: var(--wash); }
+.track { grid-column: 2; position: relative; height: 0.8rem; background: var(--wash); }
 .bar { position: absolute; inset-block: 0; min-width: 1px; background: currentColor; }
+
+/* The step for an estimate has a long heading, which gets a line of its own. */
+.cause-catch_up:nth-child(2) > :first-child { grid-column: 1 / -1; }
 
 .cause-extra_use { color: var(--use); }
 .cause-price_change { color: var(--price); }

@@ -19,9 +19,11 @@ pub view Why() {
     calendar.name(@why.previous.month)
   }
 
-  live after_use = @why.previous_total + @why.extra_use
+  live after_estimate = @why.previous_total + @why.estimate_error
+  live after_use = @after_estimate + @why.extra_use
   live after_price = @after_use + @why.price_change
-  live scale = chart.scale_for([@why.previous_total, @after_use, @after_price, @why.total])
+  live scale =
+    chart.scale_for([@why.previous_total, @after_estimate, @after_use, @after_price, @why.total])
 
   <section id="why">
     <h3>{title(@why.total - @why.previous_total, @previous)}</h3>
@@ -31,14 +33,25 @@ pub view Why() {
         amount={@why.previous_total}
         scale={@scale}
       />
+      if @why.estimate_error != 0 {
+        <Step
+          label={estimate_label(@why)}
+          cause={:catch_up}
+          from={@why.previous_total}
+          amount={@why.estimate_error}
+          scale={@scale}
+        >
+          {estimate_note(@why)}
+        </Step>
+      }
       <Step
-        label={if @why.extra_use < 0 { "Less use" } else { "Extra use" }}
+        label={use_label(@bill, @why.extra_use)}
         cause={:extra_use}
-        from={@why.previous_total}
+        from={@after_estimate}
         amount={@why.extra_use}
         scale={@scale}
       >
-        "{own_units(@bill)} this month, against {own_units(@why.previous)} the month before."
+        {use_note(@bill, @why)}
       </Step>
       <Step
         label="Price change"
@@ -96,6 +109,32 @@ fn title(change: Pence, previous: Str) -> Text {
   "Why it's {pounds(change.abs())} {direction} than {previous}'s"
 }
 
+fn estimate_label(why: Explanation) -> Text {
+  direction = if why.estimate_error > 0 { "low" } else { "high" }
+  "{calendar.name(why.previous.month)}'s estimate was too {direction}"
+}
+
+fn estimate_note(why: Explanation) -> Text {
+  verb = if why.estimate_error > 0 { "charged" } else { "given back" }
+  "{kwh(why.previous_units)} as corrected, against {own_units(why.previous)}. This step only corrects the comparison. Nothing is {verb} twice: the difference is {verb} once, in the catch-up."
+}
+
+fn use_label(bill: Bill, amount: Pence) -> Str {
+  if not bill.is_read() { return "Estimated use" }
+  if bill.is_catch_up() and amount == 0 { return "Same use" }
+  if amount < 0 { "Less use" } else { "Extra use" }
+}
+
+fn use_note(bill: Bill, why: Explanation) -> Text {
+  before = if bill.is_catch_up() {
+    "{kwh(why.previous_units)} the month before, as corrected"
+  } else {
+    "{own_units(why.previous)} the month before"
+  }
+
+  "{own_units(bill)} this month, against {before}."
+}
+
 // A month's use is only known for certain if the meter was read at both ends of it.
 fn own_units(bill: Bill) -> Text {
   source = if bill.is_catch_up() {
@@ -114,17 +153,17 @@ fn price_note(why: Explanation, prices: Tariff) -> Text {
 
   change =
     "Going from {prices.old_price}p to {prices.new_price}p on {calendar.date(prices.change_day)}"
-  own = if why.price_change == 0 {
-    "{change} makes no difference to this step, which covers only this month's units."
-  } else {
-    "{change} means {signed_pounds(why.price_change)} on this month's units."
+  if why.price_change == 0 {
+    return "{change} shows in the catch-up, and not in this step."
   }
 
-  if why.price_on_late == 0 {
-    own
+  late = if why.price_on_late == 0 {
+    ""
   } else {
-    "{own} Its effect on the late units is in the catch-up."
+    " Its effect on the late units is in the catch-up."
   }
+
+  "{change} means {signed_pounds(why.price_change)} on this month's units.{late}"
 }
 
 // Two bills in a row can't both be catch-ups, since a catch-up follows an estimate.

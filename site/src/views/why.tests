@@ -1,33 +1,106 @@
-import test_tabs { css, open_tab }
+import test_tabs { BrowserTab, css, open_tab }
 import ../household { Household }
 import ../links
 import ../stories { Story }
 
 with test_tabs
 
-// January is 370 units at 24p. February has 132 more, its 502 cost 6p more each, and 758 are late.
+// Each row's heading and amount.
+fn rows(tab: BrowserTab) -> List<Text> {
+  words = tab.texts(css("#why li > b"))
+  words.chunks(2).map(pair => pair.join(" "))
+}
+
+// January's 370 units at 24p become 564. February has 62 fewer, its 502 cost 6p more each, and 758
+// are late.
 test "a price rise on 1 February gives the bill three causes, drawn end to end" {
   tab = open_tab("/")
   tab.type("Day of the price change", "215")
   expect tab.is_visible("Why it's £243.72 more than January's")
-  expect tab.texts(css("#why .amount")) == ["£88.80", "+£31.68", "+£30.12", "+£181.92", "£332.52"]
-  expect tab.has_text(css(".cause-extra_use"), "Extra use")
+  expect tab.texts(css("#why .amount"))
+    == ["£88.80", "+£46.56", "−£14.88", "+£30.12", "+£181.92", "£332.52"]
   expect tab.has_text(css(".cause-price_change small"), "means +£30.12 on this month's units.")
 
-  track = tab.bounding_box(css(".cause-catch_up .track"))
-  bar = tab.bounding_box(css(".cause-catch_up .bar"))
-  expect (bar.width / track.width - 181.92 / 332.52).abs() < 0.01
-  expect ((bar.x - track.x) / track.width - 150.6 / 332.52).abs() < 0.01
+  track = tab.bounding_box(css("#why li:first-child .track"))
+  bars = tab.bounding_boxes(css("#why .bar"))
+  drawn = [(0.0, 88.8), (88.8, 46.56), (120.48, 14.88), (120.48, 30.12), (150.6, 181.92)]
+  for i, (from, length) in drawn {
+    expect (bars[i].width / track.width - length / 332.52).abs() < 0.01
+    expect ((bars[i].x - track.x) / track.width - from / 332.52).abs() < 0.01
+  }
 }
 
-test "a price rise earlier in the gap is part of the catch-up, whose note says how much" {
+test "the bill that tripled is put down to a low estimate and a catch-up, with the price in it" {
   tab = open_tab("/")
-  expect tab.texts(css("#why .amount"))[1..4] == ["+£39.60", "£0.00", "+£204.54"]
+  expect rows(tab) == [
+    "January's bill £111.00",
+    "January's estimate was too low +£58.20",
+    "Less use −£18.60",
+    "Price change £0.00",
+    "Catch-up +£204.54",
+    "February's bill £355.14",
+  ]
   expect tab.texts(css("#why small")) == [
-    "502 kWh allotted this month, against 370 kWh estimated the month before.",
-    "Going from 24p to 30p on 1 December makes no difference to this step, which covers only this month's units. Its effect on the late units is in the catch-up.",
+    "564 kWh as corrected, against 370 kWh estimated. This step only corrects the comparison. Nothing is charged twice: the difference is charged once, in the catch-up.",
+    "502 kWh allotted this month, against 564 kWh the month before, as corrected.",
+    "Going from 24p to 30p on 1 December shows in the catch-up, and not in this step.",
     "758 kWh added for September to January, in a gap that began at 24p. That's £204.54, of which £22.62 comes from the price change.",
   ]
+  expect tab.texts(css(".cause-catch_up .amount")) == ["+£58.20", "+£204.54"]
+}
+
+test "a home that uses 600 kWh every month isn't told of extra use" {
+  var home = Household { ..Story.tripled.household(), used: [600; 12], visited: [true; 12] }
+  home.account.last_year = [300; 12]
+  for month in 0..=4 { home.visited[month] = false }
+  tab = open_tab("/#{links.write(home)}")
+  expect rows(tab) == [
+    "November's bill £72.00",
+    "November's estimate was too low +£72.00",
+    "Same use £0.00",
+    "Price change +£36.00",
+    "Catch-up +£360.00",
+    "December's bill £540.00",
+  ]
+}
+
+test "extra use is still blamed for what a month has over the one before, as corrected" {
+  tab = open_tab("/")
+  tab.click("A price rise in the gap")
+  expect rows(tab) == [
+    "December's bill £248.00",
+    "December's estimate was too low +£118.00",
+    "Extra use +£24.00",
+    "Price change £0.00",
+    "Catch-up +£271.42",
+    "January's bill £661.42",
+  ]
+  expect tab.is_visible(
+    "975 kWh allotted this month, against 915 kWh the month before, as corrected."
+  )
+}
+
+test "an estimated bill speaks of estimated use, whichever way it goes" {
+  tab = open_tab("/")
+  tab.click("December's bill, £105.00")
+  expect rows(tab) == [
+    "November's bill £72.00",
+    "Estimated use +£12.00",
+    "Price change +£21.00",
+    "Catch-up £0.00",
+    "December's bill £105.00",
+  ]
+
+  tab.click("Still to come")
+  tab.click("February's bill, £99.00")
+  expect rows(tab)[1] == "Estimated use −£12.00"
+}
+
+test "an estimate that needed no correction gets no step" {
+  home = Story.tripled.household()
+  tab = open_tab("/#{links.write(Household { ..home, used: home.account.last_year })}")
+  tab.click("February's bill, £99.00")
+  expect rows(tab)[1..4] == ["Less use −£12.00", "Price change £0.00", "Catch-up £0.00"]
 }
 
 // Ten of January's 31 days have the old price. That leaves 131 of its late units at the new one,
@@ -55,7 +128,13 @@ test "the bill after a catch-up falls back" {
   tab = open_tab("/")
   tab.click("March's bill, £126.00")
   expect tab.is_visible("Why it's £229.14 less than February's")
-  expect tab.texts(css("#why .amount")) == ["£355.14", "−£24.60", "£0.00", "−£204.54", "£126.00"]
+  expect rows(tab) == [
+    "February's bill £355.14",
+    "Less use −£24.60",
+    "Price change £0.00",
+    "Catch-up −£204.54",
+    "March's bill £126.00",
+  ]
 }
 
 test "July is compared with what was really used last June" {
@@ -65,13 +144,23 @@ test "July is compared with what was really used last June" {
   expect tab.is_visible("170 kWh used this month, against 180 kWh used the month before.")
 }
 
-// March has 235 fewer units than February. Of the 905 that are given back, 704 were billed at 30p.
-test "a refund is explained as less use, and units given back" {
+// Of the 905 units that are given back, 704 were billed at 30p.
+test "a refund is explained as a high estimate, less use, and units given back" {
   tab = open_tab("/")
   tab.click("A winter away")
-  expect tab.texts(css("#why .amount")) == ["£99.00", "−£70.50", "£0.00", "−£259.44", "−£230.94"]
-  expect tab.has_text(css(".cause-extra_use"), "Less use")
-  expect tab.has_text(css(".cause-catch_up small"), "905 kWh given back for November to February")
+  expect rows(tab) == [
+    "February's bill £99.00",
+    "February's estimate was too high −£66.30",
+    "Less use −£4.20",
+    "Price change £0.00",
+    "Catch-up −£259.44",
+    "March's bill −£230.94",
+  ]
+  expect tab.texts(css("#why small"))[..2] == [
+    "109 kWh as corrected, against 330 kWh estimated. This step only corrects the comparison. Nothing is given back twice: the difference is given back once, in the catch-up.",
+    "95 kWh allotted this month, against 109 kWh the month before, as corrected.",
+  ]
+  expect tab.has_text(css("#why"), "905 kWh given back for November to February")
   expect tab.has_text(css("#why"), "That's −£259.44, of which −£42.24 comes from the price change.")
 }
 
