@@ -1,4 +1,5 @@
 import test_tabs { css, open_tab }
+import ./amounts
 import ./household { Household }
 import ./links
 
@@ -65,6 +66,25 @@ test "for any household, the amounts on the page add up" (home: Household) {
   for month, unbilled in tab.texts(css("#ledger td:nth-child(5)")) {
     if home.visited[month] { expect unbilled == "0" }
   }
+
+  // The page opens on the headline's bill. If that ends a gap, its catch-up has one figure.
+  if tab.texts(css(".stamp")) != ["Catch-up"] { return }
+  catch_up = steps[last - 1]
+  lines = tab.texts(css(".charge > *")).chunks(2).filter(line => line[0].starts_with("Catch-up"))
+  expect lines.sum(line => pence(line[1])) == catch_up
+  expect tab.has_text(css("#headline"), "for earlier months") == (catch_up != 0)
+  if catch_up != 0 {
+    expect tab.has_text(css("#headline .muted"), amounts.pounds(catch_up.abs()))
+  }
+
+  month = headline.startling_month(home)
+  months = home.bills()[month].settlement?.corrections else panic("the bill ends a gap")
+  expect tab.is_visible("Extra use")
+    == (home.bills()[month].own_units() > months[months.size - 1].corrected)
+
+  if month == 11 { return }
+  tab.click(css("#bills > :nth-child({month + 2})"))
+  expect tab.texts(css(".cause-catch_up .amount")).map(shown => pence(shown)) == [-catch_up]
 }
 
 // These are the edges at which a sentence has no trend, pattern or correction to speak of.

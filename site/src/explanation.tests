@@ -72,3 +72,35 @@ test "a price change partway through a month is explained over two bills" {
   expect parts(explain(midway, 3)) == (200 * 10, 0, 203 * 5, 400 * 10)
   expect parts(explain(midway, 4)) == (0, 0, 97 * 5, -400 * 10)
 }
+
+// A slow model, from the rules' own words. It keeps a table of each month's units as the bills
+// arrive, and prices them afresh. July has its own test.
+test "each explanation matches a slow model" (any_home: Household) {
+  prices = any_home.prices
+  var units = [0; 12], last_catch_up = 0
+  for month, bill in any_home.bills() {
+    billed = copy units
+    units[month] = bill.own_units()
+    if bill.settlement is some(settlement) {
+      for it in settlement.corrections { units[it.month] = it.corrected }
+    }
+
+    var catch_up = 0
+    for m in 0..month {
+      catch_up += prices.cost(m, units[m]) - prices.cost(m, billed[m])
+    }
+
+    if month > 0 {
+      before = month - 1
+      expect parts(explain(any_home, month))
+        == (
+          prices.cost(before, units[before]) - prices.cost(before, billed[before]),
+          prices.cost(before, units[month]) - prices.cost(before, units[before]),
+          prices.cost(month, units[month]) - prices.cost(before, units[month]),
+          catch_up - last_catch_up,
+        )
+    }
+
+    last_catch_up = catch_up
+  }
+}
