@@ -1,8 +1,10 @@
 // One gap close up, with its missed units placed in each of three ways.
 import ../amounts { kwh, pounds, signed_number }
+import ../bills { Bill }
 import ../calendar { Month }
 import ../gaps { Gap }
 import ../placements { Placement }
+import ../spreading { Method }
 import ../state
 import ../tariff { Pence, Tariff }
 import ./chart { Block, Figure, Scale }
@@ -33,7 +35,10 @@ view CloseUp(gap: Gap) {
   live metered = state.home.used[gap.first..gap.last + 1].sum()
   live method = state.home.account.method
 
-  <p class="intro">{introduction(gap, @metered, @truth.missed.sum())}</p>
+  <p class="intro">
+    {introduction(gap, @metered, @truth.missed.sum())}
+    if @truth.missed.sum() != 0 { " {division(gap, state.bills[gap.last], @method)}" }
+  </p>
   <div class="ways">
     <Way title="By days" is_billed={@method == :days} gap={gap} placement={@by_days} scale={@scale}>
       "Every day takes an equal share."
@@ -110,6 +115,13 @@ fn introduction(gap: Gap, metered: Int, missed: Int) -> Text {
 
   direction = if missed > 0 { "more" } else { "less" }
   "{moved}, which is {kwh(missed.abs())} {direction} than last year's pattern predicted. The dials say how much, but not when, so the supplier has to spread the difference over those months."
+}
+
+// How the bill that ends the gap divides the missed units between its catch-up and its own month.
+fn division(gap: Gap, bill: Bill, method: Method) -> Text {
+  (earlier, own) = (bill.catch_up_units(), bill.own_units() - bill.estimate)
+  direction = if earlier + own > 0 { "more" } else { "less" }
+  "{method.label}, that's {kwh(earlier.abs())} {direction} for {calendar.span_name(gap.first, gap.last - 1)}, which is the catch-up, and {kwh(own.abs())} {direction} for {calendar.name(gap.last)} itself."
 }
 
 fn season_caption(gap: Gap, empty: [Month]) -> Text {

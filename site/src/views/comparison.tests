@@ -29,6 +29,25 @@ test "the way that's marked as billed follows the choice, and is the bill that's
   expect tab.texts(css(".total dd, .outcome .is-billed")) == ["£349.92", "£349.92"]
 }
 
+test "the missed units are divided between the catch-up and the last month, in the chosen way" {
+  tab = open_tab("/")
+  intro = css("#comparison .intro")
+  expect tab.has_text(
+    intro,
+    "months. By season, that's 758 kWh more for September to January, which is the catch-up, and 172 kWh more for February itself.",
+  )
+  tab.click("By days")
+  expect tab.has_text(
+    intro,
+    "By days, that's 786 kWh more for September to January, which is the catch-up, and 144 kWh more for February itself.",
+  )
+  tab.click("A winter away")
+  expect tab.has_text(
+    intro,
+    "By season, that's 905 kWh less for November to February, which is the catch-up, and 195 kWh less for March itself.",
+  )
+}
+
 test "if the two prices are the same, so are the three bills" {
   tab = open_tab("/")
   tab.type("New price", "24")
@@ -41,6 +60,7 @@ test "estimates that were right leave nothing to spread, even across a price cha
   home = Story.tripled.household()
   tab = open_tab("/#{links.write(Household { ..home, used: home.account.last_year })}")
   expect tab.has_text(css("#comparison .intro"), "1,780 kWh, just as last year's pattern predicted")
+  expect not tab.has_text(css("#comparison .intro"), "which is the catch-up")
   expect tab.texts(css(".outcome b")) == ["£99.00", "£99.00", "£99.00"]
   expect tab.has_text(css(".verdict"), "Both ways put as many units before the price change")
 }
