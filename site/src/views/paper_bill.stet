@@ -23,7 +23,7 @@ pub view PaperBill() {
       </span>
     </header>
     if @bill.settlement is some(settlement) {
-      <Readings settlement={settlement} units={@bill.units()}/>
+      <Readings bill={@bill} settlement={settlement}/>
     } else {
       <p class="basis">{estimate_basis(@bill, state.home)}</p>
     }
@@ -48,13 +48,13 @@ pub view PaperBill() {
   </article>
 }
 
-view Readings(settlement: Settlement, units: Int) {
+view Readings(bill: Bill, settlement: Settlement) {
   <div class="readings">
     <Dials label="Last real reading" reading={settlement.earlier}/>
     <span aria-hidden="true">"→"</span>
     <Dials label="This reading" reading={settlement.reading}/>
   </div>
-  <p class="basis">{reading_basis(settlement, units)}</p>
+  <p class="basis">{reading_basis(bill, settlement)}</p>
 }
 
 view Dials(label: Str, reading: Reading) {
@@ -66,7 +66,7 @@ view Dials(label: Str, reading: Reading) {
   </div>
 }
 
-fn reading_basis(settlement: Settlement, units: Int) -> Text {
+fn reading_basis(bill: Bill, settlement: Settlement) -> Text {
   rollover = if settlement.has_rolled_over() {
     ", rolling over from 99999 to 00000 on the way"
   } else {
@@ -78,8 +78,14 @@ fn reading_basis(settlement: Settlement, units: Int) -> Text {
 
   count = settlement.corrections.size.with_noun("estimate", "estimates")
   estimated = settlement.corrections.sum(correction => correction.estimated)
-  rest = if units < 0 { "gives back {kwh(-units)}" } else { "is for the other {kwh(units)}" }
-  "{moved} You paid for {kwh(estimated)} in {count}, so this bill {rest}."
+  paid = "{moved} You paid for {kwh(estimated)} in {count}"
+  if bill.units() >= 0 {
+    return "{paid}, so this bill is for the other {kwh(bill.units())}."
+  }
+
+  refund = "{paid}, so this bill gives back {kwh(-bill.units())}."
+  if bill.own_units() == 0 { return refund }
+  "{refund} That's {kwh(-bill.catch_up_units())} given back, less {calendar.name(bill.month)}'s own {kwh(bill.own_units())}."
 }
 
 fn estimate_basis(bill: Bill, home: Household) -> Text {

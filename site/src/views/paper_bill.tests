@@ -24,8 +24,22 @@ test "dials that roll over give the same bill, and say so" {
 test "a refund is owed to the household" {
   tab = open_tab("/")
   tab.click("A winter away")
-  expect tab.has_text(css(".basis"), "1,350 kWh in 4 estimates, so this bill gives back 810 kWh.")
+  expect tab.texts(css(".basis")) == [
+    "The meter moved 540 kWh. You paid for 1,350 kWh in 4 estimates, so this bill gives back 810 kWh. That's 905 kWh given back, less March's own 95 kWh.",
+  ]
   expect tab.texts(css(".total > *")) == ["Owed to you", "£230.94"]
+}
+
+test "a refund for a month with no units of its own has nothing to take off" {
+  tab = open_tab("/")
+  tab.click("A winter away")
+  for month in 4..=8 {
+    tab.press_in("Use in {calendar.name(month)} this year", "home")
+  }
+
+  expect tab.texts(css(".basis")) == [
+    "The meter moved 0 kWh. You paid for 1,350 kWh in 4 estimates, so this bill gives back 1,350 kWh.",
+  ]
 }
 
 test "an estimate follows an earlier reading, and not a later one" {
