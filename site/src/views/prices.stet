@@ -72,6 +72,9 @@ pub view ChangeSlider(label: Str, from: Day, to: Day) {
   live position = Scale { low: from, high: to }.position(@shown_day)
   live date = calendar.date(@prices.change_day)
 
+  // Past the middle, the label sits left of the thumb, over the old price's stretch.
+  live is_late = @position > 50.0
+
   <div class="strip">
     <input
       type="range"
@@ -86,9 +89,15 @@ pub view ChangeSlider(label: Str, from: Day, to: Day) {
       on.pointercancel={state.cancel_gesture()}
     />
     <span class="new-price" style.left="{@position}%"></span>
-    <span class="handle" class.is-late={@position > 50.0} style.left="{@position}%">
+    <span class="handle" class.is-late={@is_late} style.left="{@position}%">
       <Icon name={icons.move_horizontal}/>
-      <span class="date">"{@prices.new_price}p from {@date}"</span>
+      <span class="date">
+        if @is_late {
+          "{@prices.old_price}p until {calendar.date(@prices.change_day - 1)}"
+        } else {
+          "{@prices.new_price}p from {@date}"
+        }
+      </span>
     </span>
   </div>
 }

@@ -17,9 +17,30 @@ test "with the price change outside the gap, both ways give the same bill" {
   tab = open_tab("/")
   tab.click(each("By days", "By season"))
   tab.type(slider, "243")
-  expect tab.is_visible("30p from 1 March") and tab.is_visible("February's bill, £302.40")
+  expect tab.is_visible("24p until 28 February") and tab.is_visible("February's bill, £302.40")
   tab.type(slider, "62")
   expect tab.is_visible("30p from 1 September") and tab.is_visible("February's bill, £378.00")
+}
+
+// The first label is the year's, and the second is the gap's, which runs from day 62 to day 243.
+test "a slider's label names the price of the stretch that it sits over" {
+  (day, labels) = each(
+    ("0", ["30p from 1 July", "30p from 1 July"]),
+    ("152", ["30p from 30 November", "30p from 30 November"]),
+    ("153", ["30p from 1 December", "24p until 30 November"]),
+    ("183", ["24p until 30 December", "24p until 30 December"]),
+    ("365", ["24p until 30 June", "24p until 30 June"]),
+  )
+
+  tab = open_tab("/")
+  tab.resize(360, 740)
+  tab.type(slider, day)
+  expect tab.texts(css(".date")) == labels.map(label => "{label}")
+  (thumbs, strips) = (tab.bounding_boxes(css(".handle")), tab.bounding_boxes(css(".strip")))
+  for i, label in tab.bounding_boxes(css(".date")) {
+    expect (label.x < thumbs[i].x) == labels[i].starts_with("24p")
+    expect strips[i].x <= label.x and label.x + label.width <= strips[i].x + strips[i].width
+  }
 }
 
 test "a drag lands on the day under the pointer, and is one step to undo" {
@@ -30,7 +51,7 @@ test "a drag lands on the day under the pointer, and is one step to undo" {
   tab.point_at(slider, 14.0 + 170.0 * day_width, 14.0)
   tab.point_at(slider, 14.0 + 194.0 * day_width, 14.0)
   tab.pointer_up()
-  expect tab.is_visible("30p from 11 January")
+  expect tab.is_visible("24p until 10 January")
   tab.click("Undo")
   expect tab.is_visible("30p from 1 December") and tab.is_disabled("Undo")
 }
