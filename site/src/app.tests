@@ -2,6 +2,7 @@ import test_tabs { css, open_tab }
 import ./amounts
 import ./household { Household }
 import ./links
+import ./views/chart
 
 with test_tabs
 
@@ -31,6 +32,21 @@ test "a winter away ends in a refund, which is drawn below the line" {
   tab.click("A winter away")
   expect tab.is_visible("March's bill is a refund of £230.94.")
   expect tab.count(css("#bills > :nth-child(9) .ink-refund")) == 1
+}
+
+test "the key to the bills shows every ink that they're drawn in" {
+  tab = open_tab("/")
+  legend = ".step:has(#bills) .legend"
+  expect tab.texts(css("{legend} li:has(.ink-given_back)")) == ["Given back"]
+  expect tab.texts(css("{legend} li:has(.ink-refund)")) == ["Refund"]
+  for story in Story.all {
+    tab.click(story.title)
+    for ink in chart.Ink.all {
+      if tab.count(css("#bills .ink-{ink.name}")) > 0 {
+        expect tab.count(css("{legend} .ink-{ink.name}")) == 1
+      }
+    }
+  }
 }
 
 test "a gap that never ends leaves units unbilled" {

@@ -220,7 +220,8 @@ pub proof fn catch_up_needs_a_missed_visit(home: Household, month: Month) {
   if month > 0 { catch_ups_end_gaps(home, home.bills(), month - 1) }
 }
 
-// A bill's Catch-up step is just what its catch-up lines come to, and the next bill's takes that off.
+// A bill's Catch-up step is just what its catch-up lines come to, and the next bill's takes that
+// off.
 pub proof fn catch_up_has_one_figure(home: Household, month: Month) {
   require ends_a_gap(home, month)
 

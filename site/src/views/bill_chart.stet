@@ -20,6 +20,7 @@ pub view BillChart() {
         <Key ink={:estimated}>"Estimated"</Key>
         <Key ink={:catch_up}>"Catch-up"</Key>
         <Key ink={:given_back}>"Given back"</Key>
+        <Key ink={:refund}>"Refund"</Key>
       </ul>
     </header>
     <div id="bills" class="months">
