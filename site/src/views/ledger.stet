@@ -46,6 +46,7 @@ pub view Ledger() {
       view cell(row, field) {
         match field {
           "month" => "{calendar.short_name(row.month)}"
+          "used" => "{number(row.used)}"
           "billed" => "{number(row.billed)}"
           "unbilled" => <span class.behind={row.unbilled > 0} class.ahead={row.unbilled < 0}>
             {signed_number(row.unbilled)}

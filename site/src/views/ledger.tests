@@ -28,3 +28,9 @@ test "units that were billed and not used count below zero, until the reading" {
   expect tab.texts(css("#ledger td:nth-child(5)")).join(" ")
     == "0 0 0 0 −230 −520 −830 −1,090 0 0 0 0"
 }
+
+test "a thousand units used have a comma, as the table's other amounts do" {
+  tab = open_tab("/")
+  tab.press_in("Use in July this year", "end")
+  expect tab.texts(css("#ledger td"))[..6] == ["Jul", "42200", "1,000", "1,000", "0", "£240.00"]
+}
