@@ -26,9 +26,20 @@
   border-top: 2px dotted var(--foreground);
 }
 
+/* A figure has paper behind it, so that last year's line stops short of it on each side. */
+#sketch :global(.figure) {
+  margin-bottom: 0.15em;
+  padding-inline: 0.3em;
+  border-radius: 3px;
+  background: var(--paper);
+  line-height: 1.2;
+}
+
 .on-last-year .this-year { opacity: 0.25; }
 .on-last-year .last-year { background: color-mix(in srgb, var(--foreground) 22%, transparent); }
 
 @media (max-width: 46rem) {
   .hint { max-width: 6rem; line-height: 1.25; }
+  .last-year { inset-inline: 0; }
+  #sketch :global(.figure) { padding-inline: 0.1em; }
 }

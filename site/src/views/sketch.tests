@@ -82,3 +82,14 @@ test "January's bar has the 240 missed units on top of its estimate of 370" {
   last_year = tab.bounding_box(css("#sketch > :nth-of-type(7) .last-year"))
   expect (last_year.y - estimate.y).abs() < 0.5
 }
+
+// A test can't read the pixels, so the paper behind the figure has only been checked by eye.
+test "where last year's line passes behind a figure, it still shows on both sides" {
+  tab = open_tab("/")
+  tab.resize(each(360, 1280), 800)
+  for _ in 0..6 { tab.press_in("Use in July this year", "down") }
+  figure = tab.bounding_box(css("#sketch > :nth-of-type(1) .figure"))
+  line = tab.bounding_box(css("#sketch > :nth-of-type(1) .last-year"))
+  expect figure.y < line.y < figure.y + figure.height
+  expect line.x + 3.0 < figure.x and figure.x + figure.width < line.x + line.width - 3.0
+}
