@@ -28,7 +28,8 @@ h1 { font-size: clamp(2rem, 4vw, 2.6rem); letter-spacing: -0.02em; }
   gap: 1.5rem;
 }
 
-.post { filter: drop-shadow(0 4px 10px #0002); }
+/* This leaves room for a long bill, or the slider below would move under the pointer as it changes. */
+.post { min-height: 52.5rem; filter: drop-shadow(0 4px 10px #0002); }
 .timeline { display: grid; grid-template-columns: minmax(0, 1fr); gap: 1rem; counter-reset: step; }
 
 /* The words above the sketch keep their height, or it would move under the pointer as they change. */
@@ -37,7 +38,7 @@ h1 { font-size: clamp(2rem, 4vw, 2.6rem); letter-spacing: -0.02em; }
 
 @media (max-width: 68rem) {
   .desk { grid-template-columns: minmax(0, 1fr); gap: 0; }
-  .post { width: min(100%, 32rem); margin: 1.5rem auto 0; }
+  .post { width: min(100%, 32rem); min-height: 0; margin: 1.5rem auto 0; }
 }
 
 @media (max-width: 46rem) {

@@ -95,6 +95,17 @@ test "the two sliders move together, and at the gap's edge all three ways agree"
   expect tab.has_text(css(".verdict"), "The whole gap has one price")
 }
 
+test "on a wide screen, the gap's slider stays where it is as the bill beside the charts changes" {
+  tab = open_tab("/")
+  tab.resize(1280, 2400)
+  tab.click(each("The dials roll over", "A winter away"))
+  top = tab.bounding_box(slider).y
+  for day in ["123", "170", "194", "222", "243"] {
+    tab.type(slider, day)
+    expect tab.bounding_box(slider).y == top
+  }
+}
+
 test "of two gaps, the one with the open bill is shown" {
   tab = open_tab("/")
   tab.click("Meter visit at the end of November")
