@@ -25,6 +25,13 @@ test "a link that's copied straight after a change has that change" {
   expect friend.is_visible("March's bill is a refund of £230.94.")
 }
 
+// This was copied from an earlier version of the page, so it mustn't be made by links.write.
+const old_link = "eyJ1c2VkIjpbMTcwLDE3MCwxOTAsMjQwLDcwLDYwLDYwLDcwLDI4MCwyNDAsMjAwLDE4MF0sInZpc2l0ZWQiOlt0cnVlLHRydWUsdHJ1ZSx0cnVlLGZhbHNlLGZhbHNlLGZhbHNlLGZhbHNlLHRydWUsdHJ1ZSx0cnVlLHRydWVdLCJhY2NvdW50Ijp7Im9wZW5pbmciOjQxMjAwLCJsYXN0X3llYXIiOlsxNzAsMTcwLDE5MCwyNDAsMzAwLDM1MCwzNzAsMzMwLDI5MCwyNDAsMjAwLDE4MF0sIm1ldGhvZCI6InNlYXNvbiJ9LCJwcmljZXMiOnsib2xkX3ByaWNlIjoyNCwibmV3X3ByaWNlIjozMCwiY2hhbmdlX2RheSI6MTUzfX0"
+
+test "an old link still opens" {
+  expect open_tab("/#{old_link}").is_visible("March's bill is a refund of £230.94.")
+}
+
 test "keeping the address up to date adds no steps to undo, and loses none to redo" {
   tab = open_tab("/")
   tab.click("By days")
