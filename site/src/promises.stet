@@ -157,6 +157,16 @@ pub proof fn equal_months_take_equal_shares(home: Household, from: Elapsed, last
   missed_units_are_spread_evenly(home, from, last)
 }
 
+// An empty month isn't a season, so it can't push its units into a month with a higher price.
+pub proof fn an_empty_month_leaves_it_to_the_days(home: Household, gap: Gap, empty: Month) {
+  require is_gap_of(home, gap), gap.first <= empty <= gap.last, home.account.last_year[empty] == 0
+
+  spec (days, season) = (home.with_method(:days), home.with_method(:season))
+  claim season.bills()[gap.last].total(home.prices) == days.bills()[gap.last].total(home.prices)
+
+  same_bill_by_either_way(days, days.bills(), season, season.bills(), gap, empty)
+}
+
 // The price's part of a catch-up is measured from the first day after the last real reading.
 pub proof fn catch_up_is_valued_as_its_gap_began(home: Household, from: Elapsed, month: Month) {
   require was_last_read(home, from, month), home.visited[month]

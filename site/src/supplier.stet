@@ -7,6 +7,8 @@ import ./estimates
 import ./meter { MonthlyUnits, Reading }
 import ./spreading { Method }
 
+part proofs/supplier
+
 // What the supplier knows as the year begins.
 pub data Account is Json { opening: Reading, last_year: [MonthlyUnits; 12], method: Method }
 
@@ -18,6 +20,9 @@ pub fn Account.bill_year(self, readings: [Reading?; 12]) -> List<Bill> {
   claim every month in 0..month_count {
     identical(result[month], @next_bill(result[..month], readings[month]))
   }
+
+  // This lets a proof compare the bills of two accounts.
+  claim every month in 0..month_count { @next_bill(result[..month], readings[month]) returns _ }
 
   claim every month, bill in result { bill.settlement?.reading == readings[month] }
   claim every month, bill in result { @follows_last_year(result[..month], bill) }
@@ -141,11 +146,7 @@ fn Account.settle(
   reading: Reading,
 ) -> Settlement {
   require start + gap.size < month_count
-  proved require every i, bill in gap {
-    bill.month == start + i and bill.estimate <= 2 * @last_year[start + i]
-  }
-
-  proved require own_estimate <= 2 * @last_year[start + gap.size]
+  proved require every i, bill in gap { bill.month == start + i }
   claim never panics
   claim terminates
   claim result.earlier == earlier and result.reading == reading
@@ -161,14 +162,11 @@ fn Account.settle(
   weights = @weights(start, start + gap.size)
   corrected = spreading.spread(meter.difference(earlier, reading), estimated, weights)
 
-  var corrections = List<Correction>()
-  for i, bill in gap {
-    corrections.push(Correction {
-      month: bill.month,
-      estimated: bill.estimate,
-      corrected: corrected[i],
-    })
-  }
+  corrections = List.filled_by(gap.size, i => Correction {
+    month: gap[i].month,
+    estimated: gap[i].estimate,
+    corrected: corrected[i],
+  })
 
   Settlement { earlier, reading, own_units: corrected[gap.size], corrections }
 }

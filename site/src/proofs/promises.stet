@@ -198,6 +198,44 @@ proof fn same_estimates(home: Household, sent: [Bill], other: Household, others:
   billed_up_to(other, others, gap.first)
 }
 
+proof fn same_bill_by_either_way(
+  home: Household,
+  sent: [Bill],
+  other: Household,
+  others: [Bill],
+  gap: Gap,
+  empty: Month,
+) {
+  require are_two_ways(home, sent, other, others), is_gap_of(home, gap)
+  require identical(sent, home.bills()), identical(others, other.bills())
+  require gap.first <= empty <= gap.last, home.account.last_year[empty] == 0
+  claim identical(sent[gap.last], others[gap.last])
+
+  billed_up_to(home, sent, gap.first)
+  billed_up_to(other, others, gap.first)
+  gap_starts_at(home, sent, gap.first, gap.last)
+  gap_starts_at(other, others, gap.first, gap.last)
+  prove every month in gap.first..gap.last { identical(sent[month], others[month]) }
+  prove identical(home.readings()[gap.last], other.readings()[gap.last])
+  prove identical(
+    sent[gap.last],
+    home.account.next_bill(sent[..gap.last], home.readings()[gap.last]),
+  )
+  prove identical(
+    others[gap.last],
+    other.account.next_bill(others[..gap.last], home.readings()[gap.last]),
+  )
+  supplier.method_has_no_say(
+    home.account,
+    other.account,
+    sent,
+    others,
+    gap.last,
+    home.readings()[gap.last],
+    empty,
+  )
+}
+
 proof fn same_missed_units(
   home: Household,
   sent: [Bill],
