@@ -24,13 +24,16 @@ These are proved for every household that the page can hold. The claims are in p
   - A reading corrects just the months that were estimated since the one before. Each has then been paid for once, at its own prices.
   - A month has the old price before the change and the new one after it. The month of the change is divided by its days, to the nearest unit (tariff.stet).
   - Missed units are shared by days or by last year's use, but for less than a unit of rounding in each month. Only a month that has given back its whole estimate gives less than its share.
+  - If any month of a gap used nothing last year, the bill that ends it is the same by season as by days.
   - A bill's lines add up to its units and its total, and its catch-up lines to its corrections (charges.stet).
 - **Estimates never use readings from the future.** Whatever is used or read after a month, its bill stays the same.
   - A missed visit is billed for last year's same month, scaled as described below (with estimates.stet).
   - A household that repeats last year is billed each month for just what it used.
-- **Extra use, price change and catch-up add up to the change in the bill,** to the penny (explanation.stet).
+- **The steps of every explanation add up to the change in the bill,** to the penny (explanation.stet).
   - Each has the amount that's described below, and July is compared with last June's use at the old price (explanation.stet).
-  - Extra use is blamed just when more units are put down to the month than to the one before. In a gap, those aren't the units that were really used. The price is only blamed if it changed, and catch-up only if one of the two bills ends a gap.
+  - The price is only blamed if it changed, catch-up only if one of the two bills ends a gap, and an estimate only if this one does.
+- **A bill's catch-up is the same amount in its lines and in its Catch-up step,** and the next bill's explanation takes off just that amount. That the headline gives it too is only tested.
+- **Extra use has an amount above zero just when the month has more units than the one before,** which is taken as corrected if the bill ends a gap. In a gap, those aren't the units that were really used. The step's heading is only tested.
 - **In the comparison of days with season, the chosen way's figure is the real bill,** and the other's is the bill that it would give (with placements.stet). All three rows hold the same units, and cost the same if the gap has one price.
 - **The calculations always end, and never panic.** That's claimed on the functions for the bills, their lines, their explanation, the headline, the gaps and each gap's comparison.
 
@@ -41,6 +44,8 @@ The proofs stop at the values that the views are given. These are only tested.
 - All that the page says and draws. That includes how amounts are written, which bill the headline picks, and the sums that a view does itself, such as "Unbilled so far".
 - That redrawing a month of *last* year moves no earlier bill.
 - Gestures, undo and links.
+
+The paper that keeps last year's line out of the sketch's figures has only been checked by eye.
 
 These are checked as the page runs.
 
@@ -53,7 +58,7 @@ These are checked as the page runs.
 - A month uses up to 1,000 kWh and the meter has five dials, so it can't go all the way round unseen. Prices are whole pence, from 1 to 99. There's no standing charge or tax.
 - An estimate is the same month of last year, scaled by how this year compared up to the last real reading. The scale stays within 50% to 200%, and the estimate within 1,000 kWh.
 - The *missed units* are the meter's difference less the estimates for the whole gap, including the month that ends it. Only they are spread. The last month's share is its own use, and the rest is catch-up.
-- *By season* follows the household's own last year. If any month of a gap used nothing then, counting the month that ends it, the whole gap goes by days. A month of 1 kWh still counts as a season, so a home that was very nearly empty can have almost all its missed units put in one month.
+- *By season* follows the household's own last year. If any month of a gap used nothing then, counting the month that ends it, the whole gap goes by days. A month of 1 kWh still counts as a season, so a home that was very nearly empty can have almost all its missed units put in one month. In the first household, February's bill is £741.18 with last September to January at 0, but £810.24 with each at 1 kWh.
 - No month gives back more than its estimate. What it can't give is shared among the others, by days or by season as before.
 - A bill is compared with the one before, and July's with last June's, in these steps.
   - On a bill that ends a gap, the first says that the previous month's *estimate was too low*, or too high. It's that month's corrected units less its estimate, each at that month's prices, and is left out if it's zero. It belongs to the catch-up cause, but only corrects the comparison, so nothing is charged or given back twice.
