@@ -70,6 +70,18 @@ These are checked as the page runs.
 - Undo goes back as far as the year that the page was loaded with. A link that's pasted over a year can be undone, and a damaged one changes nothing. Nor does a touch that turns into a scroll.
 - If the year ends on missed visits, nothing corrects them, and the page says how many units are waiting.
 
+## The limit and the plan
+
+Two settings hold for the whole year. Links hold both, and both can be undone. An old link has no limit and 1 bill.
+
+- **Bill back at most** is no limit, or 1 to 10 months. With 3, February may charge late for November to January only. The cost of the corrections for earlier months is written off, but never below zero or above the bill's catch-up, so no refund is cut. The units are still billed.
+- **Pay a catch-up over** is 1 to 12 bills. What's left of a catch-up, if above zero, is divided into equal instalments, with the odd pennies going one each to the earliest. The first is paid on that bill, and the rest are put off, one to each following bill, read or estimated. There's no interest, plans that overlap run side by side, and instalments due after June stay owed.
+- A catch-up that gives money back is first set against the instalments due on later bills, cancelling the latest first. Only the rest is given back.
+- A bill's lines of units add up to its *charges*. Under them come *Written off*, *Put off to later bills*, *Instalment* and *Set against your plan*, each left out when zero, and all the lines add up to the *amount to pay*. While anything is still owed, the bill says how much, and how many more bills have an instalment.
+- The explanation goes from the previous amount to pay to this one. *Written off* and *Payment plan*, which is the other three lines, follow the steps above. Each is this bill's lines less the previous bill's, and is left out when neither has such a line.
+- The headline, the chart and the table give amounts to pay. The headline still gives the whole catch-up, and the table accounts for the year's charges as asked for, written off and still owed.
+- Each row of the comparison is what that way would charge, less its own write-off, and before any plan. So with a limit, the ways can differ even at one price.
+
 ## The code
 
 It's all in site/src. supplier.stet works out the bills from the readings alone, and is the place to start. state.stet and address.stet hold the page's state, and app.stet and views/ draw it. The other files have no vars or views, and the longer proofs are in site/src/proofs.
