@@ -1,5 +1,6 @@
 import test_tabs { open_tab, wait }
 import ./stories { Story }
+import ./terms { Terms }
 
 with test_tabs
 
@@ -30,6 +31,10 @@ const old_link = "eyJ1c2VkIjpbMTcwLDE3MCwxOTAsMjQwLDcwLDYwLDYwLDcwLDI4MCwyNDAsMj
 
 test "an old link still opens" {
   expect open_tab("/#{old_link}").is_visible("March's bill is a refund of £230.94.")
+}
+
+test "an old link has no limit, and one bill to pay a catch-up" {
+  expect links.parse(old_link)?.terms == Terms { months_back: none, instalments: 1 }
 }
 
 test "keeping the address up to date adds no steps to undo, and loses none to redo" {

@@ -6,6 +6,7 @@ import ./meter { MonthlyUnits, Reading }
 import ./spreading { Method }
 import ./supplier { Account }
 import ./tariff { Tariff }
+import ./terms { Terms }
 
 pub data Household is Json {
   used: [MonthlyUnits; 12],
@@ -13,6 +14,8 @@ pub data Household is Json {
   visited: [Bool; 12],
   account: Account,
   prices: Tariff,
+  // Links from before there were terms leave them out.
+  terms: Terms = Terms {},
 }
 
 // A moment between two bills, as the number of months that have gone by.
@@ -48,6 +51,7 @@ pub fn Household.with_method(self, method: Method) -> Household {
   claim result.account.opening == @account.opening
     and result.account.last_year == @account.last_year
   claim result.used == @used and result.visited == @visited and result.prices == @prices
+  claim result.terms == @terms
 
   Household { ..self, account: Account { ..@account, method } }
 }

@@ -21,3 +21,13 @@ test "a link with an impossible number in it, or a month short, isn't read" {
   expect parse(codec.base64_url(text)) is not none
   expect parse(codec.base64_url(text.replace("610,", each("1001,", "-1,", "")))) is none
 }
+
+test "a link with terms that the page doesn't offer isn't read" {
+  var home = Story.tripled.household()
+  home.terms.months_back = 10
+  home.terms.instalments = 12
+  text = json.encode(home)
+  expect parse(codec.base64_url(text)) == home
+  (most, wrong) = each((":10,", ":11,"), (":10,", ":0,"), (":12}", ":13}"), (":12}", ":0}"))
+  expect parse(codec.base64_url(text.replace(most, wrong))) is none
+}
