@@ -52,6 +52,12 @@ pub fn Bill.is_catch_up(self) -> Bool {
 // The units that are put down to the bill's own month.
 pub fn Bill.own_units(self) -> Units { @settlement?.own_units else @estimate }
 
+// It's empty unless the bill ends a gap.
+pub fn Bill.corrections(self) -> [Correction] {
+  settlement = @settlement else return []
+  settlement.corrections
+}
+
 // On a bill that ends a gap, the correction for the month before it.
 pub fn Bill.last_correction(self) -> Correction? {
   settlement = try @settlement
@@ -88,7 +94,8 @@ pub fn Bill.catch_up_cost(self, prices: Tariff) -> Pence {
   settlement.corrections.sum(correction => correction.cost(prices))
 }
 
-// It's negative if the household is owed money.
+// The bill's charges, before anything is written off or put off. They're negative if more is given
+// back than the month cost.
 pub fn Bill.total(self, prices: Tariff) -> BilledPence {
   claim never panics
 

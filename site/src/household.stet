@@ -3,6 +3,7 @@ import json { Json }
 import ./bills { Bill }
 import ./calendar { month_count }
 import ./meter { MonthlyUnits, Reading }
+import ./payments { Payment }
 import ./spreading { Method }
 import ./supplier { Account }
 import ./tariff { Tariff }
@@ -44,6 +45,13 @@ pub fn Household.bills(self) -> List<Bill> {
   claim terminates
 
   @account.bill_year(@readings())
+}
+
+pub fn Household.payments(self) -> List<Payment> {
+  claim never panics
+  claim terminates
+
+  payments.for_year(@bills(), @prices, @terms)
 }
 
 pub fn Household.with_method(self, method: Method) -> Household {

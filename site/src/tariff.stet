@@ -5,7 +5,7 @@ import ./meter { BilledUnits, Units }
 import ./shares { share }
 
 pub const max_price = 99
-const max_billed_pence = meter.max_billed_units * max_price
+pub const max_billed_pence = meter.max_billed_units * max_price
 
 pub type Pence = Int
 
