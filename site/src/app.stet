@@ -14,6 +14,7 @@ import ./views/paper_bill { PaperBill }
 import ./views/prices { Prices }
 import ./views/sketch { Sketch }
 import ./views/small_print { SmallPrint }
+import ./views/time_to_pay { TimeToPay }
 import ./views/visits { Visits }
 
 const config = site.Config { base: "./" }
@@ -43,6 +44,7 @@ view Page() {
         <Sketch/>
         <Visits/>
         <Prices/>
+        <TimeToPay/>
         <BillChart/>
       </div>
       <div class="post"><PaperBill/></div>

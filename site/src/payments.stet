@@ -30,6 +30,9 @@ pub fn Payment.plan_total(self) -> Pence { @instalment + @set_against - @put_off
 
 pub fn Payment.has_plan_lines(self) -> Bool { @put_off > 0 or @instalment > 0 or @set_against > 0 }
 
+// Whether the bill has any line of money under its charges.
+pub fn Payment.is_adjusted(self) -> Bool { @written_off > 0 or @has_plan_lines() }
+
 // It's negative if the bill pays money out.
 pub fn Payment.to_pay(self) -> Pence { @charges - @written_off + @plan_total() }
 

@@ -1,10 +1,5 @@
+import ./helpers { first_household }
 import ./household { Household }
-import ./stories { Story }
-import ./terms { MonthsBack }
-
-fn first_household(months_back: MonthsBack?, instalments: Instalments) -> Household {
-  Household { ..Story.tripled.household(), terms: Terms { months_back, instalments } }
-}
 
 fn asked(year: [Payment]) -> List<Pence> { year.map(payment => payment.to_pay()) }
 
@@ -32,8 +27,7 @@ test "instalments that are due after June stay owed" {
 }
 
 test "plans that overlap run side by side, on estimated bills too" {
-  var home = first_household(none, 6)
-  home.visited[4] = true
+  home = helpers.overlapping_plans()
   year = home.payments()
   expect home.bills()[4].catch_up_cost(home.prices) == 38_16 and year[4].put_off == 31_80
   expect year[5].to_pay() == 137_76 and year[5].instalment == 6_36
@@ -43,26 +37,18 @@ test "plans that overlap run side by side, on estimated bills too" {
 }
 
 test "money that's given back cancels the latest instalment first, in part" {
-  var home = first_household(none, 6)
-  home.visited[8] = false
-  home.visited[9] = false
-  year = home.payments()
+  year = helpers.plan_cut_short().payments()
   expect (year[10].charges, year[10].instalment, year[10].set_against) == (46_80, 34_09, 28_80)
   expect year[10].to_pay() == 109_69 and owing(year[10]) == (39_38, 2)
   expect year[11].instalment == 34_09 and owing(year[11]) == (5_29, 1)
 }
 
 test "a refund is neither cut nor put off" {
-  home = Household { ..Story.away.household(), terms: Terms { months_back: 1, instalments: 6 } }
-  expect home.payments()[8] == Payment { charges: -230_94 }
+  expect helpers.winter_away_on_terms().payments()[8] == Payment { charges: -230_94 }
 }
 
 test "what's left of a refund once the plan is cleared is given back at once" {
-  var home = first_household(none, 4)
-  home.visited[8] = false
-  home.used[8] = 0
-  home.used[9] = 0
-  year = home.payments()
+  year = helpers.plan_cleared().payments()
   expect year[9] == Payment { charges: -125_40, instalment: 51_13, set_against: 51_13 }
   expect asked(year[9..11]) == [-23_14, 63_00] and year[10].instalment == 0
 }

@@ -19,6 +19,7 @@ var before_gesture: Household? = none
 var opened: Month? = none
 
 pub live bills = @home.bills()
+pub live payments = @home.payments()
 pub live open_month = @opened else headline.startling_month(@home)
 pub live story = Story.all.first_where(it => it.household() == @home)
 pub live is_in_gesture = @before_gesture is not none

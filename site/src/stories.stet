@@ -3,6 +3,7 @@ import ./calendar { Month }
 import ./household { Household }
 import ./supplier { Account }
 import ./tariff { Tariff }
+import ./terms { Terms }
 
 pub table Story | title: Str                | setting: Str {
   tripled       | "The bill that tripled"   | "They bought electric heaters in the autumn, just as the meter reader stopped getting in."
@@ -10,6 +11,7 @@ pub table Story | title: Str                | setting: Str {
   away          | "A winter away"           | "The house stood nearly empty from November to February, but the estimates didn't know."
   rollover      | "The dials roll over"     | "The meter passes 99999 during the gap, so the new reading is lower than the old one."
   unread        | "Still to come"           | "The bills all look normal, because nobody has read the meter since August."
+  time_to_pay   | "Time to pay"             | "The same heaters, but this supplier bills back only three months, and gives four bills to pay."
 }
 
 const new_heaters = Household {
@@ -48,6 +50,7 @@ pub fn Story.household(self) -> Household {
       account: Account { ..new_heaters.account, opening: 98_500 },
     }
     :unread => Household { ..new_heaters, visited: all_visits_but(2, 11) }
+    :time_to_pay => Household { ..new_heaters, terms: Terms { months_back: 3, instalments: 4 } }
   }
 }
 

@@ -45,5 +45,7 @@ h2 { font-size: 1.25rem; }
 
 dl { display: grid; grid-template-columns: 1fr; gap: 0.25rem; margin: 0; }
 dt, dd { margin: 0; color: inherit; font: inherit; }
+.subtotal { padding-top: 0.25rem; border-top: 1px solid var(--rule); font-weight: 600; }
 .total { margin-top: 0.3rem; padding-top: 0.4rem; border-top: 2px solid; font-weight: 700; }
 .total dd { font: 700 2rem/1.1 var(--font-heading); }
+.owed { margin-top: -0.7rem; text-align: right; }

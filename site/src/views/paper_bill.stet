@@ -6,14 +6,17 @@ import ../charges
 import ../estimates { max_trend, min_trend }
 import ../household { Household }
 import ../meter { Reading }
+import ../payments { Payment }
 import ../state
 import ../supplier
+import ../tariff { Pence }
 import ./why { Why }
 
 pub view PaperBill() {
   live bill = state.bills[state.open_month]
   live month = calendar.name(state.open_month)
-  live total = @bill.total(state.home.prices)
+  live payment = state.payments[state.open_month]
+  live total = @payment.to_pay()
 
   <article id="paper" aria-label="The open bill">
     <header>
@@ -37,6 +40,13 @@ pub view PaperBill() {
           <dd>{pounds(charge.cost())}</dd>
         </div>
       }
+      if @payment.is_adjusted() {
+        <div class="subtotal"><dt>"Charges"</dt><dd>{pounds(@payment.charges)}</dd></div>
+        <Adjustment label="Written off" amount={-@payment.written_off}/>
+        <Adjustment label="Put off to later bills" amount={-@payment.put_off}/>
+        <Adjustment label="Instalment" amount={@payment.instalment}/>
+        <Adjustment label="Set against your plan" amount={@payment.set_against}/>
+      }
       <div class="total">
         <dt>
           if @total < 0 { "Owed to you" } else { "To pay" }
@@ -44,8 +54,20 @@ pub view PaperBill() {
         <dd>{pounds(@total.abs())}</dd>
       </div>
     </dl>
+    if @payment.still_owed() > 0 { <p class="owed">{still_owed(@payment)}</p> }
     <Why/>
   </article>
+}
+
+view Adjustment(label: Str, amount: Pence) {
+  if amount != 0 {
+    <div class="adjustment"><dt>{label}</dt><dd>{pounds(amount)}</dd></div>
+  }
+}
+
+fn still_owed(payment: Payment) -> Text {
+  more = payment.instalments_left().with_noun("more bill", "more bills")
+  "{pounds(payment.still_owed())} is still owed, over {more}."
 }
 
 view Readings(bill: Bill, settlement: Settlement) {

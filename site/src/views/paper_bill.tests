@@ -1,4 +1,5 @@
-import test_tabs { css, open_tab }
+import test_tabs { BrowserTab, css, open_tab }
+import ../helpers { first_household, link_to }
 
 with test_tabs
 
@@ -91,4 +92,86 @@ test "an estimate says when last year gives its readings nothing to compare with
   expect tab.texts(css(".basis")) == [
     "Nobody read the meter. Last November you used 300 kWh. The months read so far used nothing last year, so there's no trend to scale it by.",
   ]
+}
+
+// All that a month's bill says under its lines of units.
+fn foot(tab: BrowserTab, month: Str) -> List<Text> {
+  tab.click(css("#bills .month-name", text: month))
+  lines = tab.texts(css(".subtotal > *, .adjustment > *, .total > *"))
+  lines.chunks(2).map(pair => pair.join(" ")) + tab.texts(css(".owed"))
+}
+
+test "a plan puts most of a catch-up off, and the next bills each have an instalment" {
+  tab = open_tab(link_to(first_household(none, 4)))
+  expect foot(tab, "Feb") == [
+    "Charges £355.14",
+    "Put off to later bills −£153.40",
+    "To pay £201.74",
+    "£153.40 is still owed, over 3 more bills.",
+  ]
+  expect foot(tab, "Apr") == [
+    "Charges £87.00",
+    "Instalment £51.13",
+    "To pay £138.13",
+    "£51.13 is still owed, over 1 more bill.",
+  ]
+  expect foot(tab, "May") == ["Charges £63.00", "Instalment £51.13", "To pay £114.13"]
+  expect foot(tab, "Jun") == ["To pay £54.00"]
+}
+
+test "a write-off is a line of money, and the units are still billed" {
+  tab = open_tab("/")
+  tab.click("Time to pay")
+  expect tab.texts(css(".charge dt"))
+    == ["February 502 kWh at 30p", "Catch-up 381 kWh at 24p", "Catch-up 377 kWh at 30p"]
+  expect foot(tab, "Feb") == [
+    "Charges £355.14",
+    "Written off −£54.00",
+    "Put off to later bills −£112.90",
+    "To pay £188.24",
+    "£112.90 is still owed, over 3 more bills.",
+  ]
+}
+
+test "June's bill counts the instalments that are due after it" {
+  tab = open_tab(link_to(first_household(none, 12)))
+  expect foot(tab, "Jun")[1..]
+    == ["Instalment £17.05", "To pay £71.05", "£119.29 is still owed, over 7 more bills."]
+}
+
+test "a bill can start one plan while it pays off another" {
+  tab = open_tab(link_to(helpers.overlapping_plans()))
+  expect foot(tab, "Feb") == [
+    "Charges £242.70",
+    "Put off to later bills −£68.00",
+    "Instalment £6.36",
+    "To pay £181.06",
+    "£80.72 is still owed, over 5 more bills.",
+  ]
+}
+
+test "money that's given back is set against the plan" {
+  tab = open_tab(link_to(helpers.plan_cut_short()))
+  expect foot(tab, "May") == [
+    "Charges £46.80",
+    "Instalment £34.09",
+    "Set against your plan £28.80",
+    "To pay £109.69",
+    "£39.38 is still owed, over 2 more bills.",
+  ]
+}
+
+test "a refund is only paid out once the plan is cleared" {
+  tab = open_tab(link_to(helpers.plan_cleared()))
+  expect foot(tab, "Apr") == [
+    "Charges −£125.40",
+    "Instalment £51.13",
+    "Set against your plan £51.13",
+    "Owed to you £23.14",
+  ]
+  expect foot(tab, "May") == ["To pay £63.00"]
+}
+
+test "a refund with no plan behind it has none of the lines of money" {
+  expect foot(open_tab(link_to(helpers.winter_away_on_terms())), "Mar") == ["Owed to you £230.94"]
 }

@@ -1,0 +1,39 @@
+// Households with a limit or a plan, which the tests of several parts share.
+import ./household { Household }
+import ./links
+import ./stories { Story }
+import ./terms { Instalments, MonthsBack, Terms }
+
+pub fn first_household(months_back: MonthsBack?, instalments: Instalments) -> Household {
+  Household { ..Story.tripled.household(), terms: Terms { months_back, instalments } }
+}
+
+// November and February each start a plan.
+pub fn overlapping_plans() -> Household {
+  var home = first_household(none, 6)
+  home.visited[4] = true
+  home
+}
+
+// May gives back less than is left of February's plan.
+pub fn plan_cut_short() -> Household {
+  var home = first_household(none, 6)
+  home.visited[8] = false
+  home.visited[9] = false
+  home
+}
+
+// April gives back more than is left of February's plan.
+pub fn plan_cleared() -> Household {
+  var home = first_household(none, 4)
+  home.visited[8] = false
+  home.used[8] = 0
+  home.used[9] = 0
+  home
+}
+
+pub fn winter_away_on_terms() -> Household {
+  Household { ..Story.away.household(), terms: Terms { months_back: 1, instalments: 6 } }
+}
+
+pub fn link_to(home: Household) -> Text { "/#{links.write(home)}" }
