@@ -15,6 +15,7 @@
   --use: light-dark(#2a6a86, #62aecf);
   --price: light-dark(#7449ab, #bb9af0);
   --catch-up: light-dark(#c8481a, #ff8f5e);
+  --plan: light-dark(#94690a, #e3b94f);
   --refund: light-dark(#237a4f, #62cb96);
 }
 

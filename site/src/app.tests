@@ -76,16 +76,22 @@ test "for any household, the amounts on the page add up" (home: Household) {
   set_time_limit(5m)
   tab = open_tab("/#{links.write(home)}")
   steps = tab.texts(css("#why .amount")).map(shown => pence(shown))
-  last = if tab.has_text(css("#why"), "estimate was too") { 5 } else { 4 }
+  catch_up_step = if tab.has_text(css("#why"), "estimate was too") { 4 } else { 3 }
+  month = headline.startling_month(home)
+  two_bills = home.payments()[max(month - 1, 0)..month + 1]
+  last = catch_up_step
+    + 1
+    + (if two_bills.any(it => it.written_off != 0) { 1 } else { 0 })
+    + (if two_bills.any(it => it.put_off + it.instalment + it.set_against != 0) { 1 } else { 0 })
   expect steps.size == last + 1 and steps[..last].sum() == steps[last]
-  expect tab.texts(css(".charge dd")).sum(shown => pence(shown)) == steps[last]
-  for month, unbilled in tab.texts(css("#ledger td:nth-child(5)")) {
-    if home.visited[month] { expect unbilled == "0" }
+  expect tab.texts(css(".charge dd, .adjustment dd")).sum(shown => pence(shown)) == steps[last]
+  for row, unbilled in tab.texts(css("#ledger td:nth-child(5)")) {
+    if home.visited[row] { expect unbilled == "0" }
   }
 
   // The page opens on the headline's bill. If that ends a gap, its catch-up has one figure.
   if tab.texts(css(".stamp")) != ["Catch-up"] { return }
-  catch_up = steps[last - 1]
+  catch_up = steps[catch_up_step]
   lines = tab.texts(css(".charge > *")).chunks(2).filter(line => line[0].starts_with("Catch-up"))
   expect lines.sum(line => pence(line[1])) == catch_up
   expect tab.has_text(css("#headline"), "for earlier months") == (catch_up != 0)
@@ -93,7 +99,6 @@ test "for any household, the amounts on the page add up" (home: Household) {
     expect tab.has_text(css("#headline .muted"), amounts.pounds(catch_up.abs()))
   }
 
-  month = headline.startling_month(home)
   months = home.bills()[month].settlement?.corrections else panic("the bill ends a gap")
   expect tab.is_visible("Extra use")
     == (home.bills()[month].own_units() > months[months.size - 1].corrected)

@@ -4,11 +4,15 @@ import ./calendar { Month, month_count }
 import ./gaps
 import ./household { Household }
 import ./meter { Units }
+import ./payments { Payment }
 import ./supplier { Account }
 import ./tariff { Pence, Price, Tariff }
 
 pub type Explanation {
   pub readonly previous: Bill,
+  pub readonly previous_payment: Payment,
+  pub readonly payment: Payment,
+  // The two bills' amounts to pay.
   pub readonly previous_total: Pence,
   pub readonly total: Pence,
   // The previous month's own units, as corrected if this bill ends a gap.
@@ -25,16 +29,23 @@ pub type Explanation {
   // The part of the catch-up that its units wouldn't have cost at the price that their gap began
   // with.
   pub readonly price_on_late: Pence,
+  // This bill's line for a write-off, which is negative, less the previous bill's.
+  pub readonly written_off: Pence,
+  // This bill's lines for the plan, less the previous bill's.
+  pub readonly payment_plan: Pence,
 }
-  claim @estimate_error + @extra_use + @price_change + @catch_up == @total - @previous_total
+  claim @estimate_error + @extra_use + @price_change + @catch_up + @written_off + @payment_plan
+    == @total - @previous_total
 
 pub fn explain(home: Household, month: Month) -> Explanation {
   claim never panics
   claim terminates
-  claim result.total == home.bills()[month].total(home.prices)
+  claim identical(result.payment, home.payments()[month])
+  claim result.total == result.payment.to_pay()
+    and result.previous_total == result.previous_payment.to_pay()
   claim if month > 0 {
     identical(result.previous, home.bills()[month - 1])
-      and result.previous_total == home.bills()[month - 1].total(home.prices)
+      and identical(result.previous_payment, home.payments()[month - 1])
   }
 
   // July is compared with what was really used last June, at the old price.
@@ -42,6 +53,7 @@ pub fn explain(home: Household, month: Month) -> Explanation {
     result.previous.month == month_count - 1
       and result.previous.is_read()
       and not result.previous.is_catch_up()
+      and not result.previous_payment.is_adjusted()
       and result.previous.own_units() == home.account.last_year[month_count - 1]
       and result.previous_total == home.account.last_year[month_count - 1] * home.prices.old_price
   }
@@ -62,13 +74,22 @@ pub fn explain(home: Household, month: Month) -> Explanation {
     == bill.catch_up_cost(home.prices)
       - bill.catch_up_units() * price_at_last_reading(bill, home.prices)
 
-  sent = home.bills()
+  spec before = result.previous_payment
+  spec now = result.payment
+  claim result.written_off == before.written_off - now.written_off
+  claim result.payment_plan
+    == (now.instalment + now.set_against - now.put_off)
+      - (before.instalment + before.set_against - before.put_off)
+
+  (sent, year, prices) = (home.bills(), home.payments(), home.prices)
   if month > 0 {
-    return compare(sent[month - 1], home.prices, sent[month], home.prices)
+    return compare(sent[month - 1], prices, year[month - 1], sent[month], prices, year[month])
   }
 
-  last_years_prices = Tariff { ..home.prices, change_day: calendar.year_days }
-  compare(last_june(home.account), last_years_prices, sent[0], home.prices)
+  june = last_june(home.account)
+  last_years_prices = Tariff { ..prices, change_day: calendar.year_days }
+  paid_in_june = Payment { charges: june.total(last_years_prices) }
+  compare(june, last_years_prices, paid_in_june, sent[0], prices, year[0])
 }
 
 pub spec fn cost_a_month_earlier(prices: Tariff, month: Month, units: Units) -> Pence {
@@ -90,9 +111,17 @@ pub fn price_at_last_reading(bill: Bill, prices: Tariff) -> Price {
 }
 
 // Nothing is blamed for the change unless that cause is really there.
-fn compare(previous: Bill, previous_prices: Tariff, bill: Bill, prices: Tariff) -> Explanation {
-  claim result.total == bill.total(prices)
-    and result.previous_total == previous.total(previous_prices)
+fn compare(
+  previous: Bill,
+  previous_prices: Tariff,
+  previous_payment: Payment,
+  bill: Bill,
+  prices: Tariff,
+  payment: Payment,
+) -> Explanation {
+  proved require previous_payment.charges == previous.total(previous_prices)
+  proved require payment.charges == bill.total(prices)
+  claim result.total == payment.to_pay() and result.previous_total == previous_payment.to_pay()
   claim if bill.own_units() == result.previous_units { result.extra_use == 0 }
   claim if prices.only_price(bill.month) is some(price)
       and previous_prices.only_price(previous.month) == price {
@@ -108,13 +137,17 @@ fn compare(previous: Bill, previous_prices: Tariff, bill: Bill, prices: Tariff) 
   late_at_first_price = bill.catch_up_units() * price_at_last_reading(bill, prices)
   Explanation {
     previous,
-    previous_total: previous.total(previous_prices),
-    total: bill.total(prices),
+    previous_payment,
+    payment,
+    previous_total: previous_payment.to_pay(),
+    total: payment.to_pay(),
     previous_units,
     estimate_error: previous_as_corrected - previous.own_cost(previous_prices),
     extra_use: at_previous_prices - previous_as_corrected,
     price_change: bill.own_cost(prices) - at_previous_prices,
     catch_up: bill.catch_up_cost(prices) - previous.catch_up_cost(previous_prices),
     price_on_late: bill.catch_up_cost(prices) - late_at_first_price,
+    written_off: previous_payment.written_off - payment.written_off,
+    payment_plan: payment.plan_total() - previous_payment.plan_total(),
   }
 }

@@ -1,4 +1,5 @@
 import ./supplier { Account }
+import ./terms { Terms }
 
 // August and September are estimated at 100 units each, and the price goes up on 1 October.
 const home = Household {
@@ -103,4 +104,11 @@ test "each explanation matches a slow model" (any_home: Household) {
 
     last_catch_up = catch_up
   }
+}
+
+test "a limit and a plan only add their own steps" (any_home: Household, month: Month) {
+  (why, plain) =
+    (explain(any_home, month), explain(Household { ..any_home, terms: Terms {} }, month))
+  expect parts(why) == parts(plain) and (plain.written_off, plain.payment_plan) == (0, 0)
+  expect why.total == any_home.payments()[month].to_pay()
 }

@@ -4,11 +4,13 @@ import ../bills { Bill }
 import ../calendar
 import ../explanation { Explanation }
 import ../gaps
+import ../payments { Payment }
 import ../state
 import ../tariff { Pence, Tariff }
+import ../terms { Terms }
 import ./chart { Scale }
 
-type Cause = extra_use | price_change | catch_up
+type Cause = extra_use | price_change | catch_up | written_off | payment_plan
 
 pub view Why() {
   live bill = state.bills[state.open_month]
@@ -22,8 +24,12 @@ pub view Why() {
   live after_estimate = @why.previous_total + @why.estimate_error
   live after_use = @after_estimate + @why.extra_use
   live after_price = @after_use + @why.price_change
-  live scale =
-    chart.scale_for([@why.previous_total, @after_estimate, @after_use, @after_price, @why.total])
+  live after_catch_up = @after_price + @why.catch_up
+  live after_write_off = @after_catch_up + @why.written_off
+  live scale = chart.scale_for([
+    @why.previous_total, @after_estimate, @after_use, @after_price, @after_catch_up,
+    @after_write_off, @why.total,
+  ])
 
   <section id="why">
     <h3>{title(@why.total - @why.previous_total, @previous)}</h3>
@@ -71,6 +77,28 @@ pub view Why() {
       >
         {catch_up_note(@bill, @why, state.home.prices)}
       </Step>
+      if @why.payment.written_off > 0 or @why.previous_payment.written_off > 0 {
+        <Step
+          label="Written off"
+          cause={:written_off}
+          from={@after_catch_up}
+          amount={@why.written_off}
+          scale={@scale}
+        >
+          {write_off_note(@bill, @why, state.home.terms)}
+        </Step>
+      }
+      if @why.payment.has_plan_lines() or @why.previous_payment.has_plan_lines() {
+        <Step
+          label="Payment plan"
+          cause={:payment_plan}
+          from={@after_write_off}
+          amount={@why.payment_plan}
+          scale={@scale}
+        >
+          {plan_note(@why)}
+        </Step>
+      }
       <Total month={calendar.name(@bill.month)} amount={@why.total} scale={@scale}/>
     </ol>
   </section>
@@ -180,4 +208,35 @@ fn catch_up_note(bill: Bill, why: Explanation, prices: Tariff) -> Text {
   price = explanation.price_at_last_reading(bill, prices)
   if why.price_on_late == 0 { return "{late}, at the {price}p that the gap began with." }
   "{late}, in a gap that began at {price}p. That's {pounds(why.catch_up)}, of which {pounds(why.price_on_late)} comes from the price change."
+}
+
+// Only a catch-up has a write-off, so just one of the two bills does.
+fn write_off_note(bill: Bill, why: Explanation, terms: Terms) -> Text {
+  if why.payment.written_off == 0 {
+    return "The last bill was {pounds(why.previous_payment.written_off)} lower for a write-off, which isn't repeated."
+  }
+
+  gap = gaps.ended_by(bill) else panic("only a catch-up is written off")
+  limit = terms.months_back else panic("nothing is written off without a limit")
+  too_late = calendar.span_name(gap.first, gap.last - limit - 1)
+  "A bill can only go back {limit.with_noun("month", "months")}, so you'll never pay the catch-up for {too_late}."
+}
+
+fn plan_note(why: Explanation) -> Text {
+  now = plan_effect(why.payment).map(effect => "is {effect}") else "has no instalment"
+  before = plan_effect(why.previous_payment).map(effect => "was {effect}") else "had no plan"
+  "This bill {now}. The last {before}."
+}
+
+fn plan_effect(payment: Payment) -> Text? {
+  if not payment.has_plan_lines() { return none }
+
+  lines = [
+    (payment.put_off, "lower for what's put off to later bills"),
+    (payment.instalment, "higher for an instalment"),
+    (payment.set_against, "higher for a credit that cancels later instalments"),
+  ]
+
+  printed = lines.filter(((amount, _)) => amount > 0)
+  printed.map(((amount, effect)) => "{pounds(amount)} {effect}").join(", and ")
 }

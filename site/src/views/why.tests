@@ -1,4 +1,5 @@
 import test_tabs { BrowserTab, css, open_tab }
+import ../helpers { first_household, link_to }
 import ../household { Household }
 import ../links
 import ../stories { Story }
@@ -169,4 +170,81 @@ test "a gap whose estimates were right leaves no correction for the next bill to
   tab = open_tab("/#{links.write(Household { ..home, used: home.account.last_year })}")
   tab.click("March's bill, £87.00")
   expect tab.texts(css(".cause-catch_up small")) == ["Neither bill corrects an earlier one."]
+}
+
+const money_notes = ".cause-written_off small, .cause-payment_plan small"
+
+test "a write-off and a plan follow the other steps, which keep their amounts" {
+  tab = open_tab("/")
+  tab.click("Time to pay")
+  expect tab.is_visible("Why it's £77.24 more than January's")
+  expect rows(tab) == [
+    "January's bill £111.00",
+    "January's estimate was too low +£58.20",
+    "Less use −£18.60",
+    "Price change £0.00",
+    "Catch-up +£204.54",
+    "Written off −£54.00",
+    "Payment plan −£112.90",
+    "February's bill £188.24",
+  ]
+  expect tab.texts(css(money_notes)) == [
+    "A bill can only go back 3 months, so you'll never pay the catch-up for September to October.",
+    "This bill is £112.90 lower for what's put off to later bills. The last had no plan.",
+  ]
+
+  // The staircase climbs to the charges, and comes back down to the amount to pay.
+  track = tab.bounding_box(css("#why li:first-child .track"))
+  bars = tab.bounding_boxes(css("#why .bar"))[4..]
+  for i, (from, length) in [(150.6, 204.54), (301.14, 54.0), (188.24, 112.9), (0.0, 188.24)] {
+    expect (bars[i].width / track.width - length / 355.14).abs() < 0.01
+    expect ((bars[i].x - track.x) / track.width - from / 355.14).abs() < 0.01
+  }
+}
+
+test "the next bill has neither the write-off nor what was put off, and adds an instalment" {
+  tab = open_tab("/")
+  tab.click("Time to pay")
+  tab.click(css("#bills .month-name", text: "Mar"))
+  expect rows(tab) == [
+    "February's bill £188.24",
+    "Less use −£24.60",
+    "Price change £0.00",
+    "Catch-up −£204.54",
+    "Written off +£54.00",
+    "Payment plan +£150.54",
+    "March's bill £163.64",
+  ]
+  expect tab.texts(css(money_notes)) == [
+    "The last bill was £54.00 lower for a write-off, which isn't repeated.",
+    "This bill is £37.64 higher for an instalment. The last was £112.90 lower for what's put off to later bills.",
+  ]
+}
+
+test "the plan has a step for as long as either bill has one of its lines, even if it's zero" {
+  tab = open_tab(link_to(first_household(none, 4)))
+  tab.click(css("#bills .month-name", text: "Jan"))
+  expect rows(tab)[3..] == ["Catch-up £0.00", "January's bill £111.00"]
+  tab.click(css("#bills .month-name", text: "May"))
+  expect rows(tab)[3..] == ["Catch-up £0.00", "Payment plan £0.00", "May's bill £114.13"]
+  tab.click(css("#bills .month-name", text: "Jun"))
+  expect rows(tab)[3..] == ["Catch-up £0.00", "Payment plan −£51.13", "June's bill £54.00"]
+  expect tab.texts(css(money_notes))
+    == ["This bill has no instalment. The last was £51.13 higher for an instalment."]
+}
+
+test "a limit with no plan has only its own step" {
+  tab = open_tab(link_to(first_household(4, 1)))
+  expect rows(tab)[5..] == ["Written off −£23.76", "February's bill £331.38"]
+  expect tab.texts(css(money_notes))
+    == ["A bill can only go back 4 months, so you'll never pay the catch-up for September."]
+}
+
+test "the plan's note gives each of a bill's lines" {
+  tab = open_tab(link_to(helpers.plan_cut_short()))
+  tab.click(css("#bills .month-name", text: "May"))
+  expect tab.texts(css(".cause-payment_plan > :is(.amount, small)")) == [
+    "+£28.80",
+    "This bill is £34.09 higher for an instalment, and £28.80 higher for a credit that cancels later instalments. The last was £34.09 higher for an instalment.",
+  ]
 }
