@@ -4,6 +4,7 @@ import ./bills { Bill }
 import ./calendar { Month }
 import ./explanation
 import ./household { Household }
+import ./payments { Payment }
 import ./shares { share }
 
 pub data Headline { main: Text, detail: Text }
@@ -51,6 +52,15 @@ pub fn of(home: Household) -> Headline {
 
 fn effect_of_estimates(home: Household, bill: Bill) -> Text? {
   catch_up = bill.catch_up_cost(home.prices)
+  payment = home.payments()[bill.month]
+  if relief(payment) is some(parts) {
+    return "The catch-up for earlier months is {pounds(catch_up)}, of which {parts}."
+  }
+
+  if payment.set_against > 0 {
+    return "It gives back {pounds(-catch_up)} for earlier months, of which {pounds(payment.set_against)} is set against the payment plan."
+  }
+
   if catch_up > 0 {
     return "{pounds(catch_up)} of it is for earlier months, which had only been estimated."
   }
@@ -64,6 +74,18 @@ fn effect_of_estimates(home: Household, bill: Bill) -> Text? {
   if units == 0 { return none }
   direction = if units > 0 { "low" } else { "high" }
   "The estimates were {kwh(units.abs())} too {direction}, but that's put down to {calendar.name(bill.month)}'s use."
+}
+
+// The parts of its catch-up that a bill doesn't ask for.
+fn relief(payment: Payment) -> Text? {
+  written_off = "{pounds(payment.written_off)} is written off"
+  put_off = "{pounds(payment.put_off)} is put off to later bills"
+  match (payment.written_off > 0, payment.put_off > 0) {
+    (true, true) => "{written_off} and {put_off}"
+    (true, false) => written_off
+    (false, true) => put_off
+    (false, false) => none
+  }
 }
 
 fn size_of(home: Household, bill: Bill) -> Text {

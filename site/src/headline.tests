@@ -1,5 +1,7 @@
 import ./gaps
+import ./helpers { first_household }
 import ./stories { Story }
+import ./terms { Terms }
 
 // March keeps 95 of its units, which cost £28.50.
 test "a refund says how much is given back for earlier months" {
@@ -95,4 +97,40 @@ test "wrong estimates come before a larger bill, and don't hide units that are s
   home.visited[11] = false
   expect of(home).detail.starts_with("The estimates were 10 kWh too low")
   expect of(home).detail.contains("The year ends with")
+}
+
+test "the headline gives the amount to pay, the whole catch-up, and what isn't asked for" {
+  expect of(Story.time_to_pay.household()) == Headline {
+    main: "February's bill is £188.24, 1.7 times January's.",
+    detail: "The catch-up for earlier months is £204.54, of which £54.00 is written off and £112.90 is put off to later bills.",
+  }
+
+  expect of(first_household(3, 1)) == Headline {
+    main: "February's bill is £301.14, 2.7 times January's.",
+    detail: "The catch-up for earlier months is £204.54, of which £54.00 is written off.",
+  }
+
+  expect of(first_household(none, 4)).detail
+    == "The catch-up for earlier months is £204.54, of which £153.40 is put off to later bills."
+}
+
+test "terms that leave the bill alone leave its headline alone" {
+  expect of(first_household(5, 1)) == of(Story.tripled.household())
+  expect of(helpers.winter_away_on_terms()) == of(Story.away.household())
+}
+
+// July's 30 late units leave 11 instalments of 60p. March pays the seventh, and cancels the rest.
+test "a refund says how much of what it gives back goes to the plan" {
+  var home = Household { ..Story.away.household(), terms: Terms { instalments: 12 } }
+  home.visited[0] = false
+  home.used[0] = 230
+  home.used[2] = 130
+  expect of(home) == Headline {
+    main: "March's bill is a refund of £227.94.",
+    detail: "It gives back £259.44 for earlier months, of which £2.40 is set against the payment plan.",
+  }
+}
+
+test "the terms have no say in which bill is picked" (home: Household) {
+  expect startling_month(home) == startling_month(Household { ..home, terms: Terms {} })
 }
