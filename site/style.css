@@ -16,6 +16,7 @@
   --price: light-dark(#7449ab, #bb9af0);
   --catch-up: light-dark(#c8481a, #ff8f5e);
   --plan: light-dark(#94690a, #e3b94f);
+  --instalment: #e8b93f;  /* The plan's color, light enough to stand out against the other bars. */
   --refund: light-dark(#237a4f, #62cb96);
 }
 
@@ -106,6 +107,8 @@ input:invalid { outline: 2px solid var(--catch-up); }
 .ink-read { background: var(--use); }
 .ink-estimated { background: color-mix(in srgb, var(--use) 38%, var(--paper)); }
 .ink-catch_up { background: var(--catch-up); }
+.ink-instalment { background: var(--instalment); }
+.ink-charges { box-sizing: border-box; border: 1px solid var(--muted-foreground); }
 .ink-refund { background: var(--refund); }
 .ink-last_year { height: 0; border-top: 2px dotted var(--foreground); }
 

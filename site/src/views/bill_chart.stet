@@ -1,16 +1,18 @@
 import ../amounts { pounds, whole_pounds }
 import ../bills { Bill }
 import ../calendar
+import ../payments { Payment }
 import ../state
+import ../tariff { Pence, Tariff }
 import ./chart { Block, Figure, Key, Scale }
 
 // The chart always reaches this many pence, so that small bills look small.
 const least_top = 15_000
 
 pub view BillChart() {
-  live totals = state.bills.map(bill => bill.total(state.home.prices))
-  live own_costs = state.bills.map(bill => bill.own_cost(state.home.prices))
-  live scale = chart.scale_for(@totals + @own_costs + [least_top])
+  live totals = state.payments.map(payment => payment.to_pay())
+  live tops = state.bills.map(bill => top_of(bill, state.payments[bill.month], state.home.prices))
+  live scale = chart.scale_for(@totals + @tops + [least_top])
 
   <section class="step">
     <header>
@@ -19,19 +21,31 @@ pub view BillChart() {
         <Key ink={:read}>"Read"</Key>
         <Key ink={:estimated}>"Estimated"</Key>
         <Key ink={:catch_up}>"Catch-up"</Key>
+        <Key ink={:instalment}>"Instalment"</Key>
+        <Key ink={:charges}>"Charges"</Key>
         <Key ink={:given_back}>"Given back"</Key>
         <Key ink={:refund}>"Refund"</Key>
       </ul>
     </header>
     <div id="bills" class="months">
-      for bill in state.bills key bill.month { <BillColumn bill={bill} scale={@scale}/> }
+      for bill in state.bills key bill.month {
+        <BillColumn bill={bill} payment={state.payments[bill.month]} scale={@scale}/>
+      }
     </div>
   </section>
 }
 
-view BillColumn(bill: Bill, scale: Scale) {
+// How high anything in a bill's column is drawn.
+fn top_of(bill: Bill, payment: Payment, prices: Tariff) -> Pence {
+  max(max(payment.to_pay(), payment.charges), bill.own_cost(prices) + payment.instalment)
+}
+
+// An instalment stands on top of the rest, and is the last to be covered by what's given back.
+view BillColumn(bill: Bill, payment: Payment, scale: Scale) {
   live own = bill.own_cost(state.home.prices)
-  live total = bill.total(state.home.prices)
+  live total = payment.to_pay()
+  live without_instalment = @total - payment.instalment
+  live without_catch_up = @own + payment.instalment
 
   <button
     class="plain bill"
@@ -41,16 +55,20 @@ view BillColumn(bill: Bill, scale: Scale) {
   >
     <span class="plot">
       <span class="baseline" style.bottom="{scale.position(0)}%"></span>
+      if payment.charges > @total {
+        <Block scale={scale} from={0} to={payment.charges} ink={:charges}/>
+      }
       <Block
         scale={scale}
         from={0}
-        to={min(@own, @total)}
+        to={min(@own, @without_instalment)}
         ink={if bill.is_read() { :read } else { :estimated }}
       />
-      <Block scale={scale} from={@own} to={@total} ink={:catch_up}/>
-      <Block scale={scale} from={max(@total, 0)} to={@own} ink={:given_back}/>
+      <Block scale={scale} from={@own} to={@without_instalment} ink={:catch_up}/>
+      <Block scale={scale} from={max(@without_instalment, 0)} to={@total} ink={:instalment}/>
+      <Block scale={scale} from={max(@total, 0)} to={@without_catch_up} ink={:given_back}/>
       <Block scale={scale} from={@total} to={0} ink={:refund}/>
-      <Figure scale={scale} above={max(@own, @total)}>{whole_pounds(@total)}</Figure>
+      <Figure scale={scale} above={max(@without_catch_up, @total)}>{whole_pounds(@total)}</Figure>
     </span>
     <span class="month-name">{calendar.short_name(bill.month)}</span>
   </button>

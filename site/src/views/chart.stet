@@ -13,7 +13,7 @@ pub fn Scale.length(self, amount: Int) -> F64 { F64(amount) * 100.0 / F64(@high 
 
 pub fn Scale.position(self, value: Int) -> F64 { @length(value - @low) }
 
-pub type Ink = read | estimated | catch_up | given_back | refund | last_year
+pub type Ink = read | estimated | catch_up | instalment | charges | given_back | refund | last_year
 
 // A piece of a column, which is left out unless `to` is above `from`.
 pub view Block(scale: Scale, from: Int, to: Int, ink: Ink) {
