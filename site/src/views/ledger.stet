@@ -5,20 +5,32 @@ import ../amounts { kwh, number, pounds, signed_number }
 import ../calendar { Month }
 import ../household { Household }
 import ../meter
+import ../payments { Payment }
 import ../state
 import ../tariff { Pence }
 
 // `unbilled` is what has been used and not yet billed, since the year began.
-data Row { month: Month, reading: Text, used: Int, billed: Int, unbilled: Int, total: Pence }
+data Row {
+  month: Month,
+  reading: Text,
+  used: Int,
+  billed: Int,
+  unbilled: Int,
+  total: Pence,
+  owed: Pence,
+}
+
 pub Row is fields.Fields
 
 fn rows_of(home: Household) -> List<Row> {
+  year = home.payments()
   var rows = List<Row>(), unbilled = 0
   for bill in home.bills() {
     (month, used, billed) = (bill.month, home.used[bill.month], bill.units())
     unbilled += used - billed
     reading = bill.settlement.map(settlement => meter.digits(settlement.reading)) else "missed"
-    rows.push(Row { month, reading, used, billed, unbilled, total: bill.total(home.prices) })
+    (total, owed) = (year[month].to_pay(), year[month].still_owed())
+    rows.push(Row { month, reading, used, billed, unbilled, total, owed })
   }
 
   rows
@@ -26,6 +38,7 @@ fn rows_of(home: Household) -> List<Row> {
 
 pub view Ledger() {
   live rows = rows_of(state.home)
+  live is_any_put_off = state.payments.any(payment => payment.put_off > 0)
   live columns = [
     data_table.column("month", "Month"),
     data_table.column("reading", "Reading", sortable: false, numeric: true),
@@ -33,6 +46,7 @@ pub view Ledger() {
     data_table.column("billed", "kWh billed"),
     data_table.column("unbilled", "Unbilled so far"),
     data_table.column("total", "Bill"),
+    data_table.column("owed", "Still owed", hidden: not @is_any_put_off),
   ]
   live table = data_table.table(@rows, row => "{row.month}", @columns, default_sort: "month")
 
@@ -40,7 +54,8 @@ pub view Ledger() {
     <h2>"Every unit, accounted for"</h2>
     <p class="intro">
       "Over the year the household used {kwh(@rows.sum(row => row.used))}, "
-      "and was billed {pounds(@rows.sum(row => row.total))} for {kwh(@rows.sum(row => row.billed))}."
+      "and was billed {pounds(state.payments.sum(it => it.charges))} for {kwh(@rows.sum(row => row.billed))}. "
+      {account_for(state.payments)}
     </p>
     <data_table.Table table={@table} label="The year's bills" cards={false}>
       view cell(row, field) {
@@ -52,9 +67,21 @@ pub view Ledger() {
             {signed_number(row.unbilled)}
           </span>
           "total" => "{pounds(row.total)}"
+          "owed" => "{pounds(row.owed)}"
           else => "{@table.cell_text(row, field)}"
         }
       }
     </data_table.Table>
   </section>
+}
+
+fn account_for(year: [Payment]) -> Text {
+  asked = year.sum(payment => payment.to_pay())
+  written_off = year.sum(payment => payment.written_off)
+  owed = year[year.size - 1].still_owed()
+  "Of those charges, {or_nothing(asked)} is asked for, {or_nothing(written_off)} is written off, and {or_nothing(owed)} is still owed."
+}
+
+fn or_nothing(amount: Pence) -> Text {
+  if amount == 0 { "nothing" } else { pounds(amount) }
 }

@@ -1,4 +1,5 @@
 import test_tabs { css, open_tab }
+import ../helpers { first_household, link_to }
 
 with test_tabs
 
@@ -33,4 +34,38 @@ test "a thousand units used have a comma, as the table's other amounts do" {
   tab = open_tab("/")
   tab.press_in("Use in July this year", "end")
   expect tab.texts(css("#ledger td"))[..6] == ["Jul", "42200", "1,000", "1,000", "0", "£240.00"]
+}
+
+test "the table has amounts to pay and what's still owed, and still bills every unit" {
+  tab = open_tab("/")
+  tab.click("Time to pay")
+  expect tab.texts(css("#ledger td"))[49..56]
+    == ["Feb", "44250", "530", "1,260", "0", "£188.24", "£112.90"]
+  expect tab.texts(css("#ledger td:nth-child(7)"))[6..]
+    == ["£0.00", "£112.90", "£75.26", "£37.63", "£0.00", "£0.00"]
+}
+
+test "the year's charges are asked for, written off or still owed" {
+  (home, account) = each(
+    (first_household(none, 1), "£1,157.94 is asked for, nothing is written off, and nothing"),
+    (first_household(none, 4), "£1,157.94 is asked for, nothing is written off, and nothing"),
+    (first_household(3, 4), "£1,103.94 is asked for, £54.00 is written off, and nothing"),
+    (first_household(none, 12), "£1,038.65 is asked for, nothing is written off, and £119.29"),
+  )
+
+  expect open_tab(link_to(home)).texts(css("#ledger .intro")) == [
+    "Over the year the household used 4,150 kWh, and was billed £1,157.94 for 4,150 kWh. Of those charges, {account} is still owed.",
+  ]
+}
+
+test "Still owed is only a column while something is put off, even if the rows are sorted by it" {
+  tab = open_tab(link_to(first_household(3, 4)))
+  expect tab.count(css("#ledger th")) == 7
+  tab.click("Still owed")
+  tab.type("Pay a catch-up over", "1 bill")
+  expect tab.count(css("#ledger th")) == 6
+  expect tab.texts(css("#ledger td:first-child")).join(" ")
+    == "Jul Aug Sep Oct Nov Dec Jan Feb Mar Apr May Jun"
+  tab.visit(link_to(helpers.winter_away_on_terms()))
+  expect tab.count(css("#ledger th")) == 6
 }
