@@ -1,11 +1,22 @@
 // Where a gap's missed units could be put, and what its last bill would then come to.
+import ./bills { Correction }
 import ./gaps { Gap }
 import ./household { Household }
+import ./payments
 import ./spreading { Method }
 import ./tariff { Pence }
 
-// `missed` has the units above the estimate for each month of the gap, including its last.
-pub data Placement { missed: List<Int>, total: Pence }
+pub data Placement {
+  // The units above the estimate for each month of the gap, including its last.
+  missed: List<Int>,
+  // The last bill's charges, and the part of them that the limit would let off.
+  total: Pence,
+  written_off: Pence,
+  // Whether a payment plan is known to add lines to that bill.
+  has_plan: Bool,
+}
+
+pub fn Placement.before_plan(self) -> Pence { @total - @written_off }
 
 pub fn by_method(home: Household, gap: Gap, method: Method) -> Placement {
   require home.visited[gap.last]
@@ -15,13 +26,20 @@ pub fn by_method(home: Household, gap: Gap, method: Method) -> Placement {
   // It's the bill that the household would get, if it chose this way.
   spec would_be = home.with_method(method).bills()[gap.last]
   claim result.total == would_be.total(home.prices)
+  claim result.written_off == home.with_method(method).payments()[gap.last].written_off
   claim result.missed == would_be.settled_months().map(it => it.missed_units())
 
   bill = home.with_method(method).bills()[gap.last]
   settlement = bill.settlement else panic("a gap ends with a real reading")
   var missed = settlement.corrections.map(correction => correction.missed_units())
   missed.push(settlement.own_units - bill.estimate)
-  Placement { missed, total: bill.total(home.prices) }
+  payment = home.with_method(method).payments()[gap.last]
+  Placement {
+    missed,
+    total: bill.total(home.prices),
+    written_off: payment.written_off,
+    has_plan: payment.has_plan_lines(),
+  }
 }
 
 // The supplier can't know this one.
@@ -41,5 +59,18 @@ pub fn as_used(home: Household, gap: Gap) -> Placement {
   sent = home.bills()[gap.first..gap.last + 1]
   owed = sent.sum(bill => home.prices.cost(bill.month, home.used[bill.month]))
   paid = sent[..sent.size - 1].sum(bill => bill.total(home.prices))
-  Placement { missed: sent.map(bill => home.used[bill.month] - bill.estimate), total: owed - paid }
+  corrections = sent[..sent.size - 1].map(bill => Correction {
+    month: bill.month,
+    estimated: bill.estimate,
+    corrected: home.used[bill.month],
+  })
+
+  written_off = home.terms.write_off(gap.last, corrections, home.prices)
+  left = max(corrections.sum(it => it.cost(home.prices)) - written_off, 0)
+  Placement {
+    missed: sent.map(bill => home.used[bill.month] - bill.estimate),
+    total: owed - paid,
+    written_off,
+    has_plan: payments.divide(left, home.terms.instalments)[0] < left,
+  }
 }

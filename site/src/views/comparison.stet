@@ -27,6 +27,9 @@ pub view Comparison() {
   </section>
 }
 
+// What the rows have to say about their figures. If it matters to one row, they all say it.
+data Caveats { write_off: Bool, plan: Bool }
+
 view CloseUp(gap: Gap) {
   live by_days = placements.by_method(state.home, gap, :days)
   live by_season = placements.by_method(state.home, gap, :season)
@@ -34,13 +37,25 @@ view CloseUp(gap: Gap) {
   live scale = chart.scale_for(@by_days.missed + @by_season.missed + @truth.missed)
   live metered = state.home.used[gap.first..gap.last + 1].sum()
   live method = state.home.account.method
+  live all_ways = [@by_days, @by_season, @truth]
+  live caveats = Caveats {
+    write_off: @all_ways.any(way => way.written_off > 0),
+    plan: @all_ways.any(way => way.has_plan),
+  }
 
   <p class="intro">
     {introduction(gap, @metered, @truth.missed.sum())}
     if @truth.missed.sum() != 0 { " {division(gap, state.bills[gap.last], @method)}" }
   </p>
   <div class="ways">
-    <Way title="By days" is_billed={@method == :days} gap={gap} placement={@by_days} scale={@scale}>
+    <Way
+      title="By days"
+      is_billed={@method == :days}
+      gap={gap}
+      placement={@by_days}
+      caveats={@caveats}
+      scale={@scale}
+    >
       "Every day takes an equal share."
       if @truth.missed.sum() < 0 { " No month gives back more than its estimate." }
     </Way>
@@ -49,11 +64,19 @@ view CloseUp(gap: Gap) {
       is_billed={@method == :season}
       gap={gap}
       placement={@by_season}
+      caveats={@caveats}
       scale={@scale}
     >
       {season_caption(gap, state.home.account.empty_months(gap.first, gap.last))}
     </Way>
-    <Way title="As you sketched it" is_billed={false} gap={gap} placement={@truth} scale={@scale}>
+    <Way
+      title="As you sketched it"
+      is_billed={false}
+      gap={gap}
+      placement={@truth}
+      caveats={@caveats}
+      scale={@scale}
+    >
       "What really happened, which the supplier never finds out."
     </Way>
     <div class="under">
@@ -69,7 +92,7 @@ view CloseUp(gap: Gap) {
           </span>
         }
       </div>
-      <p class="verdict">{verdict(gap, state.home.prices, @by_season.total - @by_days.total)}</p>
+      <p class="verdict">{verdict(gap, state.home.prices, @by_days, @by_season)}</p>
     </div>
   </div>
 }
@@ -79,6 +102,7 @@ view Way(
   is_billed: Bool,
   gap: Gap,
   placement: Placement,
+  caveats: Caveats,
   scale: Scale,
   children: view(),
 ) {
@@ -102,7 +126,13 @@ view Way(
       <small class="muted">
         "{calendar.name(gap.last)}'s bill " if is_billed { "is" } else { "would be" }
       </small>
-      <b class.is-billed={is_billed}>{pounds(placement.total)}</b>
+      <b class.is-billed={is_billed}>{pounds(placement.before_plan())}</b>
+      if caveats.write_off {
+        <small class="muted caveat">"after {pounds(placement.written_off)} written off"</small>
+      }
+      if caveats.plan {
+        <small class="muted caveat">"before any payment plan"</small>
+      }
     </div>
   </div>
 }
@@ -135,15 +165,38 @@ fn season_caption(gap: Gap, empty: [Month]) -> Text {
   "{months} used nothing last year, so the days decide."
 }
 
-fn verdict(gap: Gap, prices: Tariff, season_extra: Pence) -> Text {
-  if season_extra != 0 {
-    direction = if season_extra > 0 { "more" } else { "less" }
-    "For the same units, the household owes {pounds(season_extra.abs())} {direction} by season than by days."
-  } else if prices.old_price == prices.new_price {
-    "The price doesn't change, so both ways cost the same."
-  } else if gap.is_divided_by(prices.change_day) {
-    "Both ways put as many units before the price change, so they cost the same."
+// The two ways have the same units, so only the price change can part their charges.
+fn verdict(gap: Gap, prices: Tariff, by_days: Placement, by_season: Placement) -> Text {
+  season_extra = by_season.before_plan() - by_days.before_plan()
+  outcome = if season_extra == 0 {
+    "Both ways come to the same."
   } else {
-    "The whole gap has one price, so both ways cost the same. Drag the price change into it."
+    "For the same units, the household owes {more_or_less(season_extra)} by season than by days."
+  }
+
+  extra_charges = by_season.total - by_days.total
+  extra_written_off = by_season.written_off - by_days.written_off
+  written_off = "{more_or_less(extra_written_off)} is written off"
+  match (extra_charges != 0, extra_written_off != 0) {
+    (false, false) => why_the_same(gap, prices, by_days.written_off)
+    (true, false) => outcome
+    (false, true) => "{outcome} That's all down to the write-off: by season, {written_off}."
+    (true, true) => "{outcome} By season, the price change makes the charges {more_or_less(extra_charges)}, and {written_off}."
+  }
+}
+
+fn more_or_less(amount: Pence) -> Text {
+  direction = if amount > 0 { "more" } else { "less" }
+  "{pounds(amount.abs())} {direction}"
+}
+
+fn why_the_same(gap: Gap, prices: Tariff, written_off: Pence) -> Text {
+  also = if written_off > 0 { " and the write-offs are equal" } else { "" }
+  if prices.old_price == prices.new_price {
+    "The price doesn't change{also}, so both ways cost the same."
+  } else if gap.is_divided_by(prices.change_day) {
+    "Both ways put as many units before the price change{also}, so they cost the same."
+  } else {
+    "The whole gap has one price{also}, so both ways cost the same. Drag the price change into it."
   }
 }

@@ -1,4 +1,5 @@
 import test_tabs { css, open_tab }
+import ../helpers { first_household, link_to }
 import ../household { Household }
 import ../links
 import ../stories { Story }
@@ -165,4 +166,90 @@ test "an empty month outside the gap leaves it its seasons" {
   tab = open_tab(link_with_empty_months(8, 8))
   expect tab.texts(css(".outcome b"))[..2] == ["£349.92", "£355.14"]
   expect tab.texts(css(caption)) == ["The months that were heaviest last year take the most."]
+}
+
+test "each way has its own write-off, and the verdict gives both reasons" {
+  tab = open_tab("/")
+  tab.click("Time to pay")
+  expect tab.texts(css(".outcome b")) == ["£274.80", "£301.14", "£335.40"]
+  expect tab.texts(css(".caveat")).chunks(2).map(pair => pair.join(", ")) == [
+    "after £75.12 written off, before any payment plan",
+    "after £54.00 written off, before any payment plan",
+    "after £26.40 written off, before any payment plan",
+  ]
+  expect tab.texts(css(".verdict")) == [
+    "For the same units, the household owes £26.34 more by season than by days. By season, the price change makes the charges £5.22 more, and £21.12 less is written off.",
+  ]
+}
+
+test "at one price, the difference is put down to the write-off" {
+  tab = open_tab("/")
+  tab.click("Time to pay")
+  if each(false, true) {
+    tab.type(slider, "243")
+  } else {
+    tab.type("New price", "24")
+    tab.press("enter")
+  }
+
+  expect tab.texts(css(".outcome b")) == ["£227.28", "£248.40", "£276.00"]
+  expect tab.texts(css(".verdict")) == [
+    "For the same units, the household owes £21.12 more by season than by days. That's all down to the write-off: by season, £21.12 less is written off.",
+  ]
+}
+
+// By season, 88 fewer units come at 24p and not 9p, and September has 55 fewer to write off at 24p.
+test "the verdict says so when the price change and the write-off cancel out" {
+  var home = first_household(4, 1)
+  home.prices = Tariff { old_price: 24, new_price: 9, change_day: calendar.first_day(4) }
+  tab = open_tab(link_to(home))
+  expect tab.texts(css(".outcome b"))[..2] == ["£123.39", "£123.39"]
+  expect tab.texts(css(".verdict")) == [
+    "Both ways come to the same. By season, the price change makes the charges £13.20 less, and £13.20 less is written off.",
+  ]
+}
+
+test "ways that cost the same under a limit say that their write-offs are equal" {
+  var home = first_household(3, 1)
+  home.account.last_year[2] = 0
+  home.prices.new_price = 24
+  expect open_tab(link_to(home)).texts(css(".verdict"))
+    == ["The price doesn't change and the write-offs are equal, so both ways cost the same."]
+}
+
+test "the rows only speak of a write-off or a plan that makes a difference" {
+  (home, caveats) = each(
+    (first_household(none, 1), ""),
+    (first_household(5, 1), ""),
+    (helpers.winter_away_on_terms(), ""),
+    (first_household(4, 1), "after £23.76 written off"),
+    (first_household(none, 4), "before any payment plan"),
+  )
+
+  expect open_tab(link_to(home)).texts(css(".way:nth-child(2) .caveat")).join("") == caveats
+}
+
+test "a gap that gives money back is compared before the instalment and the set-off" {
+  tab = open_tab(link_to(helpers.plan_cut_short()))
+  tab.click("May's bill, £109.69")
+  expect tab.texts(css(".outcome .is-billed, .is-billed + .caveat"))
+    == ["£46.80", "before any payment plan"]
+}
+
+// September used 100 units more at 24p, January 30 fewer at 30p, and February the other 70 fewer.
+test "as sketched, no more is written off than the catch-up, though the supplier sees none" {
+  var home = first_household(3, 4)
+  home.used = home.account.last_year
+  home.used[2] += 100
+  home.used[6] -= 30
+  home.used[7] -= 70
+  tab = open_tab(link_to(home))
+  expect tab.texts(css(".outcome b")) == ["£99.00", "£99.00", "£78.00"]
+  expect tab.texts(css(".caveat"))
+    == ["after £0.00 written off", "after £0.00 written off", "after £15.00 written off"]
+
+  // With no limit, that catch-up would go on a plan.
+  tab.type("Bill back at most", "No limit")
+  expect tab.texts(css(".way:nth-child(3) .outcome > *"))[1..]
+    == ["£93.00", "before any payment plan"]
 }
