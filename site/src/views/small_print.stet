@@ -18,9 +18,19 @@ pub view SmallPrint() {
       "The missed units are spread over the whole gap. The last month's share counts as its own use, "
       "and the rest is catch-up. If the price changes during a month, that month is divided by its days."
     </p>
+    <h3>"A limit writes off the oldest months"</h3>
+    <p>
+      "If it bills back at most 3 months, February may charge late for November to January only. "
+      "The catch-up for earlier months is written off, though their units are still billed. No refund is cut."
+    </p>
+    <h3>"A plan gives time to pay"</h3>
+    <p>
+      "The rest of a catch-up is paid in equal instalments, one to a bill, starting at once and with no interest. "
+      "Any that are due after June stay owed. Money that's given back first cancels later instalments, from the last."
+    </p>
     <h3>"Your own bill will differ"</h3>
     <p>
-      "There's no standing charge or tax here, and no limit on how far back a supplier can bill. "
+      "There's no standing charge or tax here, and real suppliers' terms vary, so ask yours how far back it bills and how long you have to pay. "
       "But the cure is the same: when a bill says “estimated”, send in a reading."
     </p>
   </section>

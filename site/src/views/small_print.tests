@@ -1,0 +1,10 @@
+import test_tabs { css, open_tab }
+
+with test_tabs
+
+test "the small print explains the limit and the plan, and says that real terms vary" {
+  words = open_tab("/").texts(css("h3 + p")).join(" ")
+  expect words.contains("February may charge late for November to January only.")
+  expect words.contains("paid in equal instalments")
+  expect words.contains("real suppliers' terms vary")
+}
