@@ -29,12 +29,23 @@ h1 { font-size: clamp(2rem, 4vw, 2.6rem); letter-spacing: -0.02em; }
 }
 
 /* This leaves room for a long bill, or the slider below would move under the pointer as it changes. */
-.post { min-height: 52.5rem; filter: drop-shadow(0 4px 10px #0002); }
+.post {
+  min-height: calc(52.5rem + var(--limit-room, 0rem) + var(--plan-room, 0rem));
+  filter: drop-shadow(0 4px 10px #0002);
+}
+
+.has-limit { --limit-room: 7.5rem; }
+.has-plan { --plan-room: 12rem; }
+
 .timeline { display: grid; grid-template-columns: minmax(0, 1fr); gap: 1rem; counter-reset: step; }
 
 /* The words above the sketch keep their height, or it would move under the pointer as they change. */
 #headline { height: 4.5rem; margin-bottom: -0.5rem; line-height: 1.3; }
 #headline .main { font: 700 1.65rem/1.2 var(--font-heading); }
+
+@media (max-width: 76rem) {
+  #headline { height: 5.5rem; }
+}
 
 @media (max-width: 68rem) {
   .desk { grid-template-columns: minmax(0, 1fr); gap: 0; }
@@ -43,6 +54,6 @@ h1 { font-size: clamp(2rem, 4vw, 2.6rem); letter-spacing: -0.02em; }
 
 @media (max-width: 46rem) {
   .setting { height: 3lh; margin-bottom: 0; }
-  #headline { height: 7.5rem; font-size: 0.8rem; }
+  #headline { height: 8.5rem; font-size: 0.8rem; }
   #headline .main { font-size: 1.35rem; }
 }

@@ -47,7 +47,13 @@ view Page() {
         <TimeToPay/>
         <BillChart/>
       </div>
-      <div class="post"><PaperBill/></div>
+      <div
+        class="post"
+        class.has-limit={state.home.terms.months_back is not none}
+        class.has-plan={state.home.terms.instalments > 1}
+      >
+        <PaperBill/>
+      </div>
     </div>
     <Comparison/>
     <div class="desk">

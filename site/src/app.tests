@@ -1,5 +1,6 @@
 import test_tabs { css, open_tab }
 import ./amounts
+import ./helpers
 import ./household { Household }
 import ./links
 import ./views/chart
@@ -64,6 +65,21 @@ test "every story fits a phone" {
   for story in Story.all {
     tab.click(story.title)
     expect not tab.overflows_horizontally(css("html"))
+  }
+}
+
+test "the longest headline stays clear of the sketch" {
+  var home = Household { ..helpers.first_household(5, 2), used: [1000; 12], visited: [false; 12] }
+  home.visited[9] = true
+  home.account.last_year = [1; 12]
+  home.prices.old_price = 99
+  home.prices.new_price = 99
+  tab = open_tab(helpers.link_to(home))
+  expect tab.has_text(css("#headline"), "is put off to later bills. The year ends with")
+  for width in [360, 740, 1100, 1220] {
+    tab.resize(width, 800)
+    words = tab.bounding_box(css("#headline .muted"))
+    expect words.y + words.height <= tab.bounding_box(css("#headline + .step")).y
   }
 }
 

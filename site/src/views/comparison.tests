@@ -107,6 +107,21 @@ test "on a wide screen, the gap's slider stays where it is as the bill beside th
   }
 }
 
+test "the gap's slider also stays where it is beside a bill with a write-off or a plan" {
+  set_time_limit(120s)
+  (months_back, instalments) = each((some(1), 1), (none, 12), (some(1), 12))
+  var home = first_household(months_back, instalments)
+  home.account.opening = 98_000
+  home.visited[3] = true
+  tab = open_tab(link_to(home))
+  tab.resize(1280, 2400)
+  top = tab.bounding_box(slider).y
+  for day in ["123", "170", "194", "222", "243"] {
+    tab.type(slider, day)
+    expect tab.bounding_box(slider).y == top
+  }
+}
+
 test "of two gaps, the one with the open bill is shown" {
   tab = open_tab("/")
   tab.click("Meter visit at the end of November")

@@ -50,7 +50,7 @@ pub view Ledger() {
   ]
   live table = data_table.table(@rows, row => "{row.month}", @columns, default_sort: "month")
 
-  <section id="ledger" class="sheet">
+  <section id="ledger" class="sheet" class.is-crowded={@is_any_put_off}>
     <h2>"Every unit, accounted for"</h2>
     <p class="intro">
       "Over the year the household used {kwh(@rows.sum(row => row.used))}, "

@@ -69,3 +69,10 @@ test "Still owed is only a column while something is put off, even if the rows a
   tab.visit(link_to(helpers.winter_away_on_terms()))
   expect tab.count(css("#ledger th")) == 6
 }
+
+test "Still owed can be seen without scrolling sideways, on a phone or beside the small print" {
+  tab = open_tab(link_to(first_household(3, 12)))
+  tab.resize(each(360, 1100), 740)
+  (sheet, cell) = (tab.bounding_box(css("#ledger")), tab.bounding_box(css("#ledger th:last-child")))
+  expect cell.x + cell.width < sheet.x + sheet.width - 8.0
+}
