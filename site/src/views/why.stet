@@ -234,7 +234,10 @@ fn plan_effect(payment: Payment) -> Text? {
   lines = [
     (payment.put_off, "lower for what's put off to later bills"),
     (payment.instalment, "higher for an instalment"),
-    (payment.set_against, "higher for a credit that cancels later instalments"),
+    (
+      payment.set_against,
+      "higher for money that cancels later instalments instead of being given back",
+    ),
   ]
 
   printed = lines.filter(((amount, _)) => amount > 0)

@@ -245,6 +245,6 @@ test "the plan's note gives each of a bill's lines" {
   tab.click(css("#bills .month-name", text: "May"))
   expect tab.texts(css(".cause-payment_plan > :is(.amount, small)")) == [
     "+£28.80",
-    "This bill is £34.09 higher for an instalment, and £28.80 higher for a credit that cancels later instalments. The last was £34.09 higher for an instalment.",
+    "This bill is £34.09 higher for an instalment, and £28.80 higher for money that cancels later instalments instead of being given back. The last was £34.09 higher for an instalment.",
   ]
 }
