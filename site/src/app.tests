@@ -105,6 +105,13 @@ test "for any household, the amounts on the page add up" (home: Household) {
     if home.visited[row] { expect unbilled == "0" }
   }
 
+  // The table's bills and what's still owed account for the charges, but for what's written off.
+  asked = tab.texts(css("#ledger td:nth-child(6)")).map(shown => pence(shown))
+  owed = tab.texts(css("#ledger td:nth-child(7)")).last().map(shown => pence(shown)) else 0
+  expect asked[month] == steps[last]
+  expect asked.sum() + owed + home.payments().sum(it => it.written_off)
+    == home.bills().sum(bill => bill.total(home.prices))
+
   // The page opens on the headline's bill. If that ends a gap, its catch-up has one figure.
   if tab.texts(css(".stamp")) != ["Catch-up"] { return }
   catch_up = steps[catch_up_step]

@@ -2,11 +2,14 @@ import test_tabs { BrowserTab, css, open_tab }
 import ./calendar
 import ./links
 import ./meter
+import ./terms { Instalments, MonthsBack }
 
 with test_tabs
 
 type Step =
   | press_visit(Month)
+  | set_limit(MonthsBack?)
+  | set_plan(Instalments)
   | pick(Story)
   | paste_link(Story)
   | paste_damaged_link
@@ -32,6 +35,19 @@ fn take_step(tab: BrowserTab, step: Step, edit seen: Seen) {
       tab.click("Meter visit at the end of {calendar.name(month)}")
       var year = seen.showing()
       year.visited[month] = not year.visited[month]
+      seen.add(year)
+    }
+    :set_limit(months_back) => {
+      label = months_back.map(it => it.with_noun("month", "months")) else "No limit"
+      tab.type("Bill back at most", label)
+      var year = seen.showing()
+      year.terms.months_back = months_back
+      seen.add(year)
+    }
+    :set_plan(instalments) => {
+      tab.type("Pay a catch-up over", instalments.with_noun("bill", "bills"))
+      var year = seen.showing()
+      year.terms.instalments = instalments
       seen.add(year)
     }
     :pick(chosen) => {
