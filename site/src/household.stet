@@ -50,6 +50,8 @@ pub fn Household.bills(self) -> List<Bill> {
 pub fn Household.payments(self) -> List<Payment> {
   claim never panics
   claim terminates
+  claim result.size == month_count
+  claim every month in 0..month_count { result[month].charges == @bills()[month].total(@prices) }
 
   payments.for_year(@bills(), @prices, @terms)
 }

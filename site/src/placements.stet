@@ -5,6 +5,7 @@ import ./household { Household }
 import ./payments
 import ./spreading { Method }
 import ./tariff { Pence }
+import ./terms
 
 pub data Placement {
   // The units above the estimate for each month of the gap, including its last.
@@ -55,6 +56,16 @@ pub fn as_used(home: Household, gap: Gap) -> Placement {
   claim home.bills()[gap.first..gap.last].sum(bill => bill.total(home.prices)) + result.total
     == home.bills()[gap.first..gap.last + 1]
       .sum(bill => home.prices.cost(bill.month, home.used[bill.month]))
+
+  // The limit applies to the corrections that the real use would have called for.
+  spec true_corrections = home.bills()[gap.first..gap.last].map(bill => Correction {
+    month: bill.month,
+    estimated: bill.estimate,
+    corrected: home.used[bill.month],
+  })
+
+  claim result.written_off
+    == terms.written_off_by(home.terms.months_back, gap.last, true_corrections, home.prices)
 
   sent = home.bills()[gap.first..gap.last + 1]
   owed = sent.sum(bill => home.prices.cost(bill.month, home.used[bill.month]))

@@ -10,6 +10,7 @@ import ./meter { Reading }
 import ./placements { as_used, by_method }
 import ./spreading { Method }
 import ./supplier { Account, billed_units }
+import ./terms { Terms }
 
 part proofs/promises
 
@@ -185,15 +186,18 @@ pub proof fn catch_up_is_valued_as_its_gap_began(home: Household, from: Elapsed,
 pub proof fn the_month_before_is_taken_as_corrected(home: Household, month: Month) {
   spec (why, sent) = (explain(home, month), home.bills())
   claim if ends_a_gap(home, month) {
-    (any it in sent[month].settled_months() {
-      it.month == month - 1 and it.corrected == why.previous_units
-    })
-      and why.estimate_error
+    why.estimate_error
         == home.prices.cost(month - 1, why.previous_units)
           - home.prices.cost(month - 1, sent[month - 1].estimate)
+      and any it in sent[month].settled_months() {
+        it.month == month - 1 and it.corrected == why.previous_units
+      }
   } else {
     why.previous_units == why.previous.own_units() and why.estimate_error == 0
   }
+
+  catch_ups_end_gaps(home, home.bills(), month)
+  if ends_a_gap(home, month) { last_correction_is_the_month_before(sent[month]) }
 }
 
 // Extra use is blamed just when the month has more units than that.
@@ -241,6 +245,86 @@ pub proof fn catch_up_has_one_figure(home: Household, month: Month) {
   claim if month + 1 < calendar.month_count { explain(home, month + 1).catch_up == -printed }
 }
 
+// After every bill, the charges so far have all been asked for or written off, or are still owed.
+pub proof fn every_penny_is_accounted_for(home: Household, month: Month) {
+  spec so_far = home.payments()[..month + 1]
+  spec charged = home.bills()[..month + 1].sum(bill => bill.total(home.prices))
+  spec asked = so_far.sum(it => it.to_pay())
+  claim charged == asked + so_far.sum(it => it.written_off) + so_far[month].still_owed()
+
+  // So there's no interest, and nothing is asked for twice or ahead of time.
+  claim asked <= charged
+
+  accounted_for_so_far(home.bills(), home.payments(), home.prices, home.terms, month)
+}
+
+pub proof fn nothing_is_paid_out_while_anything_is_owed(home: Household, month: Month) {
+  spec payment = home.payments()[month]
+  claim payment.still_owed() >= 0
+  claim if payment.still_owed() > 0 { payment.to_pay() >= 0 }
+}
+
+// Money that's given back all reaches the household, off this bill or off what it still owes.
+pub proof fn no_refund_is_cut(home: Household, month: Month) {
+  require home.bills()[month].catch_up_cost(home.prices) <= 0
+
+  spec payment = home.payments()[month]
+  spec owed_before = if month == 0 { 0 } else { home.payments()[month - 1].still_owed() }
+  claim payment.written_off == 0 and payment.put_off == 0
+  claim payment.to_pay() + payment.still_owed()
+    == home.bills()[month].total(home.prices) + owed_before
+}
+
+// Now or later, a household never pays more catch-up than the months within its limit come to.
+pub proof fn nothing_beyond_the_limit_is_paid_for(home: Household, month: Month, limit: Int) {
+  require home.terms.months_back is some(months_back) and months_back == limit
+
+  spec bill = home.bills()[month]
+  spec within = bill.corrections().filter(it => it.month >= month - limit)
+  claim bill.catch_up_cost(home.prices) - home.payments()[month].written_off
+    <= max(within.sum(it => it.cost(home.prices)), 0)
+
+  either_side_of(month - limit, bill.corrections(), home.prices)
+  prove bill.catch_up_cost(home.prices) == bill.corrections().sum(it => it.cost(home.prices))
+  prove home.payments()[month].written_off
+    == terms.written_off_by(home.terms.months_back, month, bill.corrections(), home.prices)
+}
+
+// The terms change no units, readings, estimates or charges.
+pub proof fn terms_change_no_bill(home: Household, other: Terms, month: Month) {
+  spec changed = Household { ..home, terms: other }
+  claim identical(changed.readings(), home.readings()) and identical(changed.bills(), home.bills())
+  claim changed.payments()[month].charges == home.bills()[month].total(home.prices)
+}
+
+// With no limit and one bill, as in an old link, each bill asks for just its charges.
+pub proof fn plain_terms_ask_for_the_charges(home: Household, month: Month) {
+  require home.terms.months_back is none, home.terms.instalments == 1
+
+  spec payment = home.payments()[month]
+  claim payment.to_pay() == home.bills()[month].total(home.prices)
+  claim not payment.is_adjusted() and payment.still_owed() == 0
+
+  decreases month
+
+  if month > 0 { plain_terms_ask_for_the_charges(home, month - 1) }
+}
+
+// Whatever is used or read after a month, that month's amount to pay is the same.
+pub proof fn payments_ignore_later_use(home: Household, redrawn: Household, month: Month) {
+  require identical(home.account, redrawn.account)
+  require identical(home.prices, redrawn.prices), identical(home.terms, redrawn.terms)
+  require every m in 0..=month {
+    home.used[m] == redrawn.used[m] and home.visited[m] == redrawn.visited[m]
+  }
+
+  claim identical(home.payments()[month], redrawn.payments()[month])
+  decreases month
+
+  if month > 0 { payments_ignore_later_use(home, redrawn, month - 1) }
+  same_so_far(home.account, home.readings(), redrawn.readings(), month + 1)
+}
+
 // The page finds each run of missed visits that a reading ends, and nothing else.
 pub proof fn gaps_are_the_missed_visits(home: Household, gap: Gap) {
   claim gaps.find(home.bills()).has(gap) == is_gap_of(home, gap)
@@ -253,11 +337,13 @@ pub proof fn the_chosen_way_is_the_real_bill(home: Household, gap: Gap) {
 
   spec (chosen, bill) = (by_method(home, gap, home.account.method), home.bills()[gap.last])
   claim chosen.total == bill.total(home.prices)
+  claim chosen.before_plan()
+    == home.payments()[gap.last].to_pay() - home.payments()[gap.last].plan_total()
   claim chosen.missed == bill.settled_months().map(it => it.missed_units())
 }
 
 // By days, by season and as they were used, the units are the same. So only a price change inside
-// the gap can make one way cost more than another.
+// the gap can make one way's charges more than another's.
 pub proof fn every_way_places_the_same_units(home: Household, gap: Gap, method: Method) {
   require is_gap_of(home, gap)
 

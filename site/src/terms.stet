@@ -23,8 +23,22 @@ fn Terms.is_too_late(self, month: Month, correction: Correction) -> Bool {
 pub fn Terms.write_off(self, month: Month, corrections: [Correction], prices: Tariff) -> Pence {
   require corrections.size < month_count
   claim never panics
+  claim result == written_off_by(@months_back, month, corrections, prices)
+  claim 0 <= result <= max(corrections.sum(it => it.cost(prices)), 0)
 
   catch_up = corrections.sum(it => it.cost(prices))
   too_late = corrections.sum(it => if @is_too_late(month, it) { it.cost(prices) } else { 0 })
   max(min(too_late, catch_up), 0)
+}
+
+// The cost of the months before the limit, but not below zero or above the catch-up.
+pub spec fn written_off_by(
+  limit: MonthsBack?,
+  month: Month,
+  corrections: [Correction],
+  prices: Tariff,
+) -> Pence {
+  months_back = limit else return 0
+  earlier = corrections.filter(it => it.month < month - months_back).sum(it => it.cost(prices))
+  earlier.clamp(0, max(corrections.sum(it => it.cost(prices)), 0))
 }

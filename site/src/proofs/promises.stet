@@ -2,6 +2,7 @@ part of promises
 
 import ../bills { Bill, Correction }
 import ../meter { MonthlyUnits }
+import ../payments { Payment }
 import ../sums { sum_in_step }
 import ../tariff { Tariff }
 
@@ -340,5 +341,53 @@ proof fn owed_at_one_price(home: Household, sent: [Bill], gap: Gap) {
     price,
     bill => home.used[bill.month],
     bill => home.prices.cost(bill.month, home.used[bill.month]),
+  )
+}
+
+spec fn are_fair(sent: [Bill], year: [Payment], prices: Tariff, terms: Terms) -> Bool {
+  sent.size == 12 and year.size == 12 and every month in 0..12 {
+    year[month].is_fair(sent[month], prices, terms, payments.due_at(year, month).sum())
+  }
+}
+
+proof fn accounted_for_so_far(
+  sent: [Bill],
+  year: [Payment],
+  prices: Tariff,
+  terms: Terms,
+  month: Month,
+) {
+  require are_fair(sent, year, prices, terms)
+
+  spec so_far = year[..month + 1]
+  claim sent[..month + 1].sum(bill => bill.total(prices))
+    == so_far.sum(it => it.to_pay()) + so_far.sum(it => it.written_off) + year[month].still_owed()
+
+  decreases month
+
+  if month > 0 { accounted_for_so_far(sent, year, prices, terms, month - 1) }
+}
+
+// Each correction is either within the limit or before it.
+proof fn either_side_of(first: Int, months: [Correction], prices: Tariff) {
+  claim months.sum(it => it.cost(prices))
+    == months.filter(it => it.month < first).sum(it => it.cost(prices))
+      + months.filter(it => it.month >= first).sum(it => it.cost(prices))
+  decreases months.size
+
+  if months.size > 0 { either_side_of(first, months[1..], prices) }
+}
+
+proof fn last_correction_is_the_month_before(bill: Bill) {
+  require bill.is_catch_up()
+  claim bill.last_correction() is some(last)
+    and last.month == bill.month - 1
+    and any it in bill.settled_months() {
+      it.month == last.month and it.corrected == last.corrected
+    }
+
+  prove identical(
+    bill.settled_months()[bill.corrections().size - 1],
+    bill.corrections()[bill.corrections().size - 1],
   )
 }
