@@ -1,5 +1,7 @@
+import random
 import ./helpers { first_household }
 import ./household { Household }
+import ./terms { MonthsBack }
 
 fn asked(year: [Payment]) -> List<Pence> { year.map(payment => payment.to_pay()) }
 
@@ -71,7 +73,7 @@ test "the largest catch-up can be put off from June for eleven more bills" {
 // month that it's due in, and rounds each up from what is left to divide.
 data Due { month: Int, amount: Pence }
 
-test "each year's payments match a slow model" (home: Household) {
+fn expect_as_modelled(home: Household) {
   (prices, count, year) = (home.prices, home.terms.instalments, home.payments())
   var book = List<Due>()
   for month, bill in home.bills() {
@@ -114,4 +116,26 @@ test "each year's payments match a slow model" (home: Household) {
     expect got.to_pay() == bill.total(prices) - written_off - put_off + instalment + set_against
     expect owing(got) == (waiting.sum(it => it.amount), Set.of(waiting.map(it => it.month)).size)
   }
+}
+
+test "each year's payments match a slow model" (home: Household) { expect_as_modelled(home) }
+
+// Drawn households seldom have several gaps that go different ways, so these are shuffled by hand.
+test "years with several catch-ups match the slow model too" {
+  var rng = random.new(1), seen = List<Payment>()
+  for _ in 0..500 {
+    var home = first_household(MonthsBack.of(rng.below(5)), 1 + rng.below(12))
+    home.prices.change_day = rng.below(366)
+    for month in 0..month_count {
+      home.used[month] = rng.below(600)
+      home.visited[month] = rng.below(5) < 2
+    }
+
+    expect_as_modelled(home)
+    seen.append(home.payments())
+  }
+
+  expect seen.any(it => it.written_off > 0 and it.put_off > 0 and it.instalment > 0)
+  expect seen.any(it => it.set_against > 0 and it.still_owed() > 0)
+  expect seen.any(it => it.set_against > 0 and it.to_pay() < 0)
 }
