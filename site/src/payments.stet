@@ -59,10 +59,6 @@ pub fn for_year(sent: [Bill], prices: Tariff, terms: Terms) -> List<Payment> {
     invariant year.size == month and identical(due, due_at(year, month))
     invariant due.sum() <= month * max_billed_pence
     invariant every m in 0..month {
-      year[m].is_fair(sent[m], prices, terms, due_at(year, m).sum())
-    }
-
-    invariant every m in 0..month {
       due_at(year, m).sum() <= m * max_billed_pence
         and identical(year[m], for_bill(sent[m], prices, terms, due_at(year, m)))
     }

@@ -197,7 +197,6 @@ pub proof fn the_month_before_is_taken_as_corrected(home: Household, month: Mont
   }
 
   catch_ups_end_gaps(home, home.bills(), month)
-  if ends_a_gap(home, month) { last_correction_is_the_month_before(sent[month]) }
 }
 
 // Extra use is blamed just when the month has more units than that.
@@ -284,7 +283,6 @@ pub proof fn nothing_beyond_the_limit_is_paid_for(home: Household, month: Month,
   claim bill.catch_up_cost(home.prices) - home.payments()[month].written_off
     <= max(within.sum(it => it.cost(home.prices)), 0)
 
-  either_side_of(month - limit, bill.corrections(), home.prices)
   prove bill.catch_up_cost(home.prices) == bill.corrections().sum(it => it.cost(home.prices))
   prove home.payments()[month].written_off
     == terms.written_off_by(home.terms.months_back, month, bill.corrections(), home.prices)

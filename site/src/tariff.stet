@@ -86,6 +86,8 @@ pub proof fn more_units_cost_more(prices: Tariff, month: Month, fewer: Units, mo
 
     // Neither side of the change loses units.
     prove few.at_old <= many.at_old and few.at_new <= many.at_new
+
+    // So those at the old price cost no less.
     scaling_keeps_order(few.at_old, many.at_old, prices.old_price)
 
     // The same goes for the units at the new price.

@@ -367,27 +367,3 @@ proof fn accounted_for_so_far(
 
   if month > 0 { accounted_for_so_far(sent, year, prices, terms, month - 1) }
 }
-
-// Each correction is either within the limit or before it.
-proof fn either_side_of(first: Int, months: [Correction], prices: Tariff) {
-  claim months.sum(it => it.cost(prices))
-    == months.filter(it => it.month < first).sum(it => it.cost(prices))
-      + months.filter(it => it.month >= first).sum(it => it.cost(prices))
-  decreases months.size
-
-  if months.size > 0 { either_side_of(first, months[1..], prices) }
-}
-
-proof fn last_correction_is_the_month_before(bill: Bill) {
-  require bill.is_catch_up()
-  claim bill.last_correction() is some(last)
-    and last.month == bill.month - 1
-    and any it in bill.settled_months() {
-      it.month == last.month and it.corrected == last.corrected
-    }
-
-  prove identical(
-    bill.settled_months()[bill.corrections().size - 1],
-    bill.corrections()[bill.corrections().size - 1],
-  )
-}
