@@ -2,12 +2,13 @@
 
 A web page that shows how a few estimated electricity bills turn into one startling one. It has no server, and is written in Stet, whose pages are experimental and have been tried mostly in Chromium.
 
-Start from one of five households, and then:
+Start from one of six households, and then:
 
 1. **Sketch** this year's use, or last year's, by dragging across the bars or with the arrow keys.
 2. **Press a meter visit** to miss it. That month is then estimated from last year.
 3. **Drag the price change** into the gap, and spread the missed units by days or by season.
-4. **Open a bill** to see its readings, its lines, and why it differs from the one before.
+4. **Limit a catch-up,** and give time to pay it.
+5. **Open a bill** to see its readings, its lines, and why it differs from the one before.
 
 Further down, the two ways of spreading are set beside what really happened. Changes to the household can be undone, and the address holds all of it, so a link shows someone else the same year.
 
@@ -21,27 +22,34 @@ Further down, the two ways of spreading are set beside what really happened. Cha
 These are proved for every household that the page can hold. The claims are in promises.stet, unless another file is named.
 
 - **Between any two real readings, the units billed equal the meter's difference exactly,** even when the dials roll over. They also equal the units that were really used.
-  - A reading corrects just the months that were estimated since the one before. Each has then been paid for once, at its own prices.
+  - A reading corrects just the months that were estimated since the one before. Each has then been charged for once, at its own prices.
   - A month has the old price before the change and the new one after it. The month of the change is divided by its days, to the nearest unit (tariff.stet).
   - Missed units are shared by days or by last year's use, but for less than a unit of rounding in each month. Only a month that has given back its whole estimate gives less than its share.
   - If any month of a gap used nothing last year, the bill that ends it is the same by season as by days.
-  - A bill's lines add up to its units and its total, and its catch-up lines to its corrections (charges.stet).
-- **Estimates never use readings from the future.** Whatever is used or read after a month, its bill stays the same.
+  - A bill's lines of units add up to its units and its charges, and its catch-up lines to its corrections (charges.stet).
+- **Estimates never use readings from the future.** Whatever is used or read after a month, its bill and its amount to pay stay the same.
   - A missed visit is billed for last year's same month, scaled as described below (with estimates.stet).
   - A household that repeats last year is billed each month for just what it used.
-- **The steps of every explanation add up to the change in the bill,** to the penny (explanation.stet).
+- **After every bill, the charges so far equal what's been asked for, plus what's written off, plus what's still owed,** to the penny.
+  - What's still owed is never negative, and no bill pays money out while any is.
+  - No refund is cut: it all comes off that bill or off what's still owed.
+  - A household never pays more of a catch-up than the months within its limit come to.
+  - The write-off, the instalments and their cancelling each have the amount that's described below (terms.stet and payments.stet).
+- **Neither the limit nor the plan changes any units, readings, estimates or charges.** With no limit and 1 bill, each bill asks for just its charges.
+- **The steps of every explanation add up to the change in the amount to pay,** to the penny (explanation.stet).
   - Each has the amount that's described below, and July is compared with last June's use at the old price (explanation.stet).
   - The price is only blamed if it changed, catch-up only if one of the two bills ends a gap, and an estimate only if this one does.
 - **A bill's catch-up is the same amount in its lines and in its Catch-up step,** and the next bill's explanation takes off just that amount. That the headline gives it too is only tested.
 - **Extra use has an amount above zero just when the month has more units than the one before,** which is taken as corrected if the bill ends a gap. In a gap, those aren't the units that were really used. The step's heading is only tested.
-- **In the comparison of days with season, the chosen way's figure is the real bill,** and the other's is the bill that it would give (with placements.stet). All three rows hold the same units, and cost the same if the gap has one price.
-- **The calculations always end, and never panic.** That's claimed on the functions for the bills, their lines, their explanation, the headline, the gaps and each gap's comparison.
+- **In the comparison of days with season, the chosen way's figure is the real bill without its plan's lines,** and the other's is the charges that it would give, less its own write-off (with placements.stet). The sketch's row has the same limit applied to the real use. All three rows hold the same units, and have the same charges if the gap has one price.
+- **The calculations always end, and never panic.** That's claimed on the functions for the bills, their lines, their amounts to pay, their explanation, the headline, the gaps and each gap's comparison.
 
 The proofs stop at the values that the views are given. These are only tested.
 
 - The calendar's month lengths, which the claims share with the code.
 - That the views ask for the right household, month and gap.
-- All that the page says and draws. That includes how amounts are written, which bill the headline picks, and the sums that a view does itself, such as "Unbilled so far".
+- All that the page says and draws. That includes how amounts are written, which bill the headline picks, and the sums that a view does itself, such as "Unbilled so far" and the year's totals.
+- Which lines and steps are left out, how many more bills have an instalment, and the comparison's notes and closing sentence.
 - That redrawing a month of *last* year moves no earlier bill.
 - Gestures, undo and links.
 
@@ -77,13 +85,14 @@ Two settings hold for the whole year. Links hold both, and both can be undone. A
 - **Bill back at most** is no limit, or 1 to 10 months. With 3, February may charge late for November to January only. The cost of the corrections for earlier months is written off, but never below zero or above the bill's catch-up, so no refund is cut. The units are still billed.
 - **Pay a catch-up over** is 1 to 12 bills. What's left of a catch-up, if above zero, is divided into equal instalments, with the odd pennies going one each to the earliest. The first is paid on that bill, and the rest are put off, one to each following bill, read or estimated. There's no interest, plans that overlap run side by side, and instalments due after June stay owed.
 - A catch-up that gives money back is first set against the instalments due on later bills, cancelling the latest first. Only the rest is given back.
-- A bill's lines of units add up to its *charges*. Under them come *Written off*, *Put off to later bills*, *Instalment* and *Set against your plan*, each left out when zero, and all the lines add up to the *amount to pay*. While anything is still owed, the bill says how much, and how many more bills have an instalment.
+- A bill's lines of units add up to its *charges*. Under them come *Written off*, *Put off to later bills*, *Instalment* and *Set against your plan*, each left out when zero, and all the lines add up to the *amount to pay*. If it has any of the four, the bill also prints its charges as a subtotal. While anything is still owed, the bill says how much, and how many more bills have an instalment.
 - The explanation goes from the previous amount to pay to this one. *Written off* and *Payment plan*, which is the other three lines, follow the steps above. Each is this bill's lines less the previous bill's, and is left out when neither has such a line.
 - The headline, the chart and the table give amounts to pay. The headline still gives the whole catch-up, and the table accounts for the year's charges as asked for, written off and still owed.
-- Each row of the comparison is what that way would charge, less its own write-off, and before any plan. So with a limit, the ways can differ even at one price.
+- The chart's instalments are those from earlier plans, as on the bill, so a plan's first is drawn as catch-up. An outline shows the charges where they're higher than the amount to pay.
+- Each row of the comparison is what that way would charge, less its own write-off, and before any plan. So with a limit, the ways can differ even at one price, and the closing sentence says how much of that is the write-off. If a write-off or a plan makes a difference to any row, all three mention it.
 
 ## The code
 
-It's all in site/src. supplier.stet works out the bills from the readings alone, and is the place to start. state.stet and address.stet hold the page's state, and app.stet and views/ draw it. The other files have no vars or views, and the longer proofs are in site/src/proofs.
+It's all in site/src. supplier.stet works out the bills from the readings alone, and is the place to start. terms.stet and payments.stet turn their charges into amounts to pay. state.stet and address.stet hold the page's state, and app.stet and views/ draw it. The other files have no vars or views, and the longer proofs are in site/src/proofs.
 
-The page uses Stet's look, icons, data table, undo, shortcuts, toasts and tooltips. It leaves out tabs, since its two switches change a setting and not a panel, and the range slider, which has two thumbs where a date needs one. Stet has no part for charts here, so they're plain HTML.
+The page uses Stet's look, icons, data table, undo, shortcuts, toasts and tooltips. It leaves out tabs, since its two switches change a setting and not a panel, and the range slider, which has two thumbs where a date needs one. The limit and the plan are the browser's own selects, since their few options need neither a menu's markup nor a combobox's typing. Stet has no part for charts here, so they're plain HTML.
