@@ -63,7 +63,7 @@ These are checked as the page runs.
 ## What the brief left open
 
 - The year runs from July to June, so that the winter is in one piece. It opens with a real reading, and each visit is on a month's last day.
-- A month uses up to 1,000 kWh and the meter has five dials, so it can't go all the way round unseen. Prices are whole pence, from 1 to 99. There's no standing charge or tax.
+- A month uses up to 1,000 kWh and the meter has five dials, so it can't go all the way round unseen. Prices are whole pence, from 1 to 99. There's no tax.
 - An estimate is the same month of last year, scaled by how this year compared up to the last real reading. The scale stays within 50% to 200%, and the estimate within 1,000 kWh.
 - The *missed units* are the meter's difference less the estimates for the whole gap, including the month that ends it. Only they are spread. The last month's share is its own use, and the rest is catch-up.
 - *By season* follows the household's own last year. If any month of a gap used nothing then, counting the month that ends it, the whole gap goes by days. A month of 1 kWh still counts as a season, so a home that was very nearly empty can have almost all its missed units put in one month. In the first household, February's bill is £741.18 with last September to January at 0, but £810.24 with each at 1 kWh.
@@ -85,11 +85,21 @@ Two settings hold for the whole year. Links hold both, and both can be undone. A
 - **Bill back at most** is no limit, or 1 to 10 months. With 3, February may charge late for November to January only. The cost of the corrections for earlier months is written off, but never below zero or above the bill's catch-up, so no refund is cut. The units are still billed.
 - **Pay a catch-up over** is 1 to 12 bills. What's left of a catch-up, if above zero, is divided into equal instalments, with the odd pennies going one each to the earliest. The first is paid on that bill, and the rest are put off, one to each following bill, read or estimated. There's no interest, plans that overlap run side by side, and instalments due after June stay owed.
 - A catch-up that gives money back is first set against the instalments due on later bills, cancelling the latest first. Only the rest is given back.
-- A bill's lines of units add up to its *charges*. Under them come *Written off*, *Put off to later bills*, *Instalment* and *Set against your plan*, each left out when zero, and all the lines add up to the *amount to pay*. If it has any of the four, the bill also prints its charges as a subtotal. While anything is still owed, the bill says how much, and how many more bills have an instalment.
+- A bill's lines of units and its standing charge add up to its *charges*. Under them come *Written off*, *Put off to later bills*, *Instalment* and *Set against your plan*, each left out when zero, and all the lines add up to the *amount to pay*. If it has any of the four, the bill also prints its charges as a subtotal. While anything is still owed, the bill says how much, and how many more bills have an instalment.
 - The explanation goes from the previous amount to pay to this one. *Written off* and *Payment plan*, which is the other three lines, follow the steps above. Each is this bill's lines less the previous bill's, and is left out when neither has such a line.
 - The headline, the chart and the table give amounts to pay. The headline still gives the whole catch-up, and the table accounts for the year's charges as asked for, written off and still owed.
 - The chart's instalments are those from earlier plans, as on the bill, so a plan's first is drawn as catch-up. An outline shows the charges where they're higher than the amount to pay.
 - Each row of the comparison is what that way would charge, less its own write-off, and before any plan. So with a limit, the ways can differ even at one price, and the closing sentence says how much of that is the write-off. If a write-off or a plan makes a difference to any row, all three mention it.
+
+## The standing charge
+
+**Standing charge** is a field beside the two prices, in whole pence a day from 0 to 99. Anything else is refused, as a bad price is. Links hold it, and it can be undone. An old link and the six households have 0.
+
+- The rate is the same all year, and was the same last year. The price change doesn't touch it.
+- Every bill, read or estimated, charges it for the days of its own month, on a line after the lines of units. The line is left out at 0.
+- It's part of the bill's charges and of its amount to pay, so it makes a refund smaller. It's never estimated, corrected, written off or put off.
+- The headline's amount to pay, the chart, the table and all three rows of the comparison include it. The chart draws it as part of the month's own bar. Above 0, the sentence over the table says how much of the year's charges it is.
+- Months differ in length, so the explanation needs a step for it, or its steps wouldn't add up. *Standing charge* follows *Catch-up*, and is this bill's line less the previous bill's. Last June's had 30 days. The step is left out at 0, but stays, at £0.00, between two months of one length.
 
 ## The code
 
