@@ -97,6 +97,7 @@ test "for any household, the amounts on the page add up" (home: Household) {
   two_bills = home.payments()[max(month - 1, 0)..month + 1]
   last = catch_up_step
     + 1
+    + (if home.prices.daily_rate > 0 { 1 } else { 0 })
     + (if two_bills.any(it => it.written_off != 0) { 1 } else { 0 })
     + (if two_bills.any(it => it.put_off + it.instalment + it.set_against != 0) { 1 } else { 0 })
   expect steps.size == last + 1 and steps[..last].sum() == steps[last]

@@ -94,10 +94,15 @@ pub fn Bill.catch_up_cost(self, prices: Tariff) -> Pence {
   settlement.corrections.sum(correction => correction.cost(prices))
 }
 
+pub fn Bill.units_cost(self, prices: Tariff) -> Pence { @own_cost(prices) + @catch_up_cost(prices) }
+
+// A bill that ends a gap has only its own month's days, since the estimated bills had theirs.
+pub fn Bill.standing_charge(self, prices: Tariff) -> Pence { prices.standing_charge(@month) }
+
 // The bill's charges, before anything is written off or put off. They're negative if more is given
 // back than the month cost.
 pub fn Bill.total(self, prices: Tariff) -> BilledPence {
   claim never panics
 
-  @own_cost(prices) + @catch_up_cost(prices)
+  @units_cost(prices) + @standing_charge(prices)
 }

@@ -1,4 +1,4 @@
-// The lines of a bill, each of which is some units at one price.
+// A bill's lines of units, each of which is at one price.
 import ./bills { Bill }
 import ./tariff { Pence, Price, Split, Tariff }
 import ./meter { BilledUnits }
@@ -11,7 +11,7 @@ pub fn on_bill(bill: Bill, prices: Tariff) -> List<Charge> {
   claim never panics
   claim terminates
   claim result.sum(charge => charge.units) == bill.units()
-  claim result.sum(charge => charge.cost()) == bill.total(prices)
+  claim result.sum(charge => charge.cost()) + bill.standing_charge(prices) == bill.total(prices)
 
   // The lines that say "catch-up" are the corrections, and nothing else.
   claim result.filter(it => it.is_catch_up).sum(it => it.units) == bill.catch_up_units()

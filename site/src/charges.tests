@@ -1,11 +1,15 @@
 import ./household { Household }
 import ./stories { Story }
+import ./calendar
 
-test "a bill's lines add up to its units and its total" (home: Household) {
+test "a bill's lines add up to its units, and with the standing charge to its total" (
+  home: Household,
+) {
   for bill in home.bills() {
     printed = on_bill(bill, home.prices)
     expect printed.sum(charge => charge.units) == bill.units()
-    expect printed.sum(charge => charge.cost()) == bill.total(home.prices)
+    standing = calendar.days_in(bill.month) * home.prices.daily_rate
+    expect printed.sum(charge => charge.cost()) + standing == bill.total(home.prices)
   }
 }
 

@@ -29,12 +29,20 @@ pub type Explanation {
   // The part of the catch-up that its units wouldn't have cost at the price that their gap began
   // with.
   pub readonly price_on_late: Pence,
+  // This bill's standing charge, less the previous bill's.
+  pub readonly standing_charge: Pence,
   // This bill's line for a write-off, which is negative, less the previous bill's.
   pub readonly written_off: Pence,
   // This bill's lines for the plan, less the previous bill's.
   pub readonly payment_plan: Pence,
 }
-  claim @estimate_error + @extra_use + @price_change + @catch_up + @written_off + @payment_plan
+  claim @estimate_error
+      + @extra_use
+      + @price_change
+      + @catch_up
+      + @standing_charge
+      + @written_off
+      + @payment_plan
     == @total - @previous_total
 
 pub fn explain(home: Household, month: Month) -> Explanation {
@@ -48,14 +56,16 @@ pub fn explain(home: Household, month: Month) -> Explanation {
       and identical(result.previous_payment, home.payments()[month - 1])
   }
 
-  // July is compared with what was really used last June, at the old price.
+  // July is compared with what was really used last June, at the old price and for its 30 days.
   claim if month == 0 {
     result.previous.month == month_count - 1
       and result.previous.is_read()
       and not result.previous.is_catch_up()
       and not result.previous_payment.is_adjusted()
       and result.previous.own_units() == home.account.last_year[month_count - 1]
-      and result.previous_total == home.account.last_year[month_count - 1] * home.prices.old_price
+      and result.previous_total
+        == home.account.last_year[month_count - 1] * home.prices.old_price
+          + 30 * home.prices.daily_rate
   }
 
   // With the sum, these fix each cause's amount, so no money can move from one to another.
@@ -73,6 +83,8 @@ pub fn explain(home: Household, month: Month) -> Explanation {
   claim result.price_on_late
     == bill.catch_up_cost(home.prices)
       - bill.catch_up_units() * price_at_last_reading(bill, home.prices)
+  claim result.standing_charge
+    == (calendar.days_in(month) - calendar.days_in(result.previous.month)) * home.prices.daily_rate
 
   spec before = result.previous_payment
   spec now = result.payment
@@ -147,6 +159,7 @@ fn compare(
     price_change: bill.own_cost(prices) - at_previous_prices,
     catch_up: bill.catch_up_cost(prices) - previous.catch_up_cost(previous_prices),
     price_on_late: bill.catch_up_cost(prices) - late_at_first_price,
+    standing_charge: bill.standing_charge(prices) - previous.standing_charge(previous_prices),
     written_off: previous_payment.written_off - payment.written_off,
     payment_plan: payment.plan_total() - previous_payment.plan_total(),
   }

@@ -1,5 +1,6 @@
 import ./supplier { Account }
 import ./terms { Terms }
+import ./helpers
 
 // August and September are estimated at 100 units each, and the price goes up on 1 October.
 const home = Household {
@@ -100,6 +101,8 @@ test "each explanation matches a slow model" (any_home: Household) {
           prices.cost(month, units[month]) - prices.cost(before, units[month]),
           catch_up - last_catch_up,
         )
+      expect explain(any_home, month).standing_charge
+        == (calendar.days_in(month) - calendar.days_in(before)) * prices.daily_rate
     }
 
     last_catch_up = catch_up
@@ -111,4 +114,10 @@ test "a limit and a plan only add their own steps" (any_home: Household, month: 
     (explain(any_home, month), explain(Household { ..any_home, terms: Terms {} }, month))
   expect parts(why) == parts(plain) and (plain.written_off, plain.payment_plan) == (0, 0)
   expect why.total == any_home.payments()[month].to_pay()
+}
+
+test "a standing charge only adds its own step" (any_home: Household, month: Month) {
+  (why, without) = (explain(any_home, month), explain(helpers.at_rate(any_home, 0), month))
+  expect parts(why) == parts(without) and without.standing_charge == 0
+  expect (why.written_off, why.payment_plan) == (without.written_off, without.payment_plan)
 }

@@ -134,3 +134,19 @@ test "a refund says how much of what it gives back goes to the plan" {
 test "the terms have no say in which bill is picked" (home: Household) {
   expect startling_month(home) == startling_month(Household { ..home, terms: Terms {} })
 }
+
+// December's bill is £248.00 and £18.60.
+test "the headline's amounts to pay include the standing charge, and its catch-up doesn't" {
+  expect of(helpers.at_rate(Story.price_rise.household(), 60)) == Headline {
+    main: "January's bill is £680.02, 2.6 times December's.",
+    detail: "£271.42 of it is for earlier months, which had only been estimated.",
+  }
+}
+
+test "a standing charge makes a refund smaller, though as much is given back" {
+  (rate, refund) = each((0, "£123.36"), (50, "£107.86"))
+  expect of(helpers.at_rate(helpers.back_in_january(), rate)) == Headline {
+    main: "January's bill is a refund of {refund}.",
+    detail: "It gives back £144.06 for earlier months, which had only been estimated.",
+  }
+}

@@ -1,7 +1,8 @@
-// Households with a limit or a plan, which the tests of several parts share.
+// Households with a limit, a plan or a standing charge, which the tests of several parts share.
 import ./household { Household }
 import ./links
 import ./stories { Story }
+import ./tariff { DailyRate, Tariff }
 import ./terms { Instalments, MonthsBack, Terms }
 
 pub fn first_household(months_back: MonthsBack?, instalments: Instalments) -> Household {
@@ -34,6 +35,17 @@ pub fn plan_cleared() -> Household {
 
 pub fn winter_away_on_terms() -> Household {
   Household { ..Story.away.household(), terms: Terms { months_back: 1, instalments: 6 } }
+}
+
+pub fn at_rate(home: Household, daily_rate: DailyRate) -> Household {
+  Household { ..home, prices: Tariff { ..home.prices, daily_rate } }
+}
+
+// The meter is read in January, which gives back more than the month cost.
+pub fn back_in_january() -> Household {
+  var home = Story.away.household()
+  home.visited[6] = true
+  home
 }
 
 pub fn link_to(home: Household) -> Text { "/#{links.write(home)}" }

@@ -13,7 +13,7 @@ pub type Schedule = [Amount; 12]
 pub const nothing_due: Schedule = [0; 12]
 
 pub data Payment {
-  // The sum of the bill's lines of units.
+  // The sum of the bill's lines of units and its standing charge.
   charges: BilledPence,
   written_off: Amount = 0,
   put_off: Amount = 0,

@@ -1,5 +1,5 @@
 import random
-import ./helpers { first_household }
+import ./helpers { at_rate, first_household }
 import ./household { Household }
 import ./terms { MonthsBack }
 
@@ -69,9 +69,19 @@ test "the largest catch-up can be put off from June for eleven more bills" {
   expect june.to_pay() + june.still_owed() == 12_000 * 99 and june.instalments_left() == 11
 }
 
+test "a standing charge adds its days to each bill, and moves nothing else" (home: Household) {
+  without = at_rate(home, 0).payments()
+  for month, payment in home.payments() {
+    charges = without[month].charges + month_lengths[month] * home.prices.daily_rate
+    expect payment == Payment { ..without[month], charges }
+  }
+}
+
 // A slow model, from the ticket's words. It keeps each instalment of each plan apart, under the
 // month that it's due in, and rounds each up from what is left to divide.
 data Due { month: Int, amount: Pence }
+
+const month_lengths = [31, 31, 30, 31, 30, 31, 31, 28, 31, 30, 31, 30]
 
 fn expect_as_modelled(home: Household) {
   (prices, count, year) = (home.prices, home.terms.instalments, home.payments())
@@ -113,7 +123,9 @@ fn expect_as_modelled(home: Household) {
     got = year[month]
     expect (got.written_off, got.put_off, got.instalment, got.set_against)
       == (written_off, put_off, instalment, set_against)
-    expect got.to_pay() == bill.total(prices) - written_off - put_off + instalment + set_against
+    standing = month_lengths[month] * prices.daily_rate
+    expect got.charges == prices.cost(month, bill.own_units()) + catch_up + standing
+    expect got.to_pay() == got.charges - written_off - put_off + instalment + set_against
     expect owing(got) == (waiting.sum(it => it.amount), Set.of(waiting.map(it => it.month)).size)
   }
 }
@@ -123,9 +135,10 @@ test "each year's payments match a slow model" (home: Household) { expect_as_mod
 // Drawn households seldom have several gaps that go different ways, so these are shuffled by hand.
 test "years with several catch-ups match the slow model too" {
   var rng = random.new(1), seen = List<Payment>()
-  for _ in 0..500 {
+  for i in 0..500 {
     var home = first_household(MonthsBack.of(rng.below(5)), 1 + rng.below(12))
     home.prices.change_day = rng.below(366)
+    home.prices.daily_rate = i % 100
     for month in 0..month_count {
       home.used[month] = rng.below(600)
       home.visited[month] = rng.below(5) < 2

@@ -52,10 +52,12 @@ pub fn as_used(home: Household, gap: Gap) -> Placement {
     units == home.used[gap.first + i] - home.bills()[gap.first + i].estimate
   }
 
-  // With the earlier bills, it pays for each month's real use at that month's prices.
+  // With the earlier bills, it pays for each month's real use at that month's prices, and for
+  // each month's days.
   claim home.bills()[gap.first..gap.last].sum(bill => bill.total(home.prices)) + result.total
     == home.bills()[gap.first..gap.last + 1]
-      .sum(bill => home.prices.cost(bill.month, home.used[bill.month]))
+        .sum(bill => home.prices.cost(bill.month, home.used[bill.month]))
+      + gap.days() * home.prices.daily_rate
 
   // The limit applies to the corrections that the real use would have called for.
   spec true_corrections = home.bills()[gap.first..gap.last].map(bill => Correction {
@@ -69,7 +71,7 @@ pub fn as_used(home: Household, gap: Gap) -> Placement {
 
   sent = home.bills()[gap.first..gap.last + 1]
   owed = sent.sum(bill => home.prices.cost(bill.month, home.used[bill.month]))
-  paid = sent[..sent.size - 1].sum(bill => bill.total(home.prices))
+  paid = sent[..sent.size - 1].sum(bill => bill.units_cost(home.prices))
   corrections = sent[..sent.size - 1].map(bill => Correction {
     month: bill.month,
     estimated: bill.estimate,
@@ -80,7 +82,7 @@ pub fn as_used(home: Household, gap: Gap) -> Placement {
   left = max(corrections.sum(it => it.cost(home.prices)) - written_off, 0)
   Placement {
     missed: sent.map(bill => home.used[bill.month] - bill.estimate),
-    total: owed - paid,
+    total: owed - paid + home.prices.standing_charge(gap.last),
     written_off,
     has_plan: payments.divide(left, home.terms.instalments)[0] < left,
   }

@@ -1,10 +1,11 @@
-// What units cost. Prices are whole pence and units are whole, so money is never rounded.
+// What units and days cost. Prices are whole pence and units are whole, so money is never rounded.
 import json { Json }
 import ./calendar { Day, Month }
 import ./meter { BilledUnits, Units }
 import ./shares { share }
 
 pub const max_price = 99
+pub const max_daily_rate = 99
 pub const max_billed_pence = meter.max_billed_units * max_price
 
 pub type Pence = Int
@@ -14,8 +15,19 @@ pub type BilledPence = Pence where -max_billed_pence <= it <= max_billed_pence
 
 pub type Price = Int where 1 <= it <= max_price, "Enter a whole number of pence, from 1 to 99."
 
-// The new price applies from the start of `change_day`.
-pub data Tariff is Json { old_price: Price, new_price: Price, change_day: Day }
+pub type DailyRate = Int
+  where 0 <= it <= max_daily_rate, "Enter a whole number of pence, from 0 to 99."
+
+pub data Tariff is Json {
+  old_price: Price,
+  new_price: Price,
+  // The new price applies from the start of this day.
+  change_day: Day,
+  // The standing charge for one day. Links from before there was one leave it out.
+  daily_rate: DailyRate = 0,
+}
+
+pub fn Tariff.standing_charge(self, month: Month) -> Pence { calendar.days_in(month) * @daily_rate }
 
 // Some units, by the price that they're charged at. They're negative when they're given back.
 pub data Split { at_old: BilledUnits, at_new: BilledUnits }

@@ -268,3 +268,10 @@ test "as sketched, no more is written off than the catch-up, though the supplier
   expect tab.texts(css(".way:nth-child(3) .outcome > *"))[1..]
     == ["£93.00", "before any payment plan"]
 }
+
+test "all three ways have the last month's standing charge, and no other" {
+  tab = open_tab(link_to(helpers.at_rate(Story.price_rise.household(), 60)))
+  expect tab.texts(css(".outcome b")) == ["£629.80", "£680.02", "£691.00"]
+  expect tab.texts(css(".verdict"))
+    == ["For the same units, the household owes £50.22 more by season than by days."]
+}

@@ -17,6 +17,7 @@ pub view PaperBill() {
   live month = calendar.name(state.open_month)
   live payment = state.payments[state.open_month]
   live total = @payment.to_pay()
+  live daily_rate = state.home.prices.daily_rate
 
   <article id="paper" aria-label="The open bill">
     <header>
@@ -38,6 +39,15 @@ pub view PaperBill() {
             <span class="muted">"{kwh(charge.units)} at {charge.price}p"</span>
           </dt>
           <dd>{pounds(charge.cost())}</dd>
+        </div>
+      }
+      if @daily_rate > 0 {
+        <div class="charge">
+          <dt>
+            "Standing charge "
+            <span class="muted">"{calendar.days_in(@bill.month)} days at {@daily_rate}p"</span>
+          </dt>
+          <dd>{pounds(@bill.standing_charge(state.home.prices))}</dd>
         </div>
       }
       if @payment.is_adjusted() {

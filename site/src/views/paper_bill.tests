@@ -1,5 +1,7 @@
 import test_tabs { BrowserTab, css, open_tab }
-import ../helpers { first_household, link_to }
+import ../helpers { at_rate, first_household, link_to }
+import ../stories { Story }
+import ../terms { Terms }
 
 with test_tabs
 
@@ -174,4 +176,57 @@ test "a refund is only paid out once the plan is cleared" {
 
 test "a refund with no plan behind it has none of the lines of money" {
   expect foot(open_tab(link_to(helpers.winter_away_on_terms())), "Mar") == ["Owed to you £230.94"]
+}
+
+// Every line of a month's bill.
+fn lines(tab: BrowserTab, month: Str) -> List<Text> {
+  tab.click(css("#bills .month-name", text: month))
+  tab.texts(css("#paper dl > div > *")).chunks(2).map(pair => pair.join(" "))
+}
+
+test "a bill has a standing charge for its own days, whether it's read or estimated" {
+  tab = open_tab(link_to(at_rate(Story.tripled.household(), 50)))
+  expect lines(tab, "Aug")
+    == ["August 170 kWh at 24p £40.80", "Standing charge 31 days at 50p £15.50", "To pay £56.30"]
+  expect lines(tab, "Jan")
+    == ["January 370 kWh at 30p £111.00", "Standing charge 31 days at 50p £15.50", "To pay £126.50"]
+  expect tab.texts(css(".stamp")) == ["Estimate"]
+  expect lines(tab, "Feb")[3..] == ["Standing charge 28 days at 50p £14.00", "To pay £369.14"]
+}
+
+test "an empty house pays just the standing charge" {
+  tab = open_tab(link_to(at_rate(Story.tripled.household(), 50)))
+  tab.press_in("Use in August this year", "home")
+  expect lines(tab, "Aug") == ["Standing charge 31 days at 50p £15.50", "To pay £15.50"]
+}
+
+test "a bill that ends a gap of six months has one standing charge, after its catch-up" {
+  tab = open_tab(link_to(at_rate(Story.price_rise.household(), 60)))
+  expect lines(tab, "Jan") == [
+    "January 975 kWh at 40p £390.00",
+    "Catch-up 281 kWh at 22p £61.82",
+    "Catch-up 524 kWh at 40p £209.60",
+    "Standing charge 31 days at 60p £18.60",
+    "To pay £680.02",
+  ]
+}
+
+test "a standing charge is among the charges, and is neither written off nor put off" {
+  var home = Story.price_rise.household()
+  home.terms = Terms { months_back: 3, instalments: 4 }
+  relief: List<Text> = ["Written off −£30.36", "Put off to later bills −£180.79"]
+  expect lines(open_tab(link_to(home)), "Jan")[3..]
+    == ["Charges £661.42", relief[0], relief[1], "To pay £450.27"]
+  expect lines(open_tab(link_to(at_rate(home, 60))), "Jan")[3..] == [
+    "Standing charge 31 days at 60p £18.60",
+    "Charges £680.02",
+    relief[0],
+    relief[1],
+    "To pay £468.87",
+  ]
+}
+
+test "a standing charge comes off a refund" {
+  tab = open_tab(link_to(at_rate(helpers.back_in_january(), 50)))
+  expect lines(tab, "Jan")[3..] == ["Standing charge 31 days at 50p £15.50", "Owed to you £107.86"]
 }

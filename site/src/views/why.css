@@ -23,5 +23,6 @@ small { grid-column: 1 / -1; color: var(--muted-foreground); font-size: 0.78rem;
 .cause-extra_use { color: var(--use); }
 .cause-price_change { color: var(--price); }
 .cause-catch_up { color: var(--catch-up); }
+.cause-standing_charge { color: var(--muted-foreground); }
 .cause-written_off { color: var(--refund); }
 .cause-payment_plan { color: var(--plan); }

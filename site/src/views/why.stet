@@ -10,7 +10,7 @@ import ../tariff { Pence, Tariff }
 import ../terms { Terms }
 import ./chart { Scale }
 
-type Cause = extra_use | price_change | catch_up | written_off | payment_plan
+type Cause = extra_use | price_change | catch_up | standing_charge | written_off | payment_plan
 
 pub view Why() {
   live bill = state.bills[state.open_month]
@@ -25,10 +25,11 @@ pub view Why() {
   live after_use = @after_estimate + @why.extra_use
   live after_price = @after_use + @why.price_change
   live after_catch_up = @after_price + @why.catch_up
-  live after_write_off = @after_catch_up + @why.written_off
+  live after_standing = @after_catch_up + @why.standing_charge
+  live after_write_off = @after_standing + @why.written_off
   live scale = chart.scale_for([
     @why.previous_total, @after_estimate, @after_use, @after_price, @after_catch_up,
-    @after_write_off, @why.total,
+    @after_standing, @after_write_off, @why.total,
   ])
 
   <section id="why">
@@ -77,11 +78,22 @@ pub view Why() {
       >
         {catch_up_note(@bill, @why, state.home.prices)}
       </Step>
+      if state.home.prices.daily_rate > 0 {
+        <Step
+          label="Standing charge"
+          cause={:standing_charge}
+          from={@after_catch_up}
+          amount={@why.standing_charge}
+          scale={@scale}
+        >
+          {standing_note(@bill, @why, state.home.prices)}
+        </Step>
+      }
       if @why.payment.written_off > 0 or @why.previous_payment.written_off > 0 {
         <Step
           label="Written off"
           cause={:written_off}
-          from={@after_catch_up}
+          from={@after_standing}
           amount={@why.written_off}
           scale={@scale}
         >
@@ -208,6 +220,11 @@ fn catch_up_note(bill: Bill, why: Explanation, prices: Tariff) -> Text {
   price = explanation.price_at_last_reading(bill, prices)
   if why.price_on_late == 0 { return "{late}, at the {price}p that the gap began with." }
   "{late}, in a gap that began at {price}p. That's {pounds(why.catch_up)}, of which {pounds(why.price_on_late)} comes from the price change."
+}
+
+fn standing_note(bill: Bill, why: Explanation, prices: Tariff) -> Text {
+  (days, days_before) = (calendar.days_in(bill.month), calendar.days_in(why.previous.month))
+  "{days} days this month, against {days_before} the month before, at {prices.daily_rate}p a day."
 }
 
 // Only a catch-up has a write-off, so just one of the two bills does.

@@ -1,5 +1,5 @@
 import test_tabs { BrowserTab, css, open_tab }
-import ../helpers { first_household, link_to }
+import ../helpers { at_rate, first_household, link_to }
 import ../household { Household }
 import ../links
 import ../stories { Story }
@@ -247,4 +247,44 @@ test "the plan's note gives each of a bill's lines" {
     "+£28.80",
     "This bill is £34.09 higher for an instalment, and £28.80 higher for money that cancels later instalments instead of being given back. The last was £34.09 higher for an instalment.",
   ]
+}
+
+test "a shorter month's standing charge is a step of its own, between the catch-up and the terms" {
+  tab = open_tab(link_to(at_rate(Story.time_to_pay.household(), 99)))
+  expect rows(tab) == [
+    "January's bill £141.69",
+    "January's estimate was too low +£58.20",
+    "Less use −£18.60",
+    "Price change £0.00",
+    "Catch-up +£204.54",
+    "Standing charge −£2.97",
+    "Written off −£54.00",
+    "Payment plan −£112.90",
+    "February's bill £215.96",
+  ]
+  expect tab.texts(css(".cause-standing_charge small"))
+    == ["28 days this month, against 31 the month before, at 99p a day."]
+
+  // The staircase peaks at £385.83, before the three days come off.
+  track = tab.bounding_box(css("#why li:first-child .track"))
+  bars = tab.bounding_boxes(css("#why .bar"))[5..]
+  for i, (from, length) in [(382.86, 2.97), (328.86, 54.0), (215.96, 112.9)] {
+    expect (bars[i].width / track.width - length / 385.83).abs() < 0.003
+    expect ((bars[i].x - track.x) / track.width - from / 385.83).abs() < 0.003
+  }
+}
+
+test "last June had the same standing charge for its 30 days, and August has as many as July" {
+  tab = open_tab(link_to(at_rate(Story.tripled.household(), 50)))
+  tab.click("July's bill, £56.30")
+  expect rows(tab) == [
+    "June's bill £58.20",
+    "Less use −£2.40",
+    "Price change £0.00",
+    "Catch-up £0.00",
+    "Standing charge +£0.50",
+    "July's bill £56.30",
+  ]
+  tab.click("August's bill, £56.30")
+  expect rows(tab)[4..] == ["Standing charge £0.00", "August's bill £56.30"]
 }
