@@ -37,6 +37,8 @@ test "an old link has no limit, and one bill to pay a catch-up" {
   expect links.parse(old_link)?.terms == Terms { months_back: none, instalments: 1 }
 }
 
+test "an old link has no standing charge" { expect links.parse(old_link)?.prices.daily_rate == 0 }
+
 test "keeping the address up to date adds no steps to undo, and loses none to redo" {
   tab = open_tab("/")
   tab.click("By days")

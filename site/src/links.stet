@@ -31,3 +31,11 @@ test "a link with terms that the page doesn't offer isn't read" {
   (most, wrong) = each((":10,", ":11,"), (":10,", ":0,"), (":12}", ":13}"), (":12}", ":0}"))
   expect parse(codec.base64_url(text.replace(most, wrong))) is none
 }
+
+test "a link with a standing charge that the field would refuse isn't read" {
+  var home = Story.tripled.household()
+  home.prices.daily_rate = 99
+  text = json.encode(home)
+  expect parse(codec.base64_url(text)) == home
+  expect parse(codec.base64_url(text.replace(":99}", each(":100}", ":-1}", ":12.5}")))) is none
+}

@@ -1,8 +1,10 @@
-import test_tabs { BrowserTab, css, open_tab }
+import test_tabs { BrowserTab, css, open_tab, role }
 import ./calendar
 import ./links
 import ./meter
+import ./tariff { DailyRate }
 import ./terms { Instalments, MonthsBack }
+import ./helpers
 
 with test_tabs
 
@@ -10,6 +12,7 @@ type Step =
   | press_visit(Month)
   | set_limit(MonthsBack?)
   | set_plan(Instalments)
+  | set_rate(DailyRate)
   | pick(Story)
   | paste_link(Story)
   | paste_damaged_link
@@ -49,6 +52,11 @@ fn take_step(tab: BrowserTab, step: Step, edit seen: Seen) {
       var year = seen.showing()
       year.terms.instalments = instalments
       seen.add(year)
+    }
+    :set_rate(daily_rate) => {
+      tab.type(role(:field, "Standing charge"), "{daily_rate}")
+      tab.press("tab")
+      seen.add(helpers.at_rate(seen.showing(), daily_rate))
     }
     :pick(chosen) => {
       tab.click(chosen.title)

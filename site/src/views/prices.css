@@ -1,5 +1,6 @@
-.fields { display: flex; gap: 0.4rem; margin-right: auto; }
+.fields { display: flex; flex-wrap: wrap; gap: 0.4rem; margin-right: auto; }
 .fields input { width: 2.4rem; }
+.fields label:nth-child(2) { margin-right: 0.6rem; }
 
 .strip {
   --handle: 1.75rem;

@@ -1,4 +1,5 @@
 import icons { Icon }
+import widgets/shortcuts
 import ../calendar { Day, year_days }
 import ../gaps
 import ../spreading { Method }
@@ -31,6 +32,17 @@ pub view Prices() {
           />
           "pence a kWh"
         </label>
+        <label class="inline">
+          "Standing charge"
+          <input
+            aria-label="Standing charge"
+            inputmode="numeric"
+            value={state.home.prices.daily_rate}
+            on.change={state.change(home => home.prices.daily_rate = value)}
+            on.keydown={if value.to_int() == state.home.prices.daily_rate { undo_or_redo(event) }}
+          />
+          "pence a day"
+        </label>
       </div>
       <MethodChoice/>
     </header>
@@ -46,6 +58,18 @@ pub view Prices() {
       }
     </div>
   </section>
+}
+
+// The page's shortcuts leave these keys to a field. But once its text has been entered, the browser
+// would take back just the text, and leave the bills as they were.
+fn undo_or_redo(event: KeyEvent) {
+  match shortcuts.keys_of(event) else "" {
+    "mod+z" => state.undo_change()
+    "mod+shift+z" => state.redo_change()
+    else => return
+  }
+
+  event.prevent_default()
 }
 
 view MethodChoice() {

@@ -1,4 +1,5 @@
-import test_tabs { css, open_blank_tab, open_tab }
+import test_tabs { BrowserTab, css, open_blank_tab, open_tab, role }
+import ../stories { Story }
 
 with test_tabs
 
@@ -89,4 +90,76 @@ test "scrolling a phone from the price strip leaves the date as it was" {
   tab.finger_move(slider, 60.0, -150.0)
   tab.finger_up()
   expect tab.is_visible("30p from 1 December") and tab.is_disabled("Undo")
+}
+
+const rate = role(:field, "Standing charge")
+
+fn standing_lines(tab: BrowserTab) -> List<Text> {
+  tab.texts(css(".charge dt")).filter(line => line.starts_with("Standing charge"))
+}
+
+test "none of the six households has a standing charge" {
+  tab = open_tab("/")
+  tab.type(rate, "50")
+  tab.press("enter")
+  for story in Story.all {
+    tab.click(story.title)
+    expect tab.value(rate) == "0" and standing_lines(tab).is_empty()
+  }
+}
+
+test "a standing charge that isn't whole pence from 0 to 99 is refused, as a bad price is" {
+  tab = open_tab("/")
+  typed = each("100", "-1", "12.5", "")
+  tab.type(rate, typed)
+  tab.press("enter")
+  tab.press("tab")
+  expect tab.is_visible("February's bill, £355.14") and standing_lines(tab).is_empty()
+  expect tab.is_disabled("Undo") and tab.address() == "/" and tab.value(rate) == "0"
+  expect tab.is_visible("Standing charge: This isn't valid.") == (typed != "")
+}
+
+test "the standing charge can go up to 99, and back to 0" {
+  tab = open_tab("/")
+  tab.type(rate, "99")
+  tab.press("enter")
+  expect tab.is_visible("February's bill, £382.86")
+  tab.type(rate, "0")
+  tab.press("enter")
+  expect tab.is_visible("February's bill, £355.14") and standing_lines(tab).is_empty()
+}
+
+test "a copied link has the standing charge that was typed, and one undo takes it off" {
+  tab = open_tab("/")
+  tab.type(rate, "50")
+  tab.click("Copy link")
+  copied = tab.copied() else panic("nothing was copied")
+  friend = open_tab("/#{copied.cut('#').1 else ""}", browser: "friend")
+  expect friend.value(rate) == "50" and standing_lines(friend) == ["Standing charge 28 days at 50p"]
+  tab.click("Undo")
+  expect tab.value(rate) == "0" and standing_lines(tab).is_empty() and tab.is_disabled("Undo")
+}
+
+test "on a phone's screen, the standing charge can be reached, set and undone from the keyboard" {
+  tab = open_tab("/")
+  tab.resize(360, 740)
+  tab.press_in("New price", "tab")
+  expect tab.is_focused(rate)
+  tab.type(rate, "50")
+  tab.press(each("tab", "enter"))
+  expect standing_lines(tab) == ["Standing charge 28 days at 50p"]
+  expect not tab.overflows_horizontally(css("html"))
+  tab.press("ctrl+z")
+  expect tab.value(rate) == "0" and standing_lines(tab).is_empty() and tab.is_disabled("Undo")
+  tab.press("ctrl+shift+z")
+  expect tab.value(rate) == "50" and standing_lines(tab) == ["Standing charge 28 days at 50p"]
+}
+
+test "undoing a standing charge that's still being typed takes back nothing else" {
+  tab = open_tab("/")
+  tab.resize(360, 740)
+  tab.click("By days")
+  tab.type(rate, each("50", "100"))
+  tab.press("ctrl+z")
+  expect tab.value(rate) == "0" and tab.is_visible("February's bill, £349.92")
 }
