@@ -35,14 +35,19 @@ pub view BillChart() {
   </section>
 }
 
+// The month's own bar is its units and its standing charge.
+fn own_bar(bill: Bill, prices: Tariff) -> Pence {
+  bill.own_cost(prices) + bill.standing_charge(prices)
+}
+
 // How high anything in a bill's column is drawn.
 fn top_of(bill: Bill, payment: Payment, prices: Tariff) -> Pence {
-  max(max(payment.to_pay(), payment.charges), bill.own_cost(prices) + payment.instalment)
+  max(max(payment.to_pay(), payment.charges), own_bar(bill, prices) + payment.instalment)
 }
 
 // An instalment stands on top of the rest, and is the last to be covered by what's given back.
 view BillColumn(bill: Bill, payment: Payment, scale: Scale) {
-  live own = bill.own_cost(state.home.prices)
+  live own = own_bar(bill, state.home.prices)
   live total = payment.to_pay()
   live without_instalment = @total - payment.instalment
   live without_catch_up = @own + payment.instalment

@@ -1,5 +1,6 @@
 import test_tabs { BrowserTab, css, open_tab }
-import ../helpers { link_to }
+import ../helpers { at_rate, link_to }
+import ../stories { Story }
 
 with test_tabs
 
@@ -14,11 +15,10 @@ test "the chart gives amounts to pay, and only outlines charges that are higher"
   expect tab.texts(css(".bill:has(.ink-instalment) .month-name")) == ["Mar", "Apr", "May"]
 }
 
-// Each block is its ink, and the pounds that it runs from and to. July's bill of £40.80 is the
-// ruler.
-fn expect_column(tab: BrowserTab, month: Int, blocks: [(Str, F64, F64)]) {
+// Each block is its ink, and the pounds that it runs from and to. July's bill is the ruler.
+fn expect_column(tab: BrowserTab, month: Int, blocks: [(Str, F64, F64)], july_bill: F64 = 40.8) {
   july = tab.bounding_box(css("#bills > :first-child .block"))
-  (zero, pound) = (july.y + july.height, july.height / 40.8)
+  (zero, pound) = (july.y + july.height, july.height / july_bill)
   column = "#bills > :nth-child({month + 1})"
   plot = tab.bounding_box(css("{column} .plot"))
   expect tab.count(css("{column} .block")) == blocks.size
@@ -47,4 +47,18 @@ test "money that's set against the plan isn't drawn as given back" {
 test "a refund that covers an instalment is drawn as giving it back" {
   tab = open_tab(link_to(helpers.plan_cleared()))
   expect_column(tab, 9, [("given_back", 0.0, 51.13), ("refund", -23.14, 0.0)])
+}
+
+test "a standing charge is part of the month's own bar, and not of its catch-up" {
+  tab = open_tab(link_to(at_rate(Story.tripled.household(), 50)))
+  expect tab.texts(css("#bills .figure")).join(" ")
+    == "£56 £56 £61 £73 £87 £121 £127 £369 £142 £102 £79 £69"
+  expect_column(tab, 6, [("estimated", 0.0, 126.5)], july_bill: 56.3)
+  expect_column(tab, 7, [("read", 0.0, 164.6), ("catch_up", 164.6, 369.14)], july_bill: 56.3)
+}
+
+// January's own 69 units cost £20.70.
+test "a refund is drawn as covering the standing charge too" {
+  tab = open_tab(link_to(at_rate(helpers.back_in_january(), 50)))
+  expect_column(tab, 6, [("given_back", 0.0, 36.2), ("refund", -107.86, 0.0)], july_bill: 56.3)
 }
