@@ -38,6 +38,7 @@ fn rows_of(home: Household) -> List<Row> {
 
 pub view Ledger() {
   live rows = rows_of(state.home)
+  live standing = state.bills.sum(bill => bill.standing_charge(state.home.prices))
   live is_any_put_off = state.payments.any(payment => payment.put_off > 0)
   live columns = [
     data_table.column("month", "Month"),
@@ -54,7 +55,8 @@ pub view Ledger() {
     <h2>"Every unit, accounted for"</h2>
     <p class="intro">
       "Over the year the household used {kwh(@rows.sum(row => row.used))}, "
-      "and was billed {pounds(state.payments.sum(it => it.charges))} for {kwh(@rows.sum(row => row.billed))}. "
+      "and was billed {pounds(state.payments.sum(it => it.charges))} for {kwh(@rows.sum(row => row.billed))}"
+      if @standing > 0 { ", of which {pounds(@standing)} is standing charge. " } else { ". " }
       {account_for(state.payments)}
     </p>
     <data_table.Table table={@table} label="The year's bills" cards={false}>
