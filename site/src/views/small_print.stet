@@ -18,6 +18,11 @@ pub view SmallPrint() {
       "The missed units are spread over the whole gap. The last month's share counts as its own use, "
       "and the rest is catch-up. If the price changes during a month, that month is divided by its days."
     </p>
+    <h3>"An empty house still pays the standing charge"</h3>
+    <p>
+      "It's for being connected, so every bill has it for the days of its own month, at one rate all year, even if nothing was used. "
+      "It's never estimated, corrected, written off or put off, and it makes a refund smaller."
+    </p>
     <h3>"A limit writes off the oldest months"</h3>
     <p>
       "If it bills back at most 3 months, February may charge late for November to January only. "
@@ -30,7 +35,7 @@ pub view SmallPrint() {
     </p>
     <h3>"Your own bill will differ"</h3>
     <p>
-      "There's no standing charge or tax here, and real suppliers' terms vary, so ask yours how far back it bills and how long you have to pay. "
+      "There's no tax here, and real suppliers' terms vary, so ask yours how far back it bills and how long you have to pay. "
       "But the cure is the same: when a bill says “estimated”, send in a reading."
     </p>
   </section>

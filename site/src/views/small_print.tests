@@ -8,3 +8,9 @@ test "the small print explains the limit and the plan, and says that real terms 
   expect words.contains("paid in equal instalments")
   expect words.contains("real suppliers' terms vary")
 }
+
+test "the small print explains the standing charge, and doesn't say that there's none" {
+  words = open_tab("/").texts(css("h3 + p")).join(" ")
+  expect words.contains("every bill has it for the days of its own month")
+  expect words.contains("There's no tax here") and not words.contains("no standing charge")
+}
