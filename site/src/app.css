@@ -30,12 +30,13 @@ h1 { font-size: clamp(2rem, 4vw, 2.6rem); letter-spacing: -0.02em; }
 
 /* This leaves room for a long bill, or the slider below would move under the pointer as it changes. */
 .post {
-  min-height: calc(52.5rem + var(--limit-room, 0rem) + var(--plan-room, 0rem));
+  min-height: calc(52.5rem + var(--limit-room, 0rem) + var(--plan-room, 0rem) + var(--standing-room, 0rem));
   filter: drop-shadow(0 4px 10px #0002);
 }
 
 .has-limit { --limit-room: 7.5rem; }
 .has-plan { --plan-room: 12rem; }
+.has-standing-charge { --standing-room: 5rem; }
 
 .timeline { display: grid; grid-template-columns: minmax(0, 1fr); gap: 1rem; counter-reset: step; }
 

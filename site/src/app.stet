@@ -51,6 +51,7 @@ view Page() {
         class="post"
         class.has-limit={state.home.terms.months_back is not none}
         class.has-plan={state.home.terms.instalments > 1}
+        class.has-standing-charge={state.home.prices.daily_rate > 0}
       >
         <PaperBill/>
       </div>

@@ -122,6 +122,21 @@ test "the gap's slider also stays where it is beside a bill with a write-off or 
   }
 }
 
+test "the gap's slider also stays where it is beside a bill with a standing charge" {
+  set_time_limit(120s)
+  var on_terms = first_household(1, 12)
+  on_terms.account.opening = 98_000
+  on_terms.visited[3] = true
+  home = each(Story.rollover.household(), Story.away.household(), on_terms)
+  tab = open_tab(link_to(helpers.at_rate(home, 99)))
+  tab.resize(1280, 2400)
+  top = tab.bounding_box(slider).y
+  for day in ["123", "170", "194", "222", "243"] {
+    tab.type(slider, day)
+    expect tab.bounding_box(slider).y == top
+  }
+}
+
 test "of two gaps, the one with the open bill is shown" {
   tab = open_tab("/")
   tab.click("Meter visit at the end of November")

@@ -224,7 +224,7 @@ fn catch_up_note(bill: Bill, why: Explanation, prices: Tariff) -> Text {
 
 fn standing_note(bill: Bill, why: Explanation, prices: Tariff) -> Text {
   (days, days_before) = (calendar.days_in(bill.month), calendar.days_in(why.previous.month))
-  "{days} days this month, against {days_before} the month before, at {prices.daily_rate}p a day."
+  "{days} days at {prices.daily_rate}p, against {days_before} the month before."
 }
 
 // Only a catch-up has a write-off, so just one of the two bills does.

@@ -263,7 +263,7 @@ test "a shorter month's standing charge is a step of its own, between the catch-
     "February's bill £215.96",
   ]
   expect tab.texts(css(".cause-standing_charge small"))
-    == ["28 days this month, against 31 the month before, at 99p a day."]
+    == ["28 days at 99p, against 31 the month before."]
 
   // The staircase peaks at £385.83, before the three days come off.
   track = tab.bounding_box(css("#why li:first-child .track"))
