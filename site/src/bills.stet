@@ -2,6 +2,7 @@
 import ./calendar { Month, month_count }
 import ./estimates { Trend }
 import ./meter { BilledUnits, MonthlyUnits, Reading, Units }
+import ./sums { sum_of_parts }
 import ./tariff { BilledPence, Pence, Tariff }
 
 // A month that had been estimated, and the units that a later reading gave it.
@@ -94,7 +95,11 @@ pub fn Bill.catch_up_cost(self, prices: Tariff) -> Pence {
   settlement.corrections.sum(correction => correction.cost(prices))
 }
 
-pub fn Bill.units_cost(self, prices: Tariff) -> Pence { @own_cost(prices) + @catch_up_cost(prices) }
+pub fn Bill.units_cost(self, prices: Tariff) -> BilledPence {
+  claim never panics
+
+  @own_cost(prices) + @catch_up_cost(prices)
+}
 
 // A bill that ends a gap has only its own month's days, since the estimated bills had theirs.
 pub fn Bill.standing_charge(self, prices: Tariff) -> Pence { prices.standing_charge(@month) }
@@ -105,4 +110,24 @@ pub fn Bill.total(self, prices: Tariff) -> BilledPence {
   claim never panics
 
   @units_cost(prices) + @standing_charge(prices)
+}
+
+// The bills for a run of months have a standing charge for each of its days.
+pub proof fn days_add_up(sent: [Bill], prices: Tariff, first: Month, last: Month) {
+  require first <= last < sent.size, every month in first..=last { sent[month].month == month }
+
+  spec run = sent[first..last + 1]
+  claim run.sum(bill => bill.standing_charge(prices)) == prices.for_days(first, last)
+  claim run.sum(bill => bill.total(prices))
+    == run.sum(bill => bill.units_cost(prices)) + prices.for_days(first, last)
+
+  decreases last
+
+  if first < last { days_add_up(sent, prices, first, last - 1) }
+  sum_of_parts(
+    run,
+    bill => bill.total(prices),
+    bill => bill.units_cost(prices),
+    bill => bill.standing_charge(prices),
+  )
 }

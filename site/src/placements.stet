@@ -57,7 +57,7 @@ pub fn as_used(home: Household, gap: Gap) -> Placement {
   claim home.bills()[gap.first..gap.last].sum(bill => bill.total(home.prices)) + result.total
     == home.bills()[gap.first..gap.last + 1]
         .sum(bill => home.prices.cost(bill.month, home.used[bill.month]))
-      + gap.days() * home.prices.daily_rate
+      + home.prices.for_days(gap.first, gap.last)
 
   // The limit applies to the corrections that the real use would have called for.
   spec true_corrections = home.bills()[gap.first..gap.last].map(bill => Correction {
@@ -69,6 +69,7 @@ pub fn as_used(home: Household, gap: Gap) -> Placement {
   claim result.written_off
     == terms.written_off_by(home.terms.months_back, gap.last, true_corrections, home.prices)
 
+  proof bills.days_add_up(home.bills(), home.prices, gap.first, gap.last - 1)
   sent = home.bills()[gap.first..gap.last + 1]
   owed = sent.sum(bill => home.prices.cost(bill.month, home.used[bill.month]))
   paid = sent[..sent.size - 1].sum(bill => bill.units_cost(home.prices))

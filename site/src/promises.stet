@@ -1,5 +1,6 @@
 // What the brief and the page promise of a whole year, proved for every household that the page can
 // hold.
+import ./bills
 import ./calendar { Month }
 import ./charges
 import ./estimates
@@ -7,9 +8,11 @@ import ./explanation { explain }
 import ./gaps { Gap }
 import ./household { Elapsed, Household }
 import ./meter { Reading }
+import ./payments { Payment }
 import ./placements { as_used, by_method }
 import ./spreading { Method }
 import ./supplier { Account, billed_units }
+import ./tariff { DailyRate, Tariff }
 import ./terms { Terms }
 
 part proofs/promises
@@ -75,10 +78,11 @@ pub proof fn estimates_follow_last_year(home: Household, from: Elapsed, month: M
   claim bill.trend == estimates.trend(home.used[..from].sum(), home.account.last_year[..from].sum())
   claim bill.estimate == estimates.estimate(home.account.last_year[month], bill.trend)
 
-  // A missed visit is billed for that, and for nothing else.
+  // A missed visit is billed for that and for its days, and for nothing else.
   claim if not home.visited[month] {
     bill.units() == bill.estimate
-      and bill.total(home.prices) == home.prices.cost(month, bill.estimate)
+      and bill.total(home.prices)
+        == home.prices.cost(month, bill.estimate) + home.prices.for_days(month, month)
   }
 
   billed_up_to(home, home.bills(), from)
@@ -108,16 +112,17 @@ pub proof fn corrections_are_for_the_right_months(home: Household, from: Elapsed
   gap_is_corrected(home, home.bills(), from, last)
 }
 
-// By then, each of those months has been paid for once, at its own prices.
+// By then, each of those months has been paid for once, at its own prices, and so has each day.
 pub proof fn each_month_is_paid_for_once(home: Household, from: Elapsed, last: Month) {
   require was_last_read(home, from, last), home.visited[last]
 
   spec months = home.bills()[last].settled_months()
   claim home.bills()[from..last + 1].sum(bill => bill.total(home.prices))
-    == months.sum(it => home.prices.cost(it.month, it.corrected))
+    == months.sum(it => home.prices.cost(it.month, it.corrected)) + home.prices.for_days(from, last)
   claim months.sum(it => it.corrected) == home.used[from..last + 1].sum()
 
   gap_is_paid_for(home, home.bills(), from, last)
+  bills.days_add_up(home.bills(), home.prices, from, last)
 }
 
 // However many visits are missed, no unit costs more than the higher price or less than the lower.
@@ -126,6 +131,7 @@ pub proof fn missed_visits_never_overcharge(home: Household, from: Elapsed, last
   require was_last_read(home, from, last), home.visited[last]
 
   spec paid = home.bills()[from..last + 1].sum(bill => bill.total(home.prices))
+    - home.prices.for_days(from, last)
   spec used = home.used[from..last + 1].sum()
   claim paid <= used * max(home.prices.old_price, home.prices.new_price)
   claim paid >= used * min(home.prices.old_price, home.prices.new_price)
@@ -321,6 +327,82 @@ pub proof fn payments_ignore_later_use(home: Household, redrawn: Household, mont
 
   if month > 0 { payments_ignore_later_use(home, redrawn, month - 1) }
   same_so_far(home.account, home.readings(), redrawn.readings(), month + 1)
+}
+
+// Read or estimated, a bill charges for its units and for the days of its own month.
+pub proof fn charges_are_units_and_days(home: Household, month: Month) {
+  spec bill = home.bills()[month]
+  claim bill.standing_charge(home.prices) == calendar.days_in(month) * home.prices.daily_rate
+  claim home.payments()[month].charges
+    == bill.units_cost(home.prices) + bill.standing_charge(home.prices)
+
+  (sent, year) = (home.bills(), home.payments())
+  prove sent[month].month == month
+  prove year[month].charges == sent[month].total(home.prices)
+  sum_of_charges(year[month], sent[month], home.prices)
+}
+
+// After every bill, each day so far has been charged for once, whichever visits were missed.
+pub proof fn each_day_is_charged_for_once(home: Household, month: Month) {
+  spec (so_far, prices) = (home.bills()[..month + 1], home.prices)
+  spec standing = so_far.sum(bill => bill.standing_charge(prices))
+  claim standing == calendar.day_after(month) * prices.daily_rate
+  claim if month == 11 { standing == 365 * prices.daily_rate }
+  claim so_far.sum(bill => bill.total(prices))
+    == so_far.sum(bill => bill.units_cost(prices)) + standing
+
+  bills.days_add_up(home.bills(), prices, 0, month)
+}
+
+spec fn with_rate(home: Household, daily_rate: DailyRate) -> Household {
+  Household { ..home, prices: Tariff { ..home.prices, daily_rate } }
+}
+
+// The standing charge changes no units, estimates or catch-up.
+pub proof fn a_standing_charge_changes_no_units(home: Household, month: Month) {
+  spec (without, bill) = (with_rate(home, 0), home.bills()[month])
+  claim identical(home.bills(), without.bills())
+  claim bill.own_cost(home.prices) == bill.own_cost(without.prices)
+  claim bill.catch_up_cost(home.prices) == bill.catch_up_cost(without.prices)
+  claim bill.units_cost(home.prices) == without.bills()[month].units_cost(without.prices)
+}
+
+// Whether two payments differ in nothing but their charges.
+spec fn have_the_same_relief(one: Payment, other: Payment) -> Bool {
+  one.written_off == other.written_off
+    and one.put_off == other.put_off
+    and one.instalment == other.instalment
+    and one.set_against == other.set_against
+    and identical(one.due_later, other.due_later)
+}
+
+// Nor does it change a write-off or an instalment.
+pub proof fn a_standing_charge_changes_no_plan(home: Household, month: Month) {
+  claim have_the_same_relief(home.payments()[month], with_rate(home, 0).payments()[month])
+
+  same_relief_so_far(home, with_rate(home, 0), month)
+}
+
+// So no bill asks a penny more or less for it than the month's own days come to.
+pub proof fn a_standing_charge_only_adds_its_days(home: Household, month: Month) {
+  spec (payment, without) = (home.payments()[month], with_rate(home, 0).payments()[month])
+  spec standing = calendar.days_in(month) * home.prices.daily_rate
+  claim payment.charges == without.charges + standing
+  claim payment.to_pay() == without.to_pay() + standing
+
+  charges_are_units_and_days(home, month)
+  charges_are_units_and_days(with_rate(home, 0), month)
+  a_standing_charge_changes_no_units(home, month)
+  a_standing_charge_changes_no_plan(home, month)
+}
+
+// At 0, as in an old link, a bill's charges are just its lines of units.
+pub proof fn no_rate_means_no_standing_charge(home: Household, month: Month) {
+  require home.prices.daily_rate == 0
+
+  spec lines = charges.on_bill(home.bills()[month], home.prices)
+  claim home.payments()[month].charges == lines.sum(it => it.cost())
+  claim explain(home, month).standing_charge == 0
 }
 
 // The page finds each run of missed visits that a reading ends, and nothing else.

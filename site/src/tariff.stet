@@ -29,6 +29,11 @@ pub data Tariff is Json {
 
 pub fn Tariff.standing_charge(self, month: Month) -> Pence { calendar.days_in(month) * @daily_rate }
 
+// The daily rate for each day from the start of `first` to the end of `last`.
+pub spec fn Tariff.for_days(self, first: Month, last: Month) -> Pence {
+  (calendar.day_after(last) - calendar.first_day(first)) * @daily_rate
+}
+
 // Some units, by the price that they're charged at. They're negative when they're given back.
 pub data Split { at_old: BilledUnits, at_new: BilledUnits }
 

@@ -100,7 +100,7 @@ proof fn gap_is_paid_for(home: Household, sent: [Bill], from: Elapsed, last: Mon
   require are_bills_of(home, sent), was_last_read(home, from, last), home.visited[last]
 
   spec months = sent[last].settled_months()
-  claim sent[from..last + 1].sum(bill => bill.total(home.prices))
+  claim sent[from..last + 1].sum(bill => bill.units_cost(home.prices))
     == months.sum(it => home.prices.cost(it.month, it.corrected))
   claim months.sum(it => it.corrected) == home.used[from..last + 1].sum()
 
@@ -112,7 +112,7 @@ proof fn gap_is_paid_for(home: Household, sent: [Bill], from: Elapsed, last: Mon
 proof fn estimates_cancel(gap: [Bill], closing: Bill, prices: Tariff) {
   require every bill in gap { not bill.is_read() }
   require closing.settlement is some(settlement) and supplier.corrects(settlement, gap)
-  claim gap.sum(bill => bill.total(prices)) + closing.total(prices)
+  claim gap.sum(bill => bill.units_cost(prices)) + closing.units_cost(prices)
     == closing.settled_months().sum(it => prices.cost(it.month, it.corrected))
   claim billed_units(gap) + closing.units() == closing.settled_months().sum(it => it.corrected)
 
@@ -120,7 +120,7 @@ proof fn estimates_cancel(gap: [Bill], closing: Bill, prices: Tariff) {
     sum_in_step(
       gap,
       settled.corrections,
-      bill => bill.total(prices),
+      bill => bill.units_cost(prices),
       it => prices.cost(it.month, it.estimated),
     )
     sum_in_step(gap, settled.corrections, bill => bill.units(), it => it.estimated)
@@ -299,16 +299,18 @@ proof fn same_cost_at_one_price(
   spec (first, last, prices) = (gap.first, gap.last, home.prices)
   claim sent[first..last].sum(bill => bill.total(prices)) + others[last].total(prices)
     == sent[first..last + 1].sum(bill => prices.cost(bill.month, home.used[bill.month]))
+      + prices.for_days(first, last)
 
   same_estimates(home, sent, other, others, gap)
   sum_in_step(
     sent[first..last],
     others[first..last],
-    bill => bill.total(prices),
-    bill => bill.total(prices),
+    bill => bill.units_cost(prices),
+    bill => bill.units_cost(prices),
   )
   paid_at_one_price(other, others, gap)
   owed_at_one_price(home, sent, gap)
+  bills.days_add_up(sent, prices, first, last - 1)
 }
 
 spec fn cost_at_first_price(home: Household, gap: Gap) -> Int {
@@ -317,7 +319,7 @@ spec fn cost_at_first_price(home: Household, gap: Gap) -> Int {
 
 proof fn paid_at_one_price(home: Household, sent: [Bill], gap: Gap) {
   require are_bills_of(home, sent), is_gap_of(home, gap), home.prices.is_steady(gap.first, gap.last)
-  claim sent[gap.first..gap.last + 1].sum(bill => bill.total(home.prices))
+  claim sent[gap.first..gap.last + 1].sum(bill => bill.units_cost(home.prices))
     == cost_at_first_price(home, gap)
 
   (months, price) = (sent[gap.last].settled_months(), home.prices.price_on(gap.first_day()))
@@ -366,4 +368,48 @@ proof fn accounted_for_so_far(
   decreases month
 
   if month > 0 { accounted_for_so_far(sent, year, prices, terms, month - 1) }
+}
+
+proof fn rate_has_no_say(
+  bill: Bill,
+  prices: Tariff,
+  other: Tariff,
+  terms: Terms,
+  due: payments.Schedule,
+) {
+  require identical(other, Tariff { ..prices, daily_rate: 0 })
+  require due.sum() <= 11 * tariff.max_billed_pence
+  claim have_the_same_relief(
+    payments.for_bill(bill, prices, terms, due),
+    payments.for_bill(bill, other, terms, due),
+  )
+
+  same_cost_of_units(bill, prices, other)
+  prove terms.write_off(bill.month, bill.corrections(), prices)
+    == terms.write_off(bill.month, bill.corrections(), other)
+}
+
+proof fn same_relief_so_far(home: Household, without: Household, month: Month) {
+  require identical(without, with_rate(home, 0))
+  claim have_the_same_relief(home.payments()[month], without.payments()[month])
+  decreases month
+
+  prove identical(home.bills(), without.bills())
+
+  if month > 0 { same_relief_so_far(home, without, month - 1) }
+  due = payments.due_at(home.payments(), month)
+  prove identical(due, payments.due_at(without.payments(), month))
+  rate_has_no_say(home.bills()[month], home.prices, without.prices, home.terms, due)
+}
+
+proof fn same_cost_of_units(bill: Bill, prices: Tariff, other: Tariff) {
+  require identical(other, Tariff { ..prices, daily_rate: 0 })
+  claim bill.own_cost(prices) == bill.own_cost(other)
+  claim bill.catch_up_cost(prices) == bill.catch_up_cost(other)
+  claim bill.total(prices) == bill.total(other) + bill.standing_charge(prices)
+}
+
+proof fn sum_of_charges(payment: Payment, bill: Bill, prices: Tariff) {
+  require payment.charges == bill.total(prices)
+  claim payment.charges == bill.units_cost(prices) + bill.standing_charge(prices)
 }
