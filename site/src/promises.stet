@@ -336,10 +336,7 @@ pub proof fn charges_are_units_and_days(home: Household, month: Month) {
   claim home.payments()[month].charges
     == bill.units_cost(home.prices) + bill.standing_charge(home.prices)
 
-  (sent, year) = (home.bills(), home.payments())
-  prove sent[month].month == month
-  prove year[month].charges == sent[month].total(home.prices)
-  sum_of_charges(year[month], sent[month], home.prices)
+  sum_of_charges(home.bills(), home.payments(), home.prices, home.terms, month)
 }
 
 // After every bill, each day so far has been charged for once, whichever visits were missed.
@@ -391,7 +388,11 @@ pub proof fn a_standing_charge_only_adds_its_days(home: Household, month: Month)
   claim payment.to_pay() == without.to_pay() + standing
 
   charges_are_units_and_days(home, month)
+
+  // At 0, the charges are just the units.
   charges_are_units_and_days(with_rate(home, 0), month)
+
+  // Those cost the same at any rate.
   a_standing_charge_changes_no_units(home, month)
   a_standing_charge_changes_no_plan(home, month)
 }

@@ -409,7 +409,7 @@ proof fn same_cost_of_units(bill: Bill, prices: Tariff, other: Tariff) {
   claim bill.total(prices) == bill.total(other) + bill.standing_charge(prices)
 }
 
-proof fn sum_of_charges(payment: Payment, bill: Bill, prices: Tariff) {
-  require payment.charges == bill.total(prices)
-  claim payment.charges == bill.units_cost(prices) + bill.standing_charge(prices)
+proof fn sum_of_charges(sent: [Bill], year: [Payment], prices: Tariff, terms: Terms, month: Month) {
+  require are_fair(sent, year, prices, terms)
+  claim year[month].charges == sent[month].units_cost(prices) + sent[month].standing_charge(prices)
 }
