@@ -6,7 +6,7 @@ Start from one of six households, and then:
 
 1. **Sketch** this year's use, or last year's, by dragging across the bars or with the arrow keys.
 2. **Press a meter visit** to miss it. That month is then estimated from last year.
-3. **Drag the price change** into the gap, and spread the missed units by days or by season.
+3. **Drag the price change** into the gap, and spread the missed units by days or by season. Beside the prices, set a standing charge.
 4. **Limit a catch-up,** and give time to pay it.
 5. **Open a bill** to see its readings, its lines, and why it differs from the one before.
 
@@ -26,22 +26,24 @@ These are proved for every household that the page can hold. The claims are in p
   - A month has the old price before the change and the new one after it. The month of the change is divided by its days, to the nearest unit (tariff.stet).
   - Missed units are shared by days or by last year's use, but for less than a unit of rounding in each month. Only a month that has given back its whole estimate gives less than its share.
   - If any month of a gap used nothing last year, the bill that ends it is the same by season as by days.
-  - A bill's lines of units add up to its units and its charges, and its catch-up lines to its corrections (charges.stet).
+  - A bill's lines of units add up to its units, and with its standing charge to its charges. Its catch-up lines add up to its corrections (charges.stet).
 - **Estimates never use readings from the future.** Whatever is used or read after a month, its bill and its amount to pay stay the same.
-  - A missed visit is billed for last year's same month, scaled as described below (with estimates.stet).
-  - A household that repeats last year is billed each month for just what it used.
+  - A missed visit is billed for last year's same month, scaled as described below, and for its standing charge (with estimates.stet).
+  - A household that repeats last year is billed each month for just the units that it used.
 - **After every bill, the charges so far equal what's been asked for, plus what's written off, plus what's still owed,** to the penny.
   - What's still owed is never negative, and no bill pays money out while any is.
-  - No refund is cut: it all comes off that bill or off what's still owed.
+  - No refund is cut: all that a catch-up gives back comes off that bill or off what's still owed.
   - A household never pays more of a catch-up than the months within its limit come to.
   - The write-off, the instalments and their cancelling each have the amount that's described below (terms.stet and payments.stet).
 - **Neither the limit nor the plan changes any units, readings, estimates or charges.** With no limit and 1 bill, each bill asks for just its charges.
+- **Each of the year's 365 days has one standing charge,** whichever visits are missed. Every bill has its own month's days.
+- **The standing charge changes no units, estimates, catch-up, write-off or instalment.** Each bill's charges and amount to pay are what they'd be at 0, plus its days at the rate. At 0, a bill's charges are just its lines of units.
 - **The steps of every explanation add up to the change in the amount to pay,** to the penny (explanation.stet).
-  - Each has the amount that's described below, and July is compared with last June's use at the old price (explanation.stet).
+  - Each has the amount that's described below, and July is compared with last June's use at the old price, and its 30 days of standing charge (explanation.stet).
   - The price is only blamed if it changed, catch-up only if one of the two bills ends a gap, and an estimate only if this one does.
 - **A bill's catch-up is the same amount in its lines and in its Catch-up step,** and the next bill's explanation takes off just that amount. That the headline gives it too is only tested.
 - **Extra use has an amount above zero just when the month has more units than the one before,** which is taken as corrected if the bill ends a gap. In a gap, those aren't the units that were really used. The step's heading is only tested.
-- **In the comparison of days with season, the chosen way's figure is the real bill without its plan's lines,** and the other's is the charges that it would give, less its own write-off (with placements.stet). The sketch's row has the same limit applied to the real use. All three rows hold the same units, and have the same charges if the gap has one price.
+- **In the comparison of days with season, the chosen way's figure is the real bill without its plan's lines,** and the other's is the charges that it would give, less its own write-off (with placements.stet). The sketch's row has the same limit applied to the real use, and the same standing charge. All three rows hold the same units, and have the same charges if the gap has one price.
 - **The calculations always end, and never panic.** That's claimed on the functions for the bills, their lines, their amounts to pay, their explanation, the headline, the gaps and each gap's comparison.
 
 The proofs stop at the values that the views are given. These are only tested.
@@ -51,6 +53,7 @@ The proofs stop at the values that the views are given. These are only tested.
 - All that the page says and draws. That includes how amounts are written, which bill the headline picks, and the sums that a view does itself, such as "Unbilled so far" and the year's totals.
 - Which lines and steps are left out, how many more bills have an instalment, and the comparison's notes and closing sentence.
 - That redrawing a month of *last* year moves no earlier bill.
+- That at a standing charge of 0, the page's figures are those from before it had one.
 - Gestures, undo and links.
 
 The paper that keeps last year's line out of the sketch's figures has only been checked by eye.
@@ -93,7 +96,7 @@ Two settings hold for the whole year. Links hold both, and both can be undone. A
 
 ## The standing charge
 
-**Standing charge** is a field beside the two prices, in whole pence a day from 0 to 99. Anything else is refused, as a bad price is. Links hold it, and it can be undone. An old link and the six households have 0.
+**Standing charge** is a field beside the two prices, in whole pence a day from 0 to 99. Anything else is refused, as a bad price is. Links hold it, and it can be undone. Ctrl+Z does that even from inside the field, once the number is entered. An old link and the six households have 0.
 
 - The rate is the same all year, and was the same last year. The price change doesn't touch it.
 - Every bill, read or estimated, charges it for the days of its own month, on a line after the lines of units. The line is left out at 0.
