@@ -21,30 +21,36 @@ Further down, the two ways of spreading are set beside what really happened. Cha
 
 These are proved for every household that the page can hold. The claims are in promises.stet, unless another file is named.
 
+A *gap* is a run of estimated months, with the month whose real reading ends it. That month's bill corrects the estimates, which is its *catch-up*. A bill's *charges* are for its units and its standing charge, and its *amount to pay* is what it asks for after any write-off or payment plan.
+
+The dials don't say when in a gap the units were used. So each month's price, the limit and "extra use" all go by the units that the supplier gives that month, which may be far from what it really used.
+
 - **Between any two real readings, the units billed equal the meter's difference exactly,** even when the dials roll over. They also equal the units that were really used.
-  - A reading corrects just the months that were estimated since the one before. Each has then been charged for once, at its own prices.
+  - A reading corrects just the months that were estimated since the one before. After that, each has been charged for once, at its own prices.
   - A month has the old price before the change and the new one after it. The month of the change is divided by its days, to the nearest unit (tariff.stet).
-  - Missed units are shared by days or by last year's use, but for less than a unit of rounding in each month. Only a month that has given back its whole estimate gives less than its share.
-  - If any month of a gap used nothing last year, the bill that ends it is the same by season as by days.
-  - A bill's lines of units add up to its units, and with its standing charge to its charges. Its catch-up lines add up to its corrections (charges.stet).
+  - The units that the estimates missed are shared by days or by last year's use, to within a unit in each month. If the estimates were too high, each month gives back its share, or its whole estimate if that's less.
+  - If any month of a gap used nothing last year, the bill that ends it has the same charges by season as by days. Its amount to pay can still differ, if it has an instalment from an earlier gap.
+  - A bill's lines of units add up to the units billed. Their cost and the standing charge add up to its charges. Its catch-up lines add up to its corrections (charges.stet).
 - **Estimates never use readings from the future.** Whatever is used or read after a month, its bill and its amount to pay stay the same.
-  - A missed visit is billed for last year's same month, scaled as described below, and for its standing charge (with estimates.stet).
+  - A month whose visit is missed is charged for last year's same month, scaled as described below, and for its standing charge (with estimates.stet).
   - A household that repeats last year is billed each month for just the units that it used.
 - **After every bill, the charges so far equal what's been asked for, plus what's written off, plus what's still owed,** to the penny.
-  - What's still owed is never negative, and no bill pays money out while any is.
+  - What's still owed is never negative, and no bill pays money out and also leaves something owed.
   - No refund is cut: all that a catch-up gives back comes off that bill or off what's still owed.
-  - A household never pays more of a catch-up than the months within its limit come to.
-  - The write-off, the instalments and their cancelling each have the amount that's described below (terms.stet and payments.stet).
+  - A household never pays more of a catch-up than the corrections for the months within its limit.
+  - The write-off, the instalments and their cancelling each have the amount that's described below (terms.stet and payments.stet). That a plan has the number of bills that the reader chose is only tested.
 - **Neither the limit nor the plan changes any units, readings, estimates or charges.** With no limit and 1 bill, each bill asks for just its charges.
 - **Each of the year's 365 days has one standing charge,** whichever visits are missed. Every bill has its own month's days.
 - **The standing charge changes no units, estimates, catch-up, write-off or instalment.** Each bill's charges and amount to pay are what they'd be at 0, plus its days at the rate. At 0, a bill's charges are just its lines of units.
 - **The steps of every explanation add up to the change in the amount to pay,** to the penny (explanation.stet).
   - Each has the amount that's described below, and July is compared with last June's use at the old price, and its 30 days of standing charge (explanation.stet).
-  - The price is only blamed if it changed, catch-up only if one of the two bills ends a gap, and an estimate only if this one does.
+  - The price is only blamed if it changed. Catch-up is only blamed if this bill or the one before ends a gap, and a wrong estimate only if this bill does.
 - **A bill's catch-up is the same amount in its lines and in its Catch-up step,** and the next bill's explanation takes off just that amount. That the headline gives it too is only tested.
-- **Extra use has an amount above zero just when the month has more units than the one before,** which is taken as corrected if the bill ends a gap. In a gap, those aren't the units that were really used. The step's heading is only tested.
-- **In the comparison of days with season, the chosen way's figure is the real bill without its plan's lines,** and the other's is the charges that it would give, less its own write-off (with placements.stet). The sketch's row has the same limit applied to the real use, and the same standing charge. All three rows hold the same units, and have the same charges if the gap has one price.
-- **The calculations always end, and never panic.** That's claimed on the functions for the bills, their lines, their amounts to pay, their explanation, the headline, the gaps and each gap's comparison.
+- **The step for extra use is above zero just when the month has more units than the one before.** A bill that ends a gap uses the earlier month's corrected units. The step's heading is only tested.
+- **In the comparison of days with season, the chosen way shows the real bill, before any payment plan** (with placements.stet).
+  - The other way shows the charges that it would give, less its own write-off. The sketch's row does the same for the real use, with the same limit and standing charge.
+  - All three rows hold the same units, and have the same charges if the gap has one price.
+- **The calculations always end, and never panic.** That covers the bills, their lines, their amounts to pay, their explanation, the headline, the gaps and each gap's comparison.
 
 The proofs stop at the values that the views are given. These are only tested.
 
