@@ -1,4 +1,4 @@
-import test_tabs { BrowserTab, css, open_tab }
+import test_tabs { BrowserTab, css, open_blank_tab, open_tab }
 
 with test_tabs
 
@@ -53,6 +53,57 @@ test "a second finger draws nothing, and an interrupted touch is taken back" {
   expect figures(tab) == "500 170 210 330 460 570 610 530 420 290 210 180"
   tab.cancel_touch()
   expect figures(tab) == first_use
+}
+
+fn open_phone() -> BrowserTab {
+  tab = open_blank_tab()
+  tab.add_touch_screen()
+  tab.visit("/")
+  tab.resize(390, 800)
+  tab
+}
+
+fn top_of_pad(tab: BrowserTab) -> F64 { tab.bounding_box(css(pad)).y }
+
+test "on a phone, a swipe up from February's bar scrolls the page, and changes nothing" {
+  tab = open_phone()
+  (x, y) = place(tab, 7, 400)
+  tab.finger_down(css(pad), x, y)
+  top = top_of_pad(tab)
+  tab.finger_move(css(pad), x, y - 200.0)
+  tab.finger_up()
+  expect tab.is_visible("February's bill, £355.14") and tab.is_disabled("Undo")
+  expect top_of_pad(tab) < top - 100.0
+}
+
+test "a tap high in February's column raises February alone" {
+  tab = open_phone()
+  (x, y) = place(tab, 7, 900)
+  tab.finger_down(css(pad), x, y)
+  tab.finger_up()
+  expect figures(tab) == "170 170 210 330 460 570 610 900 420 290 210 180"
+  tab.click("Undo")
+  expect figures(tab) == first_use and tab.is_disabled("Undo")
+}
+
+test "a finger that sets off sideways from September can climb to December, without scrolling" {
+  tab = open_phone()
+  (x, y) = place(tab, 2, 300)
+  tab.finger_down(css(pad), x, y)
+  top = top_of_pad(tab)
+  for (month, units) in [(3, 300), (4, 600), (5, 900)] {
+    (next_x, next_y) = place(tab, month, units)
+    tab.finger_move(css(pad), next_x, next_y)
+  }
+
+  tab.finger_up()
+  drawn = tab.texts(css("#sketch .figure"))
+  expect drawn[..3].join(" ") == "170 170 300"
+    and drawn[5..].join(" ") == "900 610 530 420 290 210 180"
+  expect drawn[3] != "330" and drawn[4] != "460"
+  expect top_of_pad(tab) == top
+  tab.click("Undo")
+  expect figures(tab) == first_use and tab.is_disabled("Undo")
 }
 
 test "use in the gap changes the catch-up bill, and no estimate" {
