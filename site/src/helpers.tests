@@ -1,4 +1,5 @@
-// Households with a limit, a plan or a standing charge, which the tests of several parts share.
+// What the tests of several parts share, which is mostly households.
+import test_tabs { BrowserTab, open_blank_tab }
 import ./household { Household }
 import ./links
 import ./stories { Story }
@@ -49,3 +50,11 @@ pub fn back_in_january() -> Household {
 }
 
 pub fn link_to(home: Household) -> Text { "/#{links.write(home)}" }
+
+pub fn open_phone() -> BrowserTab {
+  tab = open_blank_tab()
+  tab.add_touch_screen()
+  tab.visit("/")
+  tab.resize(390, 800)
+  tab
+}

@@ -4,7 +4,7 @@ import ./links
 import ./meter
 import ./tariff { DailyRate }
 import ./terms { Instalments, MonthsBack }
-import ./helpers
+import ./helpers { open_phone }
 
 with test_tabs
 
@@ -127,4 +127,43 @@ test "a touch on anything that's dragged is one step if it ends, and none if it'
 
   expect tab.texts(css("#ledger td")) == before
   expect tab.is_disabled("Undo") and tab.address() == "/"
+}
+
+// Every row of the page that a finger can change the year on, or open a bill from.
+const touched_rows: [Str; 5] = [
+  "#sketch", "#visits", ".step .strip", "#bills", "#comparison .strip",
+]
+
+fn expect_no_change(tab: BrowserTab) {
+  expect_year(tab, Story.tripled.household())
+  expect tab.is_visible("February's bill, £355.14")
+  expect tab.is_disabled("Undo") and tab.address() == "/"
+}
+
+test "wherever a finger sets off mostly up or down, the page scrolls and the year stays" {
+  set_time_limit(3m)
+  row = css(touched_rows[each(0..touched_rows.size)])
+  tab = open_phone()
+  for x in [20.0, 150.0, 300.0] {
+    for (across, down) in [(0.0, -60.0), (45.0, -60.0), (-45.0, 60.0), (0.0, 60.0)] {
+      tab.finger_down(row, x, 14.0)
+      top = tab.bounding_box(row).y
+      tab.finger_move(row, x + across, 14.0 + down)
+      tab.finger_up()
+      expect (tab.bounding_box(row).y - top) * down > 0.0
+      expect_no_change(tab)
+    }
+  }
+}
+
+test "two fingers on the sketch change nothing, whichever way they pinch" {
+  set_time_limit(120s)
+  (across, down) = each((60.0, 0.0), (0.0, 60.0), (40.0, 40.0), (-20.0, 0.0), (0.0, 0.0))
+  (tab, pad) = (open_phone(), css("#sketch"))
+  tab.finger_down(pad, 130.0, 70.0)
+  tab.finger_down(pad, 200.0, 90.0, finger: 2)
+  tab.finger_move(pad, 130.0 - across, 70.0 - down)
+  tab.finger_move(pad, 200.0 + across, 90.0 + down, finger: 2)
+  for finger in each([1, 2], [2, 1]) { tab.finger_up(finger: finger) }
+  expect_no_change(tab)
 }

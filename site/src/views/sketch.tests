@@ -1,4 +1,5 @@
-import test_tabs { BrowserTab, css, open_blank_tab, open_tab }
+import test_tabs { BrowserTab, css, open_tab }
+import ../helpers { open_phone }
 
 with test_tabs
 
@@ -55,14 +56,6 @@ test "a second finger draws nothing, and an interrupted touch is taken back" {
   expect figures(tab) == first_use
 }
 
-fn open_phone() -> BrowserTab {
-  tab = open_blank_tab()
-  tab.add_touch_screen()
-  tab.visit("/")
-  tab.resize(390, 800)
-  tab
-}
-
 fn top_of_pad(tab: BrowserTab) -> F64 { tab.bounding_box(css(pad)).y }
 
 test "on a phone, a swipe up from February's bar scrolls the page, and changes nothing" {
@@ -104,6 +97,39 @@ test "a finger that sets off sideways from September can climb to December, with
   expect top_of_pad(tab) == top
   tab.click("Undo")
   expect figures(tab) == first_use and tab.is_disabled("Undo")
+}
+
+test "a finger that sets off mostly sideways draws, whichever way it turns afterwards" {
+  set_time_limit(120s)
+  (across, month) = each((-35.0, 3), (35.0, 5))
+  lean = each(-25.0, 0.0, 25.0)
+  (turn, units) = each((-200.0, "1000"), (64.0, "100"))
+  tab = open_phone()
+  (x, y) = place(tab, 4, 500)
+  tab.finger_down(css(pad), x, y)
+  top = top_of_pad(tab)
+  tab.finger_move(css(pad), x + across, y + lean)
+  tab.finger_move(css(pad), x + across, y + turn)
+  tab.finger_up()
+  expect tab.texts(css("#sketch .figure"))[month] == units and top_of_pad(tab) == top
+  tab.click("Undo")
+  expect figures(tab) == first_use and tab.is_disabled("Undo")
+}
+
+test "the year doesn't change even for a moment under a finger that scrolls" {
+  tab = open_phone()
+  (x, y) = place(tab, 7, 400)
+  always(
+    () => figures(tab) == first_use,
+    () => {
+      tab.finger_down(css(pad), x, y)
+      for distance in [5.0, 12.0, 100.0] {
+        tab.finger_move(css(pad), x + distance / 2.0, y - distance)
+      }
+
+      tab.finger_up()
+    },
+  )
 }
 
 test "use in the gap changes the catch-up bill, and no estimate" {
