@@ -4,7 +4,7 @@ A web page that shows how a few estimated electricity bills turn into one startl
 
 Start from one of six households, and then:
 
-1. **Sketch** this year's use, or last year's, by dragging across the bars or with the arrow keys.
+1. **Sketch** this year's use, or last year's, by dragging across the bars, by tapping one or with the arrow keys.
 2. **Press a meter visit** to miss it. That month is then estimated from last year.
 3. **Drag the price change** into the gap, and spread the missed units by days or by season. Beside the prices, set a standing charge.
 4. **Limit a catch-up,** and give time to pay it.
@@ -86,6 +86,15 @@ These are checked as the page runs.
 - The headline is about the bill with the largest catch-up. If wrong estimates brought no catch-up, it says which month's use the difference was put down to.
 - Undo goes back as far as the year that the page was loaded with. A link that's pasted over a year can be undone, and a damaged one changes nothing. Nor does a touch that turns into a scroll.
 - If the year ends on missed visits, nothing corrects them, and the page says how many units are waiting.
+
+## Touching the sketch
+
+A mouse draws as soon as it's pressed. A finger draws nothing until it has shown what it's for, by lifting or by moving more than 8 pixels.
+
+- A touch that sets off mostly up or down scrolls the page, and a pinch zooms. Neither changes the year or leaves a step to undo.
+- A tap sets that month.
+- A touch that sets off mostly sideways draws from where it landed, whichever way it turns afterwards, and is one step to undo. Once it's drawing, a second finger is ignored.
+- A pen draws at once, as a mouse does. If the browser takes a pen or a finger over to scroll or zoom, whatever it drew is taken back.
 
 ## The limit and the plan
 

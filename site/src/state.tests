@@ -135,7 +135,7 @@ const touched_rows: [Str; 5] = [
 ]
 
 fn expect_no_change(tab: BrowserTab) {
-  expect_year(tab, Story.tripled.household())
+  expect tab.texts(css("#sketch .figure")) == Story.tripled.household().used.map(units => "{units}")
   expect tab.is_visible("February's bill, £355.14")
   expect tab.is_disabled("Undo") and tab.address() == "/"
 }
@@ -165,5 +165,15 @@ test "two fingers on the sketch change nothing, whichever way they pinch" {
   tab.finger_move(pad, 130.0 - across, 70.0 - down)
   tab.finger_move(pad, 200.0 + across, 90.0 + down, finger: 2)
   for finger in each([1, 2], [2, 1]) { tab.finger_up(finger: finger) }
+  expect_no_change(tab)
+}
+
+test "a pinch with just one finger on the sketch changes nothing either" {
+  (tab, pad) = (open_phone(), css("#sketch"))
+  tab.finger_down(pad, 130.0, 70.0)
+  tab.finger_down(css("#headline"), 200.0, 90.0, finger: 2)
+  tab.finger_move(pad, 40.0, 80.0)
+  tab.finger_up()
+  tab.finger_up(finger: 2)
   expect_no_change(tab)
 }

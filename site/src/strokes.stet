@@ -27,6 +27,17 @@ pub fn draw(edit year: [MonthlyUnits; 12], from: Point, to: Point) {
   year[to.month] = to.units
 }
 
+// A finger can wobble by this many pixels, and still be tapping.
+const wobble = 8.0
+
+pub type Heading = nowhere | sideways | up_or_down
+
+// Which way a finger has set off, from how many pixels it has moved since it landed.
+pub fn heading(across: F64, down: F64) -> Heading {
+  if across * across + down * down <= wobble * wobble { return :nowhere }
+  if across.abs() > down.abs() { :sideways } else { :up_or_down }
+}
+
 // What a slider's key makes of a month's units, or none if it isn't such a key.
 pub fn after_key(units: MonthlyUnits, key: Str) -> MonthlyUnits? {
   wanted = match key {
@@ -45,6 +56,8 @@ pub fn after_key(units: MonthlyUnits, key: Str) -> MonthlyUnits? {
 expect point_at(0.5, 0.456) == Point { month: 5, units: 460 }
 expect point_at(-1.0, 2.0) == Point { month: 0, units: 1000 }
 expect point_at(1.0, -0.1) == Point { month: 11, units: 0 }
+expect heading(0.0, 0.0) == :nowhere and heading(-5.0, 5.0) == :nowhere
+expect heading(-9.0, 8.0) == :sideways and heading(8.0, -9.0) == :up_or_down
 expect after_key(950, "PageUp") == 1000 and after_key(0, "ArrowDown") == 0
 expect after_key(500, "Tab") is none
 

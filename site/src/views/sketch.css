@@ -8,7 +8,7 @@
   background: radial-gradient(var(--rule) 1px, transparent 1.3px) 0 100% / 14px 14px;
 }
 
-#sketch { cursor: crosshair; touch-action: none; user-select: none; }
+#sketch { cursor: crosshair; touch-action: pan-y pinch-zoom; user-select: none; }
 .plot { height: 10rem; border-radius: 4px; }
 
 .hint {

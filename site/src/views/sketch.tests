@@ -50,6 +50,7 @@ test "a second finger draws nothing, and an interrupted touch is taken back" {
   tab = open_tab("/")
   (x, y) = place(tab, 0, 500)
   tab.finger_down(css(pad), x, y)
+  tab.finger_move(css(pad), x + 20.0, y)
   tab.finger_down(css(pad), x + 300.0, y, finger: 2)
   expect figures(tab) == "500 170 210 330 460 570 610 530 420 290 210 180"
   tab.cancel_touch()
@@ -77,6 +78,21 @@ test "a tap high in February's column raises February alone" {
   expect figures(tab) == "170 170 210 330 460 570 610 900 420 290 210 180"
   tab.click("Undo")
   expect figures(tab) == first_use and tab.is_disabled("Undo")
+}
+
+test "a tap can wobble a little, but a short swipe is no tap" {
+  (slip, february) = each((5.0, "900"), (12.0, "530"))
+  tab = open_phone()
+  (x, y) = place(tab, 7, 900)
+  tab.finger_down(css(pad), x, y)
+  tab.finger_move(css(pad), x, y + slip)
+  tab.finger_up()
+  expect figures(tab) == "170 170 210 330 460 570 610 {february} 420 290 210 180"
+}
+
+test "the hint says how a finger draws" {
+  expect open_phone().texts(css("#sketch .hint"))
+    == ["kWh a month. Drag sideways or tap to redraw."]
 }
 
 test "a finger that sets off sideways from September can climb to December, without scrolling" {
