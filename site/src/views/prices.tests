@@ -70,6 +70,17 @@ test "the prices can be changed, but only to whole pence from 1 to 99" {
   expect tab.is_visible("July's bill, £17.00")
 }
 
+test "once a price is entered, Ctrl+Z and Ctrl+Shift+Z in its field undo and redo the year" {
+  (field, before, bill) = each(("New price", "30", "£530.94"), ("Old price", "24", "£454.20"))
+  tab = open_tab("/")
+  tab.type(field, "50")
+  tab.press("enter")
+  tab.press("ctrl+z")
+  expect tab.value(field) == before and tab.is_visible("February's bill, £355.14")
+  tab.press("ctrl+shift+z")
+  expect tab.value(field) == "50" and tab.is_visible("February's bill, {bill}")
+}
+
 test "the handle and the gap's bracket line up with the months of the bills" {
   tab = open_tab("/")
   september = tab.bounding_box("September's bill, £45.60")

@@ -38,3 +38,12 @@ test "a reading that the dials can't show is turned down" {
   tab.press("enter")
   expect tab.texts(css("#visits .reading"))[0] == "41370" and tab.is_disabled("Undo")
 }
+
+test "once the meter's start is entered, Ctrl+Z in its field takes back the readings too" {
+  tab = open_tab("/")
+  tab.type("Meter starts at", "99000")
+  tab.press("enter")
+  tab.press("ctrl+z")
+  expect tab.value("Meter starts at") == "41200"
+    and tab.texts(css("#visits .reading"))[0] == "41370"
+}
