@@ -85,6 +85,7 @@ These are checked as the page runs.
 - Corrected units are still the supplier's guess, since the dials say how much was used and not when. So a home whose use never changes can still be told of extra use, or of less.
 - The headline is about the bill with the largest catch-up. If wrong estimates brought no catch-up, it says which month's use the difference was put down to.
 - Undo goes back as far as the year that the page was loaded with. A link that's pasted over a year can be undone, and a damaged one changes nothing. Nor does a touch that turns into a scroll.
+- In every field, once its text has been entered, Ctrl+Z and Ctrl+Shift+Z undo and redo the year. If the text is unfinished or was refused, the first press of either only brings back the number that the bills use.
 - If the year ends on missed visits, nothing corrects them, and the page says how many units are waiting.
 
 ## Touching the sketch
@@ -111,7 +112,7 @@ Two settings hold for the whole year. Links hold both, and both can be undone. A
 
 ## The standing charge
 
-**Standing charge** is a field beside the two prices, in whole pence a day from 0 to 99. Anything else is refused, as a bad price is. Links hold it, and it can be undone. Ctrl+Z does that even from inside the field, once the number is entered. An old link and the six households have 0.
+**Standing charge** is a field beside the two prices, in whole pence a day from 0 to 99. Anything else is refused, as a bad price is. Links hold it, and it can be undone. An old link and the six households have 0.
 
 - The rate is the same all year, and was the same last year. The price change doesn't touch it.
 - Every bill, read or estimated, charges it for the days of its own month, on a line after the lines of units. The line is left out at 0.

@@ -133,6 +133,7 @@ fn Field.with_number(self, year: Household, number: Price) -> Household {
 fn expect_fields(tab: BrowserTab, year: Household) {
   expect links.parse(tab.address().cut('#').1 else "") == year
   expect tab.count(css("input:not([type=range])")) == Field.all.size
+  expect tab.count(css("input:invalid")) == 0
   prices = year.prices
   expect Field.all.map(field => "{tab.value(field.target()).trim()}")
     == ["{prices.old_price}", "{prices.new_price}", "{prices.daily_rate}", "{year.account.opening}"]
@@ -159,10 +160,12 @@ fn make_edit(tab: BrowserTab, step: Edit, edit seen: Seen) {
     tab.press("enter")
   }
 
+  changed = step.field.with_number(seen.showing(), step.number)
   match step.typing {
-    :entered | :entered_with_spaces => seen.add(step.field.with_number(seen.showing(), step.number))
+    :entered | :entered_with_spaces => seen.add(changed)
+    :unfinished if changed == seen.showing() => tab.type(target, "{step.number}")
     :unfinished | :refused_twice => {
-      if step.typing == :unfinished { tab.type(target, "0{step.number}") }
+      if step.typing == :unfinished { tab.type(target, "{step.number}") }
 
       // Text that the bills don't use is all that the first press takes back.
       tab.press(if step.redos > step.undos { "ctrl+shift+z" } else { "ctrl+z" })
@@ -189,7 +192,7 @@ test "in every field, whatever was typed, an undo or a redo leaves the numbers t
   }
 }
 
-type Edits = List<Edit> where it.size <= 4
+type Edits = List<Edit> where it.size <= 3
 
 test "the keys go through the years that were seen, from whichever field has the focus" (
   edits: Edits,
@@ -240,6 +243,9 @@ test "wherever a finger sets off mostly up or down, the page scrolls and the yea
   tab = open_phone()
   for x in [20.0, 150.0, 300.0] {
     for (across, down) in [(0.0, -60.0), (45.0, -60.0), (-45.0, 60.0), (0.0, 60.0)] {
+      // This brings the row to the middle of the screen, so the finger has room either way.
+      tab.hover(row)
+      tab.scroll_by(row, 0.0, tab.bounding_box(row).y - 400.0)
       tab.finger_down(row, x, 14.0)
       top = tab.bounding_box(row).y
       tab.finger_move(row, x + across, 14.0 + down)

@@ -1,5 +1,5 @@
 .fields { display: flex; flex-wrap: wrap; gap: 0.4rem; margin-right: auto; }
-.fields input { width: 2.4rem; }
+.fields :global(input) { width: 2.4rem; }
 .fields label:nth-child(2) { margin-right: 0.6rem; }
 
 .strip {

@@ -1,10 +1,10 @@
 import icons { Icon }
-import widgets/shortcuts
 import ../calendar { Day, year_days }
 import ../gaps
 import ../spreading { Method }
 import ../state
 import ./chart { Scale }
+import ./number_field { NumberField }
 
 const whole_year = Scale { high: year_days }
 
@@ -15,18 +15,18 @@ pub view Prices() {
       <div class="fields">
         <label class="inline">
           "From"
-          <input
+          <NumberField
             aria-label="Old price"
-            inputmode="numeric"
+            number={state.home.prices.old_price}
             value={state.home.prices.old_price}
             on.change={state.change(home => home.prices.old_price = value)}
           />
         </label>
         <label class="inline">
           "to"
-          <input
+          <NumberField
             aria-label="New price"
-            inputmode="numeric"
+            number={state.home.prices.new_price}
             value={state.home.prices.new_price}
             on.change={state.change(home => home.prices.new_price = value)}
           />
@@ -34,12 +34,11 @@ pub view Prices() {
         </label>
         <label class="inline">
           "Standing charge"
-          <input
+          <NumberField
             aria-label="Standing charge"
-            inputmode="numeric"
+            number={state.home.prices.daily_rate}
             value={state.home.prices.daily_rate}
             on.change={state.change(home => home.prices.daily_rate = value)}
-            on.keydown={if value.to_int() == state.home.prices.daily_rate { undo_or_redo(event) }}
           />
           "pence a day"
         </label>
@@ -58,18 +57,6 @@ pub view Prices() {
       }
     </div>
   </section>
-}
-
-// The page's shortcuts leave these keys to a field. But once its text has been entered, the browser
-// would take back just the text, and leave the bills as they were.
-fn undo_or_redo(event: KeyEvent) {
-  match shortcuts.keys_of(event) else "" {
-    "mod+z" => state.undo_change()
-    "mod+shift+z" => state.redo_change()
-    else => return
-  }
-
-  event.prevent_default()
 }
 
 view MethodChoice() {

@@ -1,4 +1,4 @@
-.inline input { width: 4.6rem; }
+.inline :global(input) { width: 4.6rem; }
 
 .visit {
   display: grid;

@@ -2,6 +2,7 @@ import icons { Icon }
 import ../calendar { Month }
 import ../meter { Reading }
 import ../state
+import ./number_field { NumberField }
 
 pub view Visits() {
   <section class="step">
@@ -9,8 +10,8 @@ pub view Visits() {
       <h2>"Press a meter visit to miss it, or to bring it back"</h2>
       <label class="inline">
         "Meter starts at"
-        <input
-          inputmode="numeric"
+        <NumberField
+          number={state.home.account.opening}
           value={state.home.account.opening}
           on.change={state.change(home => home.account.opening = value)}
         />

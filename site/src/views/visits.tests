@@ -41,8 +41,9 @@ test "a reading that the dials can't show is turned down" {
 
 test "once the meter's start is entered, Ctrl+Z in its field takes back the readings too" {
   tab = open_tab("/")
-  tab.type("Meter starts at", "99000")
+  tab.type("Meter starts at", each("99000", "99,000", "９９０００"))
   tab.press("enter")
+  expect tab.texts(css("#visits .reading"))[0] == "99170"
   tab.press("ctrl+z")
   expect tab.value("Meter starts at") == "41200"
     and tab.texts(css("#visits .reading"))[0] == "41370"
