@@ -268,10 +268,13 @@ test "two fingers on the sketch change nothing, whichever way they pinch" {
   expect_no_change(tab)
 }
 
-test "a pinch with just one finger on the sketch changes nothing either" {
+test "a pinch changes nothing, even if its first finger had begun to draw, or its second is elsewhere" {
+  set_time_limit(120s)
+  (slide, second) = (each(0.0, 30.0), each(css("#sketch"), css("#headline")))
   (tab, pad) = (open_phone(), css("#sketch"))
-  tab.finger_down(pad, 130.0, 70.0)
-  tab.finger_down(css("#headline"), 200.0, 90.0, finger: 2)
+  tab.finger_down(pad, 160.0, 70.0)
+  tab.finger_move(pad, 160.0 - slide, 70.0)
+  tab.finger_down(second, 200.0, 90.0, finger: 2)
   tab.finger_move(pad, 40.0, 80.0)
   tab.finger_up()
   tab.finger_up(finger: 2)
