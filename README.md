@@ -94,7 +94,7 @@ A mouse draws as soon as it's pressed. A finger draws nothing until it has shown
 
 - A touch that sets off mostly up or down scrolls the page, and a pinch zooms. Neither changes the year or leaves a step to undo.
 - A tap sets that month.
-- A touch that sets off mostly sideways draws from where it landed, whichever way it turns afterwards, and is one step to undo. Once it's drawing, a second finger is ignored.
+- A touch that sets off mostly sideways draws from where it landed, whichever way it turns afterwards, and is one step to undo. A second finger makes a pinch of it, and takes it back.
 - A pen draws at once, as a mouse does. If the browser takes a pen or a finger over to scroll or zoom, whatever it drew is taken back.
 
 ## The limit and the plan

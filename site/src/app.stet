@@ -29,7 +29,11 @@ view Page() {
   ]
   var listener = shortcuts.Listener()
 
-  <main on.keydown={if @listener.press(event, @commands) is some(command) { run(command) }}>
+  // A finger that lands during a stroke makes a pinch of it, wherever on the page that is.
+  <main
+    on.keydown={if @listener.press(event, @commands) is some(command) { run(command) }}
+    on.pointerdown={if event.touch { run(:cancel) }}
+  >
     <header class="masthead">
       <h1>"The Catch-Up Bill"</h1>
       <p>

@@ -46,15 +46,14 @@ test "Escape or Undo takes back a stroke, and the rest of it draws nothing" {
   expect figures(tab) == first_use and tab.is_disabled("Undo")
 }
 
-test "a second finger draws nothing, and an interrupted touch is taken back" {
+test "a second finger draws nothing, and like an interruption, takes the stroke back" {
   tab = open_tab("/")
   (x, y) = place(tab, 0, 500)
   tab.finger_down(css(pad), x, y)
   tab.finger_move(css(pad), x + 20.0, y)
-  tab.finger_down(css(pad), x + 300.0, y, finger: 2)
   expect figures(tab) == "500 170 210 330 460 570 610 530 420 290 210 180"
-  tab.cancel_touch()
-  expect figures(tab) == first_use
+  if each(false, true) { tab.finger_down(css(pad), x + 300.0, y, finger: 2) } else { tab.cancel_touch() }
+  expect figures(tab) == first_use and tab.is_disabled("Undo")
 }
 
 fn top_of_pad(tab: BrowserTab) -> F64 { tab.bounding_box(css(pad)).y }
