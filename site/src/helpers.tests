@@ -49,6 +49,15 @@ pub fn back_in_january() -> Household {
   home
 }
 
+// They moved in last February, use just what they did then, and miss March's to May's visits.
+pub fn moved_in_last_february() -> Household {
+  var home = Story.tripled.household()
+  for month in 0..=6 { home.account.last_year[month] = 0 }
+  for month in 7..=11 { home.used[month] = home.account.last_year[month] }
+  for month in 0..=11 { home.visited[month] = month is not 8..=10 }
+  home
+}
+
 pub fn link_to(home: Household) -> Text { "/#{links.write(home)}" }
 
 pub fn open_phone() -> BrowserTab {

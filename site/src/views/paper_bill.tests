@@ -1,5 +1,5 @@
 import test_tabs { BrowserTab, css, open_tab }
-import ../helpers { at_rate, first_household, link_to }
+import ../helpers { at_rate, first_household, link_to, moved_in_last_february }
 import ../stories { Story }
 import ../terms { Terms }
 
@@ -94,6 +94,37 @@ test "an estimate says when last year gives its readings nothing to compare with
   expect tab.texts(css(".basis")) == [
     "Nobody read the meter. Last November you used 300 kWh. The months read so far used nothing last year, so there's no trend to scale it by.",
   ]
+}
+
+test "months that were empty last year don't raise the later estimates" {
+  tab = open_tab(link_to(moved_in_last_february()))
+  expect tab.texts(css("#ledger td:nth-child(6)"))[8..].join(" ") == "£87.00 £72.00 £60.00 £54.00"
+  tab.click("June's bill, £54.00")
+  expect tab.texts(css(".charge dt")) == ["June 180 kWh at 30p"]
+}
+
+test "February sets the scale by itself, unless it's in one stretch with an empty January" {
+  var home = moved_in_last_february()
+  home.used[7] = 530
+  tab = open_tab(link_to(home))
+  tab.click("March's bill, £140.10")
+  expect tab.texts(css(".charge dt")) == ["March 467 kWh at 30p"]
+  expect tab.has_text(css(".basis"), "161%")
+  tab.click("Meter visit at the end of January")
+  expect tab.texts(css(".charge > *")) == ["March 290 kWh at 30p", "£87.00"]
+}
+
+// July, August and March used 760 kWh, against 630.
+test "one empty month leaves its whole stretch out of the scale" {
+  (september, february, april, scale) =
+    each((0, "£401.22", "£87.00", "121%"), (190, "£355.14", "£103.80", "144%"))
+  var home = Story.tripled.household()
+  home.account.last_year[2] = september
+  home.visited[9] = false
+  tab = open_tab(link_to(home))
+  expect tab.is_visible("February's bill, {february}")
+  tab.click("April's bill, {april}")
+  expect tab.has_text(css(".basis"), scale)
 }
 
 // All that a month's bill says under its lines of units.
