@@ -95,3 +95,46 @@ test "redrawing a month of last year moves no earlier bill" (
   redrawn.account.last_year[month] = units
   expect redrawn.bills()[..month] == home.bills()[..month]
 }
+
+// A plain model of the scale, which goes a stretch at a time.
+fn scale_before(home: Household, month: calendar.Month) -> Int {
+  var now = 0, then = 0, first = 0
+  for last in 0..month {
+    if not home.visited[last] { continue }
+    a_year_ago = home.account.last_year[first..last + 1]
+    if not a_year_ago.has(0) {
+      now += home.used[first..last + 1].sum()
+      then += a_year_ago.sum()
+    }
+
+    first = last + 1
+  }
+
+  if then == 0 { 100 } else { ((200 * now + then) / (2 * then)).clamp(50, 200) }
+}
+
+type FewMonths = List<calendar.Month> where it.size <= 3
+
+test "the scale goes by the stretches that had no empty month last year" (
+  drawn: Household,
+  empty: FewMonths,
+) {
+  // Drawn years are seldom near enough to each other to be inside the scale's limits.
+  var home = copy drawn
+  for month, units in home.used {
+    home.account.last_year[month] = (units + drawn.account.last_year[month]) / 2
+  }
+
+  for month in empty { home.account.last_year[month] = 0 }
+  for bill in home.bills() { expect bill.trend == scale_before(home, bill.month) }
+}
+
+test "a household that has only filled last year's empty months is estimated as last year" (
+  drawn: Household,
+  empty: FewMonths,
+) {
+  var home = copy drawn
+  home.account.last_year = drawn.used
+  for month in empty { home.account.last_year[month] = 0 }
+  for bill in home.bills() { expect bill.estimate == home.account.last_year[bill.month] }
+}

@@ -7,7 +7,7 @@ import ./estimates
 import ./explanation { explain }
 import ./gaps { Gap }
 import ./household { Elapsed, Household }
-import ./meter { Reading }
+import ./meter { MonthlyUnits, Reading }
 import ./payments { Payment }
 import ./placements { as_used, by_method }
 import ./spreading { Method }
@@ -70,13 +70,31 @@ pub proof fn bills_ignore_later_use(home: Household, redrawn: Household, month: 
   bills_ignore_later_readings(home.account, home.readings(), redrawn.readings(), month)
 }
 
-// An estimate is last year's same month, scaled by the real use up to the last real reading.
+// Whether a real reading parts this month from every one that used nothing last year.
+spec fn is_comparable(home: Household, month: Int) -> Bool {
+  every other in 0..calendar.month_count {
+    home.account.last_year[other] > 0
+      or any between in min(month, other)..max(month, other) { home.visited[between] }
+  }
+}
+
+spec fn comparable_units(home: Household, year: [MonthlyUnits; 12], to: Elapsed) -> Int {
+  range_list(0, to).sum(month => if is_comparable(home, month) { year[month] } else { 0 })
+}
+
+// An estimate is last year's same month, scaled by the real use up to the last real reading. Both
+// years leave out each stretch between two readings that has a month which was empty last year.
 pub proof fn estimates_follow_last_year(home: Household, from: Elapsed, month: Month) {
   require was_last_read(home, from, month)
 
   spec bill = home.bills()[month]
-  claim bill.trend == estimates.trend(home.used[..from].sum(), home.account.last_year[..from].sum())
-  claim bill.estimate == estimates.estimate(home.account.last_year[month], bill.trend)
+  spec (used, last_year) = (home.used, home.account.last_year)
+  claim bill.trend
+    == estimates.trend(comparable_units(home, used, from), comparable_units(home, last_year, from))
+  claim if not last_year[..from].has(0) {
+    bill.trend == estimates.trend(used[..from].sum(), last_year[..from].sum())
+  }
+  claim bill.estimate == estimates.estimate(last_year[month], bill.trend)
 
   // A missed visit is billed for that and for its days, and for nothing else.
   claim if not home.visited[month] {
@@ -86,6 +104,17 @@ pub proof fn estimates_follow_last_year(home: Household, from: Elapsed, month: M
   }
 
   billed_up_to(home, home.bills(), from)
+}
+
+// Living in a home that stood empty last year is no reason to be estimated any higher. Whatever is
+// used in those months, every estimate is the same.
+pub proof fn use_in_empty_months_moves_no_estimate(
+  home: Household,
+  used: [MonthlyUnits; 12],
+  month: Month,
+) {
+  require every m in 0..calendar.month_count { home.account.last_year[m] == 0 or used[m] == home.used[m] }
+  claim Household { ..home, used }.bills()[month].estimate == home.bills()[month].estimate
 }
 
 // A household that lives just as it did last year is never startled, whichever visits are missed.

@@ -1,7 +1,6 @@
 part of promises
 
 import ../bills { Bill, Correction }
-import ../meter { MonthlyUnits }
 import ../payments { Payment }
 import ../sums { sum_in_step }
 import ../tariff { Tariff }
