@@ -148,8 +148,11 @@ test "the reasons that the page gives are so, however much of last year was empt
   tab.click(css("#bills > :nth-child(9)"))
   expect tab.has_text(css("#why"), "had a correction") == has_correction
   tab.click(css("#bills > :nth-child(3)"))
+  expect tab.has_text(css(".basis"), "is left out") == last_year[..2].has(0)
   expect tab.has_text(css(".basis"), "No reading so far suggests a change")
-    == (used[..2].sum() == last_year[..2].sum())
+    == (not last_year[..2].has(0) and used[..2].sum() == last_year[..2].sum())
+  expect tab.has_text(css(".basis"), "No other reading suggests a change")
+    == (last_year[0] == 0 and last_year[1] > 0 and used[1] == last_year[1])
 }
 
 test "clicking and typing at random breaks nothing" {

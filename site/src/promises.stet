@@ -94,6 +94,7 @@ pub proof fn estimates_follow_last_year(home: Household, from: Elapsed, month: M
   claim if not last_year[..from].has(0) {
     bill.trend == estimates.trend(used[..from].sum(), last_year[..from].sum())
   }
+
   claim bill.estimate == estimates.estimate(last_year[month], bill.trend)
 
   // A missed visit is billed for that and for its days, and for nothing else.
@@ -113,7 +114,10 @@ pub proof fn use_in_empty_months_moves_no_estimate(
   used: [MonthlyUnits; 12],
   month: Month,
 ) {
-  require every m in 0..calendar.month_count { home.account.last_year[m] == 0 or used[m] == home.used[m] }
+  require every m in 0..calendar.month_count {
+    home.account.last_year[m] == 0 or used[m] == home.used[m]
+  }
+
   claim Household { ..home, used }.bills()[month].estimate == home.bills()[month].estimate
 }
 

@@ -3,7 +3,7 @@
 import json { Json }
 import ./bills { Bill, Correction, Settlement }
 import ./calendar { Month, month_count }
-import ./estimates
+import ./estimates { Trend }
 import ./meter { MonthlyUnits, Reading }
 import ./spreading { Method }
 
@@ -53,13 +53,42 @@ pub fn Account.next_bill(self, sent: [Bill], reading: Reading?) -> Bill {
 
   month = sent.size
   start = gap_start(sent)
-  trend = estimates.trend(sent[..start].sum(bill => bill.units()), @last_year[..start].sum())
+  trend = @trend(sent)
   estimate = estimates.estimate(@last_year[month], trend)
   today = reading else return Bill { month, trend, estimate, settlement: none }
 
   proof sum_same(sent[start..], bill => bill.units(), bill => bill.estimate)
   settlement = @settle(start, sent[start..], estimate, @last_reading(sent), today)
   Bill { month, trend, estimate, settlement }
+}
+
+// How this year compares with last year, in the months that say anything about it.
+pub fn Account.trend(self, sent: [Bill]) -> Trend {
+  require sent.size < month_count
+  proved require @could_have_sent(sent)
+  claim never panics
+  claim terminates
+
+  estimates.trend(
+    sent.sum(bill => if @sets_trend(sent, bill.month) { bill.units() } else { 0 }),
+    sent.sum(bill => if @sets_trend(sent, bill.month) { @last_year[bill.month] } else { 0 }),
+  )
+}
+
+// A month counts once a real reading covers it, unless any month between the same two readings used
+// nothing last year. The dials can't tell that month's units from the others'.
+pub fn Account.sets_trend(self, sent: [Bill], month: Month) -> Bool {
+  require month < sent.size <= month_count
+  claim never panics
+  claim terminates
+  claim result
+    == (month < gap_start(sent) and every other in 0..sent.size {
+      @last_year[other] > 0
+        or any between in min(month, other)..max(month, other) { sent[between].is_read() }
+    })
+
+  wait = sent[month..].find_where(bill => bill.is_read()) else return false
+  @empty_months(gap_start(sent[..month]), month + wait).is_empty()
 }
 
 // The bills run from July without a break, and none is estimated at over twice last year's month.
@@ -69,11 +98,10 @@ pub spec fn Account.could_have_sent(self, sent: [Bill]) -> Bool {
   }
 }
 
-// Only the months that a real reading covers set the trend.
 pub spec fn Account.follows_last_year(self, sent: [Bill], bill: Bill) -> Bool {
-  start = gap_start(sent)
-  start < month_count
-    and bill.trend == estimates.trend(billed_units(sent[..start]), @last_year[..start].sum())
+  sent.size < month_count
+    and @could_have_sent(sent)
+    and bill.trend == @trend(sent)
     and bill.estimate == estimates.estimate(@last_year[bill.month], bill.trend)
 }
 

@@ -80,3 +80,13 @@ test "a month that was empty last year has nothing to give back, so the others s
 test "a month of 1 kWh still counts as a season" {
   expect first_quarter([300, 1, 100], 802) == [600, 2, 200]
 }
+
+test "a month of 1 kWh still counts toward the trend, where an empty one doesn't" {
+  (july, trend) = each((1, 150), (0, 100))
+  var account = Account { opening: 0, last_year, method: :season }
+  account.last_year[0] = july
+  var readings: [Reading?; 12] = [none; 12]
+  readings[0] = 101
+  readings[1] = 301
+  expect account.bill_year(readings)[2].trend == trend
+}

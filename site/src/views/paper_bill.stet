@@ -3,7 +3,7 @@ import ../amounts { kwh, pounds }
 import ../bills { Bill, Settlement }
 import ../calendar
 import ../charges
-import ../estimates { max_trend, min_trend }
+import ../estimates { Trend, max_trend, min_trend }
 import ../household { Household }
 import ../meter { Reading }
 import ../payments { Payment }
@@ -122,20 +122,33 @@ fn reading_basis(bill: Bill, settlement: Settlement) -> Text {
 
 fn estimate_basis(bill: Bill, home: Household) -> Text {
   last_year = home.account.last_year[bill.month]
-  months_read = supplier.gap_start(home.bills()[..bill.month])
-  (so_far, a_year_ago) =
-    (home.used[..months_read].sum(), home.account.last_year[..months_read].sum())
-  scaling = if so_far > 0 and a_year_ago == 0 {
-    "The months read so far used nothing last year, so there's no trend to scale it by."
-  } else if bill.trend == 100 {
-    "No reading so far suggests a change, so that's the estimate."
-  } else if bill.trend == min_trend or bill.trend == max_trend {
-    "The readings so far are well away from last year's, so it's scaled to the limit of {bill.trend}%."
-  } else {
-    "The readings so far come to {bill.trend}% of last year's, so it's scaled to match."
-  }
-
   is_capped = last_year * bill.trend > 100 * meter.max_monthly_units
   cap = if is_capped { " No estimate goes above {kwh(meter.max_monthly_units)}." } else { "" }
-  "Nobody read the meter. Last {calendar.name(bill.month)} you used {kwh(last_year)}. {scaling}{cap}"
+  "Nobody read the meter. Last {calendar.name(bill.month)} you used {kwh(last_year)}. {scaling(bill, home)}{cap}"
+}
+
+fn scaling(bill: Bill, home: Household) -> Text {
+  sent = home.bills()[..bill.month]
+  months_read = supplier.gap_start(sent)
+  compared = sent.count(earlier => home.account.sets_trend(sent, earlier.month))
+  if compared == months_read {
+    return trend_note(bill.trend, "reading so far", "readings so far")
+  }
+
+  if compared == 0 {
+    return "Every reading so far covers a month that used nothing last year, and is left out, so there's no trend to scale it by."
+  }
+
+  others = trend_note(bill.trend, "other reading", "other readings")
+  "Any reading that covers a month which used nothing last year is left out. {others}"
+}
+
+fn trend_note(trend: Trend, reading: Str, readings: Str) -> Text {
+  if trend == 100 {
+    "No {reading} suggests a change, so that's the estimate."
+  } else if trend == min_trend or trend == max_trend {
+    "The {readings} are well away from last year's, so it's scaled to the limit of {trend}%."
+  } else {
+    "The {readings} come to {trend}% of last year's, so it's scaled to match."
+  }
 }

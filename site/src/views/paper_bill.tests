@@ -92,7 +92,7 @@ test "an estimate says when last year gives its readings nothing to compare with
   tab.press_in("Use in August last year", "home")
   tab.click("November's bill, £72.00")
   expect tab.texts(css(".basis")) == [
-    "Nobody read the meter. Last November you used 300 kWh. The months read so far used nothing last year, so there's no trend to scale it by.",
+    "Nobody read the meter. Last November you used 300 kWh. Every reading so far covers a month that used nothing last year, and is left out, so there's no trend to scale it by.",
   ]
 }
 
@@ -101,6 +101,10 @@ test "months that were empty last year don't raise the later estimates" {
   expect tab.texts(css("#ledger td:nth-child(6)"))[8..].join(" ") == "£87.00 £72.00 £60.00 £54.00"
   tab.click("June's bill, £54.00")
   expect tab.texts(css(".charge dt")) == ["June 180 kWh at 30p"]
+  tab.click("March's bill, £87.00")
+  expect tab.texts(css(".basis")) == [
+    "Nobody read the meter. Last March you used 290 kWh. Any reading that covers a month which used nothing last year is left out. No other reading suggests a change, so that's the estimate.",
+  ]
 }
 
 test "February sets the scale by itself, unless it's in one stretch with an empty January" {
@@ -109,9 +113,10 @@ test "February sets the scale by itself, unless it's in one stretch with an empt
   tab = open_tab(link_to(home))
   tab.click("March's bill, £140.10")
   expect tab.texts(css(".charge dt")) == ["March 467 kWh at 30p"]
-  expect tab.has_text(css(".basis"), "161%")
+  expect tab.has_text(css(".basis"), "is left out. The other readings come to 161% of last year's")
   tab.click("Meter visit at the end of January")
   expect tab.texts(css(".charge > *")) == ["March 290 kWh at 30p", "£87.00"]
+  expect tab.has_text(css(".basis"), "is left out, so there's no trend to scale it by.")
 }
 
 // July, August and March used 760 kWh, against 630.
@@ -125,6 +130,11 @@ test "one empty month leaves its whole stretch out of the scale" {
   expect tab.is_visible("February's bill, {february}")
   tab.click("April's bill, {april}")
   expect tab.has_text(css(".basis"), scale)
+  expect tab.has_text(css(".basis"), "left out") == (september == 0)
+
+  // No reading covers September yet when November is estimated.
+  tab.click("November's bill, £72.00")
+  expect not tab.has_text(css(".basis"), "left out")
 }
 
 // All that a month's bill says under its lines of units.

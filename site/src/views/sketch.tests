@@ -52,7 +52,12 @@ test "a second finger draws nothing, and like an interruption, takes the stroke 
   tab.finger_down(css(pad), x, y)
   tab.finger_move(css(pad), x + 20.0, y)
   expect figures(tab) == "500 170 210 330 460 570 610 530 420 290 210 180"
-  if each(false, true) { tab.finger_down(css(pad), x + 300.0, y, finger: 2) } else { tab.cancel_touch() }
+  if each(false, true) {
+    tab.finger_down(css(pad), x + 300.0, y, finger: 2)
+  } else {
+    tab.cancel_touch()
+  }
+
   expect figures(tab) == first_use and tab.is_disabled("Undo")
 }
 

@@ -8,6 +8,12 @@ pub view SmallPrint() {
       "It's the same month of last year, scaled by how this year's real readings have compared so far, "
       "within {min_trend}% to {max_trend}%. Redraw a later month, and no earlier bill moves."
     </p>
+    <h3>"An empty month says nothing about the trend"</h3>
+    <p>
+      "The year so far is taken in stretches, each from one real reading to the next. "
+      "If any month of a stretch used nothing last year, that whole stretch is left out of the scale, for both years. "
+      "If no stretch is left, the scale is 100%."
+    </p>
     <h3>"The meter has the last word"</h3>
     <p>
       "Between two real readings you're billed for exactly what the dials moved, even if they roll over. "

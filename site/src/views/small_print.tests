@@ -14,3 +14,9 @@ test "the small print explains the standing charge, and doesn't say that there's
   expect words.contains("every bill has it for the days of its own month")
   expect words.contains("There's no tax here") and not words.contains("no standing charge")
 }
+
+test "the small print gives the rule for months that were empty last year" {
+  words = open_tab("/").texts(css("h3 + p")).join(" ")
+  expect words.contains("that whole stretch is left out of the scale, for both years.")
+  expect words.contains("If no stretch is left, the scale is 100%.")
+}
