@@ -33,6 +33,8 @@ The dials don't say when in a gap the units were used. So each month's price, th
   - A bill's lines of units add up to the units billed. Their cost and the standing charge add up to its charges. Its catch-up lines add up to its corrections (charges.stet).
 - **Estimates never use readings from the future.** Whatever is used or read after a month, its bill and its amount to pay stay the same.
   - A month whose visit is missed is charged for last year's same month, scaled as described below, and for its standing charge (with estimates.stet).
+  - The scale is that of the real use in the stretches that had no empty month last year. Until a reading covers an empty month, that's all of them.
+  - Whatever is used in a month that was empty last year, every estimate stays the same.
   - A household that repeats last year is billed each month for just the units that it used.
 - **After every bill, the charges so far equal what's been asked for, plus what's written off, plus what's still owed,** to the penny.
   - What's still owed is never negative, and no bill pays money out and also leaves something owed.

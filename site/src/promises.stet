@@ -71,7 +71,7 @@ pub proof fn bills_ignore_later_use(home: Household, redrawn: Household, month: 
 }
 
 // Whether a real reading parts this month from every one that used nothing last year.
-spec fn is_comparable(home: Household, month: Int) -> Bool {
+spec fn is_comparable(home: Household, month: Month) -> Bool {
   every other in 0..calendar.month_count {
     home.account.last_year[other] > 0
       or any between in min(month, other)..max(month, other) { home.visited[between] }
@@ -79,6 +79,8 @@ spec fn is_comparable(home: Household, month: Int) -> Bool {
 }
 
 spec fn comparable_units(home: Household, year: [MonthlyUnits; 12], to: Elapsed) -> Int {
+  claim 0 <= result <= to * meter.max_monthly_units
+
   range_list(0, to).sum(month => if is_comparable(home, month) { year[month] } else { 0 })
 }
 
@@ -104,7 +106,8 @@ pub proof fn estimates_follow_last_year(home: Household, from: Elapsed, month: M
         == home.prices.cost(month, bill.estimate) + home.prices.for_days(month, month)
   }
 
-  billed_up_to(home, home.bills(), from)
+  trend_follows_use(home, home.bills(), from, month)
+  if not last_year[..from].has(0) { all_are_comparable(home, from, from) }
 }
 
 // Living in a home that stood empty last year is no reason to be estimated any higher. Whatever is
@@ -119,6 +122,12 @@ pub proof fn use_in_empty_months_moves_no_estimate(
   }
 
   claim Household { ..home, used }.bills()[month].estimate == home.bills()[month].estimate
+
+  (other, from) = (Household { ..home, used }, supplier.gap_start(home.bills()[..month]))
+  gap_starts_at(home, home.bills(), from, month)
+  estimates_follow_last_year(home, from, month)
+  estimates_follow_last_year(other, from, month)
+  same_comparable_units(home, other, from)
 }
 
 // A household that lives just as it did last year is never startled, whichever visits are missed.

@@ -43,6 +43,117 @@ proof fn billed_between(home: Household, sent: [Bill], from: Elapsed, to: Elapse
   billed_up_to(home, sent, to)
 }
 
+// The supplier picks the right months from its bills alone.
+proof fn comparable_months_set_the_trend(
+  home: Household,
+  sent: [Bill],
+  from: Elapsed,
+  month: Month,
+) {
+  require are_bills_of(home, sent), was_last_read(home, from, month)
+  claim every m in 0..month {
+    home.account.sets_trend(sent[..month], m) == (m < from and is_comparable(home, m))
+  }
+
+  gap_starts_at(home, sent, from, month)
+}
+
+// What the bills come to in the months that can be compared.
+spec fn comparable_bills(home: Household, sent: [Bill]) -> Int {
+  sent.sum(bill => if is_comparable(home, bill.month) { bill.units() } else { 0 })
+}
+
+proof fn stretch_is_taken_whole(home: Household, sent: [Bill], from: Month, to: Elapsed) {
+  require from <= to <= sent.size, every m in 0..sent.size { sent[m].month == m }
+  require every m in from..to - 1 { not home.visited[m] }
+
+  spec counts = is_comparable(home, from)
+  claim comparable_bills(home, sent[..to])
+    == comparable_bills(home, sent[..from]) + if counts { billed_units(sent[from..to]) } else { 0 }
+  claim comparable_units(home, home.used, to)
+    == comparable_units(home, home.used, from) + if counts { home.used[from..to].sum() } else { 0 }
+
+  decreases to
+
+  if from < to {
+    stretch_is_taken_whole(home, sent, from, to - 1)
+    prove is_comparable(home, to - 1) == counts
+  }
+}
+
+// A stretch's bills come to what it used, even if no one of them is right.
+proof fn comparable_up_to(home: Household, sent: [Bill], elapsed: Elapsed) {
+  require are_bills_of(home, sent), is_real_reading(home, elapsed)
+  claim comparable_bills(home, sent[..elapsed]) == comparable_units(home, home.used, elapsed)
+  decreases elapsed
+
+  if elapsed > 0 {
+    start = supplier.gap_start(sent[..elapsed - 1])
+    comparable_up_to(home, sent, start)
+    billed_between(home, sent, start, elapsed)
+    stretch_is_taken_whole(home, sent, start, elapsed)
+  }
+}
+
+proof fn compared_so_far(home: Household, sent: [Bill], from: Elapsed, to: Elapsed) {
+  require from <= sent.size <= 12, to <= sent.size
+  require every m in 0..sent.size {
+    sent[m].month == m and home.account.sets_trend(sent, m) == (m < from and is_comparable(home, m))
+  }
+
+  spec account = home.account
+  claim sent[..to].sum(bill => if account.sets_trend(sent, bill.month) { bill.units() } else { 0 })
+    == comparable_bills(home, sent[..min(from, to)])
+  claim sent[..to].sum(bill => if account.sets_trend(sent, bill.month) {
+    account.last_year[bill.month]
+  } else {
+    0
+  }) == comparable_units(home, account.last_year, min(from, to))
+
+  decreases to
+
+  if to > 0 { compared_so_far(home, sent, from, to - 1) }
+}
+
+proof fn trend_follows_use(home: Household, sent: [Bill], from: Elapsed, month: Month) {
+  require are_bills_of(home, sent), was_last_read(home, from, month)
+  claim sent[month].trend == estimates.trend(
+    comparable_units(home, home.used, from),
+    comparable_units(home, home.account.last_year, from),
+  )
+
+  comparable_months_set_the_trend(home, sent, from, month)
+  compared_so_far(home, sent[..month], from, month)
+  comparable_up_to(home, sent, from)
+}
+
+// Up to a real reading, every month can be compared if none was empty.
+proof fn all_are_comparable(home: Household, from: Elapsed, to: Elapsed) {
+  require to <= from, is_real_reading(home, from), not home.account.last_year[..from].has(0)
+  claim comparable_units(home, home.used, to) == home.used[..to].sum()
+  claim comparable_units(home, home.account.last_year, to) == home.account.last_year[..to].sum()
+  decreases to
+
+  if to > 0 {
+    all_are_comparable(home, from, to - 1)
+    prove is_comparable(home, to - 1)
+  }
+}
+
+proof fn same_comparable_units(home: Household, other: Household, to: Elapsed) {
+  require home.visited == other.visited, home.account.last_year == other.account.last_year
+  require every m in 0..12 {
+    home.account.last_year[m] == 0 or home.used[m] == other.used[m]
+  }
+
+  claim comparable_units(home, home.used, to) == comparable_units(other, other.used, to)
+  claim comparable_units(home, home.account.last_year, to)
+    == comparable_units(other, other.account.last_year, to)
+  decreases to
+
+  if to > 0 { same_comparable_units(home, other, to - 1) }
+}
+
 proof fn same_so_far(
   account: Account,
   readings: [Reading?; 12],
@@ -82,7 +193,10 @@ proof fn unchanged_estimate_is_right(home: Household, sent: [Bill], month: Month
   require are_bills_of(home, sent), home.used == home.account.last_year, not home.visited[month]
   claim sent[month].units() == home.used[month]
 
-  billed_up_to(home, sent, supplier.gap_start(sent[..month]))
+  start = supplier.gap_start(sent[..month])
+  trend_follows_use(home, sent, start, month)
+  prove comparable_units(home, home.used, start)
+    == comparable_units(home, home.account.last_year, start)
 
   // The readings so far match last year's, so nothing is scaled.
   prove sent[month].trend == 100
@@ -192,10 +306,15 @@ spec fn are_two_ways(home: Household, sent: [Bill], other: Household, others: [B
 
 proof fn same_estimates(home: Household, sent: [Bill], other: Household, others: [Bill], gap: Gap) {
   require are_two_ways(home, sent, other, others), is_gap_of(home, gap)
-  claim every month in gap.first..=gap.last { sent[month].estimate == others[month].estimate }
+  claim every month in gap.first..=gap.last {
+    sent[month].trend == others[month].trend and sent[month].estimate == others[month].estimate
+  }
 
-  billed_up_to(home, sent, gap.first)
-  billed_up_to(other, others, gap.first)
+  same_comparable_units(home, other, gap.first)
+  prove every month in gap.first..=gap.last { sent[month].trend == others[month].trend } by {
+    trend_follows_use(home, sent, gap.first, month)
+    trend_follows_use(other, others, gap.first, month)
+  }
 }
 
 proof fn same_bill_by_either_way(
@@ -211,8 +330,7 @@ proof fn same_bill_by_either_way(
   require gap.first <= empty <= gap.last, home.account.last_year[empty] == 0
   claim identical(sent[gap.last], others[gap.last])
 
-  billed_up_to(home, sent, gap.first)
-  billed_up_to(other, others, gap.first)
+  same_estimates(home, sent, other, others, gap)
   gap_starts_at(home, sent, gap.first, gap.last)
   gap_starts_at(other, others, gap.first, gap.last)
   prove every month in gap.first..gap.last { identical(sent[month], others[month]) }

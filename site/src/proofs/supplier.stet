@@ -21,12 +21,11 @@ pub proof fn method_has_no_say(
   require start == gap_start(others[..last]), start <= empty <= last, one.last_year[empty] == 0
   require identical(sent[start..last], others[start..last])
   require one.last_reading(sent[..last]) == other.last_reading(others[..last])
-  require billed_units(sent[..start]) == billed_units(others[..start])
+  require sent[last].trend == others[last].trend
 
   claim identical(sent[last], others[last])
 
   prove identical(one.weights(start, last), other.weights(start, last))
-  prove sent[last].trend == others[last].trend
   prove sent[last].estimate == others[last].estimate
   if reading is some(today) {
     (gap, own, earlier) = (sent[start..last], sent[last].estimate, one.last_reading(sent[..last]))
