@@ -107,7 +107,6 @@ pub proof fn estimates_follow_last_year(home: Household, from: Elapsed, month: M
   }
 
   trend_follows_use(home, home.bills(), from, month)
-  if not last_year[..from].has(0) { all_are_comparable(home, from, from) }
 }
 
 // Living in a home that stood empty last year is no reason to be estimated any higher. Whatever is
@@ -124,7 +123,6 @@ pub proof fn use_in_empty_months_moves_no_estimate(
   claim Household { ..home, used }.bills()[month].estimate == home.bills()[month].estimate
 
   (other, from) = (Household { ..home, used }, supplier.gap_start(home.bills()[..month]))
-  gap_starts_at(home, home.bills(), from, month)
   estimates_follow_last_year(home, from, month)
   estimates_follow_last_year(other, from, month)
   same_comparable_units(home, other, from)

@@ -54,8 +54,6 @@ proof fn comparable_months_set_the_trend(
   claim every m in 0..month {
     home.account.sets_trend(sent[..month], m) == (m < from and is_comparable(home, m))
   }
-
-  gap_starts_at(home, sent, from, month)
 }
 
 // What the bills come to in the months that can be compared.
@@ -127,19 +125,6 @@ proof fn trend_follows_use(home: Household, sent: [Bill], from: Elapsed, month: 
   comparable_up_to(home, sent, from)
 }
 
-// Up to a real reading, every month can be compared if none was empty.
-proof fn all_are_comparable(home: Household, from: Elapsed, to: Elapsed) {
-  require to <= from, is_real_reading(home, from), not home.account.last_year[..from].has(0)
-  claim comparable_units(home, home.used, to) == home.used[..to].sum()
-  claim comparable_units(home, home.account.last_year, to) == home.account.last_year[..to].sum()
-  decreases to
-
-  if to > 0 {
-    all_are_comparable(home, from, to - 1)
-    prove is_comparable(home, to - 1)
-  }
-}
-
 proof fn same_comparable_units(home: Household, other: Household, to: Elapsed) {
   require home.visited == other.visited, home.account.last_year == other.account.last_year
   require every m in 0..12 {
@@ -195,8 +180,6 @@ proof fn unchanged_estimate_is_right(home: Household, sent: [Bill], month: Month
 
   start = supplier.gap_start(sent[..month])
   trend_follows_use(home, sent, start, month)
-  prove comparable_units(home, home.used, start)
-    == comparable_units(home, home.account.last_year, start)
 
   // The readings so far match last year's, so nothing is scaled.
   prove sent[month].trend == 100
@@ -310,7 +293,6 @@ proof fn same_estimates(home: Household, sent: [Bill], other: Household, others:
     sent[month].trend == others[month].trend and sent[month].estimate == others[month].estimate
   }
 
-  same_comparable_units(home, other, gap.first)
   prove every month in gap.first..=gap.last { sent[month].trend == others[month].trend } by {
     trend_follows_use(home, sent, gap.first, month)
     trend_follows_use(other, others, gap.first, month)

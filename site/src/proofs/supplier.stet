@@ -26,12 +26,4 @@ pub proof fn method_has_no_say(
   claim identical(sent[last], others[last])
 
   prove identical(one.weights(start, last), other.weights(start, last))
-  prove sent[last].estimate == others[last].estimate
-  if reading is some(today) {
-    (gap, own, earlier) = (sent[start..last], sent[last].estimate, one.last_reading(sent[..last]))
-    prove identical(
-      one.settle(start, gap, own, earlier, today),
-      other.settle(start, gap, own, earlier, today),
-    )
-  }
 }
