@@ -2,7 +2,8 @@
 
 // This runs in the page. For each element that a selector matches, it reports how it looks in the
 // picture. `ink` is the share of its pixels that stand out against the page's background, `line` is
-// the same for its most solid column of pixels, and `fill` is its commonest colour.
+// the same for its most solid column of pixels, and `sides` for the fainter of its two edges. `fill`
+// is its commonest colour.
 async function measure(png, selectors) {
   const bytes = Uint8Array.from(atob(png), (it) => it.charCodeAt(0))
   const picture = await createImageBitmap(new Blob([bytes]))
@@ -41,6 +42,7 @@ async function measure(png, selectors) {
       height: box.height,
       ink: columns.reduce((a, b) => a + b, 0) / width,
       line: Math.max(...columns),
+      sides: Math.min(Math.max(...columns.slice(0, 4)), Math.max(...columns.slice(-4))),
       fill: [...colours].sort((a, b) => b[1] - a[1])[0]?.[0],
     }
   }
@@ -58,5 +60,5 @@ export async function looksOf(tab, selectors) {
 // A bar is solid or has an outline, which may be dashed.
 export const isSeen = (look) => look.line >= 0.4
 
-// Text has strokes, and gaps between them.
-export const isReadable = (look) => look.ink >= 0.08 && look.ink <= 0.4
+// Text has strokes, and gaps between them. Small bold figures are up to 40% ink, and blots over 60%.
+export const isReadable = (look) => look.ink >= 0.08 && look.ink <= 0.5
