@@ -91,6 +91,7 @@ These are checked as the page runs.
 - Undo goes back as far as the year that the page was loaded with. A link that's pasted over a year can be undone, and a damaged one changes nothing. Nor does a touch that turns into a scroll.
 - In every field, once its text has been entered, Ctrl+Z and Ctrl+Shift+Z undo and redo the year. If the text is unfinished or was refused, the first press of either only brings back the number that the bills use.
 - If the year ends on missed visits, nothing corrects them, and the page says how many units are waiting.
+- In high contrast (forced colours), the charts keep their own inks on the reader's background, and each bar and key has an outline. The explanation's bars take the colour of the text, and only the open bill has a frame.
 
 ## Touching the sketch
 

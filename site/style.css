@@ -121,3 +121,13 @@ input:invalid { outline: 2px solid var(--catch-up); }
 @media (max-width: 46rem) {
   .figure, .month-name { font-size: 0.62rem; letter-spacing: -0.03em; }
 }
+
+/* High contrast would take away every fill. So the charts keep their inks, on the reader's own
+   background, and each bar has an outline in the color of the reader's text. */
+@media (forced-colors: active) {
+  :root { --paper: Canvas; --wash: Canvas; --foreground: CanvasText; --muted-foreground: CanvasText; }
+  .step h2::before { forced-color-adjust: none; }
+  .block, .swatch, .figure { forced-color-adjust: none; color: CanvasText; }
+  .ink-read, .ink-estimated, .ink-catch_up, .ink-instalment, .ink-refund { outline: 1px solid; outline-offset: -1px; }
+  .ink-given_back { outline-color: CanvasText; }
+}

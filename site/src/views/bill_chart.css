@@ -15,3 +15,8 @@
 }
 
 .plot { height: 8.5rem; }
+
+@media (forced-colors: active) {
+  .bill { border-color: Canvas; }
+  .bill[aria-pressed="true"] { border-color: Highlight; box-shadow: inset 0 0 0 1px Highlight; color: CanvasText; }
+}

@@ -27,3 +27,7 @@ small { display: block; line-height: 1.35; }
   .picture { grid-area: 2 / 1 / 3 / -1; margin-top: 0.4rem; }
   .under { grid-column: 1 / -1; }
 }
+
+@media (forced-colors: active) {
+  .new-price { forced-color-adjust: none; }
+}

@@ -76,3 +76,8 @@ input:focus-visible ~ .handle { outline: 2px solid var(--foreground); outline-of
 }
 
 .gaps span span { padding-inline: 0.3rem; background: var(--paper); }
+
+@media (forced-colors: active) {
+  .strip { forced-color-adjust: none; }
+  .strip, .new-price { box-shadow: inset 0 0 0 1px CanvasText; }
+}

@@ -43,3 +43,8 @@
   .last-year { inset-inline: 0; }
   #sketch :global(.figure) { padding-inline: 0.1em; }
 }
+
+@media (forced-colors: active) {
+  .on-last-year .this-year { opacity: 0.5; }
+  .on-last-year .last-year { forced-color-adjust: none; border-inline: 1px solid CanvasText; }
+}

@@ -26,3 +26,7 @@ small { grid-column: 1 / -1; color: var(--muted-foreground); font-size: 0.78rem;
 .cause-standing_charge { color: var(--muted-foreground); }
 .cause-written_off { color: var(--refund); }
 .cause-payment_plan { color: var(--plan); }
+
+@media (forced-colors: active) {
+  .bar { forced-color-adjust: none; background: CanvasText; }
+}
