@@ -106,6 +106,26 @@ test "Undo and Redo go through just the years that were seen, and the address ke
   }
 }
 
+test "after more than a thousand changes, Undo still gets back to the year that was loaded" {
+  set_time_limit(5m)
+  tab = open_tab("/")
+  tab.click("A winter away")
+  tab.focus("Day of the price change")
+  for (key, count) in [("left", 153), ("right", 365), ("left", 365), ("right", 153)] {
+    for _ in 0..count { tab.press(key) }
+  }
+
+  var undone = 0
+  while tab.is_enabled("Undo") {
+    tab.press("ctrl+z")
+    undone += 1
+  }
+
+  expect tab.texts(css(".stories [aria-pressed=true]")) == ["The bill that tripled"]
+  expect tab.is_visible("February's bill, £355.14") and tab.is_visible("30p from 1 December")
+  expect undone == 1 + 1036
+}
+
 type Field = old_price | new_price | standing_charge | opening
 
 fn Field.target(self) -> Text {
