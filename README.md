@@ -88,7 +88,7 @@ These are checked as the page runs.
   - *Catch-up* is this bill's catch-up lines, less the previous bill's. If the late units cost more or less than at the price that their gap began with, its note says how much of the amount that is.
 - Corrected units are still the supplier's guess, since the dials say how much was used and not when. So a home whose use never changes can still be told of extra use, or of less.
 - The headline is about the bill with the largest catch-up, which goes by units, whether charged or given back, and not by money. If wrong estimates brought no catch-up, it says which month's use the difference was put down to.
-- Undo goes back as far as the year that the page was loaded with. A link that's pasted over a year can be undone, and a damaged one changes nothing. Nor does a touch that turns into a scroll.
+- Undo goes back as far as the year that the page was loaded with, however many changes were made. A link that's pasted over a year can be undone, and a damaged one changes nothing. Nor does a touch that turns into a scroll.
 - In every field, once its text has been entered, Ctrl+Z and Ctrl+Shift+Z undo and redo the year. If the text is unfinished or was refused, the first press of either only brings back the number that the bills use.
 - If the year ends on missed visits, nothing corrects them, and the page says how many units are waiting.
 - In high contrast (forced colours), the charts keep their own inks on the reader's background, and each bar and key has an outline. The explanation's bars take the colour of the text, and only the open bill has a frame.

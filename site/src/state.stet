@@ -10,7 +10,8 @@ import ./stories { Story }
 // The address's household is where the page begins, so opening it isn't a step for Undo.
 pub var home = links.parse(router.fragment()) else Story.tripled.household()
 
-var history = undo.History<Household>.new()
+// No step is ever forgotten, since the oldest holds the year that was loaded.
+var history = undo.History<Household>.new(max_steps: Size.largest())
 
 // During a stroke or a drag, this is the household from before it began.
 var before_gesture: Household? = none
