@@ -12,10 +12,11 @@ Start from one of six households, and then:
 
 Further down, the two ways of spreading are set beside what really happened. Changes to the household can be undone, and the address holds all of it, so a link shows someone else the same year.
 
-    stet run --watch    # serves it, and needs Node 22.15 or later
-    stet prove          # proves the claims
-    stet test           # runs the tests, some of them in Chromium
-    stet release        # writes the site to site/dist
+    stet run --watch       # serves it, and needs Node 22.15 or later
+    stet prove             # proves the claims
+    stet test              # runs the tests, some of them in Chromium
+    stet test --scripts    # also reads the charts in high contrast
+    stet release           # writes the site to site/dist
 
 ## The rules that it keeps
 
@@ -62,9 +63,10 @@ The proofs stop at the values that the views are given. These are only tested.
 - Which lines and steps are left out, how many more bills have an instalment, and the comparison's notes and closing sentence.
 - That redrawing a month of *last* year moves no earlier bill.
 - That at a standing charge of 0, the page's figures are those from before it had one.
-- Gestures, undo and links.
+- That an estimated bill says when a stretch is left out of its scale.
+- Gestures, undo and links. Touch and high contrast are tested in Chromium's emulation, and not on a phone or on Windows.
 
-The paper that keeps last year's line out of the sketch's figures has only been checked by eye.
+Three things have only been checked by hand: the paper that keeps last year's line out of the sketch's figures, that a pinch zooms, and Undo from the browser's own menu.
 
 These are checked as the page runs.
 
@@ -100,7 +102,7 @@ A mouse draws as soon as it's pressed. A finger draws nothing until it has shown
 - A touch that sets off mostly up or down scrolls the page, and a pinch zooms. Neither changes the year or leaves a step to undo.
 - A tap sets that month.
 - A touch that sets off mostly sideways draws from where it landed, whichever way it turns afterwards, and is one step to undo. A second finger makes a pinch of it, and takes it back.
-- A pen draws at once, as a mouse does. If the browser takes a pen or a finger over to scroll or zoom, whatever it drew is taken back.
+- A pen draws at once, as a mouse does. If the browser takes a pen or a finger over to scroll or zoom, whatever it drew is taken back. That can happen in a finger's first 15 pixels or so, while the browser makes up its own mind.
 
 ## The limit and the plan
 
@@ -127,6 +129,6 @@ Two settings hold for the whole year. Links hold both, and both can be undone. A
 
 ## The code
 
-It's all in site/src. supplier.stet works out the bills from the readings alone, and is the place to start. terms.stet and payments.stet turn their charges into amounts to pay. state.stet and address.stet hold the page's state, and app.stet and views/ draw it. The other files have no vars or views, and the longer proofs are in site/src/proofs.
+It's all in site/src. supplier.stet works out the bills from the readings alone, and is the place to start. terms.stet and payments.stet turn their charges into amounts to pay. state.stet and address.stet hold the page's state, and app.stet and views/ draw it. The other files have no vars or views, and the longer proofs are in site/src/proofs. A page test can't force colours, so the script in test/ drives Chromium itself.
 
 The page uses Stet's look, icons, data table, undo, shortcuts, toasts and tooltips. It leaves out tabs, since its two switches change a setting and not a panel, and the range slider, which has two thumbs where a date needs one. The limit and the plan are the browser's own selects, since their few options need neither a menu's markup nor a combobox's typing. Stet has no part for charts here, so they're plain HTML.

@@ -180,7 +180,7 @@ test "January's bar has the 240 missed units on top of its estimate of 370" {
   expect (last_year.y - estimate.y).abs() < 0.5
 }
 
-// A test can't read the pixels, so the paper behind the figure has only been checked by eye.
+// A page test can't read the pixels, so the paper behind the figure has only been checked by eye.
 test "where last year's line passes behind a figure, it still shows on both sides" {
   tab = open_tab("/")
   tab.resize(each(360, 1280), 800)
