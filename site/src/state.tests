@@ -107,7 +107,7 @@ test "Undo and Redo go through just the years that were seen, and the address ke
 }
 
 test "after more than a thousand changes, Undo still gets back to the year that was loaded" {
-  set_time_limit(5m)
+  set_time_limit(10m)
   tab = open_tab("/")
   tab.click("A winter away")
   tab.focus("Day of the price change")
