@@ -127,6 +127,15 @@ Two settings hold for the whole year. Links hold both, and both can be undone. A
 - The headline's amount to pay, the chart, the table and all three rows of the comparison include it. The chart draws it as part of the month's own bar. Above 0, the sentence over the table says how much of the year's charges it is.
 - Months differ in length, so the explanation needs a step for it, or its steps wouldn't add up. *Standing charge* follows *Catch-up*, and is this bill's line less the previous bill's. Last June's had 30 days. The step is left out at 0, but stays, at £0.00, between two months of one length.
 
+## Known limits
+
+- If last year was nearly empty, most of a gap's units can be put in its last month. They then count as that month's own use, which the limit and the plan don't reach.
+- The limit and the explanation's headings follow the supplier's spread, and not the sketch.
+- "The estimates needed no correction" is also said of wrong estimates that cancel out.
+- A refused number says only "This isn't valid."
+- A printed page has no bars unless background graphics are on.
+- Escape doesn't end a drag of the price change.
+
 ## The code
 
 It's all in site/src. supplier.stet works out the bills from the readings alone, and is the place to start. terms.stet and payments.stet turn their charges into amounts to pay. state.stet and address.stet hold the page's state, and app.stet and views/ draw it. The other files have no vars or views, and the longer proofs are in site/src/proofs. A page test can't force colours, so the script in test/ drives Chromium itself.
