@@ -3,6 +3,7 @@ import ../helpers { first_household, link_to }
 import ../household { Household }
 import ../links
 import ../stories { Story }
+import ../terms { Terms }
 
 with test_tabs
 
@@ -96,39 +97,25 @@ test "the two sliders move together, and at the gap's edge all three ways agree"
   expect tab.has_text(css(".verdict"), "The whole gap has one price")
 }
 
-test "on a wide screen, the gap's slider stays where it is as the bill beside the charts changes" {
-  tab = open_tab("/")
-  tab.resize(1280, 2400)
-  tab.click(each("The dials roll over", "A winter away"))
-  top = tab.bounding_box(slider).y
-  for day in ["123", "170", "194", "222", "243"] {
-    tab.type(slider, day)
-    expect tab.bounding_box(slider).y == top
-  }
-}
-
-test "the gap's slider also stays where it is beside a bill with a write-off or a plan" {
-  set_time_limit(120s)
-  (months_back, instalments) = each((some(1), 1), (none, 12), (some(1), 12))
-  var home = first_household(months_back, instalments)
+// February's bill then has a rollover to speak of, as well as a write-off or a plan.
+fn long_bill(terms: Terms) -> Household {
+  var home = Household { ..Story.tripled.household(), terms }
   home.account.opening = 98_000
   home.visited[3] = true
-  tab = open_tab(link_to(home))
-  tab.resize(1280, 2400)
-  top = tab.bounding_box(slider).y
-  for day in ["123", "170", "194", "222", "243"] {
-    tab.type(slider, day)
-    expect tab.bounding_box(slider).y == top
-  }
+  home
 }
 
-test "the gap's slider also stays where it is beside a bill with a standing charge" {
-  set_time_limit(120s)
-  var on_terms = first_household(1, 12)
-  on_terms.account.opening = 98_000
-  on_terms.visited[3] = true
-  home = each(Story.rollover.household(), Story.away.household(), on_terms)
-  tab = open_tab(link_to(helpers.at_rate(home, 99)))
+test "on a wide screen, the gap's slider stays where it is as the bill beside the charts changes" {
+  set_time_limit(5m)
+  home = each(
+    Story.rollover.household(),
+    Story.away.household(),
+    long_bill(Terms { months_back: 1 }),
+    long_bill(Terms { instalments: 12 }),
+    long_bill(Terms { months_back: 1, instalments: 12 }),
+  )
+
+  tab = open_tab(link_to(helpers.at_rate(home, each(0, 99))))
   tab.resize(1280, 2400)
   top = tab.bounding_box(slider).y
   for day in ["123", "170", "194", "222", "243"] {

@@ -12,6 +12,19 @@ fn rows(tab: BrowserTab) -> List<Text> {
   words.chunks(2).map(pair => pair.join(" "))
 }
 
+// The bars from row `first` on are drawn end to end. The track and each bar are given as the pounds
+// that they run from and to.
+fn expect_staircase(tab: BrowserTab, track: (F64, F64), bars: [(F64, F64)], first: Size = 0) {
+  (low, high) = track
+  ruler = tab.bounding_box(css("#why li:first-child .track"))
+  drawn = tab.bounding_boxes(css("#why .bar"))[first..]
+  for i, (from, to) in bars {
+    expect (drawn[i].width / ruler.width - (to - from).abs() / (high - low)).abs() < 0.003
+    expect ((drawn[i].x - ruler.x) / ruler.width - (min(from, to) - low) / (high - low)).abs()
+      < 0.003
+  }
+}
+
 // January's 370 units at 24p become 564. February has 62 fewer, its 502 cost 6p more each, and 758
 // are late.
 test "a price rise on 1 February gives the bill three causes, drawn end to end" {
@@ -21,14 +34,9 @@ test "a price rise on 1 February gives the bill three causes, drawn end to end" 
   expect tab.texts(css("#why .amount"))
     == ["£88.80", "+£46.56", "−£14.88", "+£30.12", "+£181.92", "£332.52"]
   expect tab.has_text(css(".cause-price_change small"), "means +£30.12 on this month's units.")
-
-  track = tab.bounding_box(css("#why li:first-child .track"))
-  bars = tab.bounding_boxes(css("#why .bar"))
-  drawn = [(0.0, 88.8), (88.8, 46.56), (120.48, 14.88), (120.48, 30.12), (150.6, 181.92)]
-  for i, (from, length) in drawn {
-    expect (bars[i].width / track.width - length / 332.52).abs() < 0.01
-    expect ((bars[i].x - track.x) / track.width - from / 332.52).abs() < 0.01
-  }
+  expect_staircase(tab, (0.0, 332.52), [
+    (0.0, 88.8), (88.8, 135.36), (135.36, 120.48), (120.48, 150.6), (150.6, 332.52),
+  ])
 }
 
 test "the bill that tripled is put down to a low estimate and a catch-up, with the price in it" {
@@ -194,12 +202,8 @@ test "a write-off and a plan follow the other steps, which keep their amounts" {
   ]
 
   // The staircase climbs to the charges, and comes back down to the amount to pay.
-  track = tab.bounding_box(css("#why li:first-child .track"))
-  bars = tab.bounding_boxes(css("#why .bar"))[4..]
-  for i, (from, length) in [(150.6, 204.54), (301.14, 54.0), (188.24, 112.9), (0.0, 188.24)] {
-    expect (bars[i].width / track.width - length / 355.14).abs() < 0.01
-    expect ((bars[i].x - track.x) / track.width - from / 355.14).abs() < 0.01
-  }
+  bars = [(150.6, 355.14), (355.14, 301.14), (301.14, 188.24), (0.0, 188.24)]
+  expect_staircase(tab, (0.0, 355.14), bars, first: 4)
 }
 
 test "the next bill has neither the write-off nor what was put off, and adds an instalment" {
@@ -266,12 +270,8 @@ test "a shorter month's standing charge is a step of its own, between the catch-
     == ["28 days at 99p, against 31 the month before."]
 
   // The staircase peaks at £385.83, before the three days come off.
-  track = tab.bounding_box(css("#why li:first-child .track"))
-  bars = tab.bounding_boxes(css("#why .bar"))[5..]
-  for i, (from, length) in [(382.86, 2.97), (328.86, 54.0), (215.96, 112.9)] {
-    expect (bars[i].width / track.width - length / 385.83).abs() < 0.003
-    expect ((bars[i].x - track.x) / track.width - from / 385.83).abs() < 0.003
-  }
+  bars = [(385.83, 382.86), (382.86, 328.86), (328.86, 215.96)]
+  expect_staircase(tab, (0.0, 385.83), bars, first: 5)
 }
 
 test "last June had the same standing charge for its 30 days, and August has as many as July" {
