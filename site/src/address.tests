@@ -1,4 +1,5 @@
 import test_tabs { open_tab, wait }
+import ./helpers { link_to }
 import ./stories { Story }
 import ./terms { Terms }
 
@@ -49,7 +50,7 @@ test "keeping the address up to date adds no steps to undo, and loses none to re
 }
 
 test "a link that was cut short says so, and the page still works" {
-  tab = open_tab("/#{links.write(Story.away.household()).first_bytes(100)}")
+  tab = open_tab(link_to(Story.away.household()).first_bytes(100))
   expect tab.is_visible("That link is damaged, so its household couldn't be opened.")
   expect tab.is_visible("February's bill, £355.14")
 }

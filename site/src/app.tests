@@ -1,8 +1,7 @@
 import test_tabs { css, open_tab }
 import ./amounts
-import ./helpers
+import ./helpers { first_household, link_to }
 import ./household { Household }
-import ./links
 import ./views/chart
 
 with test_tabs
@@ -69,12 +68,17 @@ test "every story fits a phone" {
 }
 
 test "the longest headline stays clear of the sketch" {
-  var home = Household { ..helpers.first_household(5, 2), used: [1000; 12], visited: [false; 12] }
+  var home = Household {
+    ..first_household(months_back: 5, instalments: 2),
+    used: [1000; 12],
+    visited: [false; 12],
+  }
+
   home.visited[9] = true
   home.account.last_year = [1; 12]
   home.prices.old_price = 99
   home.prices.new_price = 99
-  tab = open_tab(helpers.link_to(home))
+  tab = open_tab(link_to(home))
   expect tab.has_text(css("#headline"), "is put off to later bills. The year ends with")
   for width in [360, 740, 1100, 1220] {
     tab.resize(width, 800)
@@ -90,7 +94,7 @@ fn pence(shown: Str) -> Int {
 
 test "for any household, the amounts on the page add up" (home: Household) {
   set_time_limit(5m)
-  tab = open_tab("/#{links.write(home)}")
+  tab = open_tab(link_to(home))
   steps = tab.texts(css("#why .amount")).map(shown => pence(shown))
   catch_up_step = if tab.has_text(css("#why"), "estimate was too") { 4 } else { 3 }
   month = headline.startling_month(home)
@@ -139,7 +143,7 @@ test "the reasons that the page gives are so, however much of last year was empt
   for month in 0..each(0, 1, 2, 7, 8, 12) { home.account.last_year[month] = 0 }
   if each(false, true) { home.used = home.account.last_year }
   (used, last_year) = (home.used, home.account.last_year)
-  tab = open_tab("/#{links.write(home)}")
+  tab = open_tab(link_to(home))
 
   // The meter is read in July and August, and next in February.
   expect tab.has_text(css(".ways"), "heaviest last year") == not last_year[2..8].has(0)

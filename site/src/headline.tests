@@ -105,17 +105,17 @@ test "the headline gives the amount to pay, the whole catch-up, and what isn't a
     detail: "The catch-up for earlier months is £204.54, of which £54.00 is written off and £112.90 is put off to later bills.",
   }
 
-  expect of(first_household(3, 1)) == Headline {
+  expect of(first_household(months_back: 3)) == Headline {
     main: "February's bill is £301.14, 2.7 times January's.",
     detail: "The catch-up for earlier months is £204.54, of which £54.00 is written off.",
   }
 
-  expect of(first_household(none, 4)).detail
+  expect of(first_household(instalments: 4)).detail
     == "The catch-up for earlier months is £204.54, of which £153.40 is put off to later bills."
 }
 
 test "terms that leave the bill alone leave its headline alone" {
-  expect of(first_household(5, 1)) == of(Story.tripled.household())
+  expect of(first_household(months_back: 5)) == of(Story.tripled.household())
   expect of(helpers.winter_away_on_terms()) == of(Story.away.household())
 }
 

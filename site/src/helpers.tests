@@ -6,20 +6,20 @@ import ./stories { Story }
 import ./tariff { DailyRate, Tariff }
 import ./terms { Instalments, MonthsBack, Terms }
 
-pub fn first_household(months_back: MonthsBack?, instalments: Instalments) -> Household {
+pub fn first_household(months_back: MonthsBack? = none, instalments: Instalments = 1) -> Household {
   Household { ..Story.tripled.household(), terms: Terms { months_back, instalments } }
 }
 
 // November and February each start a plan.
 pub fn overlapping_plans() -> Household {
-  var home = first_household(none, 6)
+  var home = first_household(instalments: 6)
   home.visited[4] = true
   home
 }
 
 // May gives back less than is left of February's plan.
 pub fn plan_cut_short() -> Household {
-  var home = first_household(none, 6)
+  var home = first_household(instalments: 6)
   home.visited[8] = false
   home.visited[9] = false
   home
@@ -27,7 +27,7 @@ pub fn plan_cut_short() -> Household {
 
 // April gives back more than is left of February's plan.
 pub fn plan_cleared() -> Household {
-  var home = first_household(none, 4)
+  var home = first_household(instalments: 4)
   home.visited[8] = false
   home.used[8] = 0
   home.used[9] = 0

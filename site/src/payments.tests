@@ -8,7 +8,7 @@ fn asked(year: [Payment]) -> List<Pence> { year.map(payment => payment.to_pay())
 fn owing(payment: Payment) -> (Pence, Int) { (payment.still_owed(), payment.instalments_left()) }
 
 test "over four bills, the odd pennies go to February and March" {
-  year = first_household(none, 4).payments()
+  year = first_household(instalments: 4).payments()
   expect year[7].charges == 355_14 and year[7].put_off == 153_40 and owing(year[7]) == (153_40, 3)
   expect asked(year[7..]) == [201_74, 177_14, 138_13, 114_13, 54_00]
   expect year[7..].map(it => it.instalment) == [0, 51_14, 51_13, 51_13, 0]
@@ -16,14 +16,14 @@ test "over four bills, the odd pennies go to February and March" {
 }
 
 test "with three months, September and October are written off before the rest is divided" {
-  year = first_household(3, 4).payments()
+  year = first_household(months_back: 3, instalments: 4).payments()
   expect year[7].written_off == (99 + 126) * 24 and year[7].put_off == 112_90
   expect asked(year[7..11]) == [188_24, 163_64, 124_63, 100_63]
   expect asked(year).sum() == 1103_94 and owing(year[11]) == (0, 0)
 }
 
 test "instalments that are due after June stay owed" {
-  year = first_household(none, 12).payments()
+  year = first_household(instalments: 12).payments()
   expect year[7].to_pay() == 167_65 and year[11].to_pay() == 71_05 and year[11].instalment == 17_05
   expect owing(year[11]) == (119_29, 7) and asked(year).sum() == 1038_65
 }
@@ -61,7 +61,12 @@ test "with fewer pennies than bills, the last bills have no instalment" {
 }
 
 test "the largest catch-up can be put off from June for eleven more bills" {
-  var home = Household { ..first_household(none, 12), used: [1000; 12], visited: [false; 12] }
+  var home = Household {
+    ..first_household(instalments: 12),
+    used: [1000; 12],
+    visited: [false; 12],
+  }
+
   home.visited[11] = true
   home.account.last_year = [0; 12]
   home.prices = Tariff { old_price: 99, new_price: 99, change_day: 0 }
@@ -77,7 +82,7 @@ test "a standing charge adds its days to each bill, and moves nothing else" (hom
   }
 }
 
-// A slow model, from the ticket's words. It keeps each instalment of each plan apart, under the
+// A slow model, from README.md's rules. It keeps each instalment of each plan apart, under the
 // month that it's due in, and rounds each up from what is left to divide.
 data Due { month: Int, amount: Pence }
 
@@ -136,7 +141,8 @@ test "each year's payments match a slow model" (home: Household) { expect_as_mod
 test "years with several catch-ups match the slow model too" {
   var rng = random.new(1), seen = List<Payment>()
   for i in 0..500 {
-    var home = first_household(MonthsBack.of(rng.below(5)), 1 + rng.below(12))
+    var home =
+      first_household(months_back: MonthsBack.of(rng.below(5)), instalments: 1 + rng.below(12))
     home.prices.change_day = rng.below(366)
     home.prices.daily_rate = i % 100
     for month in 0..month_count {

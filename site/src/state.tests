@@ -4,7 +4,7 @@ import ./links
 import ./meter
 import ./tariff { DailyRate, Price }
 import ./terms { Instalments, MonthsBack }
-import ./helpers { open_phone }
+import ./helpers { link_to, open_phone }
 
 with test_tabs
 
@@ -63,7 +63,7 @@ fn take_step(tab: BrowserTab, step: Step, edit seen: Seen) {
       seen.add(chosen.household())
     }
     :paste_link(chosen) => {
-      tab.visit("/#{links.write(chosen.household())}")
+      tab.visit(link_to(chosen.household()))
       seen.add(chosen.household())
     }
     :paste_damaged_link => tab.visit("/#damaged")
@@ -95,7 +95,7 @@ test "Undo and Redo go through just the years that were seen, and the address ke
   steps: Session,
 ) {
   set_time_limit(5m)
-  tab = open_tab("/#{links.write(first.household())}")
+  tab = open_tab(link_to(first.household()))
   var seen = Seen { years: [first.household()] }
   for step in steps {
     take_step(tab, step, edit seen)
@@ -203,7 +203,7 @@ fn make_edit(tab: BrowserTab, step: Edit, edit seen: Seen) {
 test "in every field, whatever was typed, an undo or a redo leaves the numbers that the bills use" {
   set_time_limit(3m)
   (field, first) = (Field.all[each(0..Field.all.size)], Story.away.household())
-  tab = open_tab(helpers.link_to(first))
+  tab = open_tab(link_to(first))
   var seen = Seen { years: [first] }
   for i, typing in Typing.all {
     for (undos, redos) in [(2, 1), (1, 2)] {
@@ -218,7 +218,7 @@ test "the keys go through the years that were seen, from whichever field has the
   edits: Edits,
 ) {
   set_time_limit(5m)
-  tab = open_tab(helpers.link_to(Story.away.household()))
+  tab = open_tab(link_to(Story.away.household()))
   var seen = Seen { years: [Story.away.household()] }
   for step in edits { make_edit(tab, step, edit seen) }
 }

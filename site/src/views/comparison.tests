@@ -1,9 +1,8 @@
 import test_tabs { css, open_tab }
 import ../helpers { first_household, link_to }
 import ../household { Household }
-import ../links
 import ../stories { Story }
-import ../terms { Terms }
+import ../terms { Instalments, MonthsBack }
 
 with test_tabs
 
@@ -60,7 +59,7 @@ test "if the two prices are the same, so are the three bills" {
 
 test "estimates that were right leave nothing to spread, even across a price change" {
   home = Story.tripled.household()
-  tab = open_tab("/#{links.write(Household { ..home, used: home.account.last_year })}")
+  tab = open_tab(link_to(Household { ..home, used: home.account.last_year }))
   expect tab.has_text(css("#comparison .intro"), "1,780 kWh, just as last year's pattern predicted")
   expect not tab.has_text(css("#comparison .intro"), "which is the catch-up")
   expect tab.texts(css(".outcome b")) == ["£99.00", "£99.00", "£99.00"]
@@ -75,7 +74,7 @@ test "by days, months of one length give back the same, even once others have ru
   home.account.method = :days
   home.prices.change_day = calendar.first_day(6)
 
-  tab = open_tab("/#{links.write(home)}")
+  tab = open_tab(link_to(home))
   expect tab.has_text(css("#comparison .intro"), "moved 300 kWh, which is 1,930 kWh less")
   expect tab.texts(css(".way .figure"))[..5] == ["−170", "−300", "−476", "−492", "−492"]
   expect tab.has_text(css(".way:nth-child(1)"), "No month gives back more than its estimate.")
@@ -98,8 +97,8 @@ test "the two sliders move together, and at the gap's edge all three ways agree"
 }
 
 // February's bill then has a rollover to speak of, as well as a write-off or a plan.
-fn long_bill(terms: Terms) -> Household {
-  var home = Household { ..Story.tripled.household(), terms }
+fn long_bill(months_back: MonthsBack? = none, instalments: Instalments = 1) -> Household {
+  var home = first_household(months_back: months_back, instalments: instalments)
   home.account.opening = 98_000
   home.visited[3] = true
   home
@@ -110,9 +109,9 @@ test "on a wide screen, the gap's slider stays where it is as the bill beside th
   home = each(
     Story.rollover.household(),
     Story.away.household(),
-    long_bill(Terms { months_back: 1 }),
-    long_bill(Terms { instalments: 12 }),
-    long_bill(Terms { months_back: 1, instalments: 12 }),
+    long_bill(months_back: 1),
+    long_bill(instalments: 12),
+    long_bill(months_back: 1, instalments: 12),
   )
 
   tab = open_tab(link_to(helpers.at_rate(home, each(0, 99))))
@@ -153,7 +152,7 @@ test "the new price is shaded from its day on, over bars that are to scale" {
 fn link_with_empty_months(first: Month, last: Month) -> Text {
   var home = Story.tripled.household()
   for month in first..=last { home.account.last_year[month] = 0 }
-  "/#{links.write(home)}"
+  link_to(home)
 }
 
 const caption = ".way:nth-child(2) h3 + small"
@@ -217,7 +216,7 @@ test "at one price, the difference is put down to the write-off" {
 
 // By season, 88 fewer units come at 24p and not 9p, and September has 55 fewer to write off at 24p.
 test "the verdict says so when the price change and the write-off cancel out" {
-  var home = first_household(4, 1)
+  var home = first_household(months_back: 4)
   home.prices = Tariff { old_price: 24, new_price: 9, change_day: calendar.first_day(4) }
   tab = open_tab(link_to(home))
   expect tab.texts(css(".outcome b"))[..2] == ["£123.39", "£123.39"]
@@ -227,7 +226,7 @@ test "the verdict says so when the price change and the write-off cancel out" {
 }
 
 test "ways that cost the same under a limit say that their write-offs are equal" {
-  var home = first_household(3, 1)
+  var home = first_household(months_back: 3)
   home.account.last_year[2] = 0
   home.prices.new_price = 24
   expect open_tab(link_to(home)).texts(css(".verdict"))
@@ -236,11 +235,11 @@ test "ways that cost the same under a limit say that their write-offs are equal"
 
 test "the rows only speak of a write-off or a plan that makes a difference" {
   (home, caveats) = each(
-    (first_household(none, 1), ""),
-    (first_household(5, 1), ""),
+    (first_household(), ""),
+    (first_household(months_back: 5), ""),
     (helpers.winter_away_on_terms(), ""),
-    (first_household(4, 1), "after £23.76 written off"),
-    (first_household(none, 4), "before any payment plan"),
+    (first_household(months_back: 4), "after £23.76 written off"),
+    (first_household(instalments: 4), "before any payment plan"),
   )
 
   expect open_tab(link_to(home)).texts(css(".way:nth-child(2) .caveat")).join("") == caveats
@@ -255,7 +254,7 @@ test "a gap that gives money back is compared before the instalment and the set-
 
 // September used 100 units more at 24p, January 30 fewer at 30p, and February the other 70 fewer.
 test "as sketched, no more is written off than the catch-up, though the supplier sees none" {
-  var home = first_household(3, 4)
+  var home = first_household(months_back: 3, instalments: 4)
   home.used = home.account.last_year
   home.used[2] += 100
   home.used[6] -= 30

@@ -48,10 +48,19 @@ test "the table has amounts to pay and what's still owed, and still bills every 
 
 test "the year's charges are asked for, written off or still owed" {
   (home, account) = each(
-    (first_household(none, 1), "£1,157.94 is asked for, nothing is written off, and nothing"),
-    (first_household(none, 4), "£1,157.94 is asked for, nothing is written off, and nothing"),
-    (first_household(3, 4), "£1,103.94 is asked for, £54.00 is written off, and nothing"),
-    (first_household(none, 12), "£1,038.65 is asked for, nothing is written off, and £119.29"),
+    (first_household(), "£1,157.94 is asked for, nothing is written off, and nothing"),
+    (
+      first_household(instalments: 4),
+      "£1,157.94 is asked for, nothing is written off, and nothing",
+    ),
+    (
+      first_household(months_back: 3, instalments: 4),
+      "£1,103.94 is asked for, £54.00 is written off, and nothing",
+    ),
+    (
+      first_household(instalments: 12),
+      "£1,038.65 is asked for, nothing is written off, and £119.29",
+    ),
   )
 
   expect open_tab(link_to(home)).texts(css("#ledger .intro")) == [
@@ -60,7 +69,7 @@ test "the year's charges are asked for, written off or still owed" {
 }
 
 test "Still owed is only a column while something is put off, even if the rows are sorted by it" {
-  tab = open_tab(link_to(first_household(3, 4)))
+  tab = open_tab(link_to(first_household(months_back: 3, instalments: 4)))
   expect tab.count(css("#ledger th")) == 7
   tab.click("Still owed")
   tab.type("Pay a catch-up over", "1 bill")
@@ -72,7 +81,7 @@ test "Still owed is only a column while something is put off, even if the rows a
 }
 
 test "Still owed can be seen without scrolling sideways, on a phone or beside the small print" {
-  tab = open_tab(link_to(first_household(3, 12)))
+  tab = open_tab(link_to(first_household(months_back: 3, instalments: 12)))
   tab.resize(each(360, 1100), 740)
   (sheet, cell) = (tab.bounding_box(css("#ledger")), tab.bounding_box(css("#ledger th:last-child")))
   expect cell.x + cell.width < sheet.x + sheet.width - 8.0

@@ -145,7 +145,7 @@ fn foot(tab: BrowserTab, month: Str) -> List<Text> {
 }
 
 test "a plan puts most of a catch-up off, and the next bills each have an instalment" {
-  tab = open_tab(link_to(first_household(none, 4)))
+  tab = open_tab(link_to(first_household(instalments: 4)))
   expect foot(tab, "Feb") == [
     "Charges £355.14",
     "Put off to later bills −£153.40",
@@ -177,7 +177,7 @@ test "a write-off is a line of money, and the units are still billed" {
 }
 
 test "June's bill counts the instalments that are due after it" {
-  tab = open_tab(link_to(first_household(none, 12)))
+  tab = open_tab(link_to(first_household(instalments: 12)))
   expect foot(tab, "Jun")[1..]
     == ["Instalment £17.05", "To pay £71.05", "£119.29 is still owed, over 7 more bills."]
 }

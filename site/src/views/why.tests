@@ -1,7 +1,6 @@
 import test_tabs { BrowserTab, css, open_tab }
 import ../helpers { at_rate, first_household, link_to }
 import ../household { Household }
-import ../links
 import ../stories { Story }
 
 with test_tabs
@@ -62,7 +61,7 @@ test "a home that uses 600 kWh every month isn't told of extra use" {
   var home = Household { ..Story.tripled.household(), used: [600; 12], visited: [true; 12] }
   home.account.last_year = [300; 12]
   for month in 0..=4 { home.visited[month] = false }
-  tab = open_tab("/#{links.write(home)}")
+  tab = open_tab(link_to(home))
   expect rows(tab) == [
     "November's bill £72.00",
     "November's estimate was too low +£72.00",
@@ -107,7 +106,7 @@ test "an estimated bill speaks of estimated use, whichever way it goes" {
 
 test "an estimate that needed no correction gets no step" {
   home = Story.tripled.household()
-  tab = open_tab("/#{links.write(Household { ..home, used: home.account.last_year })}")
+  tab = open_tab(link_to(Household { ..home, used: home.account.last_year }))
   tab.click("February's bill, £99.00")
   expect rows(tab)[1..4] == ["Less use −£12.00", "Price change £0.00", "Catch-up £0.00"]
 }
@@ -117,7 +116,7 @@ test "an estimate that needed no correction gets no step" {
 test "a price cut in the gap's last estimate shows in both the price change and the catch-up" {
   var home = Story.tripled.household()
   home.prices = Tariff { old_price: 30, new_price: 24, change_day: 194 }
-  tab = open_tab("/#{links.write(home)}")
+  tab = open_tab(link_to(home))
   expect tab.texts(css(".cause-price_change small")) == [
     "Going from 30p to 24p on 11 January means −£9.72 on this month's units. Its effect on the late units is in the catch-up.",
   ]
@@ -175,7 +174,7 @@ test "a refund is explained as a high estimate, less use, and units given back" 
 
 test "a gap whose estimates were right leaves no correction for the next bill to mention" {
   home = Story.tripled.household()
-  tab = open_tab("/#{links.write(Household { ..home, used: home.account.last_year })}")
+  tab = open_tab(link_to(Household { ..home, used: home.account.last_year }))
   tab.click("March's bill, £87.00")
   expect tab.texts(css(".cause-catch_up small")) == ["Neither bill corrects an earlier one."]
 }
@@ -226,7 +225,7 @@ test "the next bill has neither the write-off nor what was put off, and adds an 
 }
 
 test "the plan has a step for as long as either bill has one of its lines, even if it's zero" {
-  tab = open_tab(link_to(first_household(none, 4)))
+  tab = open_tab(link_to(first_household(instalments: 4)))
   tab.click(css("#bills .month-name", text: "Jan"))
   expect rows(tab)[3..] == ["Catch-up £0.00", "January's bill £111.00"]
   tab.click(css("#bills .month-name", text: "May"))
@@ -238,7 +237,7 @@ test "the plan has a step for as long as either bill has one of its lines, even 
 }
 
 test "a limit with no plan has only its own step" {
-  tab = open_tab(link_to(first_household(4, 1)))
+  tab = open_tab(link_to(first_household(months_back: 4)))
   expect rows(tab)[5..] == ["Written off −£23.76", "February's bill £331.38"]
   expect tab.texts(css(money_notes))
     == ["A bill can only go back 4 months, so you'll never pay the catch-up for September."]
