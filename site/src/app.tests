@@ -58,6 +58,20 @@ test "a gap that never ends leaves units unbilled" {
   ]
 }
 
+test "of two catch-ups, the headline is about the one with more units, though it's cheaper" {
+  tab = open_tab("/")
+  tab.click("A price rise in the gap")
+  tab.click("Meter visit at the end of October")
+  tab.click("Meter visit at the end of December")
+  expect tab.texts(css("#headline p")) == [
+    "October's bill is £114.40, 3.1 times September's.",
+    "£23.76 of it is for earlier months, which had only been estimated.",
+  ]
+  expect tab.texts(css(".charge > *"))[2..] == ["Catch-up 108 kWh at 22p", "£23.76"]
+  tab.click("December's bill, £416.40")
+  expect tab.texts(css(".charge > *"))[2..] == ["Catch-up 100 kWh at 40p", "£40.00"]
+}
+
 test "every story fits a phone" {
   tab = open_tab("/")
   tab.resize(360, 740)

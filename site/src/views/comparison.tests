@@ -198,6 +198,26 @@ test "each way has its own write-off, and the verdict gives both reasons" {
   ]
 }
 
+test "by days, the bill has that way's write-off, and the rows leave its plan out" {
+  tab = open_tab("/")
+  tab.click("Time to pay")
+  tab.click("By days")
+  expect tab.texts(css(":is(.subtotal, .adjustment, .total) > *"))
+      .chunks(2)
+      .map(pair => pair.join(" "))
+    == [
+      "Charges £349.92",
+      "Written off −£75.12",
+      "Put off to later bills −£99.45",
+      "To pay £175.35",
+    ]
+  expect tab.texts(css(".outcome > *")).chunks(4).map(row => row.join(" ")) == [
+    "February's bill is £274.80 after £75.12 written off before any payment plan",
+    "February's bill would be £301.14 after £54.00 written off before any payment plan",
+    "February's bill would be £335.40 after £26.40 written off before any payment plan",
+  ]
+}
+
 test "at one price, the difference is put down to the write-off" {
   tab = open_tab("/")
   tab.click("Time to pay")

@@ -137,6 +137,27 @@ test "one empty month leaves its whole stretch out of the scale" {
   expect not tab.has_text(css(".basis"), "left out")
 }
 
+test "an estimate can both leave a reading out and be held to the limit" {
+  tab = open_tab("/")
+  tab.press_in("Use in August this year", "end")
+  tab.click("Last year")
+  tab.press_in("Use in July last year", "home")
+  tab.click("November's bill, £144.00")
+  expect tab.texts(css(".charge > *")) == ["November 600 kWh at 24p", "£144.00"]
+  expect tab.texts(css(".basis")) == [
+    "Nobody read the meter. Last November you used 300 kWh. Any reading that covers a month which used nothing last year is left out. The other readings are well away from last year's, so it's scaled to the limit of 200%.",
+  ]
+}
+
+test "after a nearly empty last year, almost all of a gap's units are its last month's own" {
+  var home = Story.tripled.household()
+  for month in 2..=6 { home.account.last_year[month] = 1 }
+  tab = open_tab(link_to(home))
+  expect tab.texts(css(".charge dt"))[0] == "February 2,670 kWh at 30p"
+  expect tab.texts(css(".total dd")) == ["£810.24"]
+  expect tab.has_text(css("#headline"), "£9.24 of it is for earlier months")
+}
+
 // All that a month's bill says under its lines of units.
 fn foot(tab: BrowserTab, month: Str) -> List<Text> {
   tab.click(css("#bills .month-name", text: month))

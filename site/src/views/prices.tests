@@ -81,6 +81,17 @@ test "once a price is entered, Ctrl+Z and Ctrl+Shift+Z in its field undo and red
   expect tab.value(field) == "50" and tab.is_visible("February's bill, {bill}")
 }
 
+test "after a refused price, the Undo button takes back the last one that was entered" {
+  tab = open_tab("/")
+  tab.type("New price", "50")
+  tab.press("enter")
+  tab.type("Old price", "500")
+  tab.press("enter")
+  tab.click("Undo")
+  expect tab.value("Old price") == "24" and tab.value("New price") == "30"
+  expect tab.is_visible("February's bill, £355.14")
+}
+
 test "the handle and the gap's bracket line up with the months of the bills" {
   tab = open_tab("/")
   september = tab.bounding_box("September's bill, £45.60")

@@ -84,6 +84,21 @@ test "a tap high in February's column raises February alone" {
   expect figures(tab) == first_use and tab.is_disabled("Undo")
 }
 
+test "a tap on last year's sketch sets last year alone" {
+  tab = open_phone()
+  tab.click("Last year")
+  (x, y) = place(tab, 3, 500)
+  tab.finger_down(css(pad), x, y)
+  tab.finger_up()
+  expect figures(tab) == "170 170 190 500 300 350 370 330 290 240 200 180"
+  expect tab.is_visible("October's bill, £120.00") and tab.is_visible("February's bill, £280.50")
+  tab.click("This year")
+  expect figures(tab) == first_use
+  tab.click("Undo")
+  expect tab.is_visible("October's bill, £57.60") and tab.is_visible("February's bill, £355.14")
+  expect tab.is_disabled("Undo")
+}
+
 test "a tap can wobble a little, but a short swipe is no tap" {
   (slip, february) = each((5.0, "900"), (12.0, "530"))
   tab = open_phone()

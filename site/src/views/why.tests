@@ -1,4 +1,4 @@
-import test_tabs { BrowserTab, css, open_tab }
+import test_tabs { BrowserTab, css, open_tab, role }
 import ../helpers { at_rate, first_household, link_to }
 import ../household { Household }
 import ../stories { Story }
@@ -18,9 +18,12 @@ fn expect_staircase(tab: BrowserTab, track: (F64, F64), bars: [(F64, F64)], firs
   ruler = tab.bounding_box(css("#why li:first-child .track"))
   drawn = tab.bounding_boxes(css("#why .bar"))[first..]
   for i, (from, to) in bars {
-    expect (drawn[i].width / ruler.width - (to - from).abs() / (high - low)).abs() < 0.003
-    expect ((drawn[i].x - ruler.x) / ruler.width - (min(from, to) - low) / (high - low)).abs()
-      < 0.003
+    start = (min(from, to) - low) / (high - low)
+    expect ((drawn[i].x - ruler.x) / ruler.width - start).abs() < 0.003
+
+    // A step of nothing is still drawn, a pixel wide.
+    length = max((to - from).abs() / (high - low), 1.0 / ruler.width)
+    expect (drawn[i].width / ruler.width - length).abs() < 0.003
   }
 }
 
@@ -286,4 +289,32 @@ test "last June had the same standing charge for its 30 days, and August has as 
   ]
   tab.click("August's bill, £56.30")
   expect rows(tab)[4..] == ["Standing charge £0.00", "August's bill £56.30"]
+}
+
+test "an estimated bill can have a step for the standing charge, a write-off and a plan" {
+  tab = open_tab("/")
+  tab.click("Time to pay")
+  tab.click("Meter visit at the end of March")
+  tab.type(role(:field, "Standing charge"), "50")
+  tab.press("enter")
+  tab.click("March's bill, £178.54")
+  expect rows(tab) == [
+    "February's bill £202.24",
+    "Estimated use −£25.20",
+    "Price change £0.00",
+    "Catch-up −£204.54",
+    "Standing charge +£1.50",
+    "Written off +£54.00",
+    "Payment plan +£150.54",
+    "March's bill £178.54",
+  ]
+  expect tab.texts(css(".owed")) == ["£75.26 is still owed, over 2 more bills."]
+}
+
+test "a refund's staircase goes down through zero" {
+  tab = open_tab("/")
+  tab.click("A winter away")
+  bars = [(0.0, 99.0), (99.0, 32.7), (32.7, 28.5), (28.5, 28.5), (28.5, -230.94), (-230.94, 0.0)]
+  expect tab.count(css("#why .bar")) == bars.size
+  expect_staircase(tab, (-230.94, 99.0), bars)
 }
