@@ -1,7 +1,10 @@
-import test_tabs { css, open_tab }
+import test_tabs { BrowserTab, css, open_tab }
 import ./amounts
+import ./bills { Bill }
+import ./calendar { Month }
 import ./helpers { first_household, link_to }
 import ./household { Household }
+import ./tariff { Pence }
 import ./views/chart
 
 with test_tabs
@@ -101,53 +104,87 @@ test "the longest headline stays clear of the sketch" {
   }
 }
 
-fn pence(shown: Str) -> Int {
+fn pence(shown: Str) -> Pence {
   digits = shown.replace("−", "-").replace("£", "").replace(",", "").replace(".", "")
   digits.to_int() else panic("that isn't an amount of money")
 }
 
-test "for any household, the amounts on the page add up" (home: Household) {
-  set_time_limit(5m)
-  tab = open_tab(link_to(home))
-  steps = tab.texts(css("#why .amount")).map(shown => pence(shown))
-  catch_up_step = if tab.has_text(css("#why"), "estimate was too") { 4 } else { 3 }
-  month = headline.startling_month(home)
+fn amounts_in(tab: BrowserTab, selector: Str) -> List<Pence> {
+  tab.texts(css(selector)).map(shown => pence(shown))
+}
+
+// The amount to pay, as the open bill's explanation ends with it.
+fn to_pay(tab: BrowserTab) -> Pence {
+  [amount] = amounts_in(tab, "#why li:last-child .amount") else panic("there's one last row")
+  amount
+}
+
+fn expect_bill_adds_up(tab: BrowserTab, home: Household, month: Month) {
   two_bills = home.payments()[max(month - 1, 0)..month + 1]
-  last = catch_up_step
-    + 1
-    + (if home.prices.daily_rate > 0 { 1 } else { 0 })
-    + (if two_bills.any(it => it.written_off != 0) { 1 } else { 0 })
-    + (if two_bills.any(it => it.put_off + it.instalment + it.set_against != 0) { 1 } else { 0 })
-  expect steps.size == last + 1 and steps[..last].sum() == steps[last]
-  expect tab.texts(css(".charge dd, .adjustment dd")).sum(shown => pence(shown)) == steps[last]
+  is_shown = [
+    ("estimate_error", tab.has_text(css("#why"), "estimate was too")),
+    ("extra_use", true),
+    ("price_change", true),
+    ("catch_up", true),
+    ("standing_charge", home.prices.daily_rate > 0),
+    ("written_off", two_bills.any(it => it.written_off != 0)),
+    ("payment_plan", two_bills.any(it => it.put_off + it.instalment + it.set_against != 0)),
+  ]
+
+  for (cause, is_there) in is_shown {
+    expect tab.count(css(".cause-{cause}")) == if is_there { 1 } else { 0 }
+  }
+
+  expect tab.count(css("#why .amount")) == 2 + is_shown.count(it => it.1)
+  expect amounts_in(tab, "#why li:not(:last-child) .amount").sum() == to_pay(tab)
+  expect amounts_in(tab, ".charge dd, .adjustment dd").sum() == to_pay(tab)
+}
+
+// The table's bills and what's still owed account for the charges, but for what's written off.
+fn expect_table_adds_up(tab: BrowserTab, home: Household, month: Month) {
   for row, unbilled in tab.texts(css("#ledger td:nth-child(5)")) {
     if home.visited[row] { expect unbilled == "0" }
   }
 
-  // The table's bills and what's still owed account for the charges, but for what's written off.
-  asked = tab.texts(css("#ledger td:nth-child(6)")).map(shown => pence(shown))
-  owed = tab.texts(css("#ledger td:nth-child(7)")).last().map(shown => pence(shown)) else 0
-  expect asked[month] == steps[last]
+  asked = amounts_in(tab, "#ledger td:nth-child(6)")
+  owed = amounts_in(tab, "#ledger td:nth-child(7)").last() else 0
+  expect asked[month] == to_pay(tab)
   expect asked.sum() + owed + home.payments().sum(it => it.written_off)
     == home.bills().sum(bill => bill.total(home.prices))
+}
 
-  // The page opens on the headline's bill. If that ends a gap, its catch-up has one figure.
-  if tab.texts(css(".stamp")) != ["Catch-up"] { return }
-  catch_up = steps[catch_up_step]
+fn expect_lines_and_headline_give(tab: BrowserTab, catch_up: Pence) {
   lines = tab.texts(css(".charge > *")).chunks(2).filter(line => line[0].starts_with("Catch-up"))
   expect lines.sum(line => pence(line[1])) == catch_up
   expect tab.has_text(css("#headline"), "for earlier months") == (catch_up != 0)
   if catch_up != 0 {
     expect tab.has_text(css("#headline .muted"), amounts.pounds(catch_up.abs()))
   }
+}
 
-  months = home.bills()[month].settlement?.corrections else panic("the bill ends a gap")
-  expect tab.is_visible("Extra use")
-    == (home.bills()[month].own_units() > months[months.size - 1].corrected)
+fn expect_extra_use_goes_by_corrected_units(tab: BrowserTab, bill: Bill) {
+  months = bill.settlement?.corrections else panic("the bill ends a gap")
+  expect tab.is_visible("Extra use") == (bill.own_units() > months[months.size - 1].corrected)
+}
 
-  if month == 11 { return }
+fn expect_next_bill_takes_off(tab: BrowserTab, month: Month, catch_up: Pence) {
   tab.click(css("#bills > :nth-child({month + 2})"))
-  expect tab.texts(css(".cause-catch_up .amount")).map(shown => pence(shown)) == [-catch_up]
+  expect amounts_in(tab, ".cause-catch_up .amount") == [-catch_up]
+  expect tab.count(css(".cause-estimate_error")) == 0
+}
+
+// The page opens on the headline's bill. If that ends a gap, its catch-up has one figure.
+test "for any household, the amounts on the page add up" (home: Household) {
+  set_time_limit(5m)
+  (tab, month) = (open_tab(link_to(home)), headline.startling_month(home))
+  expect_bill_adds_up(tab, home, month)
+  expect_table_adds_up(tab, home, month)
+  if tab.texts(css(".stamp")) != ["Catch-up"] { return }
+
+  catch_up = amounts_in(tab, ".cause-catch_up .amount").sum()
+  expect_lines_and_headline_give(tab, catch_up)
+  expect_extra_use_goes_by_corrected_units(tab, home.bills()[month])
+  if month < 11 { expect_next_bill_takes_off(tab, month, catch_up) }
 }
 
 // These are the edges at which a sentence has no trend, pattern or correction to speak of.

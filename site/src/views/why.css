@@ -18,11 +18,11 @@ small { grid-column: 1 / -1; color: var(--muted-foreground); font-size: 0.78rem;
 .bar { position: absolute; inset-block: 0; min-width: 1px; background: currentColor; }
 
 /* The step for an estimate has a long heading, which gets a line of its own. */
-.cause-catch_up:nth-child(2) > :first-child { grid-column: 1 / -1; }
+.cause-estimate_error > :first-child { grid-column: 1 / -1; }
 
 .cause-extra_use { color: var(--use); }
 .cause-price_change { color: var(--price); }
-.cause-catch_up { color: var(--catch-up); }
+.cause-estimate_error, .cause-catch_up { color: var(--catch-up); }
 .cause-standing_charge { color: var(--muted-foreground); }
 .cause-written_off { color: var(--refund); }
 .cause-payment_plan { color: var(--plan); }

@@ -1,16 +1,27 @@
 // A staircase from the previous bill to the open one, with a step for each cause.
 import ../amounts { kwh, pounds, signed_pounds }
 import ../bills { Bill }
-import ../calendar
+import ../calendar { Month }
 import ../explanation { Explanation }
 import ../gaps
+import ../household { Household }
 import ../payments { Payment }
 import ../state
 import ../tariff { Pence, Tariff }
 import ../terms { Terms }
 import ./chart { Scale }
 
-type Cause = extra_use | price_change | catch_up | standing_charge | written_off | payment_plan
+// The steps come in this order.
+type Cause =
+  | estimate_error
+  | extra_use
+  | price_change
+  | catch_up
+  | standing_charge
+  | written_off
+  | payment_plan
+
+data Step { key cause: Cause, label: Text, note: Text, from: Pence, to: Pence }
 
 pub view Why() {
   live bill = state.bills[state.open_month]
@@ -21,115 +32,67 @@ pub view Why() {
     calendar.name(@why.previous.month)
   }
 
-  live after_estimate = @why.previous_total + @why.estimate_error
-  live after_use = @after_estimate + @why.extra_use
-  live after_price = @after_use + @why.price_change
-  live after_catch_up = @after_price + @why.catch_up
-  live after_standing = @after_catch_up + @why.standing_charge
-  live after_write_off = @after_standing + @why.written_off
-  live scale = chart.scale_for([
-    @why.previous_total, @after_estimate, @after_use, @after_price, @after_catch_up,
-    @after_standing, @after_write_off, @why.total,
-  ])
+  live steps = staircase(@bill, @why, state.home)
+  live scale = chart.scale_for(@steps.flat_map(step => [step.from, step.to]))
 
   <section id="why">
     <h3>{title(@why.total - @why.previous_total, @previous)}</h3>
     <ol>
-      <Total
-        month={calendar.name(@why.previous.month)}
-        amount={@why.previous_total}
-        scale={@scale}
-      />
-      if @why.estimate_error != 0 {
-        <Step
-          label={estimate_label(@why)}
-          cause={:catch_up}
-          from={@why.previous_total}
-          amount={@why.estimate_error}
-          scale={@scale}
-        >
-          {estimate_note(@why)}
-        </Step>
-      }
-      <Step
-        label={use_label(@bill, @why.extra_use)}
-        cause={:extra_use}
-        from={@after_estimate}
-        amount={@why.extra_use}
-        scale={@scale}
-      >
-        {use_note(@bill, @why)}
-      </Step>
-      <Step
-        label="Price change"
-        cause={:price_change}
-        from={@after_use}
-        amount={@why.price_change}
-        scale={@scale}
-      >
-        {price_note(@why, state.home.prices)}
-      </Step>
-      <Step
-        label="Catch-up"
-        cause={:catch_up}
-        from={@after_price}
-        amount={@why.catch_up}
-        scale={@scale}
-      >
-        {catch_up_note(@bill, @why, state.home.prices)}
-      </Step>
-      if state.home.prices.daily_rate > 0 {
-        <Step
-          label="Standing charge"
-          cause={:standing_charge}
-          from={@after_catch_up}
-          amount={@why.standing_charge}
-          scale={@scale}
-        >
-          {standing_note(@bill, @why, state.home.prices)}
-        </Step>
-      }
-      if @why.payment.written_off > 0 or @why.previous_payment.written_off > 0 {
-        <Step
-          label="Written off"
-          cause={:written_off}
-          from={@after_standing}
-          amount={@why.written_off}
-          scale={@scale}
-        >
-          {write_off_note(@bill, @why, state.home.terms)}
-        </Step>
-      }
-      if @why.payment.has_plan_lines() or @why.previous_payment.has_plan_lines() {
-        <Step
-          label="Payment plan"
-          cause={:payment_plan}
-          from={@after_write_off}
-          amount={@why.payment_plan}
-          scale={@scale}
-        >
-          {plan_note(@why)}
-        </Step>
-      }
-      <Total month={calendar.name(@bill.month)} amount={@why.total} scale={@scale}/>
+      <BillRow month={@why.previous.month} to_pay={@why.previous_total} scale={@scale}/>
+      for step in @steps { <StepRow step={step} scale={@scale}/> }
+      <BillRow month={@bill.month} to_pay={@why.total} scale={@scale}/>
     </ol>
   </section>
 }
 
-view Total(month: Str, amount: Pence, scale: Scale) {
+// Each step starts where the one before it ended.
+fn staircase(bill: Bill, why: Explanation, home: Household) -> List<Step> {
+  (prices, terms) = (home.prices, home.terms)
+  var steps = List<Step>(), from = why.previous_total
+  for cause in Cause.all {
+    if not is_shown(cause, why, prices) { continue }
+    (amount, label, note): (Pence, Text, Text) = match cause {
+      :estimate_error => (why.estimate_error, estimate_label(why), estimate_note(why))
+      :extra_use => (why.extra_use, use_label(bill, why.extra_use), use_note(bill, why))
+      :price_change => (why.price_change, "Price change", price_note(why, prices))
+      :catch_up => (why.catch_up, "Catch-up", catch_up_note(bill, why, prices))
+      :standing_charge => (why.standing_charge, "Standing charge", standing_note(bill, why, prices))
+      :written_off => (why.written_off, "Written off", write_off_note(bill, why, terms))
+      :payment_plan => (why.payment_plan, "Payment plan", plan_note(why))
+    }
+
+    steps.push(Step { cause, label, note, from, to: from + amount })
+    from += amount
+  }
+
+  steps
+}
+
+// A step that's left out always comes to zero, so the others still add up.
+fn is_shown(cause: Cause, why: Explanation, prices: Tariff) -> Bool {
+  match cause {
+    :estimate_error => why.estimate_error != 0
+    :extra_use | :price_change | :catch_up => true
+    :standing_charge => prices.daily_rate > 0
+    :written_off => why.payment.written_off > 0 or why.previous_payment.written_off > 0
+    :payment_plan => why.payment.has_plan_lines() or why.previous_payment.has_plan_lines()
+  }
+}
+
+view BillRow(month: Month, to_pay: Pence, scale: Scale) {
   <li>
-    <b>"{month}'s bill"</b>
-    <Bar from={0} to={amount} scale={scale}/>
-    <b class="amount">{pounds(amount)}</b>
+    <b>"{calendar.name(month)}'s bill"</b>
+    <Bar from={0} to={to_pay} scale={scale}/>
+    <b class="amount">{pounds(to_pay)}</b>
   </li>
 }
 
-view Step(label: Str, cause: Cause, from: Pence, amount: Pence, scale: Scale, children: view()) {
-  <li class="cause-{cause.name}">
-    <b>{label}</b>
-    <Bar from={from} to={from + amount} scale={scale}/>
-    <b class="amount">{signed_pounds(amount)}</b>
-    <small>children()</small>
+view StepRow(step: Step, scale: Scale) {
+  <li class="cause-{step.cause.name}">
+    <b>{step.label}</b>
+    <Bar from={step.from} to={step.to} scale={scale}/>
+    <b class="amount">{signed_pounds(step.to - step.from)}</b>
+    <small>{step.note}</small>
   </li>
 }
 

@@ -57,7 +57,8 @@ test "the bill that tripled is put down to a low estimate and a catch-up, with t
     "Going from 24p to 30p on 1 December shows in the catch-up, and not in this step.",
     "758 kWh added for September to January, in a gap that began at 24p. That's £204.54, of which £22.62 comes from the price change.",
   ]
-  expect tab.texts(css(".cause-catch_up .amount")) == ["+£58.20", "+£204.54"]
+  expect tab.texts(css(".cause-estimate_error .amount")) == ["+£58.20"]
+  expect tab.texts(css(".cause-catch_up .amount")) == ["+£204.54"]
 }
 
 test "a home that uses 600 kWh every month isn't told of extra use" {
