@@ -31,7 +31,7 @@ The dials don't say when in a gap the units were used. So each month's price, th
   - A month has the old price before the change and the new one after it. The month of the change is divided by its days, to the nearest unit (tariff.stet).
   - The units that the estimates missed are shared by days or by last year's use, to within a unit in each month. If the estimates were too high, each month gives back its share, or its whole estimate if that's less.
   - If any month of a gap used nothing last year, the bill that ends it has the same charges by season as by days. Its amount to pay can still differ, if it has an instalment from an earlier gap.
-  - A bill's lines of units add up to the units billed. Their cost and the standing charge add up to its charges. Its catch-up lines add up to its corrections (charges.stet).
+  - A bill's lines of units add up to the units billed. Their cost and the standing charge add up to its charges. Its catch-up lines add up to its corrections (unit_lines.stet).
 - **Estimates never use readings from the future.** Whatever is used or read after a month, its bill and its amount to pay stay the same.
   - A month whose visit is missed is charged for last year's same month, scaled as described below, and for its standing charge (with estimates.stet).
   - The scale is that of the real use in the stretches that had no empty month last year. Until a reading covers an empty month, that's all of them.

@@ -150,7 +150,7 @@ fn expect_table_adds_up(tab: BrowserTab, home: Household, month: Month) {
   owed = amounts_in(tab, "#ledger td:nth-child(7)").last() else 0
   expect asked[month] == to_pay(tab)
   expect asked.sum() + owed + home.payments().sum(it => it.written_off)
-    == home.bills().sum(bill => bill.total(home.prices))
+    == home.bills().sum(bill => bill.charges(home.prices))
 }
 
 fn expect_lines_and_headline_give(tab: BrowserTab, catch_up: Pence) {

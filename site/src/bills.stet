@@ -104,9 +104,9 @@ pub fn Bill.units_cost(self, prices: Tariff) -> BilledPence {
 // A bill that ends a gap has only its own month's days, since the estimated bills had theirs.
 pub fn Bill.standing_charge(self, prices: Tariff) -> Pence { prices.standing_charge(@month) }
 
-// The bill's charges, before anything is written off or put off. They're negative if more is given
-// back than the month cost.
-pub fn Bill.total(self, prices: Tariff) -> BilledPence {
+// These come before anything is written off or put off. They're negative if more is given back than
+// the month cost.
+pub fn Bill.charges(self, prices: Tariff) -> BilledPence {
   claim never panics
 
   @units_cost(prices) + @standing_charge(prices)
@@ -118,7 +118,7 @@ pub proof fn days_add_up(sent: [Bill], prices: Tariff, first: Month, last: Month
 
   spec run = sent[first..last + 1]
   claim run.sum(bill => bill.standing_charge(prices)) == prices.for_days(first, last)
-  claim run.sum(bill => bill.total(prices))
+  claim run.sum(bill => bill.charges(prices))
     == run.sum(bill => bill.units_cost(prices)) + prices.for_days(first, last)
 
   decreases last
@@ -126,7 +126,7 @@ pub proof fn days_add_up(sent: [Bill], prices: Tariff, first: Month, last: Month
   if first < last { days_add_up(sent, prices, first, last - 1) }
   sum_of_parts(
     run,
-    bill => bill.total(prices),
+    bill => bill.charges(prices),
     bill => bill.units_cost(prices),
     bill => bill.standing_charge(prices),
   )

@@ -12,9 +12,8 @@ pub type Explanation {
   pub readonly previous: Bill,
   pub readonly previous_payment: Payment,
   pub readonly payment: Payment,
-  // The two bills' amounts to pay.
-  pub readonly previous_total: Pence,
-  pub readonly total: Pence,
+  pub readonly previous_to_pay: Pence,
+  pub readonly to_pay: Pence,
   // The previous month's own units, as corrected if this bill ends a gap.
   pub readonly previous_units: Units,
   // What those cost beyond the ones that it was billed for. This only corrects the comparison,
@@ -43,14 +42,14 @@ pub type Explanation {
       + @standing_charge
       + @written_off
       + @payment_plan
-    == @total - @previous_total
+    == @to_pay - @previous_to_pay
 
 pub fn explain(home: Household, month: Month) -> Explanation {
   claim never panics
   claim terminates
   claim identical(result.payment, home.payments()[month])
-  claim result.total == result.payment.to_pay()
-    and result.previous_total == result.previous_payment.to_pay()
+  claim result.to_pay == result.payment.to_pay()
+    and result.previous_to_pay == result.previous_payment.to_pay()
   claim if month > 0 {
     identical(result.previous, home.bills()[month - 1])
       and identical(result.previous_payment, home.payments()[month - 1])
@@ -63,7 +62,7 @@ pub fn explain(home: Household, month: Month) -> Explanation {
       and not result.previous.is_catch_up()
       and not result.previous_payment.is_adjusted()
       and result.previous.own_units() == home.account.last_year[month_count - 1]
-      and result.previous_total
+      and result.previous_to_pay
         == home.account.last_year[month_count - 1] * home.prices.old_price
           + 30 * home.prices.daily_rate
   }
@@ -100,7 +99,7 @@ pub fn explain(home: Household, month: Month) -> Explanation {
 
   june = last_june(home.account)
   last_years_prices = Tariff { ..prices, change_day: calendar.year_days }
-  paid_in_june = Payment { charges: june.total(last_years_prices) }
+  paid_in_june = Payment { charges: june.charges(last_years_prices) }
   compare(june, last_years_prices, paid_in_june, sent[0], prices, year[0])
 }
 
@@ -131,9 +130,9 @@ fn compare(
   prices: Tariff,
   payment: Payment,
 ) -> Explanation {
-  proved require previous_payment.charges == previous.total(previous_prices)
-  proved require payment.charges == bill.total(prices)
-  claim result.total == payment.to_pay() and result.previous_total == previous_payment.to_pay()
+  proved require previous_payment.charges == previous.charges(previous_prices)
+  proved require payment.charges == bill.charges(prices)
+  claim result.to_pay == payment.to_pay() and result.previous_to_pay == previous_payment.to_pay()
   claim if bill.own_units() == result.previous_units { result.extra_use == 0 }
   claim if prices.only_price(bill.month) is some(price)
       and previous_prices.only_price(previous.month) == price {
@@ -151,8 +150,8 @@ fn compare(
     previous,
     previous_payment,
     payment,
-    previous_total: previous_payment.to_pay(),
-    total: payment.to_pay(),
+    previous_to_pay: previous_payment.to_pay(),
+    to_pay: payment.to_pay(),
     previous_units,
     estimate_error: previous_as_corrected - previous.own_cost(previous_prices),
     extra_use: at_previous_prices - previous_as_corrected,

@@ -37,7 +37,7 @@ test "an ordinary bill changes only with use" {
 
 test "July is compared with last June, at the old price" {
   dearer = Household { ..home, prices: Tariff { ..home.prices, change_day: 0 } }
-  expect explain(dearer, 0).previous_total == 800
+  expect explain(dearer, 0).previous_to_pay == 800
   expect parts(explain(dearer, 0)) == (0, 20 * 10, 100 * 5, 0)
 }
 
@@ -113,7 +113,7 @@ test "a limit and a plan only add their own steps" (any_home: Household, month: 
   (why, plain) =
     (explain(any_home, month), explain(Household { ..any_home, terms: Terms {} }, month))
   expect parts(why) == parts(plain) and (plain.written_off, plain.payment_plan) == (0, 0)
-  expect why.total == any_home.payments()[month].to_pay()
+  expect why.to_pay == any_home.payments()[month].to_pay()
 }
 
 test "a standing charge only adds its own step" (any_home: Household, month: Month) {

@@ -91,15 +91,17 @@ fn relief(payment: Payment) -> Text? {
 fn size_of(home: Household, bill: Bill) -> Text {
   why = explanation.explain(home, bill.month)
   month = calendar.name(bill.month)
-  if why.total < 0 { return "{month}'s bill is a refund of {pounds(-why.total)}." }
-
-  // A multiple is only worth giving if the bill is at least half as much again.
-  if why.previous_total <= 0 or 2 * why.total < 3 * why.previous_total {
-    return "{month}'s bill is {pounds(why.total)}."
+  if why.to_pay < 0 {
+    return "{month}'s bill is a refund of {pounds(-why.to_pay)}."
   }
 
-  tenths = share(why.total, 10, why.previous_total)
-  "{month}'s bill is {pounds(why.total)}, {tenths / 10}.{tenths % 10} times {calendar.name(why.previous.month)}'s."
+  // A multiple is only worth giving if the bill is at least half as much again.
+  if why.previous_to_pay <= 0 or 2 * why.to_pay < 3 * why.previous_to_pay {
+    return "{month}'s bill is {pounds(why.to_pay)}."
+  }
+
+  tenths = share(why.to_pay, 10, why.previous_to_pay)
+  "{month}'s bill is {pounds(why.to_pay)}, {tenths / 10}.{tenths % 10} times {calendar.name(why.previous.month)}'s."
 }
 
 fn still_to_come(unbilled: Int) -> Text? {

@@ -51,7 +51,7 @@ pub fn Household.payments(self) -> List<Payment> {
   claim never panics
   claim terminates
   claim result.size == month_count
-  claim every month in 0..month_count { result[month].charges == @bills()[month].total(@prices) }
+  claim every month in 0..month_count { result[month].charges == @bills()[month].charges(@prices) }
 
   payments.for_year(@bills(), @prices, @terms)
 }

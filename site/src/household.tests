@@ -17,7 +17,7 @@ test "by each real reading, every month has been paid for once, at its own price
   sent = home.bills()
   var paid = 0, owed = 0
   for month, units in final_units(sent) {
-    paid += sent[month].total(home.prices)
+    paid += sent[month].charges(home.prices)
     owed += home.prices.cost(month, units) + calendar.days_in(month) * home.prices.daily_rate
     if home.visited[month] { expect paid == owed }
   }
@@ -32,7 +32,7 @@ test "at one price, missed visits change when the household pays and not how muc
   }
 
   settled.visited[11] = true
-  paid = settled.bills().sum(bill => bill.total(settled.prices))
+  paid = settled.bills().sum(bill => bill.charges(settled.prices))
   expect paid == home.used.sum() * home.prices.old_price + 365 * home.prices.daily_rate
 }
 

@@ -79,7 +79,7 @@ pub spec fn Payment.is_fair(
   terms: Terms,
   owed_before: Pence,
 ) -> Bool {
-  @charges == bill.total(prices)
+  @charges == bill.charges(prices)
     and @to_pay() + @written_off + @still_owed() == @charges + owed_before
     and @written_off == written_off_by(terms.months_back, bill.month, bill.corrections(), prices)
     and @written_off + @put_off <= max(bill.catch_up_cost(prices), 0)
@@ -134,7 +134,7 @@ pub fn for_bill(bill: Bill, prices: Tariff, terms: Terms, due: Schedule) -> Paym
   prove due_later.sum() == due[1..].sum() + left - new_plan[0]
   set_against = min(max(-catch_up, 0), due_later.sum())
   Payment {
-    charges: bill.total(prices),
+    charges: bill.charges(prices),
     written_off,
     put_off: left - new_plan[0],
     instalment: due[0],

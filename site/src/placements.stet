@@ -11,13 +11,13 @@ pub data Placement {
   // The units above the estimate for each month of the gap, including its last.
   missed: List<Int>,
   // The last bill's charges, and the part of them that the limit would let off.
-  total: Pence,
+  charges: Pence,
   written_off: Pence,
   // Whether a payment plan is known to add lines to that bill.
   has_plan: Bool,
 }
 
-pub fn Placement.before_plan(self) -> Pence { @total - @written_off }
+pub fn Placement.before_plan(self) -> Pence { @charges - @written_off }
 
 pub fn by_method(home: Household, gap: Gap, method: Method) -> Placement {
   require home.visited[gap.last]
@@ -26,7 +26,7 @@ pub fn by_method(home: Household, gap: Gap, method: Method) -> Placement {
 
   // It's the bill that the household would get, if it chose this way.
   spec would_be = home.with_method(method).bills()[gap.last]
-  claim result.total == would_be.total(home.prices)
+  claim result.charges == would_be.charges(home.prices)
   claim result.written_off == home.with_method(method).payments()[gap.last].written_off
   claim result.missed == would_be.settled_months().map(it => it.missed_units())
 
@@ -37,7 +37,7 @@ pub fn by_method(home: Household, gap: Gap, method: Method) -> Placement {
   payment = home.with_method(method).payments()[gap.last]
   Placement {
     missed,
-    total: bill.total(home.prices),
+    charges: bill.charges(home.prices),
     written_off: payment.written_off,
     has_plan: payment.has_plan_lines(),
   }
@@ -54,7 +54,7 @@ pub fn as_used(home: Household, gap: Gap) -> Placement {
 
   // With the earlier bills, it pays for each month's real use at that month's prices, and for
   // each month's days.
-  claim home.bills()[gap.first..gap.last].sum(bill => bill.total(home.prices)) + result.total
+  claim home.bills()[gap.first..gap.last].sum(bill => bill.charges(home.prices)) + result.charges
     == home.bills()[gap.first..gap.last + 1]
         .sum(bill => home.prices.cost(bill.month, home.used[bill.month]))
       + home.prices.for_days(gap.first, gap.last)
@@ -83,7 +83,7 @@ pub fn as_used(home: Household, gap: Gap) -> Placement {
   left = max(corrections.sum(it => it.cost(home.prices)) - written_off, 0)
   Placement {
     missed: sent.map(bill => home.used[bill.month] - bill.estimate),
-    total: owed - paid + home.prices.standing_charge(gap.last),
+    charges: owed - paid + home.prices.standing_charge(gap.last),
     written_off,
     has_plan: payments.divide(left, home.terms.instalments)[0] < left,
   }

@@ -2,7 +2,6 @@
 // hold.
 import ./bills
 import ./calendar { Month }
-import ./charges
 import ./estimates
 import ./explanation { explain }
 import ./gaps { Gap }
@@ -14,6 +13,7 @@ import ./spreading { Method }
 import ./supplier { Account, billed_units }
 import ./tariff { DailyRate, Tariff }
 import ./terms { Terms }
+import ./unit_lines
 
 part proofs/promises
 
@@ -102,7 +102,7 @@ pub proof fn estimates_follow_last_year(home: Household, from: Elapsed, month: M
   // A missed visit is billed for that and for its days, and for nothing else.
   claim if not home.visited[month] {
     bill.units() == bill.estimate
-      and bill.total(home.prices)
+      and bill.charges(home.prices)
         == home.prices.cost(month, bill.estimate) + home.prices.for_days(month, month)
   }
 
@@ -157,7 +157,7 @@ pub proof fn each_month_is_paid_for_once(home: Household, from: Elapsed, last: M
   require was_last_read(home, from, last), home.visited[last]
 
   spec months = home.bills()[last].settled_months()
-  claim home.bills()[from..last + 1].sum(bill => bill.total(home.prices))
+  claim home.bills()[from..last + 1].sum(bill => bill.charges(home.prices))
     == months.sum(it => home.prices.cost(it.month, it.corrected)) + home.prices.for_days(from, last)
   claim months.sum(it => it.corrected) == home.used[from..last + 1].sum()
 
@@ -170,7 +170,7 @@ pub proof fn each_month_is_paid_for_once(home: Household, from: Elapsed, last: M
 pub proof fn missed_visits_never_overcharge(home: Household, from: Elapsed, last: Month) {
   require was_last_read(home, from, last), home.visited[last]
 
-  spec paid = home.bills()[from..last + 1].sum(bill => bill.total(home.prices))
+  spec paid = home.bills()[from..last + 1].sum(bill => bill.charges(home.prices))
     - home.prices.for_days(from, last)
   spec used = home.used[from..last + 1].sum()
   claim paid <= used * max(home.prices.old_price, home.prices.new_price)
@@ -209,7 +209,7 @@ pub proof fn an_empty_month_leaves_it_to_the_days(home: Household, gap: Gap, emp
   require is_gap_of(home, gap), gap.first <= empty <= gap.last, home.account.last_year[empty] == 0
 
   spec (days, season) = (home.with_method(:days), home.with_method(:season))
-  claim season.bills()[gap.last].total(home.prices) == days.bills()[gap.last].total(home.prices)
+  claim season.bills()[gap.last].charges(home.prices) == days.bills()[gap.last].charges(home.prices)
 
   same_bill_by_either_way(days, days.bills(), season, season.bills(), gap, empty)
 }
@@ -284,7 +284,7 @@ pub proof fn catch_up_needs_a_missed_visit(home: Household, month: Month) {
 pub proof fn catch_up_has_one_figure(home: Household, month: Month) {
   require ends_a_gap(home, month)
 
-  spec lines = charges.on_bill(home.bills()[month], home.prices)
+  spec lines = unit_lines.on_bill(home.bills()[month], home.prices)
   spec printed = lines.filter(it => it.is_catch_up).sum(it => it.cost())
   claim explain(home, month).catch_up == printed
   claim if month + 1 < calendar.month_count { explain(home, month + 1).catch_up == -printed }
@@ -293,7 +293,7 @@ pub proof fn catch_up_has_one_figure(home: Household, month: Month) {
 // After every bill, the charges so far have all been asked for or written off, or are still owed.
 pub proof fn every_penny_is_accounted_for(home: Household, month: Month) {
   spec so_far = home.payments()[..month + 1]
-  spec charged = home.bills()[..month + 1].sum(bill => bill.total(home.prices))
+  spec charged = home.bills()[..month + 1].sum(bill => bill.charges(home.prices))
   spec asked = so_far.sum(it => it.to_pay())
   claim charged == asked + so_far.sum(it => it.written_off) + so_far[month].still_owed()
 
@@ -317,7 +317,7 @@ pub proof fn no_refund_is_cut(home: Household, month: Month) {
   spec owed_before = if month == 0 { 0 } else { home.payments()[month - 1].still_owed() }
   claim payment.written_off == 0 and payment.put_off == 0
   claim payment.to_pay() + payment.still_owed()
-    == home.bills()[month].total(home.prices) + owed_before
+    == home.bills()[month].charges(home.prices) + owed_before
 }
 
 // Now or later, a household never pays more catch-up than the months within its limit come to.
@@ -338,7 +338,7 @@ pub proof fn nothing_beyond_the_limit_is_paid_for(home: Household, month: Month,
 pub proof fn terms_change_no_bill(home: Household, other: Terms, month: Month) {
   spec changed = Household { ..home, terms: other }
   claim identical(changed.readings(), home.readings()) and identical(changed.bills(), home.bills())
-  claim changed.payments()[month].charges == home.bills()[month].total(home.prices)
+  claim changed.payments()[month].charges == home.bills()[month].charges(home.prices)
 }
 
 // With no limit and one bill, as in an old link, each bill asks for just its charges.
@@ -346,7 +346,7 @@ pub proof fn plain_terms_ask_for_the_charges(home: Household, month: Month) {
   require home.terms.months_back is none, home.terms.instalments == 1
 
   spec payment = home.payments()[month]
-  claim payment.to_pay() == home.bills()[month].total(home.prices)
+  claim payment.to_pay() == home.bills()[month].charges(home.prices)
   claim not payment.is_adjusted() and payment.still_owed() == 0
 
   decreases month
@@ -385,7 +385,7 @@ pub proof fn each_day_is_charged_for_once(home: Household, month: Month) {
   spec standing = so_far.sum(bill => bill.standing_charge(prices))
   claim standing == calendar.day_after(month) * prices.daily_rate
   claim if month == 11 { standing == 365 * prices.daily_rate }
-  claim so_far.sum(bill => bill.total(prices))
+  claim so_far.sum(bill => bill.charges(prices))
     == so_far.sum(bill => bill.units_cost(prices)) + standing
 
   bills.days_add_up(home.bills(), prices, 0, month)
@@ -441,7 +441,7 @@ pub proof fn a_standing_charge_only_adds_its_days(home: Household, month: Month)
 pub proof fn no_rate_means_no_standing_charge(home: Household, month: Month) {
   require home.prices.daily_rate == 0
 
-  spec lines = charges.on_bill(home.bills()[month], home.prices)
+  spec lines = unit_lines.on_bill(home.bills()[month], home.prices)
   claim home.payments()[month].charges == lines.sum(it => it.cost())
   claim explain(home, month).standing_charge == 0
 }
@@ -457,7 +457,7 @@ pub proof fn the_chosen_way_is_the_real_bill(home: Household, gap: Gap) {
   require is_gap_of(home, gap)
 
   spec (chosen, bill) = (by_method(home, gap, home.account.method), home.bills()[gap.last])
-  claim chosen.total == bill.total(home.prices)
+  claim chosen.charges == bill.charges(home.prices)
   claim chosen.before_plan()
     == home.payments()[gap.last].to_pay() - home.payments()[gap.last].plan_total()
   claim chosen.missed == bill.settled_months().map(it => it.missed_units())
@@ -470,7 +470,7 @@ pub proof fn every_way_places_the_same_units(home: Household, gap: Gap, method: 
 
   spec (guess, truth) = (by_method(home, gap, method), as_used(home, gap))
   claim guess.missed.size == truth.missed.size and guess.missed.sum() == truth.missed.sum()
-  claim if home.prices.is_steady(gap.first, gap.last) { guess.total == truth.total }
+  claim if home.prices.is_steady(gap.first, gap.last) { guess.charges == truth.charges }
 
   other = home.with_method(method)
   same_missed_units(home, home.bills(), other, other.bills(), gap, guess.missed, truth.missed)

@@ -44,8 +44,8 @@ test "a price change in the gap costs more if the missed units are put after it"
   // The price doubles on 1 October. Of the 900 missed units, October gets 400/900 by season and
   // 31/92 by days, which is 303.
   prices = Tariff { old_price: 10, new_price: 20, change_day: 92 }
-  expect year([100, none, none, 1900])[3].total(prices) == 800 * 20 + 500 * 10
-  expect year([100, none, none, 1900], method: :days)[3].total(prices) == 703 * 20 + 597 * 10
+  expect year([100, none, none, 1900])[3].charges(prices) == 800 * 20 + 500 * 10
+  expect year([100, none, none, 1900], method: :days)[3].charges(prices) == 703 * 20 + 597 * 10
 }
 
 test "a home that stood empty last year is spread by days" {

@@ -37,6 +37,10 @@ pub spec fn Tariff.for_days(self, first: Month, last: Month) -> Pence {
 // Some units, by the price that they're charged at. They're negative when they're given back.
 pub data Split { at_old: BilledUnits, at_new: BilledUnits }
 
+pub fn Split.cost(self, prices: Tariff) -> Pence {
+  @at_old * prices.old_price + @at_new * prices.new_price
+}
+
 // If the price changes during the month, its units are divided by the days on each side.
 pub fn Tariff.split(self, month: Month, units: Units) -> Split {
   claim result.at_old + result.at_new == units
@@ -76,17 +80,13 @@ pub spec fn Tariff.is_steady(self, first: Month, last: Month) -> Bool {
     or @change_day >= calendar.day_after(last)
 }
 
-pub fn Tariff.price(self, split: Split) -> Pence {
-  split.at_old * @old_price + split.at_new * @new_price
-}
-
 pub fn Tariff.cost(self, month: Month, units: Units) -> BilledPence {
   claim never panics
   claim 0 <= result < meter.full_turn * max_price
   claim units * min(@old_price, @new_price) <= result <= units * max(@old_price, @new_price)
   claim if @only_price(month) is some(price) { result == units * price }
 
-  @price(@split(month, units))
+  @split(month, units).cost(self)
 }
 
 // Rounding in the month of a price change never makes more units cheaper.

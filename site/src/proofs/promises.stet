@@ -396,7 +396,7 @@ proof fn same_cost_at_one_price(
     home.prices.is_steady(gap.first, gap.last)
 
   spec (first, last, prices) = (gap.first, gap.last, home.prices)
-  claim sent[first..last].sum(bill => bill.total(prices)) + others[last].total(prices)
+  claim sent[first..last].sum(bill => bill.charges(prices)) + others[last].charges(prices)
     == sent[first..last + 1].sum(bill => prices.cost(bill.month, home.used[bill.month]))
       + prices.for_days(first, last)
 
@@ -461,7 +461,7 @@ proof fn accounted_for_so_far(
   require are_fair(sent, year, prices, terms)
 
   spec so_far = year[..month + 1]
-  claim sent[..month + 1].sum(bill => bill.total(prices))
+  claim sent[..month + 1].sum(bill => bill.charges(prices))
     == so_far.sum(it => it.to_pay()) + so_far.sum(it => it.written_off) + year[month].still_owed()
 
   decreases month
@@ -505,7 +505,7 @@ proof fn same_cost_of_units(bill: Bill, prices: Tariff, other: Tariff) {
   require identical(other, Tariff { ..prices, daily_rate: 0 })
   claim bill.own_cost(prices) == bill.own_cost(other)
   claim bill.catch_up_cost(prices) == bill.catch_up_cost(other)
-  claim bill.total(prices) == bill.total(other) + bill.standing_charge(prices)
+  claim bill.charges(prices) == bill.charges(other) + bill.standing_charge(prices)
 }
 
 proof fn sum_of_charges(sent: [Bill], year: [Payment], prices: Tariff, terms: Terms, month: Month) {

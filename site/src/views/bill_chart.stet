@@ -10,9 +10,9 @@ import ./chart { Block, Figure, Key, Scale }
 const least_top = 15_000
 
 pub view BillChart() {
-  live totals = state.payments.map(payment => payment.to_pay())
+  live amounts_to_pay = state.payments.map(payment => payment.to_pay())
   live tops = state.bills.map(bill => top_of(bill, state.payments[bill.month], state.home.prices))
-  live scale = chart.scale_for(@totals + @tops + [least_top])
+  live scale = chart.scale_for(@amounts_to_pay + @tops + [least_top])
 
   <section class="step">
     <header>
@@ -48,19 +48,19 @@ fn top_of(bill: Bill, payment: Payment, prices: Tariff) -> Pence {
 // An instalment stands on top of the rest, and is the last to be covered by what's given back.
 view BillColumn(bill: Bill, payment: Payment, scale: Scale) {
   live own = own_bar(bill, state.home.prices)
-  live total = payment.to_pay()
-  live without_instalment = @total - payment.instalment
+  live to_pay = payment.to_pay()
+  live without_instalment = @to_pay - payment.instalment
   live without_catch_up = @own + payment.instalment
 
   <button
     class="plain bill"
-    aria-label="{calendar.name(bill.month)}'s bill, {pounds(@total)}"
+    aria-label="{calendar.name(bill.month)}'s bill, {pounds(@to_pay)}"
     aria-pressed={bill.month == state.open_month}
     on.click={state.open_bill(bill.month)}
   >
     <span class="plot">
       <span class="baseline" style.bottom="{scale.position(0)}%"></span>
-      if payment.charges > @total {
+      if payment.charges > @to_pay {
         <Block scale={scale} from={0} to={payment.charges} ink={:charges}/>
       }
       <Block
@@ -70,10 +70,10 @@ view BillColumn(bill: Bill, payment: Payment, scale: Scale) {
         ink={if bill.is_read() { :read } else { :estimated }}
       />
       <Block scale={scale} from={@own} to={@without_instalment} ink={:catch_up}/>
-      <Block scale={scale} from={max(@without_instalment, 0)} to={@total} ink={:instalment}/>
-      <Block scale={scale} from={max(@total, 0)} to={@without_catch_up} ink={:given_back}/>
-      <Block scale={scale} from={@total} to={0} ink={:refund}/>
-      <Figure scale={scale} above={max(@without_catch_up, @total)}>{whole_pounds(@total)}</Figure>
+      <Block scale={scale} from={max(@without_instalment, 0)} to={@to_pay} ink={:instalment}/>
+      <Block scale={scale} from={max(@to_pay, 0)} to={@without_catch_up} ink={:given_back}/>
+      <Block scale={scale} from={@to_pay} to={0} ink={:refund}/>
+      <Figure scale={scale} above={max(@without_catch_up, @to_pay)}>{whole_pounds(@to_pay)}</Figure>
     </span>
     <span class="month-name">{calendar.short_name(bill.month)}</span>
   </button>

@@ -174,7 +174,7 @@ fn verdict(gap: Gap, prices: Tariff, by_days: Placement, by_season: Placement) -
     "For the same units, the household owes {more_or_less(season_extra)} by season than by days."
   }
 
-  extra_charges = by_season.total - by_days.total
+  extra_charges = by_season.charges - by_days.charges
   extra_written_off = by_season.written_off - by_days.written_off
   written_off = "{more_or_less(extra_written_off)} is written off"
   match (extra_charges != 0, extra_written_off != 0) {

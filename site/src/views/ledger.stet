@@ -16,7 +16,7 @@ data Row {
   used: Int,
   billed: Int,
   unbilled: Int,
-  total: Pence,
+  to_pay: Pence,
   owed: Pence,
 }
 
@@ -29,8 +29,8 @@ fn rows_of(home: Household) -> List<Row> {
     (month, used, billed) = (bill.month, home.used[bill.month], bill.units())
     unbilled += used - billed
     reading = bill.settlement.map(settlement => meter.digits(settlement.reading)) else "missed"
-    (total, owed) = (year[month].to_pay(), year[month].still_owed())
-    rows.push(Row { month, reading, used, billed, unbilled, total, owed })
+    (to_pay, owed) = (year[month].to_pay(), year[month].still_owed())
+    rows.push(Row { month, reading, used, billed, unbilled, to_pay, owed })
   }
 
   rows
@@ -46,7 +46,7 @@ pub view Ledger() {
     data_table.column("used", "kWh used"),
     data_table.column("billed", "kWh billed"),
     data_table.column("unbilled", "Unbilled so far"),
-    data_table.column("total", "Bill"),
+    data_table.column("to_pay", "Bill"),
     data_table.column("owed", "Still owed", hidden: not @is_any_put_off),
   ]
   live table = data_table.table(@rows, row => "{row.month}", @columns, default_sort: "month")
@@ -68,7 +68,7 @@ pub view Ledger() {
           "unbilled" => <span class.behind={row.unbilled > 0} class.ahead={row.unbilled < 0}>
             {signed_number(row.unbilled)}
           </span>
-          "total" => "{pounds(row.total)}"
+          "to_pay" => "{pounds(row.to_pay)}"
           "owed" => "{pounds(row.owed)}"
           else => "{@table.cell_text(row, field)}"
         }

@@ -2,7 +2,6 @@
 import ../amounts { kwh, pounds }
 import ../bills { Bill, Settlement }
 import ../calendar
-import ../charges
 import ../estimates { Trend, max_trend, min_trend }
 import ../household { Household }
 import ../meter { Reading }
@@ -10,13 +9,14 @@ import ../payments { Payment }
 import ../state
 import ../supplier
 import ../tariff { Pence }
+import ../unit_lines
 import ./why { Why }
 
 pub view PaperBill() {
   live bill = state.bills[state.open_month]
   live month = calendar.name(state.open_month)
   live payment = state.payments[state.open_month]
-  live total = @payment.to_pay()
+  live to_pay = @payment.to_pay()
   live daily_rate = state.home.prices.daily_rate
 
   <article id="paper" aria-label="The open bill">
@@ -32,13 +32,13 @@ pub view PaperBill() {
       <p class="basis">{estimate_basis(@bill, state.home)}</p>
     }
     <dl>
-      for i, charge in charges.on_bill(@bill, state.home.prices) key i {
+      for i, line in unit_lines.on_bill(@bill, state.home.prices) key i {
         <div class="charge">
           <dt>
-            if charge.is_catch_up { "Catch-up " } else { "{@month} " }
-            <span class="muted">"{kwh(charge.units)} at {charge.price}p"</span>
+            if line.is_catch_up { "Catch-up " } else { "{@month} " }
+            <span class="muted">"{kwh(line.units)} at {line.price}p"</span>
           </dt>
-          <dd>{pounds(charge.cost())}</dd>
+          <dd>{pounds(line.cost())}</dd>
         </div>
       }
       if @daily_rate > 0 {
@@ -59,9 +59,9 @@ pub view PaperBill() {
       }
       <div class="total">
         <dt>
-          if @total < 0 { "Owed to you" } else { "To pay" }
+          if @to_pay < 0 { "Owed to you" } else { "To pay" }
         </dt>
-        <dd>{pounds(@total.abs())}</dd>
+        <dd>{pounds(@to_pay.abs())}</dd>
       </div>
     </dl>
     if @payment.still_owed() > 0 { <p class="owed">{still_owed(@payment)}</p> }

@@ -5,7 +5,7 @@ import ../terms { Terms }
 
 with test_tabs
 
-test "a catch-up bill shows its readings, and lines that add up to its total" {
+test "a catch-up bill shows its readings, and lines that add up to its amount to pay" {
   tab = open_tab("/")
   expect tab.texts(css(".dials span")).join("") == "41540" + "44250"
   expect tab.texts(css(".basis")) == [

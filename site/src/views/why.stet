@@ -36,11 +36,11 @@ pub view Why() {
   live scale = chart.scale_for(@steps.flat_map(step => [step.from, step.to]))
 
   <section id="why">
-    <h3>{title(@why.total - @why.previous_total, @previous)}</h3>
+    <h3>{title(@why.to_pay - @why.previous_to_pay, @previous)}</h3>
     <ol>
-      <BillRow month={@why.previous.month} to_pay={@why.previous_total} scale={@scale}/>
+      <BillRow month={@why.previous.month} to_pay={@why.previous_to_pay} scale={@scale}/>
       for step in @steps { <StepRow step={step} scale={@scale}/> }
-      <BillRow month={@bill.month} to_pay={@why.total} scale={@scale}/>
+      <BillRow month={@bill.month} to_pay={@why.to_pay} scale={@scale}/>
     </ol>
   </section>
 }
@@ -48,7 +48,7 @@ pub view Why() {
 // Each step starts where the one before it ended.
 fn staircase(bill: Bill, why: Explanation, home: Household) -> List<Step> {
   (prices, terms) = (home.prices, home.terms)
-  var steps = List<Step>(), from = why.previous_total
+  var steps = List<Step>(), from = why.previous_to_pay
   for cause in Cause.all {
     if not is_shown(cause, why, prices) { continue }
     (amount, label, note): (Pence, Text, Text) = match cause {

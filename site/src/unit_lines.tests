@@ -2,14 +2,14 @@ import ./household { Household }
 import ./stories { Story }
 import ./calendar
 
-test "a bill's lines add up to its units, and with the standing charge to its total" (
+test "a bill's lines add up to its units, and with the standing charge to its charges" (
   home: Household,
 ) {
   for bill in home.bills() {
     printed = on_bill(bill, home.prices)
-    expect printed.sum(charge => charge.units) == bill.units()
+    expect printed.sum(line => line.units) == bill.units()
     standing = calendar.days_in(bill.month) * home.prices.daily_rate
-    expect printed.sum(charge => charge.cost()) + standing == bill.total(home.prices)
+    expect printed.sum(line => line.cost()) + standing == bill.charges(home.prices)
   }
 }
 
@@ -17,8 +17,8 @@ test "a bill's lines add up to its units, and with the standing charge to its to
 test "a month that the price changes in has a line for each price" {
   home = Story.tripled.household()
   expect on_bill(home.bills()[7], Tariff { ..home.prices, change_day: 222 }) == [
-    Charge { is_catch_up: false, units: 126, price: 24 },
-    Charge { is_catch_up: false, units: 376, price: 30 },
-    Charge { is_catch_up: true, units: 758, price: 24 },
+    UnitLine { is_catch_up: false, units: 126, price: 24 },
+    UnitLine { is_catch_up: false, units: 376, price: 30 },
+    UnitLine { is_catch_up: true, units: 758, price: 24 },
   ]
 }
