@@ -78,7 +78,7 @@ These are checked as the page runs.
 - The year runs from July to June, so that the winter is in one piece. It opens with a real reading, and each visit is on a month's last day.
 - A month uses up to 1,000 kWh and the meter has five dials, so it can't go all the way round unseen. Prices are whole pence, from 1 to 99. There's no tax.
 - An estimate is the same month of last year, scaled by how this year compared up to the last real reading. The scale stays within 50% to 200%, and the estimate within 1,000 kWh.
-  - An empty month says nothing about the trend. The year so far is taken in *stretches*, each from one real reading to the next. If any month of a stretch used nothing last year, that whole stretch is left out of the scale, for both years, and the estimated bill says so. A month of 1 kWh still counts.
+  - The year so far is taken in *stretches*, each from one real reading to the next. If any month of a stretch used nothing last year, that whole stretch is left out of the scale, for both years, and the estimated bill says so. A month of 1 kWh still counts.
   - If no stretch is left, the scale is 100%.
 - The *missed units* are the meter's difference less the estimates for the whole gap, including the month that ends it. Only they are spread. The last month's share is its own use, and the rest is catch-up.
 - *By season* follows the household's own last year. If any month of a gap used nothing then, counting the month that ends it, the whole gap goes by days. A month of 1 kWh still counts as a season, so a home that was very nearly empty can have almost all its missed units put in one month. In the first household, February's bill is £741.18 with last September to January at 0, but £810.24 with each at 1 kWh.

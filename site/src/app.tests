@@ -187,7 +187,7 @@ test "for any household, the amounts on the page add up" (home: Household) {
   if month < 11 { expect_next_bill_takes_off(tab, month, catch_up) }
 }
 
-// These are the edges at which a sentence has no trend, pattern or correction to speak of.
+// These are the edges at which a sentence has no scale, pattern or correction to speak of.
 test "the reasons that the page gives are so, however much of last year was empty" {
   set_time_limit(120s)
   var home = Story.tripled.household()

@@ -3,14 +3,14 @@ import ./meter { MonthlyUnits, YearUnits, max_monthly_units }
 import ./shares { share }
 
 // The limits stop one odd month, such as a holiday, from deciding the rest of the year.
-pub const min_trend = 50
-pub const max_trend = 200
+pub const min_scale = 50
+pub const max_scale = 200
 
 // This year's use as a percentage of last year's.
-pub type Trend = Int where min_trend <= it <= max_trend
+pub type Scale = Int where min_scale <= it <= max_scale
 
 // Compares the units that have been read off the meter with those of the same months last year.
-pub fn trend(this_year: YearUnits, last_year: YearUnits) -> Trend {
+pub fn scale(this_year: YearUnits, last_year: YearUnits) -> Scale {
   claim never panics
   claim if last_year <= 0 or this_year == last_year { result == 100 }
   claim if last_year > 0 and 2 * this_year <= last_year { result == 50 }
@@ -21,10 +21,10 @@ pub fn trend(this_year: YearUnits, last_year: YearUnits) -> Trend {
   claim if last_year > 0 and result < 200 { 2 * 100 * this_year < (2 * result + 1) * last_year }
 
   if last_year <= 0 { return 100 }
-  share(this_year, 100, last_year).clamp(min_trend, max_trend)
+  share(this_year, 100, last_year).clamp(min_scale, max_scale)
 }
 
-pub fn estimate(last_year: MonthlyUnits, percent: Trend) -> MonthlyUnits {
+pub fn estimate(last_year: MonthlyUnits, percent: Scale) -> MonthlyUnits {
   claim result == min((last_year * percent + 50) / 100, 1000)
   claim if percent == 100 { result == last_year }
   claim result <= 2 * last_year
@@ -32,7 +32,7 @@ pub fn estimate(last_year: MonthlyUnits, percent: Trend) -> MonthlyUnits {
   min(share(last_year, percent, 100), max_monthly_units)
 }
 
-expect trend(660, 600) == 110 and estimate(305, 110) == 336
-expect trend(0, 0) == 100 and trend(500, 0) == 100
-expect trend(250, 10) == 200 and trend(0, 250) == 50
+expect scale(660, 600) == 110 and estimate(305, 110) == 336
+expect scale(0, 0) == 100 and scale(500, 0) == 100
+expect scale(250, 10) == 200 and scale(0, 250) == 50
 expect estimate(900, 200) == 1000

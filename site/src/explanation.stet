@@ -113,7 +113,7 @@ fn last_june(account: Account) -> Bill {
   own_units = account.last_year[month]
   earlier = (account.opening - own_units).floor_mod(meter.full_turn)
   settlement = Settlement { earlier, reading: account.opening, own_units, corrections: [] }
-  Bill { month, trend: 100, estimate: own_units, settlement }
+  Bill { month, scale: 100, estimate: own_units, settlement }
 }
 
 pub fn price_at_last_reading(bill: Bill, prices: Tariff) -> Price {

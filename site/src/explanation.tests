@@ -117,7 +117,7 @@ test "a limit and a plan only add their own steps" (any_home: Household, month: 
 }
 
 test "a standing charge only adds its own step" (any_home: Household, month: Month) {
-  (why, without) = (explain(any_home, month), explain(helpers.at_rate(any_home, 0), month))
+  (why, without) = (explain(any_home, month), explain(helpers.with_daily_rate(any_home, 0), month))
   expect parts(why) == parts(without) and without.standing_charge == 0
   expect (why.written_off, why.payment_plan) == (without.written_off, without.payment_plan)
 }

@@ -11,7 +11,7 @@ test "a refund says how much is given back for earlier months" {
   }
 }
 
-// By May the trend is 139%, so June is estimated at 250 units, and uses 180.
+// By May the scale is 139%, so June is estimated at 250 units, and uses 180.
 test "a catch-up doesn't hide units that are still to be corrected" {
   var home = Story.tripled.household()
   home.visited[11] = false
@@ -137,7 +137,7 @@ test "the terms have no say in which bill is picked" (home: Household) {
 
 // December's bill is £248.00 and £18.60.
 test "the headline's amounts to pay include the standing charge, and its catch-up doesn't" {
-  expect of(helpers.at_rate(Story.price_rise.household(), 60)) == Headline {
+  expect of(helpers.with_daily_rate(Story.price_rise.household(), 60)) == Headline {
     main: "January's bill is £680.02, 2.6 times December's.",
     detail: "£271.42 of it is for earlier months, which had only been estimated.",
   }
@@ -145,7 +145,7 @@ test "the headline's amounts to pay include the standing charge, and its catch-u
 
 test "a standing charge makes a refund smaller, though as much is given back" {
   (rate, refund) = each((0, "£123.36"), (50, "£107.86"))
-  expect of(helpers.at_rate(helpers.back_in_january(), rate)) == Headline {
+  expect of(helpers.with_daily_rate(helpers.back_in_january(), rate)) == Headline {
     main: "January's bill is a refund of {refund}.",
     detail: "It gives back £144.06 for earlier months, which had only been estimated.",
   }

@@ -38,7 +38,7 @@ pub fn winter_away_on_terms() -> Household {
   Household { ..Story.away.household(), terms: Terms { months_back: 1, instalments: 6 } }
 }
 
-pub fn at_rate(home: Household, daily_rate: DailyRate) -> Household {
+pub fn with_daily_rate(home: Household, daily_rate: DailyRate) -> Household {
   Household { ..home, prices: Tariff { ..home.prices, daily_rate } }
 }
 

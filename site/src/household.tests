@@ -126,7 +126,7 @@ test "the scale goes by the stretches that had no empty month last year" (
   }
 
   for month in empty { home.account.last_year[month] = 0 }
-  for bill in home.bills() { expect bill.trend == scale_before(home, bill.month) }
+  for bill in home.bills() { expect bill.scale == scale_before(home, bill.month) }
 }
 
 test "a household that has only filled last year's empty months is estimated as last year" (

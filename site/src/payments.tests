@@ -1,5 +1,5 @@
 import random
-import ./helpers { at_rate, first_household }
+import ./helpers { first_household, with_daily_rate }
 import ./household { Household }
 import ./terms { MonthsBack }
 
@@ -75,7 +75,7 @@ test "the largest catch-up can be put off from June for eleven more bills" {
 }
 
 test "a standing charge adds its days to each bill, and moves nothing else" (home: Household) {
-  without = at_rate(home, 0).payments()
+  without = with_daily_rate(home, 0).payments()
   for month, payment in home.payments() {
     charges = without[month].charges + month_lengths[month] * home.prices.daily_rate
     expect payment == Payment { ..without[month], charges }

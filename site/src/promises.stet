@@ -91,13 +91,13 @@ pub proof fn estimates_follow_last_year(home: Household, from: Elapsed, month: M
 
   spec bill = home.bills()[month]
   spec (used, last_year) = (home.used, home.account.last_year)
-  claim bill.trend
-    == estimates.trend(comparable_units(home, used, from), comparable_units(home, last_year, from))
+  claim bill.scale
+    == estimates.scale(comparable_units(home, used, from), comparable_units(home, last_year, from))
   claim if not last_year[..from].has(0) {
-    bill.trend == estimates.trend(used[..from].sum(), last_year[..from].sum())
+    bill.scale == estimates.scale(used[..from].sum(), last_year[..from].sum())
   }
 
-  claim bill.estimate == estimates.estimate(last_year[month], bill.trend)
+  claim bill.estimate == estimates.estimate(last_year[month], bill.scale)
 
   // A missed visit is billed for that and for its days, and for nothing else.
   claim if not home.visited[month] {
@@ -106,7 +106,7 @@ pub proof fn estimates_follow_last_year(home: Household, from: Elapsed, month: M
         == home.prices.cost(month, bill.estimate) + home.prices.for_days(month, month)
   }
 
-  trend_follows_use(home, home.bills(), from, month)
+  scale_follows_use(home, home.bills(), from, month)
 }
 
 // Living in a home that stood empty last year is no reason to be estimated any higher. Whatever is
@@ -391,13 +391,13 @@ pub proof fn each_day_is_charged_for_once(home: Household, month: Month) {
   bills.days_add_up(home.bills(), prices, 0, month)
 }
 
-spec fn with_rate(home: Household, daily_rate: DailyRate) -> Household {
+spec fn with_daily_rate(home: Household, daily_rate: DailyRate) -> Household {
   Household { ..home, prices: Tariff { ..home.prices, daily_rate } }
 }
 
 // The standing charge changes no units, estimates or catch-up.
 pub proof fn a_standing_charge_changes_no_units(home: Household, month: Month) {
-  spec (without, bill) = (with_rate(home, 0), home.bills()[month])
+  spec (without, bill) = (with_daily_rate(home, 0), home.bills()[month])
   claim identical(home.bills(), without.bills())
   claim bill.own_cost(home.prices) == bill.own_cost(without.prices)
   claim bill.catch_up_cost(home.prices) == bill.catch_up_cost(without.prices)
@@ -415,14 +415,14 @@ spec fn have_the_same_relief(one: Payment, other: Payment) -> Bool {
 
 // Nor does it change a write-off or an instalment.
 pub proof fn a_standing_charge_changes_no_plan(home: Household, month: Month) {
-  claim have_the_same_relief(home.payments()[month], with_rate(home, 0).payments()[month])
+  claim have_the_same_relief(home.payments()[month], with_daily_rate(home, 0).payments()[month])
 
-  same_relief_so_far(home, with_rate(home, 0), month)
+  same_relief_so_far(home, with_daily_rate(home, 0), month)
 }
 
 // So no bill asks a penny more or less for it than the month's own days come to.
 pub proof fn a_standing_charge_only_adds_its_days(home: Household, month: Month) {
-  spec (payment, without) = (home.payments()[month], with_rate(home, 0).payments()[month])
+  spec (payment, without) = (home.payments()[month], with_daily_rate(home, 0).payments()[month])
   spec standing = calendar.days_in(month) * home.prices.daily_rate
   claim payment.charges == without.charges + standing
   claim payment.to_pay() == without.to_pay() + standing
@@ -430,7 +430,7 @@ pub proof fn a_standing_charge_only_adds_its_days(home: Household, month: Month)
   charges_are_units_and_days(home, month)
 
   // At 0, the charges are just the units.
-  charges_are_units_and_days(with_rate(home, 0), month)
+  charges_are_units_and_days(with_daily_rate(home, 0), month)
 
   // Those cost the same at any rate.
   a_standing_charge_changes_no_units(home, month)

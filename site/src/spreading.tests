@@ -39,14 +39,14 @@ fn exact_spread(metered: Int, months: [(MonthlyUnits, Weight)]) -> List<F64> {
   for _ in 0..80 {
     rate = (low + high) / 2.0
     var total = 0.0
-    for units in at_rate(months, rate) { total += units }
+    for units in units_at(months, rate) { total += units }
     if total <= F64(metered) { low = rate } else { high = rate }
   }
 
-  at_rate(months, low)
+  units_at(months, low)
 }
 
-fn at_rate(months: [(MonthlyUnits, Weight)], rate: F64) -> List<F64> {
+fn units_at(months: [(MonthlyUnits, Weight)], rate: F64) -> List<F64> {
   months.map(((estimate, weight)) => max(F64(estimate) + rate * F64(weight), 0.0))
 }
 

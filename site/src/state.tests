@@ -56,7 +56,7 @@ fn take_step(tab: BrowserTab, step: Step, edit seen: Seen) {
     :set_rate(daily_rate) => {
       tab.type(role(:field, "Standing charge"), "{daily_rate}")
       tab.press("tab")
-      seen.add(helpers.at_rate(seen.showing(), daily_rate))
+      seen.add(helpers.with_daily_rate(seen.showing(), daily_rate))
     }
     :pick(chosen) => {
       tab.click(chosen.title)

@@ -3,7 +3,7 @@
 import json { Json }
 import ./bills { Bill, Correction, Settlement }
 import ./calendar { Month, month_count }
-import ./estimates { Trend }
+import ./estimates { Scale }
 import ./meter { MonthlyUnits, Reading }
 import ./spreading { Method }
 
@@ -53,31 +53,31 @@ pub fn Account.next_bill(self, sent: [Bill], reading: Reading?) -> Bill {
 
   month = sent.size
   start = gap_start(sent)
-  trend = @trend(sent)
-  estimate = estimates.estimate(@last_year[month], trend)
-  today = reading else return Bill { month, trend, estimate, settlement: none }
+  scale = @scale(sent)
+  estimate = estimates.estimate(@last_year[month], scale)
+  today = reading else return Bill { month, scale, estimate, settlement: none }
 
   proof sum_same(sent[start..], bill => bill.units(), bill => bill.estimate)
   settlement = @settle(start, sent[start..], estimate, @last_reading(sent), today)
-  Bill { month, trend, estimate, settlement }
+  Bill { month, scale, estimate, settlement }
 }
 
 // How this year compares with last year, in the months that say anything about it.
-pub fn Account.trend(self, sent: [Bill]) -> Trend {
+pub fn Account.scale(self, sent: [Bill]) -> Scale {
   require sent.size < month_count
   proved require @could_have_sent(sent)
   claim never panics
   claim terminates
 
-  estimates.trend(
-    sent.sum(bill => if @sets_trend(sent, bill.month) { bill.units() } else { 0 }),
-    sent.sum(bill => if @sets_trend(sent, bill.month) { @last_year[bill.month] } else { 0 }),
+  estimates.scale(
+    sent.sum(bill => if @sets_scale(sent, bill.month) { bill.units() } else { 0 }),
+    sent.sum(bill => if @sets_scale(sent, bill.month) { @last_year[bill.month] } else { 0 }),
   )
 }
 
 // A month counts once a real reading covers it, unless any month between the same two readings used
 // nothing last year. The dials can't tell that month's units from the others'.
-pub fn Account.sets_trend(self, sent: [Bill], month: Month) -> Bool {
+pub fn Account.sets_scale(self, sent: [Bill], month: Month) -> Bool {
   require month < sent.size <= month_count
   claim never panics
   claim terminates
@@ -101,8 +101,8 @@ pub spec fn Account.could_have_sent(self, sent: [Bill]) -> Bool {
 pub spec fn Account.follows_last_year(self, sent: [Bill], bill: Bill) -> Bool {
   sent.size < month_count
     and @could_have_sent(sent)
-    and bill.trend == @trend(sent)
-    and bill.estimate == estimates.estimate(@last_year[bill.month], bill.trend)
+    and bill.scale == @scale(sent)
+    and bill.estimate == estimates.estimate(@last_year[bill.month], bill.scale)
 }
 
 // A bill with a real reading brings the units since the last one up to the meter's difference.

@@ -28,7 +28,7 @@ test "the next real reading brings all that the estimates missed" {
   sent = year([100, none, none, 1900])
   expect units(sent[..4]) == [100, 200, 300, 1300]
   expect sent[3].own_units() == 800 and sent[3].catch_up_units() == 500
-  expect sent[4].trend == 190
+  expect sent[4].scale == 190
 }
 
 test "it makes no difference if the dials roll over in the gap" {
@@ -81,12 +81,12 @@ test "a month of 1 kWh still counts as a season" {
   expect first_quarter([300, 1, 100], 802) == [600, 2, 200]
 }
 
-test "a month of 1 kWh still counts toward the trend, where an empty one doesn't" {
-  (july, trend) = each((1, 150), (0, 100))
+test "a month of 1 kWh still counts toward the scale, where an empty one doesn't" {
+  (july, scale) = each((1, 150), (0, 100))
   var account = Account { opening: 0, last_year, method: :season }
   account.last_year[0] = july
   var readings: [Reading?; 12] = [none; 12]
   readings[0] = 101
   readings[1] = 301
-  expect account.bill_year(readings)[2].trend == trend
+  expect account.bill_year(readings)[2].scale == scale
 }

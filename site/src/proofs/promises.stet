@@ -44,7 +44,7 @@ proof fn billed_between(home: Household, sent: [Bill], from: Elapsed, to: Elapse
 }
 
 // The supplier picks the right months from its bills alone.
-proof fn comparable_months_set_the_trend(
+proof fn comparable_months_set_the_scale(
   home: Household,
   sent: [Bill],
   from: Elapsed,
@@ -52,7 +52,7 @@ proof fn comparable_months_set_the_trend(
 ) {
   require are_bills_of(home, sent), was_last_read(home, from, month)
   claim every m in 0..month {
-    home.account.sets_trend(sent[..month], m) == (m < from and is_comparable(home, m))
+    home.account.sets_scale(sent[..month], m) == (m < from and is_comparable(home, m))
   }
 }
 
@@ -96,13 +96,13 @@ proof fn comparable_up_to(home: Household, sent: [Bill], elapsed: Elapsed) {
 proof fn compared_so_far(home: Household, sent: [Bill], from: Elapsed, to: Elapsed) {
   require from <= sent.size <= 12, to <= sent.size
   require every m in 0..sent.size {
-    sent[m].month == m and home.account.sets_trend(sent, m) == (m < from and is_comparable(home, m))
+    sent[m].month == m and home.account.sets_scale(sent, m) == (m < from and is_comparable(home, m))
   }
 
   spec account = home.account
-  claim sent[..to].sum(bill => if account.sets_trend(sent, bill.month) { bill.units() } else { 0 })
+  claim sent[..to].sum(bill => if account.sets_scale(sent, bill.month) { bill.units() } else { 0 })
     == comparable_bills(home, sent[..min(from, to)])
-  claim sent[..to].sum(bill => if account.sets_trend(sent, bill.month) {
+  claim sent[..to].sum(bill => if account.sets_scale(sent, bill.month) {
     account.last_year[bill.month]
   } else {
     0
@@ -113,14 +113,14 @@ proof fn compared_so_far(home: Household, sent: [Bill], from: Elapsed, to: Elaps
   if to > 0 { compared_so_far(home, sent, from, to - 1) }
 }
 
-proof fn trend_follows_use(home: Household, sent: [Bill], from: Elapsed, month: Month) {
+proof fn scale_follows_use(home: Household, sent: [Bill], from: Elapsed, month: Month) {
   require are_bills_of(home, sent), was_last_read(home, from, month)
-  claim sent[month].trend == estimates.trend(
+  claim sent[month].scale == estimates.scale(
     comparable_units(home, home.used, from),
     comparable_units(home, home.account.last_year, from),
   )
 
-  comparable_months_set_the_trend(home, sent, from, month)
+  comparable_months_set_the_scale(home, sent, from, month)
   compared_so_far(home, sent[..month], from, month)
   comparable_up_to(home, sent, from)
 }
@@ -179,10 +179,10 @@ proof fn unchanged_estimate_is_right(home: Household, sent: [Bill], month: Month
   claim sent[month].units() == home.used[month]
 
   start = supplier.gap_start(sent[..month])
-  trend_follows_use(home, sent, start, month)
+  scale_follows_use(home, sent, start, month)
 
   // The readings so far match last year's, so nothing is scaled.
-  prove sent[month].trend == 100
+  prove sent[month].scale == 100
 }
 
 proof fn gap_is_corrected(home: Household, sent: [Bill], from: Elapsed, last: Month) {
@@ -290,12 +290,12 @@ spec fn are_two_ways(home: Household, sent: [Bill], other: Household, others: [B
 proof fn same_estimates(home: Household, sent: [Bill], other: Household, others: [Bill], gap: Gap) {
   require are_two_ways(home, sent, other, others), is_gap_of(home, gap)
   claim every month in gap.first..=gap.last {
-    sent[month].trend == others[month].trend and sent[month].estimate == others[month].estimate
+    sent[month].scale == others[month].scale and sent[month].estimate == others[month].estimate
   }
 
-  prove every month in gap.first..=gap.last { sent[month].trend == others[month].trend } by {
-    trend_follows_use(home, sent, gap.first, month)
-    trend_follows_use(other, others, gap.first, month)
+  prove every month in gap.first..=gap.last { sent[month].scale == others[month].scale } by {
+    scale_follows_use(home, sent, gap.first, month)
+    scale_follows_use(other, others, gap.first, month)
   }
 }
 
@@ -489,7 +489,7 @@ proof fn rate_has_no_say(
 }
 
 proof fn same_relief_so_far(home: Household, without: Household, month: Month) {
-  require identical(without, with_rate(home, 0))
+  require identical(without, with_daily_rate(home, 0))
   claim have_the_same_relief(home.payments()[month], without.payments()[month])
   decreases month
 

@@ -4,7 +4,7 @@ import ../calendar
 import ../payments { Payment }
 import ../state
 import ../tariff { Pence, Tariff }
-import ./chart { Block, Figure, Key, Scale }
+import ./chart { Block, Figure, Key, Axis }
 
 // The chart always reaches this many pence, so that small bills look small.
 const least_top = 15_000
@@ -12,7 +12,7 @@ const least_top = 15_000
 pub view BillChart() {
   live amounts_to_pay = state.payments.map(payment => payment.to_pay())
   live tops = state.bills.map(bill => top_of(bill, state.payments[bill.month], state.home.prices))
-  live scale = chart.scale_for(@amounts_to_pay + @tops + [least_top])
+  live axis = chart.axis_for(@amounts_to_pay + @tops + [least_top])
 
   <section class="step">
     <header>
@@ -29,7 +29,7 @@ pub view BillChart() {
     </header>
     <div id="bills" class="months">
       for bill in state.bills key bill.month {
-        <BillColumn bill={bill} payment={state.payments[bill.month]} scale={@scale}/>
+        <BillColumn bill={bill} payment={state.payments[bill.month]} axis={@axis}/>
       }
     </div>
   </section>
@@ -46,7 +46,7 @@ fn top_of(bill: Bill, payment: Payment, prices: Tariff) -> Pence {
 }
 
 // An instalment stands on top of the rest, and is the last to be covered by what's given back.
-view BillColumn(bill: Bill, payment: Payment, scale: Scale) {
+view BillColumn(bill: Bill, payment: Payment, axis: Axis) {
   live own = own_bar(bill, state.home.prices)
   live to_pay = payment.to_pay()
   live without_instalment = @to_pay - payment.instalment
@@ -59,21 +59,21 @@ view BillColumn(bill: Bill, payment: Payment, scale: Scale) {
     on.click={state.open_bill(bill.month)}
   >
     <span class="plot">
-      <span class="baseline" style.bottom="{scale.position(0)}%"></span>
+      <span class="baseline" style.bottom="{axis.position(0)}%"></span>
       if payment.charges > @to_pay {
-        <Block scale={scale} from={0} to={payment.charges} ink={:charges}/>
+        <Block axis={axis} from={0} to={payment.charges} ink={:charges}/>
       }
       <Block
-        scale={scale}
+        axis={axis}
         from={0}
         to={min(@own, @without_instalment)}
         ink={if bill.is_read() { :read } else { :estimated }}
       />
-      <Block scale={scale} from={@own} to={@without_instalment} ink={:catch_up}/>
-      <Block scale={scale} from={max(@without_instalment, 0)} to={@to_pay} ink={:instalment}/>
-      <Block scale={scale} from={max(@to_pay, 0)} to={@without_catch_up} ink={:given_back}/>
-      <Block scale={scale} from={@to_pay} to={0} ink={:refund}/>
-      <Figure scale={scale} above={max(@without_catch_up, @to_pay)}>{whole_pounds(@to_pay)}</Figure>
+      <Block axis={axis} from={@own} to={@without_instalment} ink={:catch_up}/>
+      <Block axis={axis} from={max(@without_instalment, 0)} to={@to_pay} ink={:instalment}/>
+      <Block axis={axis} from={max(@to_pay, 0)} to={@without_catch_up} ink={:given_back}/>
+      <Block axis={axis} from={@to_pay} to={0} ink={:refund}/>
+      <Figure axis={axis} above={max(@without_catch_up, @to_pay)}>{whole_pounds(@to_pay)}</Figure>
     </span>
     <span class="month-name">{calendar.short_name(bill.month)}</span>
   </button>

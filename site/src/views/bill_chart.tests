@@ -1,5 +1,5 @@
 import test_tabs { BrowserTab, css, open_tab }
-import ../helpers { at_rate, link_to }
+import ../helpers { link_to, with_daily_rate }
 import ../stories { Story }
 
 with test_tabs
@@ -50,7 +50,7 @@ test "a refund that covers an instalment is drawn as giving it back" {
 }
 
 test "a standing charge is part of the month's own bar, and not of its catch-up" {
-  tab = open_tab(link_to(at_rate(Story.tripled.household(), 50)))
+  tab = open_tab(link_to(with_daily_rate(Story.tripled.household(), 50)))
   expect tab.texts(css("#bills .figure")).join(" ")
     == "£56 £56 £61 £73 £87 £121 £127 £369 £142 £102 £79 £69"
   expect_column(tab, 6, [("estimated", 0.0, 126.5)], july_bill: 56.3)
@@ -59,6 +59,6 @@ test "a standing charge is part of the month's own bar, and not of its catch-up"
 
 // January's own 69 units cost £20.70.
 test "a refund is drawn as covering the standing charge too" {
-  tab = open_tab(link_to(at_rate(helpers.back_in_january(), 50)))
+  tab = open_tab(link_to(with_daily_rate(helpers.back_in_january(), 50)))
   expect_column(tab, 6, [("given_back", 0.0, 36.2), ("refund", -107.86, 0.0)], july_bill: 56.3)
 }

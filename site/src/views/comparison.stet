@@ -7,7 +7,7 @@ import ../placements { Placement }
 import ../spreading { Method }
 import ../state
 import ../tariff { Pence, Tariff }
-import ./chart { Block, Figure, Scale }
+import ./chart { Block, Figure, Axis }
 import ./prices { ChangeSlider }
 
 pub view Comparison() {
@@ -34,7 +34,7 @@ view CloseUp(gap: Gap) {
   live by_days = placements.by_method(state.home, gap, :days)
   live by_season = placements.by_method(state.home, gap, :season)
   live truth = placements.as_used(state.home, gap)
-  live scale = chart.scale_for(@by_days.missed + @by_season.missed + @truth.missed)
+  live axis = chart.axis_for(@by_days.missed + @by_season.missed + @truth.missed)
   live metered = state.home.used[gap.first..gap.last + 1].sum()
   live method = state.home.account.method
   live all_ways = [@by_days, @by_season, @truth]
@@ -54,7 +54,7 @@ view CloseUp(gap: Gap) {
       gap={gap}
       placement={@by_days}
       caveats={@caveats}
-      scale={@scale}
+      axis={@axis}
     >
       "Every day takes an equal share."
       if @truth.missed.sum() < 0 { " No month gives back more than its estimate." }
@@ -65,7 +65,7 @@ view CloseUp(gap: Gap) {
       gap={gap}
       placement={@by_season}
       caveats={@caveats}
-      scale={@scale}
+      axis={@axis}
     >
       {season_caption(gap, state.home.account.empty_months(gap.first, gap.last))}
     </Way>
@@ -75,7 +75,7 @@ view CloseUp(gap: Gap) {
       gap={gap}
       placement={@truth}
       caveats={@caveats}
-      scale={@scale}
+      axis={@axis}
     >
       "What really happened, which the supplier never finds out."
     </Way>
@@ -103,10 +103,10 @@ view Way(
   gap: Gap,
   placement: Placement,
   caveats: Caveats,
-  scale: Scale,
+  axis: Axis,
   children: view(),
 ) {
-  live days = Scale { low: gap.first_day(), high: gap.day_after() }
+  live days = Axis { low: gap.first_day(), high: gap.day_after() }
   live change_at = @days.position(state.home.prices.change_day.clamp(@days.low, @days.high))
 
   <div class="way">
@@ -115,10 +115,10 @@ view Way(
       <span class="new-price" style.left="{@change_at}%"></span>
       for i, units in placement.missed key i {
         <span class="plot" style.flex-grow="{calendar.days_in(gap.first + i)}">
-          <span class="baseline" style.bottom="{scale.position(0)}%"></span>
-          <Block scale={scale} from={0} to={units} ink={:catch_up}/>
-          <Block scale={scale} from={units} to={0} ink={:refund}/>
-          <Figure scale={scale} above={max(units, 0)}>{signed_number(units)}</Figure>
+          <span class="baseline" style.bottom="{axis.position(0)}%"></span>
+          <Block axis={axis} from={0} to={units} ink={:catch_up}/>
+          <Block axis={axis} from={units} to={0} ink={:refund}/>
+          <Figure axis={axis} above={max(units, 0)}>{signed_number(units)}</Figure>
         </span>
       }
     </div>

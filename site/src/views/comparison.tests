@@ -114,7 +114,7 @@ test "on a wide screen, the gap's slider stays where it is as the bill beside th
     long_bill(months_back: 1, instalments: 12),
   )
 
-  tab = open_tab(link_to(helpers.at_rate(home, each(0, 99))))
+  tab = open_tab(link_to(helpers.with_daily_rate(home, each(0, 99))))
   tab.resize(1280, 2400)
   top = tab.bounding_box(slider).y
   for day in ["123", "170", "194", "222", "243"] {
@@ -291,7 +291,7 @@ test "as sketched, no more is written off than the catch-up, though the supplier
 }
 
 test "all three ways have the last month's standing charge, and no other" {
-  tab = open_tab(link_to(helpers.at_rate(Story.price_rise.household(), 60)))
+  tab = open_tab(link_to(helpers.with_daily_rate(Story.price_rise.household(), 60)))
   expect tab.texts(css(".outcome b")) == ["£629.80", "£680.02", "£691.00"]
   expect tab.texts(css(".verdict"))
     == ["For the same units, the household owes £50.22 more by season than by days."]

@@ -1,5 +1,5 @@
 import test_tabs { css, open_tab }
-import ../helpers { at_rate, first_household, link_to }
+import ../helpers { first_household, link_to, with_daily_rate }
 import ../stories { Story }
 
 with test_tabs
@@ -88,7 +88,7 @@ test "Still owed can be seen without scrolling sideways, on a phone or beside th
 }
 
 test "the table includes the standing charge, and says how much of the year's charges it is" {
-  tab = open_tab(link_to(at_rate(Story.tripled.household(), 50)))
+  tab = open_tab(link_to(with_daily_rate(Story.tripled.household(), 50)))
   expect tab.texts(css("#ledger td"))[6..12] == ["Aug", "41540", "170", "170", "0", "£56.30"]
   expect tab.texts(css("#ledger .intro")) == [
     "Over the year the household used 4,150 kWh, and was billed £1,340.44 for 4,150 kWh, of which £182.50 is standing charge. Of those charges, £1,340.44 is asked for, nothing is written off, and nothing is still owed.",
@@ -96,7 +96,7 @@ test "the table includes the standing charge, and says how much of the year's ch
 }
 
 test "all 365 days are charged for, though the meter isn't read after August" {
-  expect open_tab(link_to(at_rate(Story.unread.household(), 50))).has_text(
+  expect open_tab(link_to(with_daily_rate(Story.unread.household(), 50))).has_text(
     css("#ledger .intro"),
     "was billed £1,027.30 for 3,030 kWh, of which £182.50 is standing charge.",
   )

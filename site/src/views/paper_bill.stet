@@ -2,7 +2,7 @@
 import ../amounts { kwh, pounds }
 import ../bills { Bill, Settlement }
 import ../calendar
-import ../estimates { Trend, max_trend, min_trend }
+import ../estimates { Scale, max_scale, min_scale }
 import ../household { Household }
 import ../meter { Reading }
 import ../payments { Payment }
@@ -122,7 +122,7 @@ fn reading_basis(bill: Bill, settlement: Settlement) -> Text {
 
 fn estimate_basis(bill: Bill, home: Household) -> Text {
   last_year = home.account.last_year[bill.month]
-  is_capped = last_year * bill.trend > 100 * meter.max_monthly_units
+  is_capped = last_year * bill.scale > 100 * meter.max_monthly_units
   cap = if is_capped { " No estimate goes above {kwh(meter.max_monthly_units)}." } else { "" }
   "Nobody read the meter. Last {calendar.name(bill.month)} you used {kwh(last_year)}. {scaling(bill, home)}{cap}"
 }
@@ -130,25 +130,25 @@ fn estimate_basis(bill: Bill, home: Household) -> Text {
 fn scaling(bill: Bill, home: Household) -> Text {
   sent = home.bills()[..bill.month]
   months_read = supplier.gap_start(sent)
-  compared = sent.count(earlier => home.account.sets_trend(sent, earlier.month))
+  compared = sent.count(earlier => home.account.sets_scale(sent, earlier.month))
   if compared == months_read {
-    return trend_note(bill.trend, "reading so far", "readings so far")
+    return scale_note(bill.scale, "reading so far", "readings so far")
   }
 
   if compared == 0 {
     return "Every reading so far covers a month that used nothing last year, and is left out, so there's no trend to scale it by."
   }
 
-  others = trend_note(bill.trend, "other reading", "other readings")
+  others = scale_note(bill.scale, "other reading", "other readings")
   "Any reading that covers a month which used nothing last year is left out. {others}"
 }
 
-fn trend_note(trend: Trend, reading: Str, readings: Str) -> Text {
-  if trend == 100 {
+fn scale_note(scale: Scale, reading: Str, readings: Str) -> Text {
+  if scale == 100 {
     "No {reading} suggests a change, so that's the estimate."
-  } else if trend == min_trend or trend == max_trend {
-    "The {readings} are well away from last year's, so it's scaled to the limit of {trend}%."
+  } else if scale == min_scale or scale == max_scale {
+    "The {readings} are well away from last year's, so it's scaled to the limit of {scale}%."
   } else {
-    "The {readings} come to {trend}% of last year's, so it's scaled to match."
+    "The {readings} come to {scale}% of last year's, so it's scaled to match."
   }
 }

@@ -1,5 +1,5 @@
 import test_tabs { BrowserTab, css, open_tab }
-import ../helpers { at_rate, first_household, link_to, moved_in_last_february }
+import ../helpers { first_household, link_to, moved_in_last_february, with_daily_rate }
 import ../stories { Story }
 import ../terms { Terms }
 
@@ -247,7 +247,7 @@ fn lines(tab: BrowserTab, month: Str) -> List<Text> {
 }
 
 test "a bill has a standing charge for its own days, whether it's read or estimated" {
-  tab = open_tab(link_to(at_rate(Story.tripled.household(), 50)))
+  tab = open_tab(link_to(with_daily_rate(Story.tripled.household(), 50)))
   expect lines(tab, "Aug")
     == ["August 170 kWh at 24p £40.80", "Standing charge 31 days at 50p £15.50", "To pay £56.30"]
   expect lines(tab, "Jan")
@@ -257,13 +257,13 @@ test "a bill has a standing charge for its own days, whether it's read or estima
 }
 
 test "an empty house pays just the standing charge" {
-  tab = open_tab(link_to(at_rate(Story.tripled.household(), 50)))
+  tab = open_tab(link_to(with_daily_rate(Story.tripled.household(), 50)))
   tab.press_in("Use in August this year", "home")
   expect lines(tab, "Aug") == ["Standing charge 31 days at 50p £15.50", "To pay £15.50"]
 }
 
 test "a bill that ends a gap of six months has one standing charge, after its catch-up" {
-  tab = open_tab(link_to(at_rate(Story.price_rise.household(), 60)))
+  tab = open_tab(link_to(with_daily_rate(Story.price_rise.household(), 60)))
   expect lines(tab, "Jan") == [
     "January 975 kWh at 40p £390.00",
     "Catch-up 281 kWh at 22p £61.82",
@@ -279,7 +279,7 @@ test "a standing charge is among the charges, and is neither written off nor put
   relief: List<Text> = ["Written off −£30.36", "Put off to later bills −£180.79"]
   expect lines(open_tab(link_to(home)), "Jan")[3..]
     == ["Charges £661.42", relief[0], relief[1], "To pay £450.27"]
-  expect lines(open_tab(link_to(at_rate(home, 60))), "Jan")[3..] == [
+  expect lines(open_tab(link_to(with_daily_rate(home, 60))), "Jan")[3..] == [
     "Standing charge 31 days at 60p £18.60",
     "Charges £680.02",
     relief[0],
@@ -289,6 +289,6 @@ test "a standing charge is among the charges, and is neither written off nor put
 }
 
 test "a standing charge comes off a refund" {
-  tab = open_tab(link_to(at_rate(helpers.back_in_january(), 50)))
+  tab = open_tab(link_to(with_daily_rate(helpers.back_in_january(), 50)))
   expect lines(tab, "Jan")[3..] == ["Standing charge 31 days at 50p £15.50", "Owed to you £107.86"]
 }

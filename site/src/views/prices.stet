@@ -3,10 +3,10 @@ import ../calendar { Day, year_days }
 import ../gaps
 import ../spreading { Method }
 import ../state
-import ./chart { Scale }
+import ./chart { Axis }
 import ./number_field { NumberField }
 
-const whole_year = Scale { high: year_days }
+const whole_year = Axis { high: year_days }
 
 pub view Prices() {
   <section class="step">
@@ -80,10 +80,10 @@ view MethodChoice() {
 pub view ChangeSlider(label: Str, from: Day, to: Day) {
   live prices = state.home.prices
   live shown_day = @prices.change_day.clamp(from, to)
-  live position = Scale { low: from, high: to }.position(@shown_day)
+  live position = Axis { low: from, high: to }.position(@shown_day)
   live date = calendar.date(@prices.change_day)
 
-  // Past the middle, the label sits left of the thumb, over the old price's stretch.
+  // Past the middle, the label sits left of the thumb, over the old price's days.
   live is_late = @position > 50.0
 
   <div class="strip">

@@ -24,7 +24,7 @@ test "with the price change outside the gap, both ways give the same bill" {
 }
 
 // The first label is the year's, and the second is the gap's, which runs from day 62 to day 243.
-test "a slider's label names the price of the stretch that it sits over" {
+test "a slider's label names the price of the days that it sits over" {
   (day, labels) = each(
     ("0", ["30p from 1 July", "30p from 1 July"]),
     ("152", ["30p from 30 November", "30p from 30 November"]),

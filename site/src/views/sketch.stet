@@ -6,7 +6,7 @@ import ../household { Household }
 import ../meter { max_monthly_units }
 import ../state
 import ../strokes { Point }
-import ./chart { Block, Figure, Key, Scale }
+import ./chart { Block, Figure, Key, Axis }
 
 table Year  | label: Str {
   this_year | "This year"
@@ -20,7 +20,7 @@ data Stroke { pointer: Int, last: Point }
 // takes it over and cancels it.
 data Touch { landing: PointerEvent, is_tap: Bool = true }
 
-const scale = Scale { high: max_monthly_units }
+const axis = Axis { high: max_monthly_units }
 
 pub view Sketch() {
   var year = Year.this_year
@@ -143,16 +143,16 @@ view UseColumn(bill: Bill, year: Year) {
   >
     <span class="this-year">
       <Block
-        scale={scale}
+        axis={axis}
         from={0}
         to={min(@used, @billed)}
         ink={if bill.is_read() { :read } else { :estimated }}
       />
-      <Block scale={scale} from={@billed} to={@used} ink={:catch_up}/>
-      <Block scale={scale} from={@used} to={@billed} ink={:given_back}/>
+      <Block axis={axis} from={@billed} to={@used} ink={:catch_up}/>
+      <Block axis={axis} from={@used} to={@billed} ink={:given_back}/>
     </span>
-    <span class="last-year" style.height="{scale.length(@last_year)}%"></span>
-    <Figure scale={scale} above={@units}>"{@units}"</Figure>
+    <span class="last-year" style.height="{axis.length(@last_year)}%"></span>
+    <Figure axis={axis} above={@units}>"{@units}"</Figure>
   </div>
 }
 

@@ -1,4 +1,4 @@
-import ../estimates { max_trend, min_trend }
+import ../estimates { max_scale, min_scale }
 
 pub view SmallPrint() {
   <section class="sheet">
@@ -6,7 +6,7 @@ pub view SmallPrint() {
     <h3>"An estimate only looks back"</h3>
     <p>
       "It's the same month of last year, scaled by how this year's real readings have compared so far, "
-      "within {min_trend}% to {max_trend}%. Redraw a later month, and no earlier bill moves."
+      "within {min_scale}% to {max_scale}%. Redraw a later month, and no earlier bill moves."
     </p>
     <h3>"An empty month says nothing about the trend"</h3>
     <p>

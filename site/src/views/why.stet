@@ -9,7 +9,7 @@ import ../payments { Payment }
 import ../state
 import ../tariff { Pence, Tariff }
 import ../terms { Terms }
-import ./chart { Scale }
+import ./chart { Axis }
 
 // The steps come in this order.
 type Cause =
@@ -33,14 +33,14 @@ pub view Why() {
   }
 
   live steps = staircase(@bill, @why, state.home)
-  live scale = chart.scale_for(@steps.flat_map(step => [step.from, step.to]))
+  live axis = chart.axis_for(@steps.flat_map(step => [step.from, step.to]))
 
   <section id="why">
     <h3>{title(@why.to_pay - @why.previous_to_pay, @previous)}</h3>
     <ol>
-      <BillRow month={@why.previous.month} to_pay={@why.previous_to_pay} scale={@scale}/>
-      for step in @steps { <StepRow step={step} scale={@scale}/> }
-      <BillRow month={@bill.month} to_pay={@why.to_pay} scale={@scale}/>
+      <BillRow month={@why.previous.month} to_pay={@why.previous_to_pay} axis={@axis}/>
+      for step in @steps { <StepRow step={step} axis={@axis}/> }
+      <BillRow month={@bill.month} to_pay={@why.to_pay} axis={@axis}/>
     </ol>
   </section>
 }
@@ -79,29 +79,29 @@ fn is_shown(cause: Cause, why: Explanation, prices: Tariff) -> Bool {
   }
 }
 
-view BillRow(month: Month, to_pay: Pence, scale: Scale) {
+view BillRow(month: Month, to_pay: Pence, axis: Axis) {
   <li>
     <b>"{calendar.name(month)}'s bill"</b>
-    <Bar from={0} to={to_pay} scale={scale}/>
+    <Bar from={0} to={to_pay} axis={axis}/>
     <b class="amount">{pounds(to_pay)}</b>
   </li>
 }
 
-view StepRow(step: Step, scale: Scale) {
+view StepRow(step: Step, axis: Axis) {
   <li class="cause-{step.cause.name}">
     <b>{step.label}</b>
-    <Bar from={step.from} to={step.to} scale={scale}/>
+    <Bar from={step.from} to={step.to} axis={axis}/>
     <b class="amount">{signed_pounds(step.to - step.from)}</b>
     <small>{step.note}</small>
   </li>
 }
 
-view Bar(from: Pence, to: Pence, scale: Scale) {
+view Bar(from: Pence, to: Pence, axis: Axis) {
   <span class="track">
     <span
       class="bar"
-      style.left="{scale.position(min(from, to))}%"
-      style.width="{scale.length((to - from).abs())}%"
+      style.left="{axis.position(min(from, to))}%"
+      style.width="{axis.length((to - from).abs())}%"
     ></span>
   </span>
 }

@@ -1,5 +1,5 @@
 import test_tabs { BrowserTab, css, open_tab, role }
-import ../helpers { at_rate, first_household, link_to }
+import ../helpers { first_household, link_to, with_daily_rate }
 import ../household { Household }
 import ../stories { Story }
 
@@ -257,7 +257,7 @@ test "the plan's note gives each of a bill's lines" {
 }
 
 test "a shorter month's standing charge is a step of its own, between the catch-up and the terms" {
-  tab = open_tab(link_to(at_rate(Story.time_to_pay.household(), 99)))
+  tab = open_tab(link_to(with_daily_rate(Story.time_to_pay.household(), 99)))
   expect rows(tab) == [
     "January's bill £141.69",
     "January's estimate was too low +£58.20",
@@ -278,7 +278,7 @@ test "a shorter month's standing charge is a step of its own, between the catch-
 }
 
 test "last June had the same standing charge for its 30 days, and August has as many as July" {
-  tab = open_tab(link_to(at_rate(Story.tripled.household(), 50)))
+  tab = open_tab(link_to(with_daily_rate(Story.tripled.household(), 50)))
   tab.click("July's bill, £56.30")
   expect rows(tab) == [
     "June's bill £58.20",
