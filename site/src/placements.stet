@@ -10,11 +10,13 @@ import ./terms
 pub data Placement {
   // The units above the estimate for each month of the gap, including its last.
   missed: List<Int>,
-  // The last bill's charges, and the part of them that the limit would let off.
+  // The last bill's charges, and the parts of them that would be written off and put off.
   charges: Pence,
   written_off: Pence,
-  // Whether a payment plan is known to add lines to that bill.
-  has_plan: Bool,
+  put_off: Pence,
+  // What that bill's lines for earlier plans come to. It's none for the real use, which is only
+  // worked out for this one gap.
+  for_earlier_plans: Pence?,
 }
 
 pub fn Placement.before_plan(self) -> Pence { @charges - @written_off }
@@ -39,7 +41,8 @@ pub fn by_method(home: Household, gap: Gap, method: Method) -> Placement {
     missed,
     charges: bill.charges(home.prices),
     written_off: payment.written_off,
-    has_plan: payment.has_plan_lines(),
+    put_off: payment.put_off,
+    for_earlier_plans: payment.instalment + payment.set_against,
   }
 }
 
@@ -85,6 +88,7 @@ pub fn as_used(home: Household, gap: Gap) -> Placement {
     missed: sent.map(bill => home.used[bill.month] - bill.estimate),
     charges: owed - paid + home.prices.standing_charge(gap.last),
     written_off,
-    has_plan: payments.divide(left, home.terms.instalments)[0] < left,
+    put_off: left - payments.divide(left, home.terms.instalments)[0],
+    for_earlier_plans: none,
   }
 }

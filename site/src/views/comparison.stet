@@ -40,7 +40,7 @@ view CloseUp(gap: Gap) {
   live all_ways = [@by_days, @by_season, @truth]
   live caveats = Caveats {
     write_off: @all_ways.any(way => way.written_off > 0),
-    plan: @all_ways.any(way => way.has_plan),
+    plan: @all_ways.any(way => way.put_off > 0 or (way.for_earlier_plans else 0) > 0),
   }
 
   <p class="intro">
