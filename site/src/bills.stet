@@ -46,9 +46,7 @@ pub fn Settlement.has_rolled_over(self) -> Bool { @reading < @earlier }
 
 pub fn Bill.is_read(self) -> Bool { @settlement is not none }
 
-pub fn Bill.is_catch_up(self) -> Bool {
-  @settlement is some(settlement) and not settlement.corrections.is_empty()
-}
+pub fn Bill.is_catch_up(self) -> Bool { not @corrections().is_empty() }
 
 // The units that are put down to the bill's own month.
 pub fn Bill.own_units(self) -> Units { @settlement?.own_units else @estimate }
@@ -60,10 +58,7 @@ pub fn Bill.corrections(self) -> [Correction] {
 }
 
 // On a bill that ends a gap, the correction for the month before it.
-pub fn Bill.last_correction(self) -> Correction? {
-  settlement = try @settlement
-  settlement.corrections.last()
-}
+pub fn Bill.last_correction(self) -> Correction? { @corrections().last() }
 
 // Each month since the last real reading, ending with the bill's own. An estimate settles none.
 pub spec fn Bill.settled_months(self) -> [Correction] {
@@ -79,8 +74,7 @@ pub fn Bill.catch_up_units(self) -> Int {
   claim never panics
   claim result.abs() <= month_count * meter.full_turn
 
-  settlement = @settlement else return 0
-  settlement.corrections.sum(correction => correction.missed_units())
+  @corrections().sum(correction => correction.missed_units())
 }
 
 pub fn Bill.units(self) -> BilledUnits { @own_units() + @catch_up_units() }
@@ -91,8 +85,7 @@ pub fn Bill.catch_up_cost(self, prices: Tariff) -> Pence {
   claim never panics
   claim result.abs() <= month_count * meter.full_turn * tariff.max_price
 
-  settlement = @settlement else return 0
-  settlement.corrections.sum(correction => correction.cost(prices))
+  @corrections().sum(correction => correction.cost(prices))
 }
 
 pub fn Bill.units_cost(self, prices: Tariff) -> BilledPence {

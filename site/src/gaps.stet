@@ -14,8 +14,7 @@ pub fn find(sent: [Bill]) -> List<Gap> {
 }
 
 pub fn ended_by(bill: Bill) -> Gap? {
-  settlement = try bill.settlement
-  correction = try settlement.corrections.first()
+  correction = try bill.corrections().first()
   Gap { first: correction.month, last: bill.month }
 }
 

@@ -33,9 +33,8 @@ pub fn by_method(home: Household, gap: Gap, method: Method) -> Placement {
   claim result.missed == would_be.settled_months().map(it => it.missed_units())
 
   bill = home.with_method(method).bills()[gap.last]
-  settlement = bill.settlement else panic("a gap ends with a real reading")
-  var missed = settlement.corrections.map(correction => correction.missed_units())
-  missed.push(settlement.own_units - bill.estimate)
+  var missed = bill.corrections().map(correction => correction.missed_units())
+  missed.push(bill.own_units() - bill.estimate)
   payment = home.with_method(method).payments()[gap.last]
   Placement {
     missed,

@@ -57,11 +57,10 @@ fn catch_up_split(bill: Bill, prices: Tariff) -> Split {
   claim result.cost(prices) == bill.catch_up_cost(prices)
 
   var late = Split { at_old: 0, at_new: 0 }
-  settlement = bill.settlement else return late
-  for i, correction in settlement.corrections {
+  for i, correction in bill.corrections() {
     invariant max(late.at_old.abs(), late.at_new.abs()) <= i * meter.full_turn
-    invariant late.at_old + late.at_new == settlement.corrections[..i].sum(it => it.missed_units())
-    invariant late.cost(prices) == settlement.corrections[..i].sum(it => it.cost(prices))
+    invariant late.at_old + late.at_new == bill.corrections()[..i].sum(it => it.missed_units())
+    invariant late.cost(prices) == bill.corrections()[..i].sum(it => it.cost(prices))
 
     corrected = prices.split(correction.month, correction.corrected)
     estimated = prices.split(correction.month, correction.estimated)
