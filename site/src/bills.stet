@@ -1,6 +1,6 @@
 // What's printed on one month's bill.
 import ./calendar { Month, month_count }
-import ./estimates { Scale }
+import ./estimates { Basis }
 import ./meter { BilledUnits, MonthlyUnits, Reading, Units }
 import ./sums { sum_of_parts }
 import ./tariff { BilledPence, Pence, Tariff }
@@ -18,7 +18,7 @@ pub data Settlement {
 } where corrections.size < month_count
 
 // Every month has an estimate, but it's only charged if there's no settlement.
-pub data Bill { month: Month, scale: Scale, estimate: MonthlyUnits, settlement: Settlement? }
+pub data Bill { month: Month, basis: Basis, estimate: MonthlyUnits, settlement: Settlement? }
   where settlement?.leads_up_to(month) else true
 
 // The corrections are for the months just before this one, in order.

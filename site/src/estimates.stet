@@ -9,6 +9,13 @@ pub const max_scale = 200
 // This year's use as a percentage of last year's.
 pub type Scale = Int where min_scale <= it <= max_scale
 
+// A stretch runs from one real reading to the next. This says which of those so far have no say in
+// the scale.
+pub type LeftOut = no_stretch | some_stretches | every_stretch
+
+// What the readings so far give an estimate to go by.
+pub data Basis { scale: Scale = 100, left_out: LeftOut = :no_stretch }
+
 // Compares the units that have been read off the meter with those of the same months last year.
 pub fn scale(this_year: YearUnits, last_year: YearUnits) -> Scale {
   claim never panics
@@ -29,10 +36,16 @@ pub fn estimate(last_year: MonthlyUnits, percent: Scale) -> MonthlyUnits {
   claim if percent == 100 { result == last_year }
   claim result <= 2 * last_year
 
-  min(share(last_year, percent, 100), max_monthly_units)
+  if is_capped(last_year, percent) { max_monthly_units } else { share(last_year, percent, 100) }
+}
+
+// Whether scaling would take the month above the most that one can use.
+pub fn is_capped(last_year: MonthlyUnits, percent: Scale) -> Bool {
+  last_year * percent > 100 * max_monthly_units
 }
 
 expect scale(660, 600) == 110 and estimate(305, 110) == 336
 expect scale(0, 0) == 100 and scale(500, 0) == 100
 expect scale(250, 10) == 200 and scale(0, 250) == 50
 expect estimate(900, 200) == 1000
+expect not is_capped(500, 200) and is_capped(981, 102)

@@ -1,6 +1,7 @@
 // Why a bill differs from the one before it.
 import ./bills { Bill, Settlement }
 import ./calendar { Month, month_count }
+import ./estimates { Basis }
 import ./gaps
 import ./household { Household }
 import ./meter { Units }
@@ -113,7 +114,7 @@ fn last_june(account: Account) -> Bill {
   own_units = account.last_year[month]
   earlier = (account.opening - own_units).floor_mod(meter.full_turn)
   settlement = Settlement { earlier, reading: account.opening, own_units, corrections: [] }
-  Bill { month, scale: 100, estimate: own_units, settlement }
+  Bill { month, basis: Basis {}, estimate: own_units, settlement }
 }
 
 pub fn price_at_last_reading(bill: Bill, prices: Tariff) -> Price {

@@ -126,7 +126,26 @@ test "the scale goes by the stretches that had no empty month last year" (
   }
 
   for month in empty { home.account.last_year[month] = 0 }
-  for bill in home.bills() { expect bill.scale == scale_before(home, bill.month) }
+  for bill in home.bills() { expect bill.basis.scale == scale_before(home, bill.month) }
+}
+
+test "each bill knows whether none, some or all of the stretches before it were left out" (
+  drawn: Household,
+  empty: FewMonths,
+) {
+  var home = copy drawn
+  for month in empty { home.account.last_year[month] = 0 }
+
+  var stretches = 0, left_out = 0, has_empty_month = false
+  for month, bill in home.bills() {
+    expect (bill.basis.left_out == :no_stretch) == (left_out == 0)
+    expect (bill.basis.left_out == :every_stretch) == (left_out > 0 and left_out == stretches)
+    if home.account.last_year[month] == 0 { has_empty_month = true }
+    if not home.visited[month] { continue }
+    stretches += 1
+    if has_empty_month { left_out += 1 }
+    has_empty_month = false
+  }
 }
 
 test "a household that has only filled last year's empty months is estimated as last year" (

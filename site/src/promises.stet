@@ -91,13 +91,13 @@ pub proof fn estimates_follow_last_year(home: Household, from: Elapsed, month: M
 
   spec bill = home.bills()[month]
   spec (used, last_year) = (home.used, home.account.last_year)
-  claim bill.scale
+  claim bill.basis.scale
     == estimates.scale(comparable_units(home, used, from), comparable_units(home, last_year, from))
   claim if not last_year[..from].has(0) {
-    bill.scale == estimates.scale(used[..from].sum(), last_year[..from].sum())
+    bill.basis.scale == estimates.scale(used[..from].sum(), last_year[..from].sum())
   }
 
-  claim bill.estimate == estimates.estimate(last_year[month], bill.scale)
+  claim bill.estimate == estimates.estimate(last_year[month], bill.basis.scale)
 
   // A missed visit is billed for that and for its days, and for nothing else.
   claim if not home.visited[month] {

@@ -3,7 +3,7 @@
 import json { Json }
 import ./bills { Bill, Correction, Settlement }
 import ./calendar { Month, month_count }
-import ./estimates { Scale }
+import ./estimates { Basis, LeftOut }
 import ./meter { MonthlyUnits, Reading }
 import ./spreading { Method }
 
@@ -53,42 +53,61 @@ pub fn Account.next_bill(self, sent: [Bill], reading: Reading?) -> Bill {
 
   month = sent.size
   start = gap_start(sent)
-  scale = @scale(sent)
-  estimate = estimates.estimate(@last_year[month], scale)
-  today = reading else return Bill { month, scale, estimate, settlement: none }
+  basis = @basis(sent)
+  estimate = estimates.estimate(@last_year[month], basis.scale)
+  today = reading else return Bill { month, basis, estimate, settlement: none }
 
   proof sum_same(sent[start..], bill => bill.units(), bill => bill.estimate)
   settlement = @settle(start, sent[start..], estimate, @last_reading(sent), today)
-  Bill { month, scale, estimate, settlement }
+  Bill { month, basis, estimate, settlement }
 }
 
-// How this year compares with last year, in the months that say anything about it.
-pub fn Account.scale(self, sent: [Bill]) -> Scale {
+// How this year compares with last year, a stretch at a time. One with a month that used nothing
+// last year is left out whole, since the dials can't tell that month's units from the others'.
+pub fn Account.basis(self, sent: [Bill]) -> Basis {
   require sent.size < month_count
   proved require @could_have_sent(sent)
   claim never panics
   claim terminates
-
-  estimates.scale(
+  claim result.scale == estimates.scale(
     sent.sum(bill => if @sets_scale(sent, bill.month) { bill.units() } else { 0 }),
     sent.sum(bill => if @sets_scale(sent, bill.month) { @last_year[bill.month] } else { 0 }),
   )
+
+  var this_year = 0, last_year = 0, is_any_left_out = false, first = 0
+  for last, bill in sent {
+    if not bill.is_read() { continue }
+    (stretch, a_year_ago) = (sent[first..last + 1], @last_year[first..last + 1])
+    if a_year_ago.has(0) {
+      is_any_left_out = true
+    } else {
+      this_year += stretch.sum(it => it.units())
+      last_year += a_year_ago.sum()
+    }
+
+    first = last + 1
+  }
+
+  left_out: LeftOut = if not is_any_left_out {
+    :no_stretch
+  } else if last_year > 0 {
+    :some_stretches
+  } else {
+    :every_stretch
+  }
+
+  Basis { scale: estimates.scale(this_year, last_year), left_out }
 }
 
-// A month counts once a real reading covers it, unless any month between the same two readings used
-// nothing last year. The dials can't tell that month's units from the others'.
-pub fn Account.sets_scale(self, sent: [Bill], month: Month) -> Bool {
+// The same rule, a month at a time. A month counts once a real reading covers it, so long as one
+// parts it from every month that used nothing last year.
+pub spec fn Account.sets_scale(self, sent: [Bill], month: Month) -> Bool {
   require month < sent.size <= month_count
-  claim never panics
-  claim terminates
-  claim result
-    == (month < gap_start(sent) and every other in 0..sent.size {
-      @last_year[other] > 0
-        or any between in min(month, other)..max(month, other) { sent[between].is_read() }
-    })
 
-  wait = sent[month..].find_where(bill => bill.is_read()) else return false
-  @empty_months(gap_start(sent[..month]), month + wait).is_empty()
+  month < gap_start(sent) and every other in 0..sent.size {
+    @last_year[other] > 0
+      or any between in min(month, other)..max(month, other) { sent[between].is_read() }
+  }
 }
 
 // The bills run from July without a break, and none is estimated at over twice last year's month.
@@ -101,8 +120,8 @@ pub spec fn Account.could_have_sent(self, sent: [Bill]) -> Bool {
 pub spec fn Account.follows_last_year(self, sent: [Bill], bill: Bill) -> Bool {
   sent.size < month_count
     and @could_have_sent(sent)
-    and bill.scale == @scale(sent)
-    and bill.estimate == estimates.estimate(@last_year[bill.month], bill.scale)
+    and bill.basis == @basis(sent)
+    and bill.estimate == estimates.estimate(@last_year[bill.month], bill.basis.scale)
 }
 
 // A bill with a real reading brings the units since the last one up to the meter's difference.

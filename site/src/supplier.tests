@@ -28,7 +28,7 @@ test "the next real reading brings all that the estimates missed" {
   sent = year([100, none, none, 1900])
   expect units(sent[..4]) == [100, 200, 300, 1300]
   expect sent[3].own_units() == 800 and sent[3].catch_up_units() == 500
-  expect sent[4].scale == 190
+  expect sent[4].basis.scale == 190
 }
 
 test "it makes no difference if the dials roll over in the gap" {
@@ -88,5 +88,5 @@ test "a month of 1 kWh still counts toward the scale, where an empty one doesn't
   var readings: [Reading?; 12] = [none; 12]
   readings[0] = 101
   readings[1] = 301
-  expect account.bill_year(readings)[2].scale == scale
+  expect account.bill_year(readings)[2].basis.scale == scale
 }

@@ -115,7 +115,7 @@ proof fn compared_so_far(home: Household, sent: [Bill], from: Elapsed, to: Elaps
 
 proof fn scale_follows_use(home: Household, sent: [Bill], from: Elapsed, month: Month) {
   require are_bills_of(home, sent), was_last_read(home, from, month)
-  claim sent[month].scale == estimates.scale(
+  claim sent[month].basis.scale == estimates.scale(
     comparable_units(home, home.used, from),
     comparable_units(home, home.account.last_year, from),
   )
@@ -182,7 +182,7 @@ proof fn unchanged_estimate_is_right(home: Household, sent: [Bill], month: Month
   scale_follows_use(home, sent, start, month)
 
   // The readings so far match last year's, so nothing is scaled.
-  prove sent[month].scale == 100
+  prove sent[month].basis.scale == 100
 }
 
 proof fn gap_is_corrected(home: Household, sent: [Bill], from: Elapsed, last: Month) {
@@ -290,10 +290,10 @@ spec fn are_two_ways(home: Household, sent: [Bill], other: Household, others: [B
 proof fn same_estimates(home: Household, sent: [Bill], other: Household, others: [Bill], gap: Gap) {
   require are_two_ways(home, sent, other, others), is_gap_of(home, gap)
   claim every month in gap.first..=gap.last {
-    sent[month].scale == others[month].scale and sent[month].estimate == others[month].estimate
+    sent[month].basis.scale == others[month].basis.scale and sent[month].estimate == others[month].estimate
   }
 
-  prove every month in gap.first..=gap.last { sent[month].scale == others[month].scale } by {
+  prove every month in gap.first..=gap.last { sent[month].basis.scale == others[month].basis.scale } by {
     scale_follows_use(home, sent, gap.first, month)
     scale_follows_use(other, others, gap.first, month)
   }

@@ -21,7 +21,7 @@ pub proof fn method_has_no_say(
   require start == gap_start(others[..last]), start <= empty <= last, one.last_year[empty] == 0
   require identical(sent[start..last], others[start..last])
   require one.last_reading(sent[..last]) == other.last_reading(others[..last])
-  require sent[last].scale == others[last].scale
+  require sent[last].basis.scale == others[last].basis.scale
 
   claim identical(sent[last], others[last])
 

@@ -2,12 +2,11 @@
 import ../amounts { kwh, pounds }
 import ../bills { Bill, Settlement }
 import ../calendar
-import ../estimates { Scale, max_scale, min_scale }
+import ../estimates { Basis, Scale, max_scale, min_scale }
 import ../household { Household }
 import ../meter { Reading }
 import ../payments { Payment }
 import ../state
-import ../supplier
 import ../tariff { Pence }
 import ../unit_lines
 import ./why { Why }
@@ -122,25 +121,20 @@ fn reading_basis(bill: Bill, settlement: Settlement) -> Text {
 
 fn estimate_basis(bill: Bill, home: Household) -> Text {
   last_year = home.account.last_year[bill.month]
-  is_capped = last_year * bill.scale > 100 * meter.max_monthly_units
+  is_capped = estimates.is_capped(last_year, bill.basis.scale)
   cap = if is_capped { " No estimate goes above {kwh(meter.max_monthly_units)}." } else { "" }
-  "Nobody read the meter. Last {calendar.name(bill.month)} you used {kwh(last_year)}. {scaling(bill, home)}{cap}"
+  "Nobody read the meter. Last {calendar.name(bill.month)} you used {kwh(last_year)}. {scaling(bill.basis)}{cap}"
 }
 
-fn scaling(bill: Bill, home: Household) -> Text {
-  sent = home.bills()[..bill.month]
-  months_read = supplier.gap_start(sent)
-  compared = sent.count(earlier => home.account.sets_scale(sent, earlier.month))
-  if compared == months_read {
-    return scale_note(bill.scale, "reading so far", "readings so far")
+fn scaling(basis: Basis) -> Text {
+  match basis.left_out {
+    :no_stretch => scale_note(basis.scale, "reading so far", "readings so far")
+    :some_stretches => {
+      others = scale_note(basis.scale, "other reading", "other readings")
+      "Any reading that covers a month which used nothing last year is left out. {others}"
+    }
+    :every_stretch => "Every reading so far covers a month that used nothing last year, and is left out, so there's no trend to scale it by."
   }
-
-  if compared == 0 {
-    return "Every reading so far covers a month that used nothing last year, and is left out, so there's no trend to scale it by."
-  }
-
-  others = scale_note(bill.scale, "other reading", "other readings")
-  "Any reading that covers a month which used nothing last year is left out. {others}"
 }
 
 fn scale_note(scale: Scale, reading: Str, readings: Str) -> Text {
