@@ -8,7 +8,7 @@ pub const full_turn = 100_000
 // much was used between them.
 pub const max_monthly_units = 1000
 
-pub type Reading = Int where 0 <= it < full_turn, "Enter a reading from 0 to 99999."
+pub type Reading = Int where 0 <= it < full_turn
 pub type MonthlyUnits = Int where 0 <= it <= max_monthly_units
 pub type Units = Int where 0 <= it < full_turn
 

@@ -13,10 +13,8 @@ pub type Pence = Int
 // As with BilledUnits, the range is only here to show that sums can't overflow.
 pub type BilledPence = Pence where -max_billed_pence <= it <= max_billed_pence
 
-pub type Price = Int where 1 <= it <= max_price, "Enter a whole number of pence, from 1 to 99."
-
-pub type DailyRate = Int
-  where 0 <= it <= max_daily_rate, "Enter a whole number of pence, from 0 to 99."
+pub type Price = Int where 1 <= it <= max_price
+pub type DailyRate = Int where 0 <= it <= max_daily_rate
 
 pub data Tariff is Json {
   old_price: Price,
