@@ -4,6 +4,7 @@ import widgets/shortcuts
 import widgets/toasts
 import widgets/tooltips
 import ./address
+import ./commands
 import ./headline
 import ./state
 import ./stories { Story }
@@ -19,20 +20,17 @@ import ./views/visits { Visits }
 
 const config = site.Config { base: "./" }
 
-type Command = undo | redo | cancel
-
 view Page() {
-  live commands = [
-    shortcuts.Command { id: Command.undo, label: "Undo", keys: "mod+z" },
-    shortcuts.Command { id: Command.redo, label: "Redo", keys: "mod+shift+z" },
-    shortcuts.Command { id: Command.cancel, label: "Cancel a stroke", keys: "escape" },
-  ]
   var listener = shortcuts.Listener()
+
+  fn press(event: KeyEvent) {
+    if @listener.press(event, commands.all_shortcuts) is some(command) { commands.run(command) }
+  }
 
   // A finger that lands during a stroke makes a pinch of it, wherever on the page that is.
   <main
-    on.keydown={if @listener.press(event, @commands) is some(command) { run(command) }}
-    on.pointerdown={if event.touch { run(:cancel) }}
+    on.keydown={press(event)}
+    on.pointerdown={if event.touch { commands.run(:cancel) }}
   >
     <header class="masthead">
       <h1>"The Catch-Up Bill"</h1>
@@ -70,14 +68,6 @@ view Page() {
   </main>
 }
 
-fn run(command: Command) {
-  match command {
-    :undo => state.undo_change()
-    :redo => state.redo_change()
-    :cancel => state.cancel_gesture()
-  }
-}
-
 view Toolbar() {
   <div class="toolbar">
     <button
@@ -85,7 +75,7 @@ view Toolbar() {
       aria-label="Undo"
       data-tip="Undo"
       disabled={not state.can_undo}
-      on.click={run(:undo)}
+      on.click={commands.run(:undo)}
     >
       <Icon name={icons.undo_2}/>
     </button>
@@ -94,7 +84,7 @@ view Toolbar() {
       aria-label="Redo"
       data-tip="Redo"
       disabled={not state.can_redo}
-      on.click={run(:redo)}
+      on.click={commands.run(:redo)}
     >
       <Icon name={icons.redo_2}/>
     </button>

@@ -1,13 +1,13 @@
 // A field for one of the household's numbers.
 import browser
-import widgets/shortcuts
-import ../state
-
-type Command = undo | redo
+import ../commands { Command }
 
 // The page's shortcuts leave Undo and Redo to a field. But the browser's own would change just the
-// text, and leave the bills as they were, so the field takes their place. `number` is the one that
-// the bills use.
+// text, and leave the bills as they were, so the field takes their place.
+//
+// A caller gives the number that the bills use twice. As `value`, it goes straight to the <input>,
+// which refuses any text that doesn't fit its type, such as a Price. This view can't read what it
+// passes on, and nor can an <input> take a generic type, so it needs `number` as well.
 pub view NumberField(number: Int, ...input) {
   // The text alone doesn't tell, since a number can be entered with commas or in other digits.
   var is_being_edited = false
@@ -26,21 +26,14 @@ pub view NumberField(number: Int, ...input) {
     if @is_being_edited and field.value.trim().to_int() != number {
       field.value = "{number}"
       field.set_custom_validity("")
-    } else if command == :undo {
-      state.undo_change()
     } else {
-      state.redo_change()
+      commands.run(command)
     }
   }
 
   fn press(event: KeyEvent) {
-    command: Command = match shortcuts.keys_of(event) else "" {
-      "mod+z" => :undo
-      "mod+shift+z" => :redo
-      else => return
-    }
-
-    run(command, browser.event_of(event.handle) else return)
+    command = commands.for_key(event) else return
+    if command is :undo | :redo { run(command, browser.event_of(event.handle) else return) }
   }
 
   // The browser's menus have an Undo and a Redo too.
