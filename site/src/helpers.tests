@@ -67,3 +67,25 @@ pub fn open_phone() -> BrowserTab {
   tab.resize(390, 800)
   tab
 }
+
+// The years that the reader has seen since the page loaded, and which of them is showing.
+pub data Seen { years: List<Household>, at: Int = 0 }
+
+pub fn Seen.showing(self) -> Household { @years[@at] }
+
+pub fn Seen.add(edit self, year: Household) {
+  if year == @showing() { return }
+  @years.truncate(@at + 1)
+  @years.push(year)
+  @at += 1
+}
+
+pub fn press_undo(tab: BrowserTab, edit seen: Seen) {
+  tab.press("ctrl+z")
+  seen.at = max(seen.at - 1, 0)
+}
+
+pub fn press_redo(tab: BrowserTab, edit seen: Seen) {
+  tab.press("ctrl+shift+z")
+  seen.at = min(seen.at + 1, seen.years.size - 1)
+}
