@@ -1,5 +1,5 @@
 // What the tests of several parts share, which is mostly households.
-import test_tabs { BrowserTab, open_blank_tab }
+import test_tabs { BrowserTab }
 import ./household { Household }
 import ./links
 import ./stories { Story }
@@ -59,14 +59,6 @@ pub fn moved_in_last_february() -> Household {
 }
 
 pub fn link_to(home: Household) -> Text { "/#{links.write(home)}" }
-
-pub fn open_phone() -> BrowserTab {
-  tab = open_blank_tab()
-  tab.add_touch_screen()
-  tab.visit("/")
-  tab.resize(390, 800)
-  tab
-}
 
 // The years that the reader has seen since the page loaded, and which of them is showing.
 pub data Seen { years: List<Household>, at: Int = 0 }

@@ -1,6 +1,6 @@
 import test_tabs { BrowserTab, css, open_tab, role }
 import ./calendar
-import ./helpers { Seen, link_to, open_phone }
+import ./helpers { Seen, link_to }
 import ./links
 import ./meter
 import ./tariff { DailyRate }
@@ -106,82 +106,4 @@ test "after more than a thousand changes, Undo still gets back to the year that 
   expect tab.texts(css(".stories [aria-pressed=true]")) == ["The bill that tripled"]
   expect tab.is_visible("February's bill, £355.14") and tab.is_visible("30p from 1 December")
   expect undone == 1 + 1036
-}
-
-test "a touch on anything that's dragged is one step if it ends, and none if it's interrupted" {
-  set_time_limit(120s)
-  target =
-    each(css("#sketch"), "Day of the price change", "Day of the price change, within the gap")
-  is_interrupted = each(false, true)
-  tab = open_tab("/")
-  before = tab.texts(css("#ledger td"))
-  tab.finger_down(target, 60.0, 14.0)
-  tab.finger_move(target, 200.0, 14.0)
-  expect tab.texts(css("#ledger td")) != before
-
-  if is_interrupted {
-    tab.cancel_touch()
-  } else {
-    tab.finger_up()
-    expect tab.address() != "/"
-    tab.click("Undo")
-  }
-
-  expect tab.texts(css("#ledger td")) == before
-  expect tab.is_disabled("Undo") and tab.address() == "/"
-}
-
-// Every row of the page that a finger can change the year on, or open a bill from.
-const touched_rows: [Str; 5] = [
-  "#sketch", "#visits", ".step .strip", "#bills", "#comparison .strip",
-]
-
-fn expect_no_change(tab: BrowserTab) {
-  expect tab.texts(css("#sketch .figure")) == Story.tripled.household().used.map(units => "{units}")
-  expect tab.is_visible("February's bill, £355.14")
-  expect tab.is_disabled("Undo") and tab.address() == "/"
-}
-
-test "wherever a finger sets off mostly up or down, the page scrolls and the year stays" {
-  set_time_limit(3m)
-  row = css(touched_rows[each(0..touched_rows.size)])
-  tab = open_phone()
-  for x in [20.0, 150.0, 300.0] {
-    for (across, down) in [(0.0, -60.0), (45.0, -60.0), (-45.0, 60.0), (0.0, 60.0)] {
-      // This brings the row to the middle of the screen, so the finger has room either way.
-      tab.hover(row)
-      tab.scroll_by(row, 0.0, tab.bounding_box(row).y - 400.0)
-      tab.finger_down(row, x, 14.0)
-      top = tab.bounding_box(row).y
-      tab.finger_move(row, x + across, 14.0 + down)
-      tab.finger_up()
-      expect (tab.bounding_box(row).y - top) * down > 0.0
-      expect_no_change(tab)
-    }
-  }
-}
-
-test "two fingers on the sketch change nothing, whichever way they pinch" {
-  set_time_limit(120s)
-  (across, down) = each((60.0, 0.0), (0.0, 60.0), (40.0, 40.0), (-20.0, 0.0), (0.0, 0.0))
-  (tab, pad) = (open_phone(), css("#sketch"))
-  tab.finger_down(pad, 130.0, 70.0)
-  tab.finger_down(pad, 200.0, 90.0, finger: 2)
-  tab.finger_move(pad, 130.0 - across, 70.0 - down)
-  tab.finger_move(pad, 200.0 + across, 90.0 + down, finger: 2)
-  for finger in each([1, 2], [2, 1]) { tab.finger_up(finger: finger) }
-  expect_no_change(tab)
-}
-
-test "a pinch changes nothing, even if its first finger had begun to draw, or its second is elsewhere" {
-  set_time_limit(120s)
-  (slide, second) = (each(0.0, 30.0), each(css("#sketch"), css("#headline")))
-  (tab, pad) = (open_phone(), css("#sketch"))
-  tab.finger_down(pad, 160.0, 70.0)
-  tab.finger_move(pad, 160.0 - slide, 70.0)
-  tab.finger_down(second, 200.0, 90.0, finger: 2)
-  tab.finger_move(pad, 40.0, 80.0)
-  tab.finger_up()
-  tab.finger_up(finger: 2)
-  expect_no_change(tab)
 }

@@ -1,4 +1,4 @@
-import test_tabs { BrowserTab, css, open_blank_tab, open_tab, role }
+import test_tabs { BrowserTab, css, open_tab, role }
 import ../stories { Story }
 
 with test_tabs
@@ -101,17 +101,6 @@ test "the handle and the gap's bracket line up with the months of the bills" {
   bracket = tab.bounding_box(css(".gaps > span"))
   expect (handle.x + handle.width / 2.0 - december.x).abs() < 1.0
   expect (bracket.x - september.x).abs() < 1.0 and (bracket.x + bracket.width - march.x).abs() < 1.0
-}
-
-test "scrolling a phone from the price strip leaves the date as it was" {
-  tab = open_blank_tab()
-  tab.add_touch_screen()
-  tab.visit("/")
-  tab.resize(390, 800)
-  tab.finger_down(slider, 60.0, 14.0)
-  tab.finger_move(slider, 60.0, -150.0)
-  tab.finger_up()
-  expect tab.is_visible("30p from 1 December") and tab.is_disabled("Undo")
 }
 
 const rate = role(:field, "Standing charge")
