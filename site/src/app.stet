@@ -5,6 +5,7 @@ import widgets/toasts
 import widgets/tooltips
 import ./address
 import ./commands
+import ./gestures
 import ./headline
 import ./state
 import ./stories { Story }
@@ -27,11 +28,7 @@ view Page() {
     if @listener.press(event, commands.all_shortcuts) is some(command) { commands.run(command) }
   }
 
-  // A finger that lands during a stroke makes a pinch of it, wherever on the page that is.
-  <main
-    on.keydown={press(event)}
-    on.pointerdown={if event.touch { commands.run(:cancel) }}
-  >
+  <main on.keydown={press(event)} on.pointerdown={if event.touch { gestures.add_finger() }}>
     <header class="masthead">
       <h1>"The Catch-Up Bill"</h1>
       <p>

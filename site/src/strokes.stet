@@ -1,5 +1,6 @@
 // Turns the pointer's path across the sketch into a year of use.
 import ./calendar { Month }
+import ./household { Household }
 import ./meter { MonthlyUnits, max_monthly_units }
 import ./shares { share }
 
@@ -7,6 +8,11 @@ import ./shares { share }
 pub const step = 10
 
 pub data Point { month: Month, units: MonthlyUnits }
+
+pub table Year | label: Str {
+  this_year    | "This year"
+  last_year    | "Last year"
+}
 
 // `across` and `up` are fractions of the sketch's size. A point outside it goes to the nearest
 // edge.
@@ -17,8 +23,15 @@ pub fn point_at(across: F64, up: F64) -> Point {
   Point { month: calendar.month_of(day) else panic("the day is in the year"), units: steps * step }
 }
 
+pub fn Year.draw(self, edit home: Household, from: Point, to: Point) {
+  match self {
+    :this_year => draw_line(edit home.used, from, to)
+    :last_year => draw_line(edit home.account.last_year, from, to)
+  }
+}
+
 // A fast pointer skips months, so those between the two points get a straight line.
-pub fn draw(edit year: [MonthlyUnits; 12], from: Point, to: Point) {
+fn draw_line(edit year: [MonthlyUnits; 12], from: Point, to: Point) {
   distance = (to.month - from.month).abs()
   for month in min(from.month, to.month) + 1..max(from.month, to.month) {
     year[month] = from.units + share(to.units - from.units, (month - from.month).abs(), distance)
@@ -63,6 +76,6 @@ expect after_key(500, "Tab") is none
 
 test "a stroke fills in the months that it skips, going backward too" {
   var year: [MonthlyUnits; 12] = [400; 12]
-  draw(edit year, Point { month: 4, units: 400 }, Point { month: 1, units: 100 })
+  draw_line(edit year, Point { month: 4, units: 400 }, Point { month: 1, units: 100 })
   expect year[..6] == [400, 100, 200, 300, 400, 400]
 }
