@@ -2,7 +2,7 @@
 // hold.
 import ./bills
 import ./calendar { Month }
-import ./estimates
+import ./estimates { LeftOut }
 import ./explanation { explain }
 import ./gaps { Gap }
 import ./household { Elapsed, Household }
@@ -84,6 +84,12 @@ spec fn comparable_units(home: Household, year: [MonthlyUnits; 12], to: Elapsed)
   range_list(0, to).sum(month => if is_comparable(home, month) { year[month] } else { 0 })
 }
 
+spec fn says_what_is_left_out(home: Household, left_out: LeftOut, to: Elapsed) -> Bool {
+  (left_out == :no_stretch) == (every month in 0..to { is_comparable(home, month) })
+    and (left_out == :every_stretch)
+      == (to > 0 and every month in 0..to { not is_comparable(home, month) })
+}
+
 // An estimate is last year's same month, scaled by the real use up to the last real reading. Both
 // years leave out each stretch between two readings that has a month which was empty last year.
 pub proof fn estimates_follow_last_year(home: Household, from: Elapsed, month: Month) {
@@ -97,6 +103,7 @@ pub proof fn estimates_follow_last_year(home: Household, from: Elapsed, month: M
     bill.basis.scale == estimates.scale(used[..from].sum(), last_year[..from].sum())
   }
 
+  claim says_what_is_left_out(home, bill.basis.left_out, from)
   claim bill.estimate == estimates.estimate(last_year[month], bill.basis.scale)
 
   // A missed visit is billed for that and for its days, and for nothing else.
@@ -107,6 +114,7 @@ pub proof fn estimates_follow_last_year(home: Household, from: Elapsed, month: M
   }
 
   scale_follows_use(home, home.bills(), from, month)
+  left_out_follows_visits(home, home.bills(), from, month)
 }
 
 // Living in a home that stood empty last year is no reason to be estimated any higher. Whatever is

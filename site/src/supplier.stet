@@ -69,14 +69,22 @@ pub fn Account.basis(self, sent: [Bill]) -> Basis {
   proved require @could_have_sent(sent)
   claim never panics
   claim terminates
-  claim result.scale == estimates.scale(
-    sent.sum(bill => if @sets_scale(sent, bill.month) { bill.units() } else { 0 }),
-    sent.sum(bill => if @sets_scale(sent, bill.month) { @last_year[bill.month] } else { 0 }),
-  )
+  claim result.scale
+    == estimates.scale(@compared_now(sent, sent.size), @compared_then(sent, sent.size))
+  claim (result.left_out == :no_stretch)
+    == every month in 0..gap_start(sent) { @sets_scale(sent, month) }
+  claim (result.left_out == :every_stretch)
+    == (gap_start(sent) > 0 and every month in 0..sent.size { not @sets_scale(sent, month) })
 
   var this_year = 0, last_year = 0, is_any_left_out = false, first = 0
   for last, bill in sent {
+    invariant first == gap_start(sent[..last])
+    invariant this_year == @compared_now(sent, first) and last_year == @compared_then(sent, first)
+    invariant is_any_left_out == any month in 0..first { not @sets_scale(sent, month) }
+    invariant (last_year > 0) == any month in 0..first { @sets_scale(sent, month) }
+
     if not bill.is_read() { continue }
+    proof months_follow_their_stretch(self, sent, first, last)
     (stretch, a_year_ago) = (sent[first..last + 1], @last_year[first..last + 1])
     if a_year_ago.has(0) {
       is_any_left_out = true
@@ -88,6 +96,7 @@ pub fn Account.basis(self, sent: [Bill]) -> Basis {
     first = last + 1
   }
 
+  proof run_is_compared_whole(self, sent, first, sent.size, false)
   left_out: LeftOut = if not is_any_left_out {
     :no_stretch
   } else if last_year > 0 {
@@ -108,6 +117,19 @@ pub spec fn Account.sets_scale(self, sent: [Bill], month: Month) -> Bool {
     @last_year[other] > 0
       or any between in min(month, other)..max(month, other) { sent[between].is_read() }
   }
+}
+
+// The units that count towards the scale before month `to`, this year and last.
+pub spec fn Account.compared_now(self, sent: [Bill], to: Size) -> Int {
+  require to <= sent.size < month_count, @could_have_sent(sent)
+
+  sent[..to].sum(bill => if @sets_scale(sent, bill.month) { bill.units() } else { 0 })
+}
+
+pub spec fn Account.compared_then(self, sent: [Bill], to: Size) -> Int {
+  require to <= sent.size < month_count, @could_have_sent(sent)
+
+  sent[..to].sum(bill => if @sets_scale(sent, bill.month) { @last_year[bill.month] } else { 0 })
 }
 
 // The bills run from July without a break, and none is estimated at over twice last year's month.

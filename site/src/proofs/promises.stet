@@ -94,23 +94,24 @@ proof fn comparable_up_to(home: Household, sent: [Bill], elapsed: Elapsed) {
 }
 
 proof fn compared_so_far(home: Household, sent: [Bill], from: Elapsed, to: Elapsed) {
-  require from <= sent.size <= 12, to <= sent.size
+  require from <= sent.size < 12, to <= sent.size, home.account.could_have_sent(sent)
   require every m in 0..sent.size {
-    sent[m].month == m and home.account.sets_scale(sent, m) == (m < from and is_comparable(home, m))
+    home.account.sets_scale(sent, m) == (m < from and is_comparable(home, m))
   }
 
-  spec account = home.account
-  claim sent[..to].sum(bill => if account.sets_scale(sent, bill.month) { bill.units() } else { 0 })
-    == comparable_bills(home, sent[..min(from, to)])
-  claim sent[..to].sum(bill => if account.sets_scale(sent, bill.month) {
-    account.last_year[bill.month]
-  } else {
-    0
-  }) == comparable_units(home, account.last_year, min(from, to))
-
+  claim home.account.compared_now(sent, to) == comparable_bills(home, sent[..min(from, to)])
+  claim home.account.compared_then(sent, to)
+    == comparable_units(home, home.account.last_year, min(from, to))
   decreases to
 
   if to > 0 { compared_so_far(home, sent, from, to - 1) }
+}
+
+proof fn left_out_follows_visits(home: Household, sent: [Bill], from: Elapsed, month: Month) {
+  require are_bills_of(home, sent), was_last_read(home, from, month)
+  claim says_what_is_left_out(home, sent[month].basis.left_out, from)
+
+  comparable_months_set_the_scale(home, sent, from, month)
 }
 
 proof fn scale_follows_use(home: Household, sent: [Bill], from: Elapsed, month: Month) {
@@ -290,12 +291,14 @@ spec fn are_two_ways(home: Household, sent: [Bill], other: Household, others: [B
 proof fn same_estimates(home: Household, sent: [Bill], other: Household, others: [Bill], gap: Gap) {
   require are_two_ways(home, sent, other, others), is_gap_of(home, gap)
   claim every month in gap.first..=gap.last {
-    sent[month].basis.scale == others[month].basis.scale and sent[month].estimate == others[month].estimate
+    sent[month].basis == others[month].basis and sent[month].estimate == others[month].estimate
   }
 
-  prove every month in gap.first..=gap.last { sent[month].basis.scale == others[month].basis.scale } by {
+  prove every month in gap.first..=gap.last { sent[month].basis == others[month].basis } by {
     scale_follows_use(home, sent, gap.first, month)
     scale_follows_use(other, others, gap.first, month)
+    left_out_follows_visits(home, sent, gap.first, month)
+    left_out_follows_visits(other, others, gap.first, month)
   }
 }
 
