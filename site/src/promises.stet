@@ -1,5 +1,6 @@
 // What the brief and the page promise of a whole year, proved for every household that the page can
-// hold.
+// hold. Sections 1 to 3 are the brief's three rules. The steps towards each section are under the
+// same number in proofs/promises.stet.
 import ./bills
 import ./calendar { Month }
 import ./estimates { LeftOut }
@@ -35,6 +36,8 @@ spec fn ends_a_gap(home: Household, month: Month) -> Bool {
   home.visited[month] and not is_real_reading(home, month)
 }
 
+// ---- 1. Between two real readings, the bills match the meter ----
+
 pub proof fn bills_match_the_meter(home: Household, from: Elapsed, to: Elapsed) {
   require from <= to, is_real_reading(home, from), is_real_reading(home, to)
   claim billed_units(home.bills()[from..to]) == meter.difference(home.dials(from), home.dials(to))
@@ -44,6 +47,52 @@ pub proof fn bills_match_the_meter(home: Household, from: Elapsed, to: Elapsed) 
 
   billed_between(home, home.bills(), from, to)
 }
+
+// A real reading settles each month since the one before, once, from the estimate that it was
+// given.
+pub proof fn corrections_are_for_the_right_months(home: Household, from: Elapsed, last: Month) {
+  require was_last_read(home, from, last), home.visited[last]
+
+  spec bill = home.bills()[last]
+  claim bill.settlement?.earlier == home.dials(from)
+    and bill.settlement?.reading == home.dials(last + 1)
+  claim bill.settled_months().size == last + 1 - from
+  claim every i, settled in bill.settled_months() {
+    settled.month == from + i and settled.estimated == home.bills()[settled.month].estimate
+  }
+
+  gap_is_corrected(home, home.bills(), from, last)
+}
+
+// By then, each of those months has been paid for once, at its own prices, and so has each day.
+pub proof fn each_month_is_paid_for_once(home: Household, from: Elapsed, last: Month) {
+  require was_last_read(home, from, last), home.visited[last]
+
+  spec months = home.bills()[last].settled_months()
+  claim home.bills()[from..last + 1].sum(bill => bill.charges(home.prices))
+    == months.sum(it => home.prices.cost(it.month, it.corrected)) + home.prices.for_days(from, last)
+  claim months.sum(it => it.corrected) == home.used[from..last + 1].sum()
+
+  gap_is_paid_for(home, home.bills(), from, last)
+  bills.days_add_up(home.bills(), home.prices, from, last)
+}
+
+// However many visits are missed, no unit costs more than the higher price or less than the lower.
+// So at one price, they change when the household pays and not how much.
+pub proof fn missed_visits_never_overcharge(home: Household, from: Elapsed, last: Month) {
+  require was_last_read(home, from, last), home.visited[last]
+
+  spec paid = home.bills()[from..last + 1].sum(bill => bill.charges(home.prices))
+    - home.prices.for_days(from, last)
+  spec used = home.used[from..last + 1].sum()
+  claim paid <= used * max(home.prices.old_price, home.prices.new_price)
+  claim paid >= used * min(home.prices.old_price, home.prices.new_price)
+
+  each_month_is_paid_for_once(home, from, last)
+  cost_is_between_the_prices(home.bills()[last].settled_months(), home.prices, used)
+}
+
+// ---- 2. Estimates never use readings from the future ----
 
 // Whatever is read after a month, its bill is the same.
 pub proof fn bills_ignore_later_readings(
@@ -69,6 +118,103 @@ pub proof fn bills_ignore_later_use(home: Household, redrawn: Household, month: 
 
   bills_ignore_later_readings(home.account, home.readings(), redrawn.readings(), month)
 }
+
+// Whatever is used or read after a month, that month's amount to pay is the same.
+pub proof fn payments_ignore_later_use(home: Household, redrawn: Household, month: Month) {
+  require identical(home.account, redrawn.account)
+  require identical(home.prices, redrawn.prices), identical(home.terms, redrawn.terms)
+  require every m in 0..=month {
+    home.used[m] == redrawn.used[m] and home.visited[m] == redrawn.visited[m]
+  }
+
+  claim identical(home.payments()[month], redrawn.payments()[month])
+  decreases month
+
+  if month > 0 { payments_ignore_later_use(home, redrawn, month - 1) }
+  same_so_far(home.account, home.readings(), redrawn.readings(), month + 1)
+}
+
+// ---- 3. The explanation's steps add up to the bill's change ----
+// The sum is a claim on the type Explanation, and `explain` claims each step's amount. These say
+// that each cause only gets the blame that it should.
+
+// A bill that ends a gap is compared with the month before as this bill corrects it, and says how
+// far that month's estimate was out. Any other is compared with the month before as it was billed.
+pub proof fn the_month_before_is_taken_as_corrected(home: Household, month: Month) {
+  spec (why, sent) = (explain(home, month), home.bills())
+  claim if ends_a_gap(home, month) {
+    why.estimate_error
+        == home.prices.cost(month - 1, why.previous_units)
+          - home.prices.cost(month - 1, sent[month - 1].estimate)
+      and any it in sent[month].settled_months() {
+        it.month == month - 1 and it.corrected == why.previous_units
+      }
+  } else {
+    why.previous_units == why.previous.own_units() and why.estimate_error == 0
+  }
+
+  catch_ups_end_gaps(home, home.bills(), month)
+}
+
+// Extra use is blamed just when the month has more units than that.
+pub proof fn extra_use_follows_the_units(home: Household, month: Month) {
+  spec why = explain(home, month)
+  spec (before, now) = (why.previous_units, home.bills()[month].own_units())
+  claim (why.extra_use > 0) == (now > before) and (why.extra_use < 0) == (now < before)
+
+  if month > 0 {
+    tariff.more_units_cost_more(home.prices, month - 1, min(before, now), max(before, now))
+  }
+}
+
+// The price gets no blame unless it changed since the last real reading or the month before.
+pub proof fn a_steady_price_is_never_blamed(home: Household, from: Elapsed, month: Month) {
+  require was_last_read(home, from, month)
+
+  spec why = explain(home, month)
+  claim if home.prices.is_steady(from, month) { why.price_on_late == 0 }
+  claim if month > 0 and home.prices.is_steady(month - 1, month) { why.price_change == 0 }
+  claim if month == 0 and home.prices.only_price(0) == home.prices.old_price {
+    why.price_change == 0
+  }
+
+  if home.prices.is_steady(from, month) { late_units_at_one_price(home, home.bills(), from, month) }
+}
+
+// The price's part of a catch-up is measured from the first day after the last real reading.
+pub proof fn catch_up_is_valued_as_its_gap_began(home: Household, from: Elapsed, month: Month) {
+  require was_last_read(home, from, month), home.visited[month]
+  claim explanation.price_at_last_reading(home.bills()[month], home.prices)
+    == if home.prices.change_day <= calendar.first_day(from) {
+      home.prices.new_price
+    } else {
+      home.prices.old_price
+    }
+
+  gap_is_corrected(home, home.bills(), from, month)
+}
+
+// Catch-up gets no blame unless this bill or the one before it ends a run of missed visits.
+pub proof fn catch_up_needs_a_missed_visit(home: Household, month: Month) {
+  require not ends_a_gap(home, month), month == 0 or not ends_a_gap(home, month - 1)
+  claim explain(home, month).catch_up == 0 and explain(home, month).estimate_error == 0
+
+  catch_ups_end_gaps(home, home.bills(), month)
+  if month > 0 { catch_ups_end_gaps(home, home.bills(), month - 1) }
+}
+
+// A bill's Catch-up step is just what its catch-up lines come to, and the next bill's takes that
+// off.
+pub proof fn catch_up_has_one_figure(home: Household, month: Month) {
+  require ends_a_gap(home, month)
+
+  spec lines = unit_lines.on_bill(home.bills()[month], home.prices)
+  spec printed = lines.filter(it => it.is_catch_up).sum(it => it.cost())
+  claim explain(home, month).catch_up == printed
+  claim if month + 1 < calendar.month_count { explain(home, month + 1).catch_up == -printed }
+}
+
+// ---- 4. An estimate follows last year ----
 
 // Whether a real reading parts this month from every one that used nothing last year.
 spec fn is_comparable(home: Household, month: Month) -> Bool {
@@ -144,49 +290,7 @@ pub proof fn an_unchanged_year_is_billed_as_used(home: Household, month: Month) 
   unchanged_so_far(home, home.bills(), month + 1)
 }
 
-// A real reading settles each month since the one before, once, from the estimate that it was
-// given.
-pub proof fn corrections_are_for_the_right_months(home: Household, from: Elapsed, last: Month) {
-  require was_last_read(home, from, last), home.visited[last]
-
-  spec bill = home.bills()[last]
-  claim bill.settlement?.earlier == home.dials(from)
-    and bill.settlement?.reading == home.dials(last + 1)
-  claim bill.settled_months().size == last + 1 - from
-  claim every i, settled in bill.settled_months() {
-    settled.month == from + i and settled.estimated == home.bills()[settled.month].estimate
-  }
-
-  gap_is_corrected(home, home.bills(), from, last)
-}
-
-// By then, each of those months has been paid for once, at its own prices, and so has each day.
-pub proof fn each_month_is_paid_for_once(home: Household, from: Elapsed, last: Month) {
-  require was_last_read(home, from, last), home.visited[last]
-
-  spec months = home.bills()[last].settled_months()
-  claim home.bills()[from..last + 1].sum(bill => bill.charges(home.prices))
-    == months.sum(it => home.prices.cost(it.month, it.corrected)) + home.prices.for_days(from, last)
-  claim months.sum(it => it.corrected) == home.used[from..last + 1].sum()
-
-  gap_is_paid_for(home, home.bills(), from, last)
-  bills.days_add_up(home.bills(), home.prices, from, last)
-}
-
-// However many visits are missed, no unit costs more than the higher price or less than the lower.
-// So at one price, they change when the household pays and not how much.
-pub proof fn missed_visits_never_overcharge(home: Household, from: Elapsed, last: Month) {
-  require was_last_read(home, from, last), home.visited[last]
-
-  spec paid = home.bills()[from..last + 1].sum(bill => bill.charges(home.prices))
-    - home.prices.for_days(from, last)
-  spec used = home.used[from..last + 1].sum()
-  claim paid <= used * max(home.prices.old_price, home.prices.new_price)
-  claim paid >= used * min(home.prices.old_price, home.prices.new_price)
-
-  each_month_is_paid_for_once(home, from, last)
-  cost_is_between_the_prices(home.bills()[last].settled_months(), home.prices, used)
-}
+// ---- 5. Missed units are spread by days or by season ----
 
 // The missed units are shared by days or by last year's use, to within a unit of rounding.
 pub proof fn missed_units_are_spread_evenly(home: Household, from: Elapsed, last: Month) {
@@ -222,81 +326,7 @@ pub proof fn an_empty_month_leaves_it_to_the_days(home: Household, gap: Gap, emp
   same_bill_by_either_way(days, days.bills(), season, season.bills(), gap, empty)
 }
 
-// The price's part of a catch-up is measured from the first day after the last real reading.
-pub proof fn catch_up_is_valued_as_its_gap_began(home: Household, from: Elapsed, month: Month) {
-  require was_last_read(home, from, month), home.visited[month]
-  claim explanation.price_at_last_reading(home.bills()[month], home.prices)
-    == if home.prices.change_day <= calendar.first_day(from) {
-      home.prices.new_price
-    } else {
-      home.prices.old_price
-    }
-
-  gap_is_corrected(home, home.bills(), from, month)
-}
-
-// A bill that ends a gap is compared with the month before as this bill corrects it, and says how
-// far that month's estimate was out. Any other is compared with the month before as it was billed.
-pub proof fn the_month_before_is_taken_as_corrected(home: Household, month: Month) {
-  spec (why, sent) = (explain(home, month), home.bills())
-  claim if ends_a_gap(home, month) {
-    why.estimate_error
-        == home.prices.cost(month - 1, why.previous_units)
-          - home.prices.cost(month - 1, sent[month - 1].estimate)
-      and any it in sent[month].settled_months() {
-        it.month == month - 1 and it.corrected == why.previous_units
-      }
-  } else {
-    why.previous_units == why.previous.own_units() and why.estimate_error == 0
-  }
-
-  catch_ups_end_gaps(home, home.bills(), month)
-}
-
-// Extra use is blamed just when the month has more units than that.
-pub proof fn extra_use_follows_the_units(home: Household, month: Month) {
-  spec why = explain(home, month)
-  spec (before, now) = (why.previous_units, home.bills()[month].own_units())
-  claim (why.extra_use > 0) == (now > before) and (why.extra_use < 0) == (now < before)
-
-  if month > 0 {
-    tariff.more_units_cost_more(home.prices, month - 1, min(before, now), max(before, now))
-  }
-}
-
-// The price gets no blame unless it changed since the last real reading or the month before.
-pub proof fn a_steady_price_is_never_blamed(home: Household, from: Elapsed, month: Month) {
-  require was_last_read(home, from, month)
-
-  spec why = explain(home, month)
-  claim if home.prices.is_steady(from, month) { why.price_on_late == 0 }
-  claim if month > 0 and home.prices.is_steady(month - 1, month) { why.price_change == 0 }
-  claim if month == 0 and home.prices.only_price(0) == home.prices.old_price {
-    why.price_change == 0
-  }
-
-  if home.prices.is_steady(from, month) { late_units_at_one_price(home, home.bills(), from, month) }
-}
-
-// Catch-up gets no blame unless this bill or the one before it ends a run of missed visits.
-pub proof fn catch_up_needs_a_missed_visit(home: Household, month: Month) {
-  require not ends_a_gap(home, month), month == 0 or not ends_a_gap(home, month - 1)
-  claim explain(home, month).catch_up == 0 and explain(home, month).estimate_error == 0
-
-  catch_ups_end_gaps(home, home.bills(), month)
-  if month > 0 { catch_ups_end_gaps(home, home.bills(), month - 1) }
-}
-
-// A bill's Catch-up step is just what its catch-up lines come to, and the next bill's takes that
-// off.
-pub proof fn catch_up_has_one_figure(home: Household, month: Month) {
-  require ends_a_gap(home, month)
-
-  spec lines = unit_lines.on_bill(home.bills()[month], home.prices)
-  spec printed = lines.filter(it => it.is_catch_up).sum(it => it.cost())
-  claim explain(home, month).catch_up == printed
-  claim if month + 1 < calendar.month_count { explain(home, month + 1).catch_up == -printed }
-}
+// ---- 6. The limit and the plan lose no penny ----
 
 // After every bill, the charges so far have all been asked for or written off, or are still owed.
 pub proof fn every_penny_is_accounted_for(home: Household, month: Month) {
@@ -362,20 +392,7 @@ pub proof fn plain_terms_ask_for_the_charges(home: Household, month: Month) {
   if month > 0 { plain_terms_ask_for_the_charges(home, month - 1) }
 }
 
-// Whatever is used or read after a month, that month's amount to pay is the same.
-pub proof fn payments_ignore_later_use(home: Household, redrawn: Household, month: Month) {
-  require identical(home.account, redrawn.account)
-  require identical(home.prices, redrawn.prices), identical(home.terms, redrawn.terms)
-  require every m in 0..=month {
-    home.used[m] == redrawn.used[m] and home.visited[m] == redrawn.visited[m]
-  }
-
-  claim identical(home.payments()[month], redrawn.payments()[month])
-  decreases month
-
-  if month > 0 { payments_ignore_later_use(home, redrawn, month - 1) }
-  same_so_far(home.account, home.readings(), redrawn.readings(), month + 1)
-}
+// ---- 7. The standing charge only adds each month's days ----
 
 // Read or estimated, a bill charges for its units and for the days of its own month.
 pub proof fn charges_are_units_and_days(home: Household, month: Month) {
@@ -453,6 +470,8 @@ pub proof fn no_rate_means_no_standing_charge(home: Household, month: Month) {
   claim home.payments()[month].charges == lines.sum(it => it.cost())
   claim explain(home, month).standing_charge == 0
 }
+
+// ---- 8. The comparison shows the real gaps and bills ----
 
 // The page finds each run of missed visits that a reading ends, and nothing else.
 pub proof fn gaps_are_the_missed_visits(home: Household, gap: Gap) {

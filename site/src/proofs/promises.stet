@@ -16,6 +16,13 @@ spec fn are_bills_of(home: Household, sent: [Bill]) -> Bool {
   }
 }
 
+proof fn gap_starts_at(home: Household, sent: [Bill], from: Elapsed, month: Month) {
+  require are_bills_of(home, sent)
+  claim was_last_read(home, from, month) == (supplier.gap_start(sent[..month]) == from)
+}
+
+// ---- 1. Between two real readings, the bills match the meter ----
+
 // This goes back one gap at a time, to the opening reading.
 proof fn billed_up_to(home: Household, sent: [Bill], elapsed: Elapsed) {
   require are_bills_of(home, sent), is_real_reading(home, elapsed)
@@ -41,149 +48,6 @@ proof fn billed_between(home: Household, sent: [Bill], from: Elapsed, to: Elapse
 
   billed_up_to(home, sent, from)
   billed_up_to(home, sent, to)
-}
-
-// The supplier picks the right months from its bills alone.
-proof fn comparable_months_set_the_scale(
-  home: Household,
-  sent: [Bill],
-  from: Elapsed,
-  month: Month,
-) {
-  require are_bills_of(home, sent), was_last_read(home, from, month)
-  claim every m in 0..month {
-    home.account.sets_scale(sent[..month], m) == (m < from and is_comparable(home, m))
-  }
-}
-
-// What the bills come to in the months that can be compared.
-spec fn comparable_bills(home: Household, sent: [Bill]) -> Int {
-  sent.sum(bill => if is_comparable(home, bill.month) { bill.units() } else { 0 })
-}
-
-proof fn stretch_is_taken_whole(home: Household, sent: [Bill], from: Month, to: Elapsed) {
-  require from <= to <= sent.size, every m in 0..sent.size { sent[m].month == m }
-  require every m in from..to - 1 { not home.visited[m] }
-
-  spec counts = is_comparable(home, from)
-  claim comparable_bills(home, sent[..to])
-    == comparable_bills(home, sent[..from]) + if counts { billed_units(sent[from..to]) } else { 0 }
-  claim comparable_units(home, home.used, to)
-    == comparable_units(home, home.used, from) + if counts { home.used[from..to].sum() } else { 0 }
-
-  decreases to
-
-  if from < to {
-    stretch_is_taken_whole(home, sent, from, to - 1)
-    prove is_comparable(home, to - 1) == counts
-  }
-}
-
-// A stretch's bills come to what it used, even if no one of them is right.
-proof fn comparable_up_to(home: Household, sent: [Bill], elapsed: Elapsed) {
-  require are_bills_of(home, sent), is_real_reading(home, elapsed)
-  claim comparable_bills(home, sent[..elapsed]) == comparable_units(home, home.used, elapsed)
-  decreases elapsed
-
-  if elapsed > 0 {
-    start = supplier.gap_start(sent[..elapsed - 1])
-    comparable_up_to(home, sent, start)
-    billed_between(home, sent, start, elapsed)
-    stretch_is_taken_whole(home, sent, start, elapsed)
-  }
-}
-
-proof fn compared_so_far(home: Household, sent: [Bill], from: Elapsed, to: Elapsed) {
-  require from <= sent.size < 12, to <= sent.size, home.account.could_have_sent(sent)
-  require every m in 0..sent.size {
-    home.account.sets_scale(sent, m) == (m < from and is_comparable(home, m))
-  }
-
-  claim home.account.compared_now(sent, to) == comparable_bills(home, sent[..min(from, to)])
-  claim home.account.compared_then(sent, to)
-    == comparable_units(home, home.account.last_year, min(from, to))
-  decreases to
-
-  if to > 0 { compared_so_far(home, sent, from, to - 1) }
-}
-
-proof fn left_out_follows_visits(home: Household, sent: [Bill], from: Elapsed, month: Month) {
-  require are_bills_of(home, sent), was_last_read(home, from, month)
-  claim says_what_is_left_out(home, sent[month].basis.left_out, from)
-
-  comparable_months_set_the_scale(home, sent, from, month)
-}
-
-proof fn scale_follows_use(home: Household, sent: [Bill], from: Elapsed, month: Month) {
-  require are_bills_of(home, sent), was_last_read(home, from, month)
-  claim sent[month].basis.scale == estimates.scale(
-    comparable_units(home, home.used, from),
-    comparable_units(home, home.account.last_year, from),
-  )
-
-  comparable_months_set_the_scale(home, sent, from, month)
-  compared_so_far(home, sent[..month], from, month)
-  comparable_up_to(home, sent, from)
-}
-
-proof fn same_comparable_units(home: Household, other: Household, to: Elapsed) {
-  require home.visited == other.visited, home.account.last_year == other.account.last_year
-  require every m in 0..12 {
-    home.account.last_year[m] == 0 or home.used[m] == other.used[m]
-  }
-
-  claim comparable_units(home, home.used, to) == comparable_units(other, other.used, to)
-  claim comparable_units(home, home.account.last_year, to)
-    == comparable_units(other, other.account.last_year, to)
-  decreases to
-
-  if to > 0 { same_comparable_units(home, other, to - 1) }
-}
-
-proof fn same_so_far(
-  account: Account,
-  readings: [Reading?; 12],
-  others: [Reading?; 12],
-  elapsed: Elapsed,
-) {
-  require every m in 0..elapsed { readings[m] == others[m] }
-  claim identical(account.bill_year(readings)[..elapsed], account.bill_year(others)[..elapsed])
-  decreases elapsed
-
-  if elapsed > 0 { same_so_far(account, readings, others, elapsed - 1) }
-}
-
-proof fn gap_starts_at(home: Household, sent: [Bill], from: Elapsed, month: Month) {
-  require are_bills_of(home, sent)
-  claim was_last_read(home, from, month) == (supplier.gap_start(sent[..month]) == from)
-}
-
-proof fn unchanged_so_far(home: Household, sent: [Bill], elapsed: Elapsed) {
-  require are_bills_of(home, sent), home.used == home.account.last_year
-  claim billed_units(sent[..elapsed]) == home.used[..elapsed].sum()
-  claim elapsed == 0 or sent[elapsed - 1].units() == home.used[elapsed - 1]
-  decreases elapsed
-
-  if elapsed > 0 {
-    month = elapsed - 1
-    unchanged_so_far(home, sent, month)
-    if home.visited[month] {
-      billed_up_to(home, sent, elapsed)
-    } else {
-      unchanged_estimate_is_right(home, sent, month)
-    }
-  }
-}
-
-proof fn unchanged_estimate_is_right(home: Household, sent: [Bill], month: Month) {
-  require are_bills_of(home, sent), home.used == home.account.last_year, not home.visited[month]
-  claim sent[month].units() == home.used[month]
-
-  start = supplier.gap_start(sent[..month])
-  scale_follows_use(home, sent, start, month)
-
-  // The readings so far match last year's, so nothing is scaled.
-  prove sent[month].basis.scale == 100
 }
 
 proof fn gap_is_corrected(home: Household, sent: [Bill], from: Elapsed, last: Month) {
@@ -255,6 +119,23 @@ proof fn cost_is_between_the_prices(months: [Correction], prices: Tariff, units:
   }
 }
 
+// ---- 2. Estimates never use readings from the future ----
+
+proof fn same_so_far(
+  account: Account,
+  readings: [Reading?; 12],
+  others: [Reading?; 12],
+  elapsed: Elapsed,
+) {
+  require every m in 0..elapsed { readings[m] == others[m] }
+  claim identical(account.bill_year(readings)[..elapsed], account.bill_year(others)[..elapsed])
+  decreases elapsed
+
+  if elapsed > 0 { same_so_far(account, readings, others, elapsed - 1) }
+}
+
+// ---- 3. The explanation's steps add up to the bill's change ----
+
 proof fn late_units_at_one_price(home: Household, sent: [Bill], from: Elapsed, last: Month) {
   require are_bills_of(home, sent),
     was_last_read(home, from, last),
@@ -276,10 +157,134 @@ proof fn catch_ups_end_gaps(home: Household, sent: [Bill], month: Month) {
   claim sent[month].is_catch_up() == ends_a_gap(home, month)
 }
 
-proof fn gap_ended_by(home: Household, sent: [Bill], month: Month, gap: Gap) {
-  require are_bills_of(home, sent)
-  claim (gaps.ended_by(sent[month]) == gap) == (month == gap.last and is_gap_of(home, gap))
+// ---- 4. An estimate follows last year ----
+
+// The supplier picks the right months from its bills alone.
+proof fn comparable_months_set_the_scale(
+  home: Household,
+  sent: [Bill],
+  from: Elapsed,
+  month: Month,
+) {
+  require are_bills_of(home, sent), was_last_read(home, from, month)
+  claim every m in 0..month {
+    home.account.sets_scale(sent[..month], m) == (m < from and is_comparable(home, m))
+  }
 }
+
+// What the bills come to in the months that can be compared.
+spec fn comparable_bills(home: Household, sent: [Bill]) -> Int {
+  sent.sum(bill => if is_comparable(home, bill.month) { bill.units() } else { 0 })
+}
+
+proof fn stretch_is_taken_whole(home: Household, sent: [Bill], from: Month, to: Elapsed) {
+  require from <= to <= sent.size, every m in 0..sent.size { sent[m].month == m }
+  require every m in from..to - 1 { not home.visited[m] }
+
+  spec counts = is_comparable(home, from)
+  claim comparable_bills(home, sent[..to])
+    == comparable_bills(home, sent[..from]) + if counts { billed_units(sent[from..to]) } else { 0 }
+  claim comparable_units(home, home.used, to)
+    == comparable_units(home, home.used, from) + if counts { home.used[from..to].sum() } else { 0 }
+
+  decreases to
+
+  if from < to {
+    stretch_is_taken_whole(home, sent, from, to - 1)
+    prove is_comparable(home, to - 1) == counts
+  }
+}
+
+// A stretch's bills come to what it used, even if no one of them is right.
+proof fn comparable_up_to(home: Household, sent: [Bill], elapsed: Elapsed) {
+  require are_bills_of(home, sent), is_real_reading(home, elapsed)
+  claim comparable_bills(home, sent[..elapsed]) == comparable_units(home, home.used, elapsed)
+  decreases elapsed
+
+  if elapsed > 0 {
+    start = supplier.gap_start(sent[..elapsed - 1])
+    comparable_up_to(home, sent, start)
+    billed_between(home, sent, start, elapsed)
+    stretch_is_taken_whole(home, sent, start, elapsed)
+  }
+}
+
+proof fn compared_so_far(home: Household, sent: [Bill], from: Elapsed, to: Elapsed) {
+  require from <= sent.size < 12, to <= sent.size, home.account.could_have_sent(sent)
+  require every m in 0..sent.size {
+    home.account.sets_scale(sent, m) == (m < from and is_comparable(home, m))
+  }
+
+  claim home.account.compared_now(sent, to) == comparable_bills(home, sent[..min(from, to)])
+  claim home.account.compared_then(sent, to)
+    == comparable_units(home, home.account.last_year, min(from, to))
+  decreases to
+
+  if to > 0 { compared_so_far(home, sent, from, to - 1) }
+}
+
+proof fn scale_follows_use(home: Household, sent: [Bill], from: Elapsed, month: Month) {
+  require are_bills_of(home, sent), was_last_read(home, from, month)
+  claim sent[month].basis.scale == estimates.scale(
+    comparable_units(home, home.used, from),
+    comparable_units(home, home.account.last_year, from),
+  )
+
+  comparable_months_set_the_scale(home, sent, from, month)
+  compared_so_far(home, sent[..month], from, month)
+  comparable_up_to(home, sent, from)
+}
+
+proof fn left_out_follows_visits(home: Household, sent: [Bill], from: Elapsed, month: Month) {
+  require are_bills_of(home, sent), was_last_read(home, from, month)
+  claim says_what_is_left_out(home, sent[month].basis.left_out, from)
+
+  comparable_months_set_the_scale(home, sent, from, month)
+}
+
+proof fn same_comparable_units(home: Household, other: Household, to: Elapsed) {
+  require home.visited == other.visited, home.account.last_year == other.account.last_year
+  require every m in 0..12 {
+    home.account.last_year[m] == 0 or home.used[m] == other.used[m]
+  }
+
+  claim comparable_units(home, home.used, to) == comparable_units(other, other.used, to)
+  claim comparable_units(home, home.account.last_year, to)
+    == comparable_units(other, other.account.last_year, to)
+  decreases to
+
+  if to > 0 { same_comparable_units(home, other, to - 1) }
+}
+
+proof fn unchanged_so_far(home: Household, sent: [Bill], elapsed: Elapsed) {
+  require are_bills_of(home, sent), home.used == home.account.last_year
+  claim billed_units(sent[..elapsed]) == home.used[..elapsed].sum()
+  claim elapsed == 0 or sent[elapsed - 1].units() == home.used[elapsed - 1]
+  decreases elapsed
+
+  if elapsed > 0 {
+    month = elapsed - 1
+    unchanged_so_far(home, sent, month)
+    if home.visited[month] {
+      billed_up_to(home, sent, elapsed)
+    } else {
+      unchanged_estimate_is_right(home, sent, month)
+    }
+  }
+}
+
+proof fn unchanged_estimate_is_right(home: Household, sent: [Bill], month: Month) {
+  require are_bills_of(home, sent), home.used == home.account.last_year, not home.visited[month]
+  claim sent[month].units() == home.used[month]
+
+  start = supplier.gap_start(sent[..month])
+  scale_follows_use(home, sent, start, month)
+
+  // The readings so far match last year's, so nothing is scaled.
+  prove sent[month].basis.scale == 100
+}
+
+// ---- 5. Missed units are spread by days or by season ----
 
 // Two years of bills for one household, which may differ in how missed units are spread.
 spec fn are_two_ways(home: Household, sent: [Bill], other: Household, others: [Bill]) -> Bool {
@@ -337,6 +342,85 @@ proof fn same_bill_by_either_way(
     home.readings()[gap.last],
     empty,
   )
+}
+
+// ---- 6. The limit and the plan lose no penny ----
+
+spec fn are_fair(sent: [Bill], year: [Payment], prices: Tariff, terms: Terms) -> Bool {
+  sent.size == 12 and year.size == 12 and every month in 0..12 {
+    year[month].is_fair(sent[month], prices, terms, payments.due_at(year, month).sum())
+  }
+}
+
+proof fn accounted_for_so_far(
+  sent: [Bill],
+  year: [Payment],
+  prices: Tariff,
+  terms: Terms,
+  month: Month,
+) {
+  require are_fair(sent, year, prices, terms)
+
+  spec so_far = year[..month + 1]
+  claim sent[..month + 1].sum(bill => bill.charges(prices))
+    == so_far.sum(it => it.to_pay()) + so_far.sum(it => it.written_off) + year[month].still_owed()
+
+  decreases month
+
+  if month > 0 { accounted_for_so_far(sent, year, prices, terms, month - 1) }
+}
+
+// ---- 7. The standing charge only adds each month's days ----
+
+proof fn rate_has_no_say(
+  bill: Bill,
+  prices: Tariff,
+  other: Tariff,
+  terms: Terms,
+  due: payments.Schedule,
+) {
+  require identical(other, Tariff { ..prices, daily_rate: 0 })
+  require due.sum() <= 11 * tariff.max_billed_pence
+  claim have_the_same_relief(
+    payments.for_bill(bill, prices, terms, due),
+    payments.for_bill(bill, other, terms, due),
+  )
+
+  same_cost_of_units(bill, prices, other)
+  prove terms.write_off(bill.month, bill.corrections(), prices)
+    == terms.write_off(bill.month, bill.corrections(), other)
+}
+
+proof fn same_relief_so_far(home: Household, without: Household, month: Month) {
+  require identical(without, with_daily_rate(home, 0))
+  claim have_the_same_relief(home.payments()[month], without.payments()[month])
+  decreases month
+
+  prove identical(home.bills(), without.bills())
+
+  if month > 0 { same_relief_so_far(home, without, month - 1) }
+  due = payments.due_at(home.payments(), month)
+  prove identical(due, payments.due_at(without.payments(), month))
+  rate_has_no_say(home.bills()[month], home.prices, without.prices, home.terms, due)
+}
+
+proof fn same_cost_of_units(bill: Bill, prices: Tariff, other: Tariff) {
+  require identical(other, Tariff { ..prices, daily_rate: 0 })
+  claim bill.own_cost(prices) == bill.own_cost(other)
+  claim bill.catch_up_cost(prices) == bill.catch_up_cost(other)
+  claim bill.charges(prices) == bill.charges(other) + bill.standing_charge(prices)
+}
+
+proof fn sum_of_charges(sent: [Bill], year: [Payment], prices: Tariff, terms: Terms, month: Month) {
+  require are_fair(sent, year, prices, terms)
+  claim year[month].charges == sent[month].units_cost(prices) + sent[month].standing_charge(prices)
+}
+
+// ---- 8. The comparison shows the real gaps and bills ----
+
+proof fn gap_ended_by(home: Household, sent: [Bill], month: Month, gap: Gap) {
+  require are_bills_of(home, sent)
+  claim (gaps.ended_by(sent[month]) == gap) == (month == gap.last and is_gap_of(home, gap))
 }
 
 proof fn same_missed_units(
@@ -446,72 +530,4 @@ proof fn owed_at_one_price(home: Household, sent: [Bill], gap: Gap) {
     bill => home.used[bill.month],
     bill => home.prices.cost(bill.month, home.used[bill.month]),
   )
-}
-
-spec fn are_fair(sent: [Bill], year: [Payment], prices: Tariff, terms: Terms) -> Bool {
-  sent.size == 12 and year.size == 12 and every month in 0..12 {
-    year[month].is_fair(sent[month], prices, terms, payments.due_at(year, month).sum())
-  }
-}
-
-proof fn accounted_for_so_far(
-  sent: [Bill],
-  year: [Payment],
-  prices: Tariff,
-  terms: Terms,
-  month: Month,
-) {
-  require are_fair(sent, year, prices, terms)
-
-  spec so_far = year[..month + 1]
-  claim sent[..month + 1].sum(bill => bill.charges(prices))
-    == so_far.sum(it => it.to_pay()) + so_far.sum(it => it.written_off) + year[month].still_owed()
-
-  decreases month
-
-  if month > 0 { accounted_for_so_far(sent, year, prices, terms, month - 1) }
-}
-
-proof fn rate_has_no_say(
-  bill: Bill,
-  prices: Tariff,
-  other: Tariff,
-  terms: Terms,
-  due: payments.Schedule,
-) {
-  require identical(other, Tariff { ..prices, daily_rate: 0 })
-  require due.sum() <= 11 * tariff.max_billed_pence
-  claim have_the_same_relief(
-    payments.for_bill(bill, prices, terms, due),
-    payments.for_bill(bill, other, terms, due),
-  )
-
-  same_cost_of_units(bill, prices, other)
-  prove terms.write_off(bill.month, bill.corrections(), prices)
-    == terms.write_off(bill.month, bill.corrections(), other)
-}
-
-proof fn same_relief_so_far(home: Household, without: Household, month: Month) {
-  require identical(without, with_daily_rate(home, 0))
-  claim have_the_same_relief(home.payments()[month], without.payments()[month])
-  decreases month
-
-  prove identical(home.bills(), without.bills())
-
-  if month > 0 { same_relief_so_far(home, without, month - 1) }
-  due = payments.due_at(home.payments(), month)
-  prove identical(due, payments.due_at(without.payments(), month))
-  rate_has_no_say(home.bills()[month], home.prices, without.prices, home.terms, due)
-}
-
-proof fn same_cost_of_units(bill: Bill, prices: Tariff, other: Tariff) {
-  require identical(other, Tariff { ..prices, daily_rate: 0 })
-  claim bill.own_cost(prices) == bill.own_cost(other)
-  claim bill.catch_up_cost(prices) == bill.catch_up_cost(other)
-  claim bill.charges(prices) == bill.charges(other) + bill.standing_charge(prices)
-}
-
-proof fn sum_of_charges(sent: [Bill], year: [Payment], prices: Tariff, terms: Terms, month: Month) {
-  require are_fair(sent, year, prices, terms)
-  claim year[month].charges == sent[month].units_cost(prices) + sent[month].standing_charge(prices)
 }
