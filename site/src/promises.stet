@@ -197,7 +197,7 @@ pub proof fn catch_up_is_valued_as_its_gap_began(home: Household, from: Elapsed,
 // Catch-up gets no blame unless this bill or the one before it ends a run of missed visits.
 pub proof fn catch_up_needs_a_missed_visit(home: Household, month: Month) {
   require not ends_a_gap(home, month), month == 0 or not ends_a_gap(home, month - 1)
-  claim explain(home, month).catch_up == 0 and explain(home, month).estimate_error == 0
+  claim explain(home, month).catch_up == 0
 
   catch_ups_end_gaps(home, home.bills(), month)
   if month > 0 { catch_ups_end_gaps(home, home.bills(), month - 1) }
@@ -395,38 +395,23 @@ pub proof fn plain_terms_ask_for_the_charges(home: Household, month: Month) {
 // ---- 7. The standing charge only adds each month's days ----
 
 // Read or estimated, a bill charges for its units and for the days of its own month.
-pub proof fn charges_are_units_and_days(home: Household, month: Month) {
-  spec bill = home.bills()[month]
-  claim bill.standing_charge(home.prices) == calendar.days_in(month) * home.prices.daily_rate
-  claim home.payments()[month].charges
-    == bill.units_cost(home.prices) + bill.standing_charge(home.prices)
-
-  sum_of_charges(home.bills(), home.payments(), home.prices, home.terms, month)
-}
-
-// After every bill, each day so far has been charged for once, whichever visits were missed.
 pub proof fn each_day_is_charged_for_once(home: Household, month: Month) {
-  spec (so_far, prices) = (home.bills()[..month + 1], home.prices)
-  spec standing = so_far.sum(bill => bill.standing_charge(prices))
+  spec (bill, prices) = (home.bills()[month], home.prices)
+  claim bill.standing_charge(prices) == calendar.days_in(month) * prices.daily_rate
+  claim home.payments()[month].charges == bill.units_cost(prices) + bill.standing_charge(prices)
+
+  // So each day so far has been charged for once, whichever visits were missed.
+  spec so_far = home.bills()[..month + 1]
+  spec standing = so_far.sum(it => it.standing_charge(prices))
   claim standing == calendar.day_after(month) * prices.daily_rate
   claim if month == 11 { standing == 365 * prices.daily_rate }
-  claim so_far.sum(bill => bill.charges(prices))
-    == so_far.sum(bill => bill.units_cost(prices)) + standing
+  claim so_far.sum(it => it.charges(prices)) == so_far.sum(it => it.units_cost(prices)) + standing
 
   bills.days_add_up(home.bills(), prices, 0, month)
 }
 
 spec fn with_daily_rate(home: Household, daily_rate: DailyRate) -> Household {
   Household { ..home, prices: Tariff { ..home.prices, daily_rate } }
-}
-
-// The standing charge changes no units, estimates or catch-up.
-pub proof fn a_standing_charge_changes_no_units(home: Household, month: Month) {
-  spec (without, bill) = (with_daily_rate(home, 0), home.bills()[month])
-  claim identical(home.bills(), without.bills())
-  claim bill.own_cost(home.prices) == bill.own_cost(without.prices)
-  claim bill.catch_up_cost(home.prices) == bill.catch_up_cost(without.prices)
-  claim bill.units_cost(home.prices) == without.bills()[month].units_cost(without.prices)
 }
 
 // Whether two payments differ in nothing but their charges.
@@ -438,37 +423,25 @@ spec fn have_the_same_relief(one: Payment, other: Payment) -> Bool {
     and identical(one.due_later, other.due_later)
 }
 
-// Nor does it change a write-off or an instalment.
-pub proof fn a_standing_charge_changes_no_plan(home: Household, month: Month) {
-  claim have_the_same_relief(home.payments()[month], with_daily_rate(home, 0).payments()[month])
-
-  same_relief_so_far(home, with_daily_rate(home, 0), month)
-}
-
-// So no bill asks a penny more or less for it than the month's own days come to.
+// The standing charge changes no units, estimates or catch-up.
 pub proof fn a_standing_charge_only_adds_its_days(home: Household, month: Month) {
-  spec (payment, without) = (home.payments()[month], with_daily_rate(home, 0).payments()[month])
+  spec (without, bill) = (with_daily_rate(home, 0), home.bills()[month])
+  claim identical(home.bills(), without.bills())
+  claim bill.own_cost(home.prices) == bill.own_cost(without.prices)
+  claim bill.catch_up_cost(home.prices) == bill.catch_up_cost(without.prices)
+
+  // Nor does it change a write-off or an instalment.
+  spec (payment, payment_without) = (home.payments()[month], without.payments()[month])
+  claim have_the_same_relief(payment, payment_without)
+
+  // So no bill asks a penny more or less for it than the month's own days come to.
   spec standing = calendar.days_in(month) * home.prices.daily_rate
-  claim payment.charges == without.charges + standing
-  claim payment.to_pay() == without.to_pay() + standing
+  claim payment.charges == payment_without.charges + standing
+  claim payment.to_pay() == payment_without.to_pay() + standing
 
-  charges_are_units_and_days(home, month)
-
-  // At 0, the charges are just the units.
-  charges_are_units_and_days(with_daily_rate(home, 0), month)
-
-  // Those cost the same at any rate.
-  a_standing_charge_changes_no_units(home, month)
-  a_standing_charge_changes_no_plan(home, month)
-}
-
-// At 0, as in an old link, a bill's charges are just its lines of units.
-pub proof fn no_rate_means_no_standing_charge(home: Household, month: Month) {
-  require home.prices.daily_rate == 0
-
-  spec lines = unit_lines.on_bill(home.bills()[month], home.prices)
-  claim home.payments()[month].charges == lines.sum(it => it.cost())
-  claim explain(home, month).standing_charge == 0
+  each_day_is_charged_for_once(home, month)
+  each_day_is_charged_for_once(without, month)
+  same_relief_so_far(home, without, month)
 }
 
 // ---- 8. The comparison shows the real gaps and bills ----

@@ -386,7 +386,7 @@ proof fn rate_has_no_say(
     payments.for_bill(bill, other, terms, due),
   )
 
-  same_cost_of_units(bill, prices, other)
+  prove bill.catch_up_cost(prices) == bill.catch_up_cost(other)
   prove terms.write_off(bill.month, bill.corrections(), prices)
     == terms.write_off(bill.month, bill.corrections(), other)
 }
@@ -402,18 +402,6 @@ proof fn same_relief_so_far(home: Household, without: Household, month: Month) {
   due = payments.due_at(home.payments(), month)
   prove identical(due, payments.due_at(without.payments(), month))
   rate_has_no_say(home.bills()[month], home.prices, without.prices, home.terms, due)
-}
-
-proof fn same_cost_of_units(bill: Bill, prices: Tariff, other: Tariff) {
-  require identical(other, Tariff { ..prices, daily_rate: 0 })
-  claim bill.own_cost(prices) == bill.own_cost(other)
-  claim bill.catch_up_cost(prices) == bill.catch_up_cost(other)
-  claim bill.charges(prices) == bill.charges(other) + bill.standing_charge(prices)
-}
-
-proof fn sum_of_charges(sent: [Bill], year: [Payment], prices: Tariff, terms: Terms, month: Month) {
-  require are_fair(sent, year, prices, terms)
-  claim year[month].charges == sent[month].units_cost(prices) + sent[month].standing_charge(prices)
 }
 
 // ---- 8. The comparison shows the real gaps and bills ----
