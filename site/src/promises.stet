@@ -439,8 +439,6 @@ pub proof fn a_standing_charge_only_adds_its_days(home: Household, month: Month)
   claim payment.charges == payment_without.charges + standing
   claim payment.to_pay() == payment_without.to_pay() + standing
 
-  each_day_is_charged_for_once(home, month)
-  each_day_is_charged_for_once(without, month)
   same_relief_so_far(home, without, month)
 }
 

@@ -230,6 +230,7 @@ proof fn scale_follows_use(home: Household, sent: [Bill], from: Elapsed, month: 
     comparable_units(home, home.account.last_year, from),
   )
 
+  // The supplier counts just the comparable months, and their bills come to what they used.
   comparable_months_set_the_scale(home, sent, from, month)
   compared_so_far(home, sent[..month], from, month)
   comparable_up_to(home, sent, from)

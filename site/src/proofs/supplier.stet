@@ -13,7 +13,6 @@ proof fn months_follow_their_stretch(account: Account, sent: [Bill], first: Mont
   claim account.compared_then(sent, last + 1)
     == account.compared_then(sent, first) + if counts { a_year_ago.sum() } else { 0 }
 
-  prove every month in first..=last { account.sets_scale(sent, month) == counts }
   run_is_compared_whole(account, sent, first, last + 1, counts)
 }
 
