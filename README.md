@@ -1,136 +1,133 @@
 # The Catch-Up Bill
 
-A web page that shows how a few estimated electricity bills turn into one startling one. It has no server, and is written in Stet, whose pages are experimental and have been tried mostly in Chromium.
+When nobody reads an electricity meter, the supplier bills on estimates, and the next real reading can bring one startling bill. This web page shows a customer how that happens. You sketch a household's year of use, miss some meter visits and move a price change, and the page works out each month's bill and explains it.
 
-Start from one of six households, and then:
+The page has no server. It's written in Stet, whose pages are experimental and have been tried mostly in Chromium.
 
-1. **Sketch** this year's use, or last year's, by dragging across the bars, by tapping one or with the arrow keys.
-2. **Press a meter visit** to miss it. That month is then estimated from last year.
-3. **Drag the price change** into the gap, and spread the missed units by days or by season. Beside the prices, set a standing charge.
-4. **Limit a catch-up,** and give time to pay it.
-5. **Open a bill** to see its readings, its lines, and why it differs from the one before.
+## Running it
 
-Further down, the two ways of spreading are set beside what really happened. Changes to the household can be undone, and the address holds all of it, so a link shows someone else the same year.
+You need Stet, and Node 22.15 or later. Run this in the project's folder, and then open http://127.0.0.1:8080.
 
-    stet run --watch       # serves it, and needs Node 22.15 or later
-    stet prove             # proves the claims
-    stet test              # runs the tests, some of them in Chromium
-    stet test --scripts    # also reads the charts in high contrast
-    stet release           # writes the site to site/dist
+    stet run --watch
 
-## The rules that it keeps
+1. The page opens on the first of six households, whose meter wasn't read from September to January. The headline says "February's bill is £355.14, 3.2 times January's." Of that, £204.54 is for earlier months.
+2. Press **By days**. The units that the estimates missed are now spread evenly, so more of them come before December's price rise, and February's bill is £349.92.
+3. Press **Time to pay**, which is the same household with a kinder supplier. February's bill is £188.24, since £54.00 is written off and £112.90 is put off to later bills.
+4. Press **Undo** twice, and the bill is £355.14 again.
 
-These are proved for every household that the page can hold. The claims are in promises.stet, unless another file is named.
+`stet prove` proves the claims, and `stet test --scripts` runs the tests, some of which need Chromium. `stet release` writes the site to site/dist.
 
-A *gap* is a run of estimated months, with the month whose real reading ends it. That month's bill corrects the estimates, which is its *catch-up*. A bill's *charges* are for its units and its standing charge, and its *amount to pay* is what it asks for after any write-off or payment plan.
+## The words that it uses
 
-The dials don't say when in a gap the units were used. So each month's price, the limit and "extra use" all go by the units that the supplier gives that month, which may be far from what it really used.
+- A *unit* is one kWh.
+- A *stretch* is the months from one real reading to the next, and a *gap* is a stretch that has a missed visit in it.
+- The bill that ends a gap corrects its estimates. Those corrections are its *catch-up*.
+- A bill's *charges* are the cost of its units and of its *standing charge*, which is a rate for each day.
+- A supplier may have a *limit* on how far back it bills, and a *plan* for paying a catch-up in instalments. A bill's *amount to pay* is what it asks for after those.
+- An *empty month* is one that used nothing last year. A month of 1 kWh isn't empty.
 
-- **Between any two real readings, the units billed equal the meter's difference exactly,** even when the dials roll over. They also equal the units that were really used.
-  - A reading corrects just the months that were estimated since the one before. After that, each has been charged for once, at its own prices.
-  - A month has the old price before the change and the new one after it. The month of the change is divided by its days, to the nearest unit (tariff.stet).
-  - The units that the estimates missed are shared by days or by last year's use, to within a unit in each month. If the estimates were too high, each month gives back its share, or its whole estimate if that's less.
-  - If any month of a gap used nothing last year, the bill that ends it has the same charges by season as by days. Its amount to pay can still differ, if it has an instalment from an earlier gap.
-  - A bill's lines of units add up to the units billed. Their cost and the standing charge add up to its charges. Its catch-up lines add up to its corrections (unit_lines.stet).
-- **Estimates never use readings from the future.** Whatever is used or read after a month, its bill and its amount to pay stay the same.
-  - A month whose visit is missed is charged for last year's same month, scaled as described below, and for its standing charge (with estimates.stet).
-  - The scale is that of the real use in the stretches that had no empty month last year. Until a reading covers an empty month, that's all of them.
-  - Whatever is used in a month that was empty last year, every estimate stays the same.
-  - A household that repeats last year is billed each month for just the units that it used.
-- **After every bill, the charges so far equal what's been asked for, plus what's written off, plus what's still owed,** to the penny.
-  - What's still owed is never negative, and no bill pays money out and also leaves something owed.
-  - No refund is cut: all that a catch-up gives back comes off that bill or off what's still owed.
-  - A household never pays more of a catch-up than the corrections for the months within its limit.
-  - The write-off, the instalments and their cancelling each have the amount that's described below (terms.stet and payments.stet). That a plan has the number of bills that the reader chose is only tested.
-- **Neither the limit nor the plan changes any units, readings, estimates or charges.** With no limit and 1 bill, each bill asks for just its charges.
-- **Each of the year's 365 days has one standing charge,** whichever visits are missed. Every bill has its own month's days.
-- **The standing charge changes no units, estimates, catch-up, write-off or instalment.** Each bill's charges and amount to pay are what they'd be at 0, plus its days at the rate. At 0, a bill's charges are just its lines of units.
-- **The steps of every explanation add up to the change in the amount to pay,** to the penny (explanation.stet).
-  - Each has the amount that's described below, and July is compared with last June's use at the old price, and its 30 days of standing charge (explanation.stet).
-  - The price is only blamed if it changed. Catch-up is only blamed if this bill or the one before ends a gap, and a wrong estimate only if this bill does.
-- **A bill's catch-up is the same amount in its lines and in its Catch-up step,** and the next bill's explanation takes off just that amount. That the headline gives it too is only tested.
-- **The step for extra use is above zero just when the month has more units than the one before.** A bill that ends a gap uses the earlier month's corrected units. The step's heading is only tested.
-- **In the comparison of days with season, the chosen way shows the real bill, before any payment plan** (with placements.stet).
-  - The other way shows the charges that it would give, less its own write-off. The sketch's row does the same for the real use, with the same limit and standing charge.
-  - All three rows hold the same units, and have the same charges if the gap has one price.
-- **The calculations always end, and never panic.** That covers the bills, their lines, their amounts to pay, their explanation, the headline, the gaps and each gap's comparison.
+## What's proved, and what's only tested
 
-The proofs stop at the values that the views are given. These are only tested.
+The three rules in SPEC.md are proved for every household that the page can hold.
 
+1. **Between any two real readings, the units billed equal the meter's difference exactly,** even when the dials roll over. They also equal the units that were really used.
+2. **Estimates never use readings from the future.** Whatever is used or read after a month, its bill and its amount to pay stay the same.
+3. **The steps of every explanation add up to the change in the amount to pay,** to the penny.
+
+The rules under [How the bills are worked out](#how-the-bills-are-worked-out) are proved too, apart from what's listed below. It's also proved that working out the bills, their explanations, the headline and the comparison always ends, and never panics.
+
+These are only tested.
+
+- Everything under [What the page shows](#what-the-page-shows) and [Using the page](#using-the-page), since the proofs stop at the values that the views are given. That includes whether a view asks for the right household, month and gap, and the sums that it does itself, such as "Unbilled so far".
 - The calendar's month lengths, which the claims share with the code.
-- That the views ask for the right household, month and gap.
-- All that the page says and draws. That includes how amounts are written, which bill the headline picks, and the sums that a view does itself, such as "Unbilled so far" and the year's totals.
-- Which lines and steps are left out, how many more bills have an instalment, and the comparison's notes and closing sentence.
+- That a plan has the number of bills that the reader chose.
 - That redrawing a month of *last* year moves no earlier bill.
-- That at a standing charge of 0, the page's figures are those from before it had one.
-- That an estimated bill says when a stretch is left out of its scale.
-- Gestures, undo and links. Touch and high contrast are tested in Chromium's emulation, and not on a phone or on Windows.
 
-Three things have only been checked by hand: the paper that keeps last year's line out of the sketch's figures, that a pinch zooms, and Undo from the browser's own menu.
+Touch and high contrast are tested in Chromium's emulation, and not on a phone or on Windows. Three things have only been checked by hand: that last year's line stays out of the sketch's figures, that a pinch zooms, and Undo from the browser's own menu. The views and the gestures aren't proved free of panics, so some of their indexes and sums are checked as the page runs.
 
-These are checked as the page runs.
+## How the bills are worked out
 
-- A number from a link or a field is refused if it's out of range.
-- The views and the sketch's strokes aren't proved free of panics, so some of their indexes and sums keep a guard.
+The year runs from July to June, so that the winter is in one piece. It opens with a real reading, and each visit is on a month's last day. A month uses up to 1,000 kWh and the meter has five dials, so it can't go all the way round unseen.
 
-## What the brief left open
+### Prices and charges
 
-- The year runs from July to June, so that the winter is in one piece. It opens with a real reading, and each visit is on a month's last day.
-- A month uses up to 1,000 kWh and the meter has five dials, so it can't go all the way round unseen. Prices are whole pence, from 1 to 99. There's no tax.
-- An estimate is the same month of last year, scaled by how this year compared up to the last real reading. The scale stays within 50% to 200%, and the estimate within 1,000 kWh.
-  - The year so far is taken in *stretches*, each from one real reading to the next. If any month of a stretch used nothing last year, that whole stretch is left out of the scale, for both years, and the estimated bill says so. A month of 1 kWh still counts.
-  - If no stretch is left, the scale is 100%.
-- The *missed units* are the meter's difference less the estimates for the whole gap, including the month that ends it. Only they are spread. The last month's share is its own use, and the rest is catch-up.
-- *By season* follows the household's own last year. If any month of a gap used nothing then, counting the month that ends it, the whole gap goes by days. A month of 1 kWh still counts as a season, so a home that was very nearly empty can have almost all its missed units put in one month. In the first household, February's bill is £741.18 with last September to January at 0, but £810.24 with each at 1 kWh.
-- No month gives back more than its estimate. What it can't give is shared among the others, by days or by season as before.
-- A bill is compared with the one before, and July's with last June's, in these steps.
-  - On a bill that ends a gap, the first says that the previous month's *estimate was too low*, or too high. It's that month's corrected units less its estimate, each at that month's prices, and is left out if it's zero. It belongs to the catch-up cause, but only corrects the comparison, so nothing is charged or given back twice.
-  - *Extra use*, or *Less use*, is the change in the month's own units, at the previous month's prices. A bill that ends a gap is compared with the previous month as corrected, and says *Same use* if they're equal. On an estimated bill the step is headed *Estimated use*, whichever way it goes.
-  - *Price change* covers only the month's own units.
-  - *Catch-up* is this bill's catch-up lines, less the previous bill's. If the late units cost more or less than at the price that their gap began with, its note says how much of the amount that is.
-- Corrected units are still the supplier's guess, since the dials say how much was used and not when. So a home whose use never changes can still be told of extra use, or of less.
-- The headline is about the bill with the largest catch-up, which goes by units, whether charged or given back, and not by money. If wrong estimates brought no catch-up, it says which month's use the difference was put down to.
-- Undo goes back as far as the year that the page was loaded with, however many changes were made. A link that's pasted over a year can be undone, and a damaged one changes nothing. Nor does a touch that turns into a scroll.
-- In every field, once its text has been entered, Ctrl+Z and Ctrl+Shift+Z undo and redo the year. If the text is unfinished or was refused, the first press of either only brings back the number that the bills use.
-- If the year ends on missed visits, nothing corrects them, and the page says how many units are waiting.
-- In high contrast (forced colours), the charts keep their own inks on the reader's background, and each bar and key has an outline. The explanation's bars take the colour of the text, and only the open bill has a frame.
+- Prices are whole pence, from 1 to 99, and there's no tax.
+- A month has the old price before the change and the new one after it. The month of the change is divided by its days, to the nearest unit.
+- A bill's lines of units add up to the units billed, and its catch-up lines to its corrections. Its lines and its standing charge add up to its charges.
 
-## Touching the sketch
+### Estimates
 
-A mouse draws as soon as it's pressed. A finger draws nothing until it has shown what it's for, by lifting or by moving more than 8 pixels.
+- A month whose visit is missed is billed for the same month of last year, times the *scale*, and for at most 1,000 kWh.
+- The scale is this year's use as a percentage of last year's, over the stretches so far. It stays within 50% to 200%, and is 100% if there's nothing to compare.
+- A household that repeats last year is billed each month for just the units that it used.
 
-- A touch that sets off mostly up or down scrolls the page, and a pinch zooms. Neither changes the year or leaves a step to undo.
-- A tap sets that month.
-- A touch that sets off mostly sideways draws from where it landed, whichever way it turns afterwards, and is one step to undo. A second finger makes a pinch of it, and takes it back.
-- A pen draws at once, as a mouse does. If the browser takes a pen or a finger over to scroll or zoom, whatever it drew is taken back. That can happen in a finger's first 15 pixels or so, while the browser makes up its own mind.
+### Catching up
 
-## The limit and the plan
+- A reading corrects just the months that were estimated since the one before. After that, each has been charged for once, at its own prices.
+- The *missed units* are the meter's difference less the estimates for the whole gap, including the month that ends it. They're spread *by days*, or *by season*, which follows the household's own last year, to within a unit in each month. The last month's share is its own use, and the rest is catch-up.
+- No month gives back more than its estimate. What it can't give is shared among the others in the same way.
 
-Two settings hold for the whole year. Links hold both, and both can be undone. An old link has no limit and 1 bill.
+### Empty months
 
-- **Bill back at most** is no limit, or 1 to 10 months. With 3, February may charge late for November to January only. The cost of the corrections for earlier months is written off, but never below zero or above the bill's catch-up, so no refund is cut. The units are still billed.
-- **Pay a catch-up over** is 1 to 12 bills. What's left of a catch-up, if above zero, is divided into equal instalments, with the odd pennies going one each to the earliest. The first is paid on that bill, and the rest are put off, one to each following bill, read or estimated. There's no interest, plans that overlap run side by side, and instalments due after June stay owed.
-- A catch-up that gives money back is first set against the instalments due on later bills, cancelling the latest first. Only the rest is given back.
-- A bill's lines of units and its standing charge add up to its *charges*. Under them come *Written off*, *Put off to later bills*, *Instalment* and *Set against your plan*, each left out when zero, and all the lines add up to the *amount to pay*. If it has any of the four, the bill also prints its charges as a subtotal. While anything is still owed, the bill says how much, and how many more bills have an instalment.
-- The explanation goes from the previous amount to pay to this one. *Written off* and *Payment plan*, which is the other three lines, follow the steps above. Each is this bill's lines less the previous bill's, and is left out when neither has such a line.
-- The headline, the chart and the table give amounts to pay. The headline still gives the whole catch-up, and the table accounts for the year's charges as asked for, written off and still owed.
-- The chart's instalments are those from earlier plans, as on the bill, so a plan's first is drawn as catch-up. An outline shows the charges where they're higher than the amount to pay.
-- Each row of the comparison is what that way would charge, less its own write-off, and before any plan. So with a limit, the ways can differ even at one price, and the closing sentence says how much of that is the write-off. If a write-off or a plan makes a difference to any row, all three mention it.
+- A stretch that has an empty month is left out of the scale, for both years. So whatever is used in an empty month, every estimate stays the same.
+- A gap that has an empty month, counting the month that ends it, is spread by days. So its last bill has the same charges either way, though its instalment from an earlier gap can differ.
 
-## The standing charge
+### The standing charge
 
-**Standing charge** is a field beside the two prices, in whole pence a day from 0 to 99. Anything else is refused, as a bad price is. Links hold it, and it can be undone. An old link and the six households have 0.
+- The rate is whole pence a day, from 0 to 99. It's the same all year, and was the same last year.
+- Every bill, read or estimated, charges it for the days of its own month, so each of the 365 days is charged for once.
+- It changes no units, estimates, catch-up, write-off or instalment. A bill's charges and amount to pay are what they'd be without it, plus its days at the rate, so it makes a refund smaller.
 
-- The rate is the same all year, and was the same last year. The price change doesn't touch it.
-- Every bill, read or estimated, charges it for the days of its own month, on a line after the lines of units. The line is left out at 0.
-- It's part of the bill's charges and of its amount to pay, so it makes a refund smaller. It's never estimated, corrected, written off or put off.
-- The headline's amount to pay, the chart, the table and all three rows of the comparison include it. The chart draws it as part of the month's own bar. Above 0, the sentence over the table says how much of the year's charges it is.
-- Months differ in length, so the explanation needs a step for it, or its steps wouldn't add up. *Standing charge* follows *Catch-up*, and is this bill's line less the previous bill's. Last June's had 30 days. The step is left out at 0, but stays, at £0.00, between two months of one length.
+### The limit and the plan
+
+- **Bill back at most** sets the limit for the whole year, to none or to 1 to 10 months. With 3, February may charge late for November to January only. The cost of the corrections for earlier months is *written off*, but never below zero or above the bill's catch-up. So a household never pays more of a catch-up than the corrections within its limit.
+- **Pay a catch-up over** sets the plan for the whole year, to 1 to 12 bills. What's left of a catch-up, if above zero, is divided into equal instalments, with the odd pennies going one each to the earliest. The first is paid on that bill, and the rest are *put off*, one to each following bill, read or estimated. There's no interest, plans that overlap run side by side, and instalments due after June stay owed.
+- No refund is cut. A catch-up that gives money back is first *set against* the instalments due on later bills, cancelling the latest first, and the rest comes off that bill.
+- After every bill, the charges so far equal what's been asked for, plus what's written off, plus what's still owed. What's owed is never negative, and no bill pays money out and also leaves something owed.
+- Neither setting changes any units, readings, estimates or charges. With no limit and 1 bill, each bill asks for just its charges.
+
+### The explanation
+
+Each bill is compared with the one before. July's is compared with last June's use at the old price, and its 30 days of standing charge. These are the steps.
+
+1. On a bill that ends a gap, the previous month's *estimate was too low*, or too high. This is the cost of that month's corrected units less that of its estimate. It only corrects the comparison, so nothing is charged or given back twice.
+2. *Extra use* is the change in the month's own units, at the previous month's prices. A bill that ends a gap takes the previous month as corrected. The step is above zero just when the month has more units.
+3. *Price change* covers only the month's own units, and is zero unless the price changed.
+4. *Catch-up* is this bill's catch-up lines, less the previous bill's. So it's zero unless one of the two ends a gap, and the next bill takes off just what this one added.
+5. *Standing charge*, *Written off* and *Payment plan* are each this bill's lines of that kind, less the previous bill's.
+
+### The comparison
+
+A gap's last bill is worked out by days, by season and as sketched. Each row is the charges that it would give, less its own write-off, and before any plan, so the chosen way's row is the real bill before its plan. All three rows hold the same units, and have the same charges if the gap has one price. Even then, their write-offs can differ.
+
+## What the page shows
+
+- **The headline** is about the bill with the largest catch-up, which goes by units, whether charged or given back, and not by money. It gives the amount to pay and the whole catch-up. If wrong estimates brought no catch-up, it says which month's use the difference was put down to. If the year ends on missed visits, nothing corrects them, and it says how many units are waiting.
+- **A bill** has its lines of units, and then *Standing charge*, *Written off*, *Put off to later bills*, *Instalment* and *Set against your plan*, each left out when zero. They add up to the amount to pay, and any of the last four brings a subtotal of the charges. While anything is owed, the bill says how much, and how many more bills have an instalment. An estimated bill says when a stretch is left out of its scale.
+- **The explanation** leaves out the estimate's step when it's zero, and otherwise draws it in the colour of catch-up. It leaves out each of the last three steps when neither bill has such a line, but not when their lines are equal. Extra use is headed *Less use* below zero, *Same use* at zero on a bill that ends a gap, and *Estimated use* on any estimated bill. If the late units cost more or less than at the price that their gap began with, the note on Catch-up says how much.
+- **The chart** draws amounts to pay, with an outline for charges that are higher. The standing charge is part of a month's own bar. Only instalments from earlier plans are drawn as instalments, so a plan's first is drawn as catch-up.
+- **The table** gives amounts to pay, and accounts for the year's charges as asked for, written off and still owed. It says how much of them is standing charge, if any is.
+- **The comparison** mentions a write-off or a plan in all three rows if it makes a difference to any. Its closing sentence says how much of the difference between the ways is the write-off.
+- **In high contrast** (forced colours), the charts keep their own inks on the reader's background, and each bar and key has an outline. The explanation's bars take the colour of the text, and only the open bill has a frame.
+
+## Using the page
+
+- **The six households** are places to start from. None has a standing charge, and only "Time to pay" has a limit or a plan.
+- **Sketching.** Drag across the bars, tap one or use the arrow keys, for this year or last. A mouse or a pen draws as soon as it's pressed, and Escape takes a stroke back.
+- **Touch.** A finger draws nothing until it lifts or moves more than 8 pixels.
+  - A tap sets that month.
+  - A touch that sets off mostly sideways draws from where it landed, whichever way it turns afterwards, and is one step to undo. A second finger makes a pinch of it, and takes it back.
+  - A touch that sets off mostly up or down scrolls the page, and a pinch zooms. Neither changes the year or leaves a step to undo.
+  - If the browser takes a pen or a finger over to scroll or zoom, whatever it drew is taken back. That can happen in a finger's first 15 pixels or so.
+- **Undo** covers every change to the household, and goes back as far as the year that the page was loaded with, however many changes were made.
+- **Fields** refuse anything but a whole number in their range. Once a field's text has been entered, Ctrl+Z and Ctrl+Shift+Z undo and redo the year. If the text is unfinished or was refused, the first press of either only brings back the number that the bills use.
+- **Links.** The address holds the whole household, so a link shows someone else the same year. A link that's pasted over a year can be undone. One that's damaged, or has a number out of range, changes nothing.
+- **Old links must still open.** If a link is older than a setting, it opens with no limit, a plan of 1 bill or a standing charge of 0.
 
 ## Known limits
 
-- If last year was nearly empty, most of a gap's units can be put in its last month. They then count as that month's own use, which the limit and the plan don't reach.
-- The limit and the explanation's headings follow the supplier's spread, and not the sketch.
+- If last year was nearly empty, most of a gap's units can be put in its last month, beyond the reach of the limit and the plan. In the first household, February's bill is £741.18 with last September to January at 0, but £810.24 with each at 1 kWh.
+- The limit and the explanation's headings follow the supplier's spread, and not the sketch, as does each month's price. The dials say how much was used and not when, so a home whose use never changes can still be told of extra use, or of less.
 - "The estimates needed no correction" is also said of wrong estimates that cancel out.
 - A refused number says only "This isn't valid."
 - A printed page has no bars unless background graphics are on.
@@ -138,6 +135,8 @@ Two settings hold for the whole year. Links hold both, and both can be undone. A
 
 ## The code
 
-It's all in site/src. supplier.stet works out the bills from the readings alone, and is the place to start. terms.stet and payments.stet turn their charges into amounts to pay. state.stet and address.stet hold the page's state, and app.stet and views/ draw it. The other files have no vars or views, and the longer proofs are in site/src/proofs. A page test can't force colours, so the script in test/ drives Chromium itself.
+It's all in site/src. supplier.stet works out the bills from the readings alone, and is the place to start. terms.stet and payments.stet turn their charges into amounts to pay. state.stet, address.stet, commands.stet and gestures.stet hold and change the page's state, and app.stet and views/ draw it.
+
+promises.stet has the claims about a whole year, grouped by rule, and their longer proofs are in site/src/proofs. The other claims are beside their code. A page test can't force colours, so the script in test/ drives Chromium itself.
 
 The page uses Stet's look, icons, data table, undo, shortcuts, toasts and tooltips. It leaves out tabs, since its two switches change a setting and not a panel, and the range slider, which has two thumbs where a date needs one. The limit and the plan are the browser's own selects, since their few options need neither a menu's markup nor a combobox's typing. Stet has no part for charts here, so they're plain HTML.

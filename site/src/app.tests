@@ -22,6 +22,17 @@ test "the page opens on a bill that tripled" {
   expect tab.texts(css("#bills [aria-pressed=true] .month-name")) == ["Feb"]
 }
 
+test "README.md's example works as it's shown" {
+  tab = open_tab("/")
+  expect tab.is_visible("February's bill is £355.14, 3.2 times January's.")
+  tab.click("By days")
+  expect tab.texts(css(".total dd")) == ["£349.92"]
+  tab.click("Time to pay")
+  expect tab.texts(css(".adjustment dd, .total dd")) == ["−£54.00", "−£112.90", "£188.24"]
+  for _ in 0..2 { tab.click("Undo") }
+  expect tab.texts(css(".total dd")) == ["£355.14"]
+}
+
 test "the bills are drawn to scale" {
   tab = open_tab("/")
   january = tab.bounding_box(css("#bills > :nth-child(7) .ink-estimated")).height
