@@ -137,6 +137,6 @@ A gap's last bill is worked out by days, by season and as sketched. Each row is 
 
 It's all in site/src. supplier.stet works out the bills from the readings alone, and is the place to start. terms.stet and payments.stet turn their charges into amounts to pay. state.stet, address.stet, commands.stet and gestures.stet hold and change the page's state, and app.stet and views/ draw it.
 
-promises.stet has the claims about a whole year, grouped by rule, and their longer proofs are in site/src/proofs. The other claims are beside their code. A page test can't force colours, so the script in test/ drives Chromium itself.
+promises.stet has the claims about a whole year, grouped by rule, and their longer proofs are in site/src/proofs. The other claims are beside their code. A page test can't read or force colours, so the scripts in test/ drive Chromium themselves.
 
 The page uses Stet's look, icons, data table, undo, shortcuts, toasts and tooltips. It leaves out tabs, since its two switches change a setting and not a panel, and the range slider, which has two thumbs where a date needs one. The limit and the plan are the browser's own selects, since their few options need neither a menu's markup nor a combobox's typing. Stet has no part for charts here, so they're plain HTML.
